@@ -1,0 +1,65 @@
+// Words of any width, and reducing a number to one.
+import big { Integer, Nat, power }
+
+// Only memory limits a width. A word is printed with a byte for each bit, and no text can be
+// longer than this.
+pub const max_width = 1 << 48
+
+pub type Width = Int where 1 <= it <= max_width
+
+// A type such as u12 or i200. Signed types use two's complement.
+pub data WordType { is_signed: Bool, width: Width }
+
+pub fn unsigned(width: Width) -> WordType { WordType { is_signed: false, width } }
+pub fn signed(width: Width) -> WordType { WordType { is_signed: true, width } }
+
+pub WordType is Shown {
+  fn text(self) -> Text { "{if @is_signed { "i" } else { "u" }}{@width}" }
+}
+
+// Whether `width` bits can hold the number.
+pub spec fn fits(number: Int, is_signed: Bool, width: Int) -> Bool {
+  if is_signed {
+    -power(2, width - 1) <= number < power(2, width - 1)
+  } else {
+    0 <= number < power(2, width)
+  }
+}
+
+pub spec fn WordType.holds(self, number: Int) -> Bool { fits(number, @is_signed, @width) }
+
+// A number that fits its type.
+pub type Word { pub readonly word_type: WordType, pub readonly number: Integer }
+  claim @word_type.holds(@number.value())
+
+// Whether the word is the number reduced to the word's width. A word can only be in range, so this
+// is true of just one word of each type.
+pub spec fn Word.is_reduction_of(self, number: Int) -> Bool {
+  big.is_congruent(@number.value(), number, power(2, @word_type.width))
+}
+
+fn WordType.lowest(self) -> Integer {
+  claim result.value() == if @is_signed { -power(2, @width - 1) } else { 0 }
+
+  if @is_signed { Integer.from_int(-1).shl(@width - 1) } else { Integer.from_int(0) }
+}
+
+// Keeps the low bits of a number, as a register of this type would.
+pub fn WordType.wrap(self, number: Integer) -> Word {
+  claim result.word_type == self
+  claim result.is_reduction_of(number.value())
+
+  // Wrapping changes a number only if it doesn't fit.
+  claim (result.number.value() == number.value()) == @holds(number.value())
+
+  laps = number.sub(@lowest()).shr(@width)
+  Word { word_type: self, number: number.sub(laps.shl(@width)) }
+}
+
+// The same bits, read as a signed or an unsigned number.
+pub fn Word.read_as(self, is_signed: Bool) -> Word {
+  WordType { is_signed, width: @word_type.width }.wrap(@number)
+}
+
+// The word's bit pattern.
+pub fn Word.bits(self) -> Nat { @read_as(is_signed: false).number.magnitude }
