@@ -26,6 +26,16 @@ pub spec fn fits(number: Int, is_signed: Bool, width: Int) -> Bool {
   }
 }
 
+// What fits a width fits any wider one.
+pub proof fn fits_wider(number: Int, is_signed: Bool, width: Int, wider: Int) {
+  claim if width <= wider and fits(number, is_signed, width) { fits(number, is_signed, wider) }
+
+  if width <= wider {
+    big.power_of_two_is_monotonic(width, wider)
+    big.power_of_two_is_monotonic(width - 1, wider - 1)
+  }
+}
+
 pub spec fn WordType.holds(self, number: Int) -> Bool { fits(number, @is_signed, @width) }
 
 // A number that fits its type.
@@ -63,3 +73,27 @@ pub fn Word.read_as(self, is_signed: Bool) -> Word {
 
 // The word's bit pattern.
 pub fn Word.bits(self) -> Nat { @read_as(is_signed: false).number.magnitude }
+
+// The fewest bits that hold a number. Zero takes one.
+pub fn smallest_width(number: Integer, is_signed: Bool) -> Int {
+  require is_signed or not number.negative
+  claim result >= 1 and fits(number.value(), is_signed, result)
+  claim result == 1 or not fits(number.value(), is_signed, result - 1)
+
+  if not is_signed { return max(number.magnitude.bit_length(), 1) }
+
+  // There's room for one more number below zero than above it.
+  distance = if number.negative { number.add_int(1) } else { number }
+  distance.magnitude.bit_length() + 1
+}
+
+// Puts a number in a word of this type, made just wide enough for it. The word is signed if the
+// type is, or if the number is negative.
+pub fn WordType.widened_for(self, number: Integer) -> Word {
+  claim result.number.value() == number.value()
+
+  is_signed = @is_signed or number.negative
+  needed = smallest_width(number, is_signed)
+  proof fits_wider(number.value(), is_signed, needed, @width)
+  WordType { is_signed, width: max(@width, needed) }.wrap(number)
+}

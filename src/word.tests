@@ -21,3 +21,14 @@ test "-1 is all ones at any width" {
 }
 
 expect "{unsigned(12)} {signed(200)}" == "u12 i200"
+
+test "the smallest width changes at each power of two" {
+  widths = [-129, -128, -2, -1, 0, 1, 127, 128].map(n => smallest_width(Integer.from_int(n), true))
+  expect widths == [9, 8, 2, 1, 1, 2, 8, 9]
+  expect [0, 1, 2, 255, 256].map(n => smallest_width(Integer.from_int(n), false)) == [1, 1, 2, 8, 9]
+}
+
+test "a type is widened only as far as the number needs" {
+  types = [5, 300, -2, -300].map(n => unsigned(8).widened_for(Integer.from_int(n)).word_type)
+  expect types == [unsigned(8), unsigned(9), signed(8), signed(10)]
+}

@@ -1,0 +1,33 @@
+import ./word { signed, unsigned }
+
+fn scaled(factor: Int, exponent: u64) -> Exact {
+  Exact { factor: Integer.from_int(factor), exponent: Nat.from_u64(exponent) }
+}
+
+fn needs(number: Exact, word_type: WordType) -> Text {
+  if number.shortfall(word_type) is some(needed) { "{needed}" } else { "nothing" }
+}
+
+test "a result that doesn't fit names the type that it needs" {
+  expect needs(scaled(255, 0), unsigned(8)) == "nothing"
+  expect needs(scaled(256, 0), unsigned(8)) == "u9"
+  expect needs(scaled(200, 0), signed(8)) == "i9"
+  expect needs(scaled(-2, 0), unsigned(8)) == "i2"
+  expect needs(scaled(-1, 7), signed(8)) == "nothing"
+  expect needs(scaled(1, 7), signed(8)) == "i9"
+}
+
+test "a shift too far for any memory is still measured and wrapped" {
+  far = scaled(3, u64.max_value())
+  expect needs(far, unsigned(64)) == "u18446744073709551617"
+  expect far.wrapped(unsigned(64)).number.is_zero()
+  expect far.written_out(1000) is none
+  expect needs(scaled(0, u64.max_value()), unsigned(1)) == "nothing"
+}
+
+test "an exponent acts as the shift that it stands for" (factor: i16, exponent: u8, width: u8) {
+  word_type = WordType { is_signed: each(false, true), width: Int(width) + 1 }
+  shifted = Exact { factor: Integer.from_int(factor).shl(exponent) }
+  expect scaled(factor, exponent).wrapped(word_type) == shifted.wrapped(word_type)
+  expect scaled(factor, exponent).shortfall(word_type) == shifted.shortfall(word_type)
+}
