@@ -25,6 +25,7 @@ pub table Undefined | reason: Str {
   division_by_zero  | "divides by zero"
   negative_shift    | "shifts by a negative count"
   too_wide          | "rotates a number that doesn't fit its word"
+  too_far           | "shifts further than --max-shift"
 }
 
 // Only a rotation looks at `word_type`, since it needs a word to go around.

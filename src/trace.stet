@@ -1,0 +1,97 @@
+// Evaluates a program twice over, in its stated widths and without limits.
+import big { Integer }
+import ./exact { Exact, NeededType }
+import ./operators { Operator, Undefined }
+import ./program { Instruction, Operand }
+import ./word { Word, WordType }
+
+// Why a step has no value. `step` is where the trouble began, which may be an earlier one.
+pub data Gap { step: Size, cause: Undefined }
+
+// What a step did in its stated width. `exact` is its own result: what its wrapped operands give
+// before anything is cut off.
+pub type Outcome {
+  pub readonly exact: Exact,
+  pub readonly word: Word,
+  pub readonly needed: NeededType?,
+}
+  claim @word.is_reduction_of(@exact.value())
+  claim (@needed is none) == @word.word_type.holds(@exact.value())
+  claim (@needed is none) == (@word.number.value() == @exact.value())
+  claim if @needed is some(needed) { needed.is_smallest_for(@exact.value(), @word.word_type) }
+
+fn Outcome.new(take exact: Exact, word_type: WordType) -> Outcome {
+  Outcome { word: exact.wrapped(word_type), needed: exact.shortfall(word_type), exact }
+}
+
+pub type Wrapped = known(Outcome) | missing(Gap)
+pub type Unlimited = known(Integer) | missing(Gap)
+pub data Step { wrapped: Wrapped, unlimited: Unlimited }
+
+// Returns a step for each instruction. A true value is left out if it takes a shift by more than
+// both `max_shift` and the width.
+pub fn evaluate(instructions: [Instruction], max_shift: Size) -> List<Step> {
+  var steps = List<Step>()
+  for instruction in instructions { steps.push(perform(instruction, steps, max_shift)) }
+  steps
+}
+
+fn perform(instruction: Instruction, earlier: [Step], max_shift: Size) -> Step {
+  wrapped = Wrapped.known(in_stated_width(instruction, earlier)) catch gap { :missing(gap) }
+  unlimited = Unlimited.known(without_limits(instruction, earlier, max_shift)) catch gap {
+    :missing(gap)
+  }
+
+  Step { wrapped, unlimited }
+}
+
+fn in_stated_width(instruction: Instruction, earlier: [Step]) -> Outcome {
+  exact = calculate(instruction, earlier.size, operand => word_of(operand, earlier).number)
+  Outcome(exact, instruction.word_type)
+}
+
+fn without_limits(instruction: Instruction, earlier: [Step], max_shift: Size) -> Integer {
+  exact = calculate(instruction, earlier.size, operand => true_value_of(operand, earlier))
+  exact.written_out(max(max_shift, instruction.word_type.width))
+    else fail Gap { step: earlier.size, cause: :too_far }
+}
+
+fn calculate(
+  instruction: Instruction,
+  step: Size,
+  value_of: fn(Operand) -> Integer fails Gap,
+) -> Exact {
+  match instruction.action {
+    :convert(operand) => Exact { factor: value_of(operand) }
+    :apply(operator, left, right) => {
+      (first, second) = (value_of(left), value_of(right))
+      operator.apply(instruction.word_type, first, second) catch cause { fail Gap { step, cause } }
+    }
+  }
+}
+
+// An operand's value in its stated width.
+pub fn word_of(operand: Operand, steps: [Step]) -> Word {
+  match operand {
+    :constant(constant) => constant
+    :result_of(index) => match steps[index].wrapped {
+      :known(outcome) => outcome.word
+      :missing(gap) => fail gap
+    }
+  }
+}
+
+fn true_value_of(operand: Operand, steps: [Step]) -> Integer {
+  match operand {
+    :constant(constant) => constant.number
+    :result_of(index) => match steps[index].unlimited {
+      :known(number) => number
+      :missing(gap) => fail gap
+    }
+  }
+}
+
+// The index of the step to blame.
+pub fn first_loss(steps: [Step]) -> Size? {
+  steps.find_where(step => step.wrapped is :known(outcome) and outcome.needed is not none)
+}

@@ -1,0 +1,61 @@
+import ./program { Action, Span }
+import ./word { unsigned }
+
+fn byte(number: Int) -> Operand { :constant(unsigned(8).wrap(Integer.from_int(number))) }
+
+fn run(actions: [Action], max_shift: Size = 100) -> List<Step> {
+  span = Span { start: 0, end: 0 }
+  evaluate(actions.map(action => Instruction { action, word_type: unsigned(8), span }), max_shift)
+}
+
+// Each step as its wrapped value and its true value.
+fn values(steps: [Step]) -> List<Text> {
+  steps.map(step => {
+    wrapped = match step.wrapped {
+      :known(outcome) => "{outcome.word.number}"
+      :missing(gap) => "{gap.cause.name}@{gap.step}"
+    }
+
+    match step.unlimited {
+      :known(number) => "{wrapped} {number}"
+      :missing(gap) => "{wrapped} {gap.cause.name}@{gap.step}"
+    }
+  })
+}
+
+test "the step that lost information is blamed, and not the one that shows it" {
+  steps = run([
+    :apply(:add, byte(100), byte(100)),
+    :apply(:add, :result_of(0), byte(100)),
+    :apply(:divide, :result_of(1), byte(2)),
+  ])
+
+  expect values(steps) == ["200 200", "44 300", "22 150"]
+  expect first_loss(steps) == 1
+}
+
+test "a loss is found even if a later step undoes it" {
+  steps = run([:apply(:subtract, byte(3), byte(5)), :apply(:add, :result_of(0), byte(10))])
+  expect values(steps) == ["254 -2", "8 8"]
+  expect first_loss(steps) == 0
+}
+
+test "either evaluation goes on when the other has no value" {
+  steps = run([
+    :apply(:multiply, byte(16), byte(16)),
+    :apply(:divide, byte(100), :result_of(0)),
+    :convert(:result_of(1)),
+    :apply(:rotate_left, :result_of(0), byte(1)),
+  ])
+
+  expect values(steps) == ["0 256", "division_by_zero@1 0", "division_by_zero@1 0", "0 too_wide@3"]
+}
+
+test "a far shift loses only its true value" {
+  expect values(run([:apply(:shift_left, byte(1), byte(10))], max_shift: 10)) == ["0 1024"]
+  expect values(run([:apply(:shift_left, byte(1), byte(7))], max_shift: 0)) == ["128 128"]
+
+  steps = run([:apply(:shift_left, byte(1), byte(11))], max_shift: 10)
+  expect values(steps) == ["0 too_far@0"]
+  expect first_loss(steps) == 0
+}
