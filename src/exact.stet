@@ -82,6 +82,17 @@ pub fn Exact.shortfall(self, word_type: WordType) -> NeededType? {
   if is_wider or needed.is_signed != word_type.is_signed { needed } else { none }
 }
 
+// A number that a word holds can be written out with a shift of at most the word's width.
+pub proof fn Exact.is_near_if_held(self, word_type: WordType) {
+  claim if word_type.holds(@value()) {
+    @factor.value() == 0 or @exponent.value() <= word_type.width
+  }
+
+  if @factor.value() != 0 and @exponent.value() > word_type.width {
+    shifted_out(@factor.value(), @exponent.value(), word_type.width)
+  }
+}
+
 // A shift past the top of a word leaves only zeros in it, and a result that the word can't hold.
 proof fn shifted_out(factor: Int, exponent: Int, width: Int) {
   require factor != 0, 1 <= width < exponent

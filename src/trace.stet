@@ -1,8 +1,10 @@
 // Evaluates a program twice over, in its stated widths and without limits.
+part promises
+
 import big { Integer }
 import ./exact { Exact, NeededType }
 import ./operators { Operator, Undefined }
-import ./program { Instruction, Operand }
+import ./program { Action, Instruction, Operand }
 import ./word { Word, WordType }
 
 // Why a step has no value. `step` is where the trouble began, which may be an earlier one.
@@ -31,15 +33,48 @@ pub data Step { wrapped: Wrapped, unlimited: Unlimited }
 // Returns a step for each instruction. A true value is left out if it takes a shift by more than
 // both `max_shift` and the width.
 pub fn evaluate(instructions: [Instruction], max_shift: Size) -> List<Step> {
+  claim result.size == instructions.size
+  claim every i in 0..result.size { result[i].carries_out(instructions[i], result[..i]) }
+  claim departs_at_first_loss(result)
+
+  // However often sums, differences and products of one width wrap, their low bits stay true.
+  claim if instructions.first() is some(first) and is_ring(instructions, first.word_type.width) {
+    every step in result { step.is_reduced_to(first.word_type.width) }
+  }
+
   var steps = List<Step>()
-  for instruction in instructions { steps.push(perform(instruction, steps, max_shift)) }
+  for done, instruction in instructions {
+    invariant steps.size == done
+    invariant every i in 0..done { steps[i].carries_out(instructions[i], steps[..i]) }
+    invariant departs_at_first_loss(steps)
+    invariant if instructions.first() is some(first)
+        and is_ring(instructions, first.word_type.width) {
+      every step in steps { step.is_reduced_to(first.word_type.width) }
+    }
+
+    steps.push(perform(instruction, steps, max_shift))
+  }
+
   steps
 }
 
 fn perform(instruction: Instruction, earlier: [Step], max_shift: Size) -> Step {
+  claim result.carries_out(instruction, earlier)
+  claim if every step in earlier { step.agrees() } { result.agrees() != result.is_loss() }
+  claim if is_ring_operation(instruction, instruction.word_type.width)
+      and every step in earlier { step.is_reduced_to(instruction.word_type.width) } {
+    result.is_reduced_to(instruction.word_type.width)
+  }
+
   wrapped = Wrapped.known(in_stated_width(instruction, earlier)) catch gap { :missing(gap) }
   unlimited = Unlimited.known(without_limits(instruction, earlier, max_shift)) catch gap {
     :missing(gap)
+  }
+
+  proof if wrapped is :known(outcome) {
+    outcome.exact.is_near_if_held(instruction.word_type)
+    low_bits_stay_true(instruction, earlier, outcome.word)
+    if unlimited is :known(number) { number.equals_by_value(outcome.word.number) }
   }
 
   Step { wrapped, unlimited }
@@ -93,5 +128,8 @@ fn true_value_of(operand: Operand, steps: [Step]) -> Integer {
 
 // The index of the step to blame.
 pub fn first_loss(steps: [Step]) -> Size? {
+  claim if result is some(blamed) { blamed < steps.size and steps[blamed].is_loss() }
+  claim every i in 0..(result else steps.size) { not steps[i].is_loss() }
+
   steps.find_where(step => step.wrapped is :known(outcome) and outcome.needed is not none)
 }
