@@ -1,0 +1,146 @@
+// Parses an expression. It keeps its own stacks and doesn't recurse, so nesting has no limit.
+import scan
+import ./literals { Literal }
+import ./operators { Operator }
+import ./program { Span }
+import ./word { WordType }
+
+pub type Prefix = negate | invert
+
+// Each Size is the index of an earlier node.
+pub type Form =
+  | literal(Literal)
+  | prefixed(Prefix, Size)
+  | cast(Size, WordType)
+  | binary(Operator, Size, Size)
+
+pub data Node { form: Form, span: Span }
+
+// A node that's waiting to be used. Its span takes in any parentheses around it.
+data Parsed { node: Size, span: Span }
+
+// Something that has been read, and is waiting for the operand on its right.
+type Pending =
+  | parenthesis(start: Size)
+  | prefix(Prefix, start: Size)
+  | infix(Operator, left: Parsed)
+
+type Parser { input: scan.Scanner, nodes: List<Node> = [], pending: List<Pending> = [] }
+
+const word_bytes = ascii_set_where(c => c is '0'..='9' | 'a'..='z' | 'A'..='Z' | '_')
+
+// Returns the nodes in the order that they're evaluated, so the whole expression is the last.
+pub fn parse(text: Str) -> List<Node> fails scan.ParseError {
+  var parser = Parser { input: scan.new(text) }
+  var operand = parser.read_operand()
+  while parser.input.skip_to_token() is not none {
+    if parser.input.eat_keyword("as", word_bytes) {
+      operand = parser.read_cast(operand)
+    } else if parser.input.eat(")") {
+      operand = parser.close_parenthesis(operand)
+    } else {
+      operator = parser.read_operator()
+      left = parser.apply_pending(operand, operator.precedence)
+      parser.pending.push(:infix(operator, left))
+      operand = parser.read_operand()
+    }
+  }
+
+  _ = parser.apply_pending(operand, loosest)
+  if parser.pending.last() is some(:parenthesis(start)) {
+    fail parser.input.error_at(start, "this ( is never closed")
+  }
+
+  take parser.nodes
+}
+
+// These are below and above the precedence of every infix operator.
+const loosest = 0
+const tightest = 7
+
+// Reads a number, and sets aside the parentheses and prefixes before it.
+fn Parser.read_operand(edit self) -> Parsed {
+  loop {
+    _ = @input.skip_to_token()
+    start = @input.offset()
+    if @input.eat("(") {
+      @pending.push(:parenthesis(start))
+    } else if @input.eat("~") {
+      @pending.push(:prefix(:invert, start))
+    } else if @input.eat("-") {
+      // The sign belongs to the number, or -128i8 would lose information on its way.
+      if @is_at_number() { return @read_number(start, is_negative: true) }
+      @pending.push(:prefix(:negate, start))
+    } else if @is_at_number() {
+      return @read_number(start, is_negative: false)
+    } else {
+      fail @input.error("expected a number")
+    }
+  }
+}
+
+fn Parser.is_at_number(edit self) -> Bool { @input.skip_to_token() is some('0'..='9') }
+
+fn Parser.read_number(edit self, start: Size, is_negative: Bool) -> Parsed {
+  var literal = literals.parse_number(@input.eat_word(word_bytes)) catch mistake {
+    fail @input.error_at(start, mistake.message)
+  }
+
+  if is_negative { literal.number = literal.number.neg() }
+  @add(:literal(literal), start, @input.offset())
+}
+
+// A cast binds less tightly than a prefix, and more tightly than any infix operator.
+fn Parser.read_cast(edit self, operand: Parsed) -> Parsed {
+  source = @apply_pending(operand, tightest)
+  _ = @input.skip_to_token()
+  start = @input.offset()
+  target = literals.parse_type(@input.eat_word(word_bytes)) catch mistake {
+    fail @input.error_at(start, mistake.message)
+  }
+
+  @add(:cast(source.node, target), source.span.start, @input.offset())
+}
+
+fn Parser.read_operator(edit self) -> Operator {
+  for operator in Operator.all {
+    is_found = if word_bytes.has(operator.symbol[0]) {
+      @input.eat_keyword(operator.symbol, word_bytes)
+    } else {
+      @input.eat(operator.symbol)
+    }
+
+    if is_found { return operator }
+  }
+
+  fail @input.error("expected an operator")
+}
+
+fn Parser.close_parenthesis(edit self, operand: Parsed) -> Parsed {
+  inner = @apply_pending(operand, loosest)
+  end = @input.offset()
+  some(:parenthesis(start)) = @pending.pop() else fail @input.error_at(end - 1, "this ) has no (")
+  Parsed { node: inner.node, span: Span { start, end } }
+}
+
+// Applies the waiting operators that bind at least as tightly as `precedence`.
+fn Parser.apply_pending(edit self, last: Parsed, precedence: Int) -> Parsed {
+  var operand = last
+  loop {
+    (form, start) = match @pending.last() {
+      some(:prefix(prefix, at)) => (Form.prefixed(prefix, operand.node), at)
+      some(:infix(operator, left)) if operator.precedence >= precedence =>
+        (Form.binary(operator, left.node, operand.node), left.span.start)
+      else => return operand
+    }
+
+    _ = @pending.pop()
+    operand = @add(form, start, operand.span.end)
+  }
+}
+
+fn Parser.add(edit self, take form: Form, start: Size, end: Size) -> Parsed {
+  span = Span { start, end }
+  @nodes.push(Node { form, span })
+  Parsed { node: @nodes.size - 1, span }
+}

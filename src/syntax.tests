@@ -1,0 +1,58 @@
+// The expression with parentheses around every operation, or else its mistake.
+fn grouped(text: Str) -> Text {
+  nodes = parse(text) catch e { return "{e.offset}: {e.message}" }
+  var shown = List<Text>()
+  for node in nodes {
+    shown.push(match node.form {
+      :literal(literal) => "{literal.number}"
+      :prefixed(prefix, operand) => "({prefix.name} {shown[operand]})"
+      :cast(operand, target) => "({shown[operand]} as {target})"
+      :binary(operator, left, right) => "({shown[left]} {operator.symbol} {shown[right]})"
+    })
+  }
+
+  shown[shown.size - 1]
+}
+
+test "operators bind as in C, and from the left" {
+  expect grouped("1|2^3&4<<5+6*7") == "(1 | (2 ^ (3 & (4 << (5 + (6 * 7))))))"
+  expect grouped("1*2+3>>4&5^6|7") == "((((((1 * 2) + 3) >> 4) & 5) ^ 6) | 7)"
+  expect grouped("1 - 2 + 3 - 4") == "(((1 - 2) + 3) - 4)"
+  expect grouped("1 / 2 % 3 * 4") == "(((1 / 2) % 3) * 4)"
+  expect grouped("1 rotl 2 << 3 rotr 4 + 5") == "(((1 rotl 2) << 3) rotr (4 + 5))"
+  expect grouped(" ( 1 + 2 ) * ((3)) ") == "((1 + 2) * 3)"
+}
+
+test "a prefix binds before a cast, and a cast before the rest" {
+  expect grouped("2 * ~1 as u8 as i4") == "(2 * (((invert 1) as u8) as i4))"
+  expect grouped("-(1) * 2") == "((negate 1) * 2)"
+}
+
+test "a minus sign before a number is part of it" {
+  expect grouped("-128i8") == "-128"
+  expect grouped("1 - -2") == "(1 - -2)"
+  expect grouped("1 -2") == "(1 - 2)"
+  expect grouped("--2") == "(negate -2)"
+}
+
+test "a node's span has its operands' parentheses, but not its own" {
+  text = "((1 + 2) * ~(3))"
+  sources = parse(text).map(node => "{text[node.span.start..node.span.end]}")
+  expect sources == ["1", "2", "1 + 2", "3", "~(3)", "(1 + 2) * ~(3)"]
+}
+
+test "a mistake says where it is" {
+  expect grouped("") == "0: expected a number"
+  expect grouped("1 + é") == "4: expected a number"
+  expect grouped("()") == "1: expected a number"
+  expect grouped("1 2") == "2: expected an operator"
+  expect grouped("1 rotl2") == "2: expected an operator"
+  expect grouped("1 + (2") == "4: this ( is never closed"
+  expect grouped("1 + 2)") == "5: this ) has no ("
+  expect grouped("1 as int") == "5: expected a type such as u12 or i24"
+  expect grouped("2 + 1u0") == "4: a word needs at least one bit"
+}
+
+test "any text is parsed or refused" (text: Text) { expect not grouped(text).is_empty() }
+
+expect Operator.all.all(operator => loosest < operator.precedence < tightest)
