@@ -10,4 +10,5 @@ pub type Operand = constant(Word) | result_of(Size)
 
 pub type Action = convert(Operand) | apply(Operator, Operand, Operand)
 
-pub data Instruction { action: Action, word_type: WordType, span: Span }
+// An implied instruction is a conversion that the expression needs but doesn't spell out.
+pub data Instruction { action: Action, word_type: WordType, span: Span, is_implied: Bool = false }

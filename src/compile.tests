@@ -1,0 +1,54 @@
+fn operand_text(operand: Operand) -> Text {
+  match operand {
+    :constant(constant) => "{constant.number}{constant.word_type}"
+    :result_of(index) => "#{index}"
+  }
+}
+
+fn listing(text: Str) -> Text {
+  lines = instructions(syntax.parse(text), word.signed(32)).map(instruction => {
+    action = match instruction.action {
+      :convert(operand) =>
+        "{operand_text(operand)} {if instruction.is_implied { "to" } else { "as" }}"
+      :apply(operator, left, right) =>
+        "{operand_text(left)} {operator.symbol} {operand_text(right)} in"
+    }
+
+    "{action} {instruction.word_type}"
+  })
+
+  lines.join(", ")
+}
+
+test "a number with no type takes one from around it, or else the default" {
+  expect listing("1 + 2") == "1i32 + 2i32 in i32"
+  expect listing("(1 << 3) * 2u12") == "1u12 << 3u2 in u12, #0 * 2u12 in u12"
+  expect listing("7") == "7i32 as i32"
+}
+
+test "a count and the operand of a cast keep types of their own" {
+  expect listing("1u4 << 20") == "1u4 << 20u5 in u4"
+  expect listing("1 << 2u8") == "1i32 << 2u8 in i32"
+  expect listing("1u4 rotl 5 - 2") == "5i32 - 2i32 in i32, 1u4 rotl #0 in u4"
+  expect listing("0x1_0000_0000 as u64") == "4294967296u33 as u64"
+  expect listing("(300 / 2) as u8") == "300i32 / 2i32 in i32, #0 as u8"
+}
+
+test "mixed types meet in the wider one, or in the unsigned one" {
+  expect listing("1u8 + 2i12") == "1u8 to i12, #0 + 2i12 in i12"
+  expect listing("1u12 + 2i8") == "2i8 to u12, 1u12 + #0 in u12"
+  expect listing("-1i8 / 2u8") == "-1i8 to u8, #0 / 2u8 in u8"
+  expect listing("2u8 / -1i8") == "-1i8 to u8, 2u8 / #0 in u8"
+}
+
+test "a number that doesn't fit its type is converted by a step" {
+  expect listing("300u8") == "300u9 to u8"
+  expect listing("1u8 + -1") == "-1i8 to u8, 1u8 + #0 in u8"
+  expect listing("-128i8 + 0") == "-128i8 + 0i8 in i8"
+}
+
+test "negating subtracts from zero, and inverting flips the stated bits" {
+  expect listing("-(5i8)") == "0i8 - 5i8 in i8"
+  expect listing("~5i8") == "5i8 ^ -1i8 in i8"
+  expect listing("9u8 & ~1") == "1u8 ^ 255u8 in u8, 9u8 & #0 in u8"
+}
