@@ -1,0 +1,97 @@
+import ./compile
+import ./syntax
+import ./word
+
+// The text of the last step, and the summary.
+fn ending(source: Str) -> (Text, Text) {
+  instructions = compile.instructions(syntax.parse(source), word.signed(32))
+  steps = trace.evaluate(instructions, 100)
+  report = Report { source, instructions, steps, max_shift: 100 }
+  (report.step_text(steps.size - 1), report.summary())
+}
+
+test "a sum shows its carries, its flags and its true value" {
+  (step, summary) = ending("200u8 + 100")
+  expect step.lines() == [
+    "Step 1: 200u8 + 100",
+    "  carry  1 1000 0000",
+    "           1100 1000   0xc8  200  u8",
+    "  +        0110 0100   0x64  100  u8",
+    "  =        0010 1100   0x2c   44  u8",
+    "  true   1 0010 1100  0x12c  300  u9",
+    "  flags  carry 1, overflow 0",
+    "  lost   doesn't fit in u8, needs u9",
+  ]
+
+  expect summary.lines() == [
+    "Wrapped:    44 (u8)",
+    "True:       300",
+    "First loss: step 1: 200u8 + 100",
+    "Its result: 300, which doesn't fit in u8",
+    "It needs:   9 bits (u9)",
+  ]
+}
+
+test "a flag by itself isn't a loss" {
+  (step, summary) = ending("1i4 - 2")
+  expect step.lines() == [
+    "Step 1: 1i4 - 2",
+    "  borrow 1 1100",
+    "           0001  0x1   1  i4",
+    "  -        0010  0x2   2  i4",
+    "  =        1111  0xf  -1  i4",
+    "  flags  carry 1, overflow 0",
+  ]
+
+  expect summary == "Wrapped:    -1 (i4)\nTrue:       -1\nFirst loss: none\n"
+}
+
+test "a later loss shows its own result beside the true one" {
+  (step, summary) = ending("(3u4 - 5) * 2")
+  expect step.lines().last_items(5) == [
+    "  =        1100   0xc  12  u4",
+    "  own    1 1100  0x1c  28  u5",
+    "  true     1100   0xc  -4  i4",
+    "  flags  carry 1, overflow 0",
+    "  lost   doesn't fit in u4, needs u5",
+  ]
+
+  expect summary.lines().last_items(3) == [
+    "First loss: step 1: 3u4 - 5",
+    "Its result: -2, which doesn't fit in u4",
+    "It needs:   2 bits, signed (i2)",
+  ]
+}
+
+test "a division by a wrapped zero still has a true value, and a step to blame" {
+  (step, summary) = ending("9u4 / (4 * 4)")
+  expect step.contains("  =      no value, as step 2 divides by zero\n")
+  expect summary.lines().first_items(3) == [
+    "Wrapped:    no value, as step 2 divides by zero",
+    "True:       0",
+    "First loss: step 1: 4 * 4",
+  ]
+}
+
+test "a far shift is written as a power of two" {
+  (step, summary) = ending("3u8 << 0xffff_ffff")
+  expect step.contains("  own    3 * 2^4294967295\n")
+  expect summary.lines() == [
+    "Wrapped:    0 (u8)",
+    "True:       no value, as step 1 shifts further than --max-shift",
+    "First loss: step 1: 3u8 << 0xffff_ffff",
+    "Its result: 3 * 2^4294967295, which doesn't fit in u8",
+    "It needs:   4294967297 bits (u4294967297)",
+  ]
+}
+
+test "a conversion that nobody wrote is named" {
+  expect ending("-1i8 / 2u8").1.lines().last_items(3) == [
+    "First loss: step 1: -1i8, converted to u8",
+    "Its result: -1, which doesn't fit in u8",
+    "It needs:   1 bit, signed (i1)",
+  ]
+}
+
+expect excerpt("1 +\n\t2") == "1 + 2"
+expect excerpt("{"1".repeat(50)} + {"2".repeat(50)}") == "{"1".repeat(32)} ... {"2".repeat(32)}"
