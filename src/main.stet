@@ -1,4 +1,4 @@
-// anywidth [OPTIONS] EXPRESSION...
+// anywidth [OPTIONS] [EXPRESSION...]
 import cli
 import io
 import scan
@@ -11,7 +11,8 @@ import ./trace
 import ./word { WordType }
 
 // Evaluates an expression such as '(200u8 + 100) / 2' in its stated widths and without limits, and
-// finds the first step that lost information.
+// finds the first step that lost information. With no expression, it reads one from each line of
+// standard input.
 //
 // Types are uN and iN, for any N. The operators are - ~ as * / % + - << >> rotl rotr & ^ |.
 // It exits with 0 if nothing was lost, 1 if something was, and 2 if there's no answer.
@@ -25,7 +26,7 @@ Options is cli.Cli {
   expression as "EXPRESSION", default_type as "-t --type TYPE", max_shift as "--max-shift N"
 }
 
-// How an expression turned out, from best to worst.
+// How an expression turned out. A worse verdict has a higher code.
 table Verdict | exit_code: u8 {
   intact      | 0
   lossy       | 1
@@ -56,19 +57,44 @@ fn complain(message: Str) -> u8 {
   io.report(Verdict.no_answer.exit_code, "anywidth: {system.unquoted_line(message)}")
 }
 
+// Returns the exit code. `place` goes before the message about a mistake.
+fn run(source: Str, place: Str, default_type: WordType, max_shift: Size) -> u8 {
+  verdict = explain(source, default_type, max_shift) catch scan.ParseError(mistake) {
+    return complain("{place}{describe(mistake, source)}")
+  }
+
+  verdict.exit_code
+}
+
+// Carries on after a mistake, and returns the worst exit code.
+fn run_each_line(default_type: WordType, max_shift: Size) -> u8 {
+  if Terminal.is_terminal(:input) {
+    io.print_error("Type an expression on each line. Ctrl-D ends.")
+  }
+
+  var worst = Verdict.intact.exit_code, line_number = 0
+  io.each_stdin_line(line => {
+    line_number += 1
+    source = line.utf8_lossy()
+    if source.is_blank() { return }
+    worst = max(worst, run(source, "line {line_number}, ", default_type, max_shift))
+    Console.print("")
+  })
+
+  worst
+}
+
 fn main() -> u8 {
   options = cli.read<Options>("anywidth") catch e { return cli.report(e) }
   default_type = literals.parse_type(options.default_type) catch mistake {
     return complain("--type: {mistake.message}")
   }
 
-  source = options.expression.map(part => part.text()).join(" ")
-  verdict = explain(source, default_type, options.max_shift) catch e {
-    return match e {
-      scan.ParseError(mistake) => complain(describe(mistake, source))
-      io.Error(reason) => complain("{reason}")
-    }
+  (if options.expression.is_empty() {
+    run_each_line(default_type, options.max_shift)
+  } else {
+    run(options.expression.map(part => part.text()).join(" "), "", default_type, options.max_shift)
+  }) catch e {
+    complain("{e}")
   }
-
-  verdict.exit_code
 }

@@ -74,3 +74,28 @@ test "mistakes are reported, and exit with 2" with scenarios {
     expect run_command("--max-shift -1 1").exit_code == 2
   })
 }
+
+test "each line of input is an expression, and the worst one gives the exit code" with scenarios {
+  with_tool(() => {
+    (lossy, intact) = (run_command("-t u4 9 + 9").stdout, run_command("-t u4 1").stdout)
+    expect run_command("-t u4", input: "9 + 9\n \r\n1")
+      == CommandResult { exit_code: 1, stdout: "{lossy}\n{intact}\n" }
+    expect run_command("-t u4", input: "\n1 ?\n1\n") == CommandResult {
+      exit_code: 2,
+      stdout: "\n{intact}\n",
+      stderr: "anywidth: line 2, column 3, at '?': expected an operator\n",
+    }
+
+    expect run_command("") == CommandResult {}
+  })
+}
+
+test "a damaged line is answered or refused" (position: u8, new_byte: u8) with scenarios {
+  var input = copy "~(0x1f_u8 + -3) rotl 2 as i9 / (1 << 4) % 0b11".bytes
+  input[Int(position) % input.size] = new_byte
+  with_tool(() => {
+    result = run_command("", input: input)
+    expect result.exit_code <= 2
+    expect result.stdout.contains("First loss:") or result.stderr.starts_with("anywidth: line ")
+  })
+}
