@@ -39,28 +39,33 @@ pub spec fn is_ring_operation(instruction: Instruction, width: Int) -> Bool {
     and instruction.action is :convert(_) | :apply(:add | :subtract | :multiply, _, _)
 }
 
-// Whether the step has the instruction's type, its own result is what plain arithmetic gives for
-// its wrapped operands, and any true value is what it gives for the true ones. This covers sums,
-// differences, products, left shifts and casts.
+// Whether the step has the instruction's type, and both of its results are plain arithmetic's.
 pub spec fn Step.carries_out(self, instruction: Instruction, earlier: [Step]) -> Bool {
-  is_own_result_right = if plain_result(instruction.action, earlier, :wrapped) is some(expected) {
-    @wrapped is :known(outcome)
-      and outcome.word.word_type == instruction.word_type
-      and outcome.exact.value() == expected
-  } else {
-    true
+  if @wrapped is :known(outcome) and outcome.word.word_type != instruction.word_type {
+    return false
   }
 
-  expected_truth =
-    plain_result(instruction.action, earlier, :unlimited) else return is_own_result_right
-  is_own_result_right and match @unlimited {
-    :known(number) => number.value() == expected_truth
-    :missing(gap) => gap.cause is :too_far and instruction.action is :apply(:shift_left, _, _)
+  @has_right_own_result(instruction.action, earlier)
+    and @has_right_true_value(instruction.action, earlier)
+}
+
+spec fn Step.has_right_own_result(self, action: Action, earlier: [Step]) -> Bool {
+  expected = plain_result(action, earlier, :wrapped) else return true
+  @wrapped is :known(outcome) and outcome.exact.value() == expected
+}
+
+spec fn Step.has_right_true_value(self, action: Action, earlier: [Step]) -> Bool {
+  expected = plain_result(action, earlier, :unlimited) else return true
+  match @unlimited {
+    :known(number) => number.value() == expected
+    :missing(gap) => gap.cause is :too_far and action is :apply(:shift_left, _, _)
   }
 }
 
 type Evaluation = wrapped | unlimited
 
+// The result of a sum, a difference, a product, a left shift or a cast whose operands have values.
+// It's none for anything else.
 spec fn plain_result(action: Action, earlier: [Step], evaluation: Evaluation) -> Int? {
   match action {
     :convert(operand) => operand_value(operand, earlier, evaluation)
