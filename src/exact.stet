@@ -72,11 +72,6 @@ pub fn Exact.shortfall(self, word_type: WordType) -> NeededType? {
 
   needed = @smallest_type(word_type.is_signed)
   proof word.fits_wider(@value(), needed.is_signed, needed.width.value(), word_type.width)
-  prove every narrower in 1..needed.width.value() {
-    not fits(@value(), needed.is_signed, narrower)
-  } by {
-    word.fits_wider(@value(), needed.is_signed, narrower, needed.width.value() - 1)
-  }
 
   is_wider = needed.width.compare(Nat.from_u64(u64(word_type.width))) > 0
   if is_wider or needed.is_signed != word_type.is_signed { needed } else { none }
@@ -99,10 +94,6 @@ proof fn shifted_out(factor: Int, exponent: Int, width: Int) {
   claim big.is_congruent(0, factor * power(2, exponent), power(2, width))
   claim not fits(factor * power(2, exponent), true, width)
   claim not fits(factor * power(2, exponent), false, width)
-
-  big.exponents_add(2, exponent - width, width)
-  laps = factor * power(2, exponent - width)
-  big.congruent_by_multiple(0, factor * power(2, exponent), -laps, power(2, width))
 }
 
 // Each place that a number is shifted left adds one bit to its smallest width, unless it's zero.

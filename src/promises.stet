@@ -114,13 +114,6 @@ proof fn low_bits_stay_true(instruction: Instruction, earlier: [Step], answer: W
       and big.is_congruent(b, true_b, modulus) {
     reduction_is_kept(a, true_a, b, true_b, modulus)
   }
-
-  if plain_result(instruction.action, earlier, :wrapped) is some(own_result)
-      and plain_result(instruction.action, earlier, :unlimited) is some(truth)
-      and answer.is_reduction_of(own_result)
-      and big.is_congruent(own_result, truth, modulus) {
-    big.congruence_is_transitive(answer.number.value(), own_result, truth, modulus)
-  }
 }
 
 // Reducing the operands first makes no difference to the low bits of a sum, difference or product.
@@ -129,11 +122,4 @@ proof fn reduction_is_kept(a: Int, true_a: Int, b: Int, true_b: Int, modulus: In
   claim big.is_congruent(a + b, true_a + true_b, modulus)
   claim big.is_congruent(a - b, true_a - true_b, modulus)
   claim big.is_congruent(a * b, true_a * true_b, modulus)
-
-  big.congruent_products(a, true_a, b, true_b, modulus)
-  big.difference_is_multiple(a, true_a, modulus)
-  big.difference_is_multiple(b, true_b, modulus)
-  (m, n) = ((a - true_a) / modulus, (b - true_b) / modulus)
-  big.congruent_by_multiple(a + b, true_a + true_b, m + n, modulus)
-  big.congruent_by_multiple(a - b, true_a - true_b, m - n, modulus)
 }

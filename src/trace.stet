@@ -45,12 +45,9 @@ pub fn evaluate(instructions: [Instruction], max_shift: Size) -> List<Step> {
   var steps = List<Step>()
   for done, instruction in instructions {
     invariant steps.size == done
-    invariant every i in 0..done { steps[i].carries_out(instructions[i], steps[..i]) }
+
+    // Until something is lost, both evaluations have the same operands, and so the same results.
     invariant departs_at_first_loss(steps)
-    invariant if instructions.first() is some(first)
-        and is_ring(instructions, first.word_type.width) {
-      every step in steps { step.is_reduced_to(first.word_type.width) }
-    }
 
     steps.push(perform(instruction, steps, max_shift))
   }

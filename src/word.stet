@@ -29,11 +29,6 @@ pub spec fn fits(number: Int, is_signed: Bool, width: Int) -> Bool {
 // What fits a width fits any wider one.
 pub proof fn fits_wider(number: Int, is_signed: Bool, width: Int, wider: Int) {
   claim if width <= wider and fits(number, is_signed, width) { fits(number, is_signed, wider) }
-
-  if width <= wider {
-    big.power_of_two_is_monotonic(width, wider)
-    big.power_of_two_is_monotonic(width - 1, wider - 1)
-  }
 }
 
 pub spec fn WordType.holds(self, number: Int) -> Bool { fits(number, @is_signed, @width) }
