@@ -3,6 +3,7 @@
 ## Open questions
 - **Does "the smallest width" keep the step's sign?** Here it does, so `100i8 + 100` needs i9, although u8 would hold 200. A negative result is the exception, since no unsigned width holds it: `3u8 - 5` needs i2.
 - **What are `~` and a rotation without limits?** Both only mean something in a word. Here `~` flips the bits of the stated width, so a mask is never blamed, and a rotation of a true value that doesn't fit its word has no true value.
+- **Does "without limits" cover a shift by billions?** `1u32 << 0xffff_ffff` has a true value of over a billion digits. The spec gives no limit, so nothing is refused, but that value is only worked out if the user raises `--max-shift`.
 
 ## Rules that must always hold
 1. Each wrapped sum, difference or product equals the true one reduced to the stated width.
@@ -11,3 +12,20 @@
 4. No loss goes unreported: every step before the blamed one has its true value, and if none is blamed, so has the answer.
 5. The carries and flags are those that a processor of that width would give.
 6. The binary, the hexadecimal and the decimal on a row all show the same value.
+
+## Other rules
+- Bits that `>>`, `/` or `&` drop aren't a loss, since the true value drops them too.
+- A cast that changes the value is a loss, even if it keeps the bits, as `-1i8 as u8` does. So is a number that doesn't fit its type, such as `0xffi8`.
+- The first loss is blamed even if a later step undoes it, as in `3u8 - 5 + 10`.
+- Steps run from left to right, innermost first. The conversions for mixed types come just before their operator.
+- A minus sign just before a number is part of it, so `-128i8` loses nothing. Any other `-x` is shown as `0 - x`, and `~x` as an xor with all ones.
+- `/` rounds toward zero, `%` has the sign of its left side, and `>>` keeps the sign of a signed word.
+- A shift's count isn't reduced to the width, as some processors do, so `1u8 << 8` is 0. A rotation by a negative count goes the other way.
+- A shift or a rotation has the type of its left side. A bare number that's a count or the operand of a cast is taken as it is, and a longer expression there with no type of its own has the default type.
+- A division by zero or a shift by a negative count has no value, and nor have the steps that use it. The other steps, and the other evaluation, go on.
+- After `-`, the carry flag means a borrow. After a shift or a rotation, it's the last bit that left. `<<` overflows if its signed reading doesn't fit, and `/` only for the lowest signed number over -1. Casts, `%` and the bitwise operators clear both flags.
+- Binary and hexadecimal show the bit pattern in the type at the end of the row, and only the decimal has a sign.
+- A decimal number with a leading zero is refused, since C would read it as octal.
+- A width above 2^48 is refused, since no memory could hold its digits.
+- A step's heading leaves out the middle of a source that's longer than 64 characters.
+- On standard input, blank lines are skipped, a mistake doesn't stop the later lines, and the exit code is the highest of them all.
