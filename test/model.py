@@ -1,21 +1,29 @@
 #!/usr/bin/env python3
 """Compares the built program, $PROGRAM, with a plain model that uses Python's own integers.
 
-The model starts from the text that's typed. Every row, carry and flag of every step is compared,
-and so is the blame. The model works a bit at a time where it can, and finds a width by trying each
-in turn.
+The model starts from the text that's typed. Every heading, row, carry and flag of every step is
+compared, and so are the summary and the exit code. The model works a bit at a time where it can,
+and finds a width by trying each in turn.
 """
 import itertools
 import os
 import random
 import re
 import subprocess
+import sys
 from collections import namedtuple
 
 import grammar
 from grammar import Type, name
 
-Value = namedtuple("Value", "type wrapped true")  # None stands for no value.
+getattr(sys, "set_int_max_str_digits", int)(0)  # Newer Pythons limit how long a decimal may be.
+
+# Where an evaluation has no value, it has the text that says why.
+Value = namedtuple("Value", "text type wrapped true")
+Options = namedtuple("Options", "type max_shift", defaults=(Type(True, 32), 65536))
+
+# A left shift that isn't carried out.
+Far = namedtuple("Far", "number count")
 
 PLAIN = ["+", "-", "*", "/", "%", "&", "^", "|"]
 COUNTED = ["<<", ">>", "rotl", "rotr"]
@@ -39,16 +47,34 @@ def bits(n, t):
 
 
 def smallest(n, signed):
-    types = (Type(signed or n < 0, width) for width in itertools.count(1))
+    types = (Type(signed or n < 0, width) for width in itertools.count(max(n.bit_length() - 1, 1)))
     return next(t for t in types if fits(n, t))
 
 
-def exact(op, a, b, t):
-    if a is None or b is None or (op in "/%" and b == 0) or (op in ("<<", ">>") and b < 0):
-        return None
+def widened(t, n):
+    needed = smallest(n, t.signed)
+    return Type(needed.signed, max(needed.width, t.width))
+
+
+def is_gap(value):
+    return isinstance(value, str)
+
+
+def exact(op, a, b, t, step, max_shift):
+    gap = f"no value, as step {step} "
+    if is_gap(a) or is_gap(b):
+        return a if is_gap(a) else b
+    if op in "/%" and b == 0:
+        return gap + "divides by zero"
+    if op in ("<<", ">>") and b < 0:
+        return gap + "shifts by a negative count"
+    if op == "<<" and a != 0 and b > max(max_shift, t.width):
+        return Far(a, b)
     if op in ("rotl", "rotr"):
+        if not fits(a, t):
+            return gap + "rotates a number that doesn't fit its word"
         cut = (b if op == "rotl" else -b) % t.width
-        return wrap(int(bits(a, t)[cut:] + bits(a, t)[:cut], 2), t) if fits(a, t) else None
+        return wrap(int(bits(a, t)[cut:] + bits(a, t)[:cut], 2), t)
     if op in "/%":
         quotient = abs(a) // abs(b) * (-1 if (a < 0) != (b < 0) else 1)
         return quotient if op == "/" else a - quotient * b
@@ -98,131 +124,158 @@ def stated(node):
     return common(filter(None, map(stated, node.operands[:1] if node.op in COUNTED else node.operands)))
 
 
-class FarShift(Exception):
-    """The model doesn't cover --max-shift."""
+def excerpt(text):
+    return " ".join((text if len(text) <= 64 else f"{text[:32]} ... {text[-32:]}").split())
 
 
 class Model:
-    """Evaluates an expression, and keeps what each step should show."""
+    """Evaluates an expression, and keeps what each step and the summary should show."""
 
-    def __init__(self, text, default_type):
-        self.default_type, self.steps, self.blame = default_type, [], None
-        self.answer = self.evaluate(grammar.parse(text), default_type)
+    def __init__(self, text, options):
+        self.options, self.steps, self.blame = options, [], None
+        answer = self.evaluate(grammar.parse(text), options.type)
         if not self.steps:
-            self.convert(self.answer, self.answer.type)
+            self.convert(answer, answer.type, answer.text)
+        wrapped = answer.wrapped if is_gap(answer.wrapped) else f"{answer.wrapped} ({name(answer.type)})"
+        self.summary = f"Wrapped:    {wrapped}\nTrue:       {answer.true}\nFirst loss: {self.blame or 'none'}"
+        self.exit_code = 2 if is_gap(answer.wrapped) else 1 if self.blame else 0
 
     def evaluate(self, node, context):
-        t, op = stated(node) or context, node.op
+        t, op, text = stated(node) or context, node.op, excerpt(node.text)
         if op == "number":
-            value = Value(t, node.number, node.number)
-            return value if fits(node.number, t) else self.convert(value, t)
+            return self.fit(Value(text, widened(t, node.number), node.number, node.number), t)
         if op == "as":
-            return self.convert(self.apart(node.operands[0]), t)
+            return self.convert(self.apart(node.operands[0]), t, text)
         x = self.evaluate(node.operands[0], t)
         if op == "neg":
-            return self.binary("-", Value(t, 0, 0), x)
+            return self.binary("-", Value("", t, 0, 0), x, text)
         if op == "~":
-            return self.binary("^", x, Value(t, wrap(-1, t), wrap(-1, t)))
+            return self.binary("^", x, Value("", t, wrap(-1, t), wrap(-1, t)), text)
         if op in COUNTED:
-            return self.binary(op, x, self.apart(node.operands[1]))
+            return self.binary(op, x, self.apart(node.operands[1]), text)
         y = self.evaluate(node.operands[1], t)
-        return self.binary(op, *[v if v.type == t else self.convert(v, t) for v in (x, y)])
+        return self.binary(op, self.fit(x, t), self.fit(y, t), text)
 
     def apart(self, node):
         """Evaluates a count or the operand of a cast."""
-        return self.evaluate(node, smallest(node.number, False) if node.op == "number" else self.default_type)
+        return self.evaluate(node, smallest(node.number, False) if node.op == "number" else self.options.type)
 
-    def record(self, t, rows, own, true, set_flags):
-        wrapped = None if own is None else wrap(own, t)
-        shown = {"rows": [row for row in rows if row[1] is not None]}
-        if own is not None:
-            shown["rows"].append(("=", wrapped))
-            shown["flags"] = "carry %d, overflow %d" % set_flags
-        if own is not None and not fits(own, t):
-            needed = name(smallest(own, t.signed))
-            shown["lost"] = f"doesn't fit in {name(t)}, needs {needed}"
-            self.blame = self.blame or (len(self.steps) + 1, own, needed)
-            if own != true:
-                shown["rows"].append(("own", own))
-        if true is not None and true != wrapped:
-            shown["rows"].append(("true", true))
-        self.steps.append(shown)
-        return Value(t, wrapped, true)
+    def fit(self, x, t):
+        if x.type == t:
+            return x
+        return self.convert(x, t, f"{x.text}, converted to {name(t)}")._replace(text=x.text)
 
-    def convert(self, x, t):
-        return self.record(t, [("", x.wrapped)], x.wrapped, x.true, (0, 0))
+    def convert(self, x, t, text):
+        return self.record(text, t, [("", x.wrapped, x.type)], x.wrapped, x.true, (0, 0))
 
-    def binary(self, op, x, y):
-        if op == "<<" and max(y.wrapped or 0, y.true or 0) > 300:
-            raise FarShift
-        t = x.type
-        own, rows = exact(op, x.wrapped, y.wrapped, t), [("", x.wrapped), (op, y.wrapped)]
-        if op in ("+", "-") and own is not None:
+    def binary(self, op, x, y, text):
+        t, step = x.type, len(self.steps) + 1
+        own = exact(op, x.wrapped, y.wrapped, t, step, self.options.max_shift)
+        true = exact(op, x.true, y.true, t, step, self.options.max_shift)
+        if isinstance(true, Far):
+            true = f"no value, as step {step} shifts further than --max-shift"
+        rows = [("", x.wrapped, x.type), (op, y.wrapped, y.type)]
+        if op in ("+", "-") and not is_gap(own):
             carries = "".join(map(str, ripple(op, x.wrapped, y.wrapped, t)))
-            rows.insert(0, ("carry" if op == "+" else "borrow", carries))
-        set_flags = own is not None and flags(op, x.wrapped, y.wrapped, t)
-        return self.record(t, rows, own, exact(op, x.true, y.true, t), set_flags)
+            rows.insert(0, ("carry" if op == "+" else "borrow", int(carries, 2), len(carries)))
+        return self.record(text, t, rows, own, true, not is_gap(own) and flags(op, x.wrapped, y.wrapped, t))
+
+    def record(self, text, t, rows, own, true, set_flags):
+        step, rows, notes = len(self.steps) + 1, [row for row in rows if not is_gap(row[1])], []
+        wrapped, needed = own, None
+        if isinstance(own, Far):
+            needed = smallest(own.number, t.signed)
+            wrapped, needed = 0, Type(needed.signed, needed.width + own.count)
+            own = f"{own.number} * 2^{own.count}"
+        elif not is_gap(own) and not fits(own, t):
+            wrapped, needed = wrap(own, t), smallest(own, t.signed)
+
+        def show(label, value):
+            if isinstance(value, str):
+                notes.append((label, value))
+            else:
+                rows.append((label, value, widened(t, value)))
+
+        show("=", wrapped)
+        if needed and own != true:
+            show("own", own)
+        if is_gap(true) or true != wrapped:
+            show("true", true)
+        if not is_gap(wrapped):
+            notes.append(("flags", "carry %d, overflow %d" % set_flags))
+        if needed:
+            notes.append(("lost", f"doesn't fit in {name(t)}, needs {name(needed)}"))
+            size = "1 bit" if needed.width == 1 else f"{needed.width} bits"
+            self.blame = self.blame or (
+                f"step {step}: {text}\nIts result: {own}, which doesn't fit in {name(t)}\n"
+                f"It needs:   {size}{', signed' if needed.signed != t.signed else ''} ({name(needed)})"
+            )
+        self.steps.append((f"Step {step}: {text}", rows, notes))
+        return Value(text, t, wrapped, true)
 
 
 def read_step(text):
     """Reads a printed step, and checks that each row's three forms have the same value."""
-    shown, cells = {"rows": []}, {}
-    for line in text.split("\n")[1:]:
+    heading, *lines = text.split("\n")
+    cells, rows, notes = {}, [], []
+    for line in lines:
         label, rest = line[2:8].strip(), line[9:]
-        if label in ("flags", "lost"):
-            shown[label] = rest
-        elif not re.match(r"  (bits? \d|hexadecimal|decimal)", line) and "no value" not in rest:
-            cells.setdefault(label, []).extend(rest.split())
+        if label in ("flags", "lost") or "no value" in rest or "* 2^" in rest:
+            notes.append((label, rest))
+        elif re.match(r"  (bits? \d|hexadecimal|decimal)", line):
+            continue
+        else:
+            # The decimals come last, and have a line for every number in its order.
+            cells[label] = cells.pop(label, []) + rest.split()
     for label, words in cells.items():
         if label in ("carry", "borrow"):
-            shown["rows"].append((label, "".join(words)))
+            rows.append((label, int("".join(words), 2), len("".join(words))))
             continue
         *binary, hexadecimal, decimal, type_name = words
         t, n = Type(type_name[0] == "i", int(type_name[1:])), int(decimal)
         assert fits(n, t) and "".join(binary) == bits(n, t), text
-        assert int(hexadecimal, 16) == n % 2**t.width, text
-        shown["rows"].append((label, n))
-    return {**shown, "rows": dict(shown["rows"])}
+        assert hexadecimal == f"0x{n % 2**t.width:0{(t.width + 3) // 4}x}", text
+        rows.append((label, n, t))
+    return heading, rows, notes
 
 
 def check(text, model, printed):
-    answer = model.answer
     *steps, summary = printed.split("\n\n")
-    expected = [{**step, "rows": dict(step["rows"])} for step in model.steps]
-    assert [read_step(step) for step in steps] == expected, (text, expected, printed)
-    wrapped = "no value, .*" if answer.wrapped is None else rf"{answer.wrapped} \({name(answer.type)}\)"
-    true = "no value, .*" if answer.true is None else answer.true
-    blame = "none"
-    if model.blame:
-        blame = r"step %d: .*\nIts result: %d, .*\nIt needs: .* \(%s\)" % model.blame
-    pattern = f"Wrapped: +{wrapped}\nTrue: +{true}\nFirst loss: {blame}"
-    assert re.fullmatch(pattern, summary), (text, pattern, summary)
+    assert [read_step(step) for step in steps] == model.steps, (text, model.steps, printed)
+    assert summary == model.summary, (text, model.summary, summary)
 
 
-def is_near(text, default_type):
-    try:
-        Model(text, default_type)
-    except FarShift:
-        return False
-    return True
+def run(options, arguments=(), lines=""):
+    """Leaves out an option that has its default, so that the defaults are tested too."""
+    command = [os.environ["PROGRAM"]]
+    command += ["--type", name(options.type)] if options.type != Options().type else []
+    command += ["--max-shift", str(options.max_shift)] if options.max_shift != Options().max_shift else []
+    return subprocess.run([*command, *arguments], input=lines, capture_output=True, text=True)
 
 
-def compare(texts, default_type=None):
+def compare(texts, options=Options()):
     """Runs the program on a line for each text. It has to refuse just those that the model does."""
-    options = ["--type", name(default_type)] if default_type else []
-    lines = "".join(text + "\n" for text in texts)
-    run = subprocess.run([os.environ["PROGRAM"], *options], input=lines, capture_output=True, text=True)
-    reports = iter(re.findall(r"(?s)(Step 1: .*?\nFirst loss: .*?)\n\n", run.stdout))
-    refused = {int(re.match(r"anywidth: line (\d+), ", line)[1]) for line in run.stderr.splitlines()}
+    ended = run(options, lines="".join(text + "\n" for text in texts))
+    reports = iter(re.findall(r"(?s)(Step 1: .*?\nFirst loss: .*?)\n\n", ended.stdout))
+    refused = {int(re.match(r"anywidth: line (\d+), ", line)[1]) for line in ended.stderr.splitlines()}
+    worst = 0
     for line_number, text in enumerate(texts, 1):
         try:
-            model = Model(text, default_type or Type(True, 32))
+            model = Model(text, options)
         except grammar.Mistake:
             assert line_number in refused, text
+            worst = 2
             continue
         assert line_number not in refused, text
         check(text, model, next(reports))
-    assert next(reports, None) is None
+        worst = max(worst, model.exit_code)
+
+        # Only a run of its own shows an expression's exit code.
+        if line_number % 40 == 0:
+            alone = run(options, [text])
+            assert (alone.returncode, alone.stderr) == (model.exit_code, ""), (text, alone)
+            check(text, model, alone.stdout.removesuffix("\n"))
+    assert next(reports, None) is None and ended.returncode == worst
     return len(texts)
 
 
@@ -261,14 +314,22 @@ def short_texts(parts, longest, separator):
         yield from map(separator.join, itertools.product(parts, repeat=size))
 
 
+def shifts_around(limit):
+    """Shifts to each side of --max-shift and of the width, and a later step that uses them."""
+    for number, count in itertools.product(["0u8", "3u8", "-1i8"], {7, 8, 9, limit, limit + 1, 2**64}):
+        yield f"({number} << {count}) + 1"
+
+
 rng = random.Random(1)
 count = compare(list(small_words()))
 count += compare([random_tree(rng, random_types(rng), rng.randint(1, 4)) for _ in range(6000)])
-count += compare([f"7 {a} 5 {b} 3 {c} 2" for a, b, c in itertools.product(PLAIN + COUNTED, repeat=3)
-                  if is_near(f"7 {a} 5 {b} 3 {c} 2", Type(True, 32))])
+triples = itertools.product(PLAIN + COUNTED, repeat=3)
+count += compare([f"7 {a} 5 {b} 3 {c} 2" for a, b, c in triples])
 count += compare(list(short_texts(["3", "-", "~", "(", ")", "*", "as u2"], 5, " ")))
 count += compare(list(short_texts("019abox_ui", 4, "")))
-for default_type in [None, Type(False, 1), Type(True, 4), Type(False, 12), Type(True, 65)]:
+for limit in [0, 8, 20, 65536]:
+    count += compare(list(shifts_around(limit)), Options(max_shift=limit))
+for t, limit in [("i32", 300), ("u1", 0), ("i4", 5), ("u12", 16), ("i65", 100)]:
     texts = [grammar.random_text(rng, random_types(rng)) for _ in range(800)]
-    count += compare([t for t in texts if is_near(t, default_type or Type(True, 32))], default_type)
+    count += compare(texts, Options(grammar.read_type(t), limit))
 print(count, "expressions agree with the model")
