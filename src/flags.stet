@@ -1,6 +1,7 @@
 // The carries and flags that a processor would give. It sees only bits, so a sum has both flags
 // whatever its type: the carry is about the unsigned reading, and the overflow the signed one.
 import big { Integer, Nat }
+import ./bitwise { Gate }
 import ./operators { Operator }
 import ./word { Word }
 
@@ -63,5 +64,6 @@ pub fn carries(operator: Operator, left: Word, right: Word) -> Word? {
   total = if operator is :add { first.add(second) } else { first.sub(second) }
 
   // Each bit of the total is the xor of the two above it and the carry into its column.
-  word.unsigned(left.word_type.width + 1).wrap(total.bit_xor(first).bit_xor(second))
+  word.unsigned(left.word_type.width + 1)
+    .wrap(Gate.just_one.apply(Gate.just_one.apply(total, first), second))
 }

@@ -1,5 +1,6 @@
 // What each operator gives when nothing limits its result.
 import big { Integer, Nat, power }
+import ./bitwise { Gate }
 import ./exact { Exact }
 import ./word { Width, WordType }
 
@@ -47,9 +48,9 @@ pub fn Operator.apply(self, word_type: WordType, left: Integer, right: Integer) 
     :shift_right => Exact { factor: shift_right(left, shift_count(right)) }
     :rotate_left => Exact { factor: rotate_left(word_type, left, right) }
     :rotate_right => Exact { factor: rotate_left(word_type, left, right.neg()) }
-    :bit_and => Exact { factor: left.bit_and(right) }
-    :bit_xor => Exact { factor: left.bit_xor(right) }
-    :bit_or => Exact { factor: left.bit_or(right) }
+    :bit_and => Exact { factor: Gate.both.apply(left, right) }
+    :bit_xor => Exact { factor: Gate.just_one.apply(left, right) }
+    :bit_or => Exact { factor: Gate.either.apply(left, right) }
   }
 }
 

@@ -1,0 +1,88 @@
+// And, or and xor on numbers of any size. The big library has these too, but proves nothing about
+// their results.
+part proofs/bitwise
+
+import big { Integer, Nat, limbs_value, place_value, power }
+
+pub type Gate = both | either | just_one
+
+// Bit `place` of a number, as 0 or 1. A negative number has endless ones at the top.
+pub spec fn bit(number: Int, place: Int) -> Int {
+  claim 0 <= result <= 1
+  decreases place
+
+  if place <= 0 { number.floor_mod(2) } else { bit(number.floor_div(2), place - 1) }
+}
+
+// The gate's truth table.
+pub spec fn Gate.output(self, a: Int, b: Int) -> Int {
+  match self {
+    :both => if a == 1 and b == 1 { 1 } else { 0 }
+    :either => if a == 1 or b == 1 { 1 } else { 0 }
+    :just_one => if a != b { 1 } else { 0 }
+  }
+}
+
+// The number that the gate makes of two others, a bit at a time.
+pub spec fn Gate.combined(self, a: Int, b: Int) -> Int {
+  decreases (if a < 0 { -1 - a } else { a }) + (if b < 0 { -1 - b } else { b })
+
+  lowest = @output(a.floor_mod(2), b.floor_mod(2))
+  if -1 <= a <= 0 and -1 <= b <= 0 { return -lowest }
+  lowest + 2 * @combined(a.floor_div(2), b.floor_div(2))
+}
+
+// Each bit of the result depends only on the two bits in its own column.
+pub proof fn Gate.acts_on_each_bit(self, a: Int, b: Int, place: Int) {
+  claim bit(@combined(a, b), place) == @output(bit(a, place), bit(b, place))
+  decreases place
+
+  if place > 0 { @acts_on_each_bit(a.floor_div(2), b.floor_div(2), place - 1) }
+}
+
+pub fn Gate.apply(self, left: Integer, right: Integer) -> Integer {
+  claim result.value() == @combined(left.value(), right.value())
+
+  size = max(left.magnitude.limbs.size, right.magnitude.limbs.size)
+  (first, second) = (twos_complement(left, size), twos_complement(right, size))
+  limbs = List.filled_by(size, i => @on_limbs(first[i], second[i]))
+  proof @acts_on_each_limb(first, sign_of(left), second, sign_of(right), limbs)
+
+  // Above its limbs, each number has only copies of its sign bit.
+  is_negative = @on_limbs(u64(left.negative), u64(right.negative)) == 1
+  low = Nat.from_limbs(limbs).to_integer()
+  if is_negative { low.sub(place_above(size)) } else { low }
+}
+
+fn Gate.on_limbs(self, a: u64, b: u64) -> u64 {
+  match self {
+    :both => a & b
+    :either => a | b
+    :just_one => a ^ b
+  }
+}
+
+// The lowest `size` limbs of the number in two's complement.
+fn twos_complement(number: Integer, size: Size) -> List<u64> {
+  require size >= number.magnitude.limbs.size
+  claim result.size == size
+  claim number.value() == limbs_value(result) + place_value(2 * size) * sign_of(number)
+
+  proof big.value_upper_bound(number.magnitude.limbs)
+  proof big.limb_place_value(number.magnitude.limbs.size)
+  proof big.limb_place_value(size)
+  proof big.power_of_two_is_monotonic(64 * number.magnitude.limbs.size, 64 * size)
+  if not number.negative { return number.magnitude.low_limbs(size) }
+  pattern = number.add(place_above(size))
+  prove not number.magnitude.is_zero()
+  prove 0 <= pattern.value() < place_value(2 * size)
+  prove pattern.magnitude.value() % pow256(8 * size) == pattern.value()
+  pattern.magnitude.low_limbs(size)
+}
+
+fn place_above(limb_count: Size) -> Integer {
+  claim result.value() == place_value(2 * limb_count)
+
+  proof big.limb_place_value(limb_count)
+  Integer.from_int(1).shl(64 * limb_count)
+}

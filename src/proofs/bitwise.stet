@@ -1,0 +1,56 @@
+// Why a gate can be applied to 64 bits at a time.
+part of bitwise
+
+// What's left of a number above all of its limbs.
+spec fn sign_of(number: Integer) -> Int {
+  if number.negative { -1 } else { 0 }
+}
+
+proof fn Gate.acts_on_each_limb(self, a: [u64], above_a: Int, b: [u64], above_b: Int, out: [u64]) {
+  require a.size == out.size, b.size == out.size
+  require every i in 0..out.size { out[i] == @on_limbs(a[i], b[i]) }
+
+  spec place = place_value(2 * out.size)
+  claim @combined(limbs_value(a) + place * above_a, limbs_value(b) + place * above_b)
+    == limbs_value(out) + place * @combined(above_a, above_b)
+
+  decreases out.size
+
+  if out.size > 0 {
+    @acts_on_each_limb(a[1..], above_a, b[1..], above_b, out[1..])
+    below = place_value(2 * (out.size - 1))
+    prove place == 0x1_0000_0000 * 0x1_0000_0000 * below
+    big.power_of_two_is_shift(64)
+    @acts_on_low_bits(
+      a[0],
+      limbs_value(a[1..]) + below * above_a,
+      b[0],
+      limbs_value(b[1..]) + below * above_b,
+      64,
+    )
+  }
+}
+
+proof fn Gate.acts_on_low_bits(self, a: u64, above_a: Int, b: u64, above_b: Int, count: Int) {
+  require count >= 0, a < power(2, count), b < power(2, count)
+  claim @combined(a + power(2, count) * above_a, b + power(2, count) * above_b)
+    == @on_limbs(a, b) + power(2, count) * @combined(above_a, above_b)
+  decreases count
+
+  if count > 0 {
+    half = power(2, count - 1)
+    @acts_on_low_bits(a / 2, above_a, b / 2, above_b, count - 1)
+    @acts_on_lowest_bit(a % 2, a / 2 + half * above_a, b % 2, b / 2 + half * above_b)
+    @splits_a_limb(a, b)
+  }
+}
+
+proof fn Gate.acts_on_lowest_bit(self, a: Int, above_a: Int, b: Int, above_b: Int) {
+  require 0 <= a <= 1, 0 <= b <= 1
+  claim @combined(a + 2 * above_a, b + 2 * above_b)
+    == @output(a, b) + 2 * @combined(above_a, above_b)
+}
+
+proof fn Gate.splits_a_limb(self, a: u64, b: u64) {
+  claim @on_limbs(a, b) == @output(a % 2, b % 2) + 2 * @on_limbs(a / 2, b / 2)
+}
