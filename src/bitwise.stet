@@ -14,6 +14,32 @@ pub spec fn bit(number: Int, place: Int) -> Int {
   if place <= 0 { number.floor_mod(2) } else { bit(number.floor_div(2), place - 1) }
 }
 
+// The bits of `low`, with those of `high` above them.
+pub proof fn bit_of_joined(low: Int, low_width: Int, high: Int, place: Int) {
+  require low_width >= 0, 0 <= low < power(2, low_width), place >= 0
+  claim bit(low + power(2, low_width) * high, place)
+    == if place < low_width { bit(low, place) } else { bit(high, place - low_width) }
+  decreases low_width
+
+  if low_width > 0 {
+    prove (low + power(2, low_width) * high).floor_div(2)
+      == low / 2 + power(2, low_width - 1) * high
+    prove (low + power(2, low_width) * high).floor_mod(2) == low % 2
+    if place > 0 { bit_of_joined(low / 2, low_width - 1, high, place - 1) }
+  }
+}
+
+// Reducing a number to a width keeps the bits within that width.
+pub proof fn low_bit_is_kept(a: Int, b: Int, width: Int, place: Int) {
+  require big.is_congruent(a, b, power(2, width)), 0 <= place < width
+  claim bit(a, place) == bit(b, place)
+
+  modulus = power(2, width)
+  prove a.floor_mod(modulus) == b.floor_mod(modulus)
+  bit_of_joined(a.floor_mod(modulus), width, a.floor_div(modulus), place)
+  bit_of_joined(b.floor_mod(modulus), width, b.floor_div(modulus), place)
+}
+
 // The gate's truth table.
 pub spec fn Gate.output(self, a: Int, b: Int) -> Int {
   match self {

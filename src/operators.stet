@@ -1,6 +1,6 @@
 // What each operator gives when nothing limits its result.
 import big { Integer, Nat, power }
-import ./bitwise { Gate }
+import ./bitwise { Gate, bit }
 import ./exact { Exact }
 import ./word { Width, WordType }
 
@@ -29,13 +29,75 @@ pub table Undefined | reason: Str {
   too_far           | "shifts further than --max-shift"
 }
 
+// Why the operator has no result for these operands, if it has none.
+pub spec fn Operator.obstacle(self, word_type: WordType, a: Int, b: Int) -> Undefined? {
+  match self {
+    :divide | :remainder if b == 0 => :division_by_zero
+    :shift_left | :shift_right if b < 0 => :negative_shift
+    :rotate_left | :rotate_right if not word_type.holds(a) => :too_wide
+    else => none
+  }
+}
+
+// The operator's result in plain arithmetic. It means nothing if there's an obstacle.
+pub spec fn Operator.plain_value(self, word_type: WordType, a: Int, b: Int) -> Int {
+  match self {
+    :add => a + b
+    :subtract => a - b
+    :multiply => a * b
+    :divide => if b == 0 { 0 } else { a / b }
+    :remainder => if b == 0 { 0 } else { a % b }
+    :shift_left => a * power(2, b)
+    :shift_right => a.floor_div(power(2, b))
+    :rotate_left => rotated(word_type, a, b)
+    :rotate_right => rotated(word_type, a, -b)
+    :bit_and => Gate.both.combined(a, b)
+    :bit_xor => Gate.just_one.combined(a, b)
+    :bit_or => Gate.either.combined(a, b)
+  }
+}
+
+// The word rotated to the left.
+pub spec fn rotated(word_type: WordType, number: Int, count: Int) -> Int {
+  pattern = number.floor_mod(power(2, word_type.width))
+  places = count.floor_mod(word_type.width)
+  word_type.reduced(
+    pattern * power(2, places) + pattern.floor_div(power(2, word_type.width - places))
+  )
+}
+
+// A rotation moves each bit up by the count, and around the top of the word.
+pub proof fn rotation_moves_each_bit(word_type: WordType, number: Int, count: Int, place: Int) {
+  require 0 <= place < word_type.width
+  claim bit(rotated(word_type, number, count), place)
+    == bit(number, (place - count).floor_mod(word_type.width))
+
+  width = word_type.width
+  pattern = number.floor_mod(power(2, width))
+  places = count.floor_mod(width)
+  from = if place < places { place - places + width } else { place - places }
+  prove from == (place - count).floor_mod(width)
+  (top, rest) =
+    (pattern.floor_div(power(2, width - places)), pattern.floor_mod(power(2, width - places)))
+  big.exponents_add(2, places, width - places)
+  prove 0 <= top < power(2, places)
+  bitwise.bit_of_joined(top, places, pattern, place)
+  bitwise.bit_of_joined(rest, width - places, top, from)
+  bitwise.low_bit_is_kept(pattern, number, width, from)
+  bitwise.low_bit_is_kept(
+    rotated(word_type, number, count),
+    top + power(2, places) * pattern,
+    width,
+    place,
+  )
+}
+
 // Only a rotation looks at `word_type`, since it needs a word to go around.
 pub fn Operator.apply(self, word_type: WordType, left: Integer, right: Integer) -> Exact {
-  claim if self is :add { succeeds and result.value() == left.value() + right.value() }
-  claim if self is :subtract { succeeds and result.value() == left.value() - right.value() }
-  claim if self is :multiply { succeeds and result.value() == left.value() * right.value() }
-  claim if self is :shift_left and right.value() >= 0 {
-    succeeds and result.value() == left.value() * power(2, right.value())
+  spec obstacle = @obstacle(word_type, left.value(), right.value())
+  claim if obstacle is some(cause) { fails found and found == cause } else { succeeds }
+  claim if succeeds {
+    result.value() == @plain_value(word_type, left.value(), right.value())
   }
 
   match self {
@@ -55,6 +117,10 @@ pub fn Operator.apply(self, word_type: WordType, left: Integer, right: Integer) 
 }
 
 fn divide(left: Integer, right: Integer) -> big.Division {
+  claim fails == (right.value() == 0)
+  claim if succeeds { result.quotient.value() == left.value() / right.value() }
+  claim if succeeds { result.remainder.value() == left.value() % right.value() }
+
   left.div_rem_truncated(right) else fail Undefined.division_by_zero
 }
 
@@ -65,22 +131,32 @@ fn shift_count(count: Integer) -> Nat {
 
 // Rounds down, so a negative number ends up at -1.
 pub fn shift_right(number: Integer, count: Nat) -> Integer {
+  claim result.value() == number.value().floor_div(power(2, count.value()))
+
   length = number.magnitude.bit_length()
   if count.to_u64() is some(places) and places < u64(length) { return number.shr(Int(places)) }
   Integer.from_int(if number.negative { -1 } else { 0 })
 }
 
 fn rotate_left(word_type: WordType, number: Integer, count: Integer) -> Integer {
-  rotated = word_type.wrap(number)
-  if rotated.number != number { fail Undefined.too_wide }
+  claim succeeds == word_type.holds(number.value())
+  claim if succeeds {
+    result.value() == rotated(word_type, number.value(), count.value())
+  }
 
-  bits = rotated.bits().to_integer()
+  before = word_type.wrap(number)
+  proof number.equals_by_value(before.number)
+  if before.number != number { fail Undefined.too_wide }
+
+  bits = before.bits().to_integer()
   places = places_around(word_type.width, count)
   word_type.wrap(bits.shl(places).add(bits.shr(word_type.width - places))).number
 }
 
 // Whole turns around a word change nothing, and a negative count goes the other way.
 fn places_around(width: Width, count: Integer) -> Size {
+  claim result == count.value().floor_mod(width)
+
   turns = count.div_rem_floor(Integer.from_int(width)) else panic("a width isn't zero")
   turns.remainder.to_int() else panic("a remainder is below the width")
 }

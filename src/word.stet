@@ -33,6 +33,14 @@ pub proof fn fits_wider(number: Int, is_signed: Bool, width: Int, wider: Int) {
 
 pub spec fn WordType.holds(self, number: Int) -> Bool { fits(number, @is_signed, @width) }
 
+// The one number of this type that differs from `number` by a multiple of 2^width.
+pub spec fn WordType.reduced(self, number: Int) -> Int {
+  claim @holds(result) and big.is_congruent(result, number, power(2, @width))
+
+  pattern = number.floor_mod(power(2, @width))
+  if @holds(pattern) { pattern } else { pattern - power(2, @width) }
+}
+
 // A number that fits its type.
 pub type Word { pub readonly word_type: WordType, pub readonly number: Integer }
   claim @word_type.holds(@number.value())
@@ -53,6 +61,7 @@ fn WordType.lowest(self) -> Integer {
 pub fn WordType.wrap(self, number: Integer) -> Word {
   claim result.word_type == self
   claim result.is_reduction_of(number.value())
+  claim result.number.value() == @reduced(number.value())
 
   // Wrapping changes a number only if it doesn't fit.
   claim (result.number.value() == number.value()) == @holds(number.value())
@@ -67,7 +76,11 @@ pub fn Word.read_as(self, is_signed: Bool) -> Word {
 }
 
 // The word's bit pattern.
-pub fn Word.bits(self) -> Nat { @read_as(is_signed: false).number.magnitude }
+pub fn Word.bits(self) -> Nat {
+  claim result.value() == @number.value().floor_mod(power(2, @word_type.width))
+
+  @read_as(is_signed: false).number.magnitude
+}
 
 // The fewest bits that hold a number. Zero takes one.
 pub fn smallest_width(number: Integer, is_signed: Bool) -> Int {
