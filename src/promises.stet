@@ -39,77 +39,115 @@ pub spec fn is_ring_operation(instruction: Instruction, width: Int) -> Bool {
     and instruction.action is :convert(_) | :apply(:add | :subtract | :multiply, _, _)
 }
 
-// Whether the step has the instruction's type, and both of its results are plain arithmetic's.
-pub spec fn Step.carries_out(self, instruction: Instruction, earlier: [Step]) -> Bool {
-  if @wrapped is :known(outcome) and outcome.word.word_type != instruction.word_type {
-    return false
+// Whether the step has the instruction's type, and both of its results are plain arithmetic's. If
+// one has no value, it has to name the step where the trouble began, and the right cause.
+pub spec fn Step.carries_out(
+  self,
+  instruction: Instruction,
+  earlier: [Step],
+  max_shift: Size,
+) -> Bool {
+  own_result = plain_result(instruction, earlier, :wrapped)
+  is_own_result_right = match @wrapped {
+    :known(outcome) => outcome.word.word_type == instruction.word_type
+      and own_result == :number(outcome.exact.value())
+    :missing(gap) => own_result == :missing(gap.step, gap.cause)
   }
 
-  @has_right_own_result(instruction.action, earlier)
-    and @has_right_true_value(instruction.action, earlier)
+  is_own_result_right
+    and @value(:unlimited(max_shift)) == plain_result(instruction, earlier, :unlimited(max_shift))
 }
 
-spec fn Step.has_right_own_result(self, action: Action, earlier: [Step]) -> Bool {
-  expected = plain_result(action, earlier, :wrapped) else return true
-  @wrapped is :known(outcome) and outcome.exact.value() == expected
-}
+pub type Evaluation = wrapped | unlimited(max_shift: Size)
 
-spec fn Step.has_right_true_value(self, action: Action, earlier: [Step]) -> Bool {
-  expected = plain_result(action, earlier, :unlimited) else return true
-  match @unlimited {
-    :known(number) => number.value() == expected
-    :missing(gap) => gap.cause is :too_far and action is :apply(:shift_left, _, _)
+// A value as a claim sees it.
+pub spec type Plain = number(Int) | missing(step: Int, cause: Undefined)
+
+pub spec fn Step.value(self, evaluation: Evaluation) -> Plain {
+  if evaluation is :wrapped {
+    match @wrapped {
+      :known(outcome) => :number(outcome.word.number.value())
+      :missing(gap) => :missing(gap.step, gap.cause)
+    }
+  } else {
+    match @unlimited {
+      :known(number) => :number(number.value())
+      :missing(gap) => :missing(gap.step, gap.cause)
+    }
   }
 }
 
-type Evaluation = wrapped | unlimited
+pub spec fn operand_value(operand: Operand, earlier: [Step], evaluation: Evaluation) -> Plain {
+  match operand {
+    :constant(constant) => :number(constant.number.value())
 
-// The result of a sum, a difference, a product, a left shift or a cast whose operands have values.
-// It's none for anything else.
-spec fn plain_result(action: Action, earlier: [Step], evaluation: Evaluation) -> Int? {
-  match action {
+    // The evaluator panics if an index is too high.
+    :result_of(index) => if index < earlier.size {
+      earlier[index].value(evaluation)
+    } else {
+      :number(0)
+    }
+  }
+}
+
+// An instruction's result before it's wrapped. An operand with no value passes its gap on.
+pub spec fn plain_result(
+  instruction: Instruction,
+  earlier: [Step],
+  evaluation: Evaluation,
+) -> Plain {
+  match instruction.action {
     :convert(operand) => operand_value(operand, earlier, evaluation)
     :apply(operator, left, right) => {
-      a = try operand_value(left, earlier, evaluation)
-      b = try operand_value(right, earlier, evaluation)
-      match operator {
-        :add => a + b
-        :subtract => a - b
-        :multiply => a * b
-        :shift_left if b >= 0 => a * big.power(2, b)
-        else => none
+      first = operand_value(left, earlier, evaluation)
+      second = operand_value(right, earlier, evaluation)
+      :number(a) = first else return first
+      :number(b) = second else return second
+      match evaluation.obstacle(operator, instruction.word_type, a, b) {
+        some(cause) => :missing(earlier.size, cause)
+        none => :number(operator.plain_value(instruction.word_type, a, b))
       }
     }
   }
 }
 
-spec fn operand_value(operand: Operand, earlier: [Step], evaluation: Evaluation) -> Int? {
-  match operand {
-    :constant(constant) => constant.number.value()
-    :result_of(index) => match (try earlier.get(index), evaluation) {
-      (Step { wrapped: :known(outcome), .. }, :wrapped) => outcome.word.number.value()
-      (Step { unlimited: :known(number), .. }, :unlimited) => number.value()
-      else => none
-    }
-  }
+// Only a true value is ever left out for being too far away.
+pub spec fn Evaluation.obstacle(
+  self,
+  operator: Operator,
+  word_type: WordType,
+  a: Int,
+  b: Int,
+) -> Undefined? {
+  is_too_far = self is :unlimited(max_shift)
+    and operator is :shift_left
+    and a != 0
+    and b > max_shift
+    and b > word_type.width
+  if is_too_far { :too_far } else { operator.obstacle(word_type, a, b) }
 }
 
 // A ring operation on operands whose low bits are true gives a word whose low bits are true.
-proof fn low_bits_stay_true(instruction: Instruction, earlier: [Step], answer: Word) {
+proof fn low_bits_stay_true(
+  instruction: Instruction,
+  earlier: [Step],
+  max_shift: Size,
+  answer: Word,
+) {
   claim if is_ring_operation(instruction, answer.word_type.width)
       and every step in earlier { step.is_reduced_to(answer.word_type.width) }
-      and plain_result(instruction.action, earlier, :wrapped) is some(own_result)
-      and plain_result(instruction.action, earlier, :unlimited) is some(truth)
+      and plain_result(instruction, earlier, :wrapped) is :number(own_result)
+      and plain_result(instruction, earlier, :unlimited(max_shift)) is :number(truth)
       and answer.is_reduction_of(own_result) {
     answer.is_reduction_of(truth)
   }
 
   modulus = big.power(2, answer.word_type.width)
   if instruction.action is :apply(_, left, right)
-      and operand_value(left, earlier, :wrapped) is some(a)
-      and operand_value(left, earlier, :unlimited) is some(true_a)
-      and operand_value(right, earlier, :wrapped) is some(b)
-      and operand_value(right, earlier, :unlimited) is some(true_b)
+      and operand_value(left, earlier, :wrapped) is :number(a)
+      and operand_value(left, earlier, :unlimited(max_shift)) is :number(true_a)
+      and operand_value(right, earlier, :wrapped) is :number(b)
+      and operand_value(right, earlier, :unlimited(max_shift)) is :number(true_b)
       and big.is_congruent(a, true_a, modulus)
       and big.is_congruent(b, true_b, modulus) {
     reduction_is_kept(a, true_a, b, true_b, modulus)

@@ -34,7 +34,10 @@ pub data Step { wrapped: Wrapped, unlimited: Unlimited }
 // both `max_shift` and the width.
 pub fn evaluate(instructions: [Instruction], max_shift: Size) -> List<Step> {
   claim result.size == instructions.size
-  claim every i in 0..result.size { result[i].carries_out(instructions[i], result[..i]) }
+  claim every i in 0..result.size {
+    result[i].carries_out(instructions[i], result[..i], max_shift)
+  }
+
   claim departs_at_first_loss(result)
 
   // However often sums, differences and products of one width wrap, their low bits stay true.
@@ -56,7 +59,7 @@ pub fn evaluate(instructions: [Instruction], max_shift: Size) -> List<Step> {
 }
 
 fn perform(instruction: Instruction, earlier: [Step], max_shift: Size) -> Step {
-  claim result.carries_out(instruction, earlier)
+  claim result.carries_out(instruction, earlier, max_shift)
   claim if every step in earlier { step.agrees() } { result.agrees() != result.is_loss() }
   claim if is_ring_operation(instruction, instruction.word_type.width)
       and every step in earlier { step.is_reduced_to(instruction.word_type.width) } {
@@ -70,7 +73,7 @@ fn perform(instruction: Instruction, earlier: [Step], max_shift: Size) -> Step {
 
   proof if wrapped is :known(outcome) {
     outcome.exact.is_near_if_held(instruction.word_type)
-    low_bits_stay_true(instruction, earlier, outcome.word)
+    low_bits_stay_true(instruction, earlier, max_shift, outcome.word)
     if unlimited is :known(number) { number.equals_by_value(outcome.word.number) }
   }
 
