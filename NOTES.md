@@ -1,6 +1,7 @@
 # Notes
 
 ## Open questions
+- **Which is "the true one" that a wrapped sum equals?** Here it's the exact sum of the step's wrapped operands. It can't always be the value without limits: `(200u8 + 100) / 2 + 1` wraps to 23, and its true value is 151. It's that value too whenever both operands are still true in the sum's width.
 - **Does "the smallest width" keep the step's sign?** Here it does, so `100i8 + 100` needs i9, although u8 would hold 200. A negative result is the exception, since no unsigned width holds it: `3u8 - 5` needs i2.
 - **What are `~` and a rotation without limits?** Both only mean something in a word. Here `~` flips the bits of the stated width, so a mask is never blamed, and a rotation of a true value that doesn't fit its word has no true value.
 - **Does "without limits" cover a shift by billions?** `1u32 << 0xffff_ffff` has a true value of over a billion digits. The spec gives no limit, so nothing is refused, but that value is only worked out if the user raises `--max-shift`.

@@ -66,6 +66,27 @@ pub proof fn Gate.acts_on_each_bit(self, a: Int, b: Int, place: Int) {
   if place > 0 { @acts_on_each_bit(a.floor_div(2), b.floor_div(2), place - 1) }
 }
 
+// The low bits of the result depend only on the low bits of the operands.
+pub proof fn Gate.keeps_low_bits(self, a: Int, other_a: Int, b: Int, other_b: Int, width: Int) {
+  require big.is_congruent(a, other_a, power(2, width)),
+    big.is_congruent(b, other_b, power(2, width))
+  claim big.is_congruent(@combined(a, b), @combined(other_a, other_b), power(2, width))
+  decreases width
+
+  if width > 0 {
+    halves_are_congruent(a, other_a, power(2, width - 1))
+    halves_are_congruent(b, other_b, power(2, width - 1))
+    @keeps_low_bits(
+      a.floor_div(2),
+      other_a.floor_div(2),
+      b.floor_div(2),
+      other_b.floor_div(2),
+      width - 1,
+    )
+    halves_are_congruent(@combined(a, b), @combined(other_a, other_b), power(2, width - 1))
+  }
+}
+
 pub fn Gate.apply(self, left: Integer, right: Integer) -> Integer {
   claim result.value() == @combined(left.value(), right.value())
 

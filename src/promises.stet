@@ -1,4 +1,4 @@
-// The terms that the claims about a trace are written in, and their lemmas. None of this is run.
+// The terms that the claims about a trace are written in. None of this is run.
 part of trace
 
 // Whether the step's own result didn't fit its type.
@@ -19,6 +19,45 @@ pub spec fn departs_at_first_loss(steps: [Step]) -> Bool {
   every i in 0..steps.size {
     if every j in 0..i { not steps[j].is_loss() } { steps[i].agrees() != steps[i].is_loss() }
   }
+}
+
+// Whether the step has true low bits, as far up its word as its operands do. Nothing else in the
+// expression matters, and the operands may have any types.
+pub spec fn Step.keeps_low_bits(self, instruction: Instruction, earlier: [Step]) -> Bool {
+  every width in 1..=instruction.word_type.width {
+    if reads_true_bits(instruction.action, earlier, width) { @has_true_bits(width) }
+  }
+}
+
+// Whether all the bits that the lowest `width` of the result depend on are true.
+pub spec fn reads_true_bits(action: Action, earlier: [Step], width: Int) -> Bool {
+  match action {
+    :convert(operand) => has_true_bits(operand, earlier, width)
+    :apply(operator, left, right) => match operator {
+      :add | :subtract | :multiply | :bit_and | :bit_xor | :bit_or =>
+        has_true_bits(left, earlier, width) and has_true_bits(right, earlier, width)
+      :shift_left => has_true_bits(left, earlier, width) and is_true(right, earlier)
+      :divide | :remainder | :shift_right | :rotate_left | :rotate_right =>
+        is_true(left, earlier) and is_true(right, earlier)
+    }
+  }
+}
+
+// Whether the wrapped value has the lowest `width` bits of the true one, if there is a true one.
+pub spec fn Step.has_true_bits(self, width: Int) -> Bool {
+  :known(number) = @unlimited else return true
+  @wrapped is :known(outcome)
+    and big.is_congruent(outcome.word.number.value(), number.value(), big.power(2, width))
+}
+
+pub spec fn has_true_bits(operand: Operand, earlier: [Step], width: Int) -> Bool {
+  :result_of(index) = operand else return true
+  index < earlier.size and earlier[index].has_true_bits(width)
+}
+
+pub spec fn is_true(operand: Operand, earlier: [Step]) -> Bool {
+  :result_of(index) = operand else return true
+  index < earlier.size and earlier[index].agrees()
 }
 
 // Whether the wrapped value is the true one reduced to this width.
@@ -125,39 +164,4 @@ pub spec fn Evaluation.obstacle(
     and b > max_shift
     and b > word_type.width
   if is_too_far { :too_far } else { operator.obstacle(word_type, a, b) }
-}
-
-// A ring operation on operands whose low bits are true gives a word whose low bits are true.
-proof fn low_bits_stay_true(
-  instruction: Instruction,
-  earlier: [Step],
-  max_shift: Size,
-  answer: Word,
-) {
-  claim if is_ring_operation(instruction, answer.word_type.width)
-      and every step in earlier { step.is_reduced_to(answer.word_type.width) }
-      and plain_result(instruction, earlier, :wrapped) is :number(own_result)
-      and plain_result(instruction, earlier, :unlimited(max_shift)) is :number(truth)
-      and answer.is_reduction_of(own_result) {
-    answer.is_reduction_of(truth)
-  }
-
-  modulus = big.power(2, answer.word_type.width)
-  if instruction.action is :apply(_, left, right)
-      and operand_value(left, earlier, :wrapped) is :number(a)
-      and operand_value(left, earlier, :unlimited(max_shift)) is :number(true_a)
-      and operand_value(right, earlier, :wrapped) is :number(b)
-      and operand_value(right, earlier, :unlimited(max_shift)) is :number(true_b)
-      and big.is_congruent(a, true_a, modulus)
-      and big.is_congruent(b, true_b, modulus) {
-    reduction_is_kept(a, true_a, b, true_b, modulus)
-  }
-}
-
-// Reducing the operands first makes no difference to the low bits of a sum, difference or product.
-proof fn reduction_is_kept(a: Int, true_a: Int, b: Int, true_b: Int, modulus: Int) {
-  require big.is_congruent(a, true_a, modulus), big.is_congruent(b, true_b, modulus)
-  claim big.is_congruent(a + b, true_a + true_b, modulus)
-  claim big.is_congruent(a - b, true_a - true_b, modulus)
-  claim big.is_congruent(a * b, true_a * true_b, modulus)
 }

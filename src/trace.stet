@@ -1,7 +1,8 @@
 // Evaluates a program twice over, in its stated widths and without limits.
-part promises
+part promises, proofs/trace
 
 import big { Integer }
+import ./bitwise { Gate }
 import ./exact { Exact, NeededType }
 import ./operators { Operator, Undefined }
 import ./program { Action, Instruction, Operand }
@@ -38,6 +39,7 @@ pub fn evaluate(instructions: [Instruction], max_shift: Size) -> List<Step> {
     result[i].carries_out(instructions[i], result[..i], max_shift)
   }
 
+  claim every i in 0..result.size { result[i].keeps_low_bits(instructions[i], result[..i]) }
   claim departs_at_first_loss(result)
 
   // However often sums, differences and products of one width wrap, their low bits stay true.
@@ -60,6 +62,7 @@ pub fn evaluate(instructions: [Instruction], max_shift: Size) -> List<Step> {
 
 fn perform(instruction: Instruction, earlier: [Step], max_shift: Size) -> Step {
   claim result.carries_out(instruction, earlier, max_shift)
+  claim result.keeps_low_bits(instruction, earlier)
   claim if every step in earlier { step.agrees() } { result.agrees() != result.is_loss() }
   claim if is_ring_operation(instruction, instruction.word_type.width)
       and every step in earlier { step.is_reduced_to(instruction.word_type.width) } {
@@ -73,11 +76,18 @@ fn perform(instruction: Instruction, earlier: [Step], max_shift: Size) -> Step {
 
   proof if wrapped is :known(outcome) {
     outcome.exact.is_near_if_held(instruction.word_type)
-    low_bits_stay_true(instruction, earlier, max_shift, outcome.word)
     if unlimited is :known(number) { number.equals_by_value(outcome.word.number) }
   }
 
-  Step { wrapped, unlimited }
+  step = Step { wrapped, unlimited }
+  prove step.carries_out(instruction, earlier, max_shift)
+  prove every width in 1..=instruction.word_type.width {
+    if reads_true_bits(instruction.action, earlier, width) { step.has_true_bits(width) }
+  } by {
+    low_bits_stay_true(step, instruction, earlier, max_shift, width)
+  }
+
+  step
 }
 
 fn in_stated_width(instruction: Instruction, earlier: [Step]) -> Outcome {

@@ -59,3 +59,16 @@ test "a far shift loses only its true value" {
   expect values(steps) == ["0 too_far@0"]
   expect first_loss(steps) == 0
 }
+
+test "low bits stay true after a loss, until a step looks above them" {
+  steps = run([
+    :apply(:add, byte(200), byte(100)),
+    :apply(:shift_left, :result_of(0), byte(1)),
+    :apply(:add, :result_of(1), byte(1)),
+    :apply(:shift_right, :result_of(0), byte(1)),
+    :apply(:add, :result_of(3), byte(1)),
+  ])
+
+  // 601 reduces to 89, but 151 doesn't reduce to 23.
+  expect values(steps) == ["44 300", "88 600", "89 601", "22 150", "23 151"]
+}

@@ -54,3 +54,10 @@ proof fn Gate.acts_on_lowest_bit(self, a: Int, above_a: Int, b: Int, above_b: In
 proof fn Gate.splits_a_limb(self, a: u64, b: u64) {
   claim @on_limbs(a, b) == @output(a % 2, b % 2) + 2 * @on_limbs(a / 2, b / 2)
 }
+
+proof fn halves_are_congruent(a: Int, b: Int, modulus: Int) {
+  require modulus > 0
+  claim big.is_congruent(a, b, 2 * modulus)
+    == (a.floor_mod(2) == b.floor_mod(2)
+      and big.is_congruent(a.floor_div(2), b.floor_div(2), modulus))
+}
