@@ -1,7 +1,9 @@
 // The carries and flags that a processor would give. It sees only bits, so a sum has both flags
 // whatever its type: the carry is about the unsigned reading, and the overflow the signed one.
-import big { Integer, Nat }
-import ./bitwise { Gate }
+part proofs/flags
+
+import big { Integer, Nat, power }
+import ./bitwise { Gate, bit }
 import ./operators { Operator }
 import ./word { Word }
 
@@ -56,14 +58,63 @@ fn last_out_right(shifted: Word, count: Nat) -> Bool {
   operators.shift_right(shifted.number, earlier_places).magnitude.is_odd()
 }
 
+// What one column of a sum carries to the next, or one column of a difference borrows from it.
+pub spec fn carry_out(subtracts: Bool, a: Int, b: Int, carry_in: Int) -> Int {
+  if subtracts { Int(a - b - carry_in < 0) } else { Int(a + b + carry_in > 1) }
+}
+
+// The carry into a column, worked out from the lowest one up, as a ripple adder does.
+pub spec fn carry_into(column: Int, subtracts: Bool, a: Int, b: Int) -> Int {
+  claim 0 <= result <= 1
+  decreases column
+
+  if column <= 0 { return 0 }
+  below = column - 1
+  carry_out(subtracts, bit(a, below), bit(b, below), carry_into(below, subtracts, a, b))
+}
+
+// Whether the word has a bit for the carry into each column, and one for the carry out of the top.
+pub spec fn are_carries(shown: Word, subtracts: Bool, left: Word, right: Word) -> Bool {
+  shown.word_type.width == left.word_type.width + 1 and every column in 0..shown.word_type.width {
+    bit(shown.number.value(), column)
+      == carry_into(column, subtracts, left.number.value(), right.number.value())
+  }
+}
+
 // The carry into each column of a sum, or the borrow from each column of a difference. It has one
 // more bit than the operands, and that bit is the carry flag. Other operators have none.
 pub fn carries(operator: Operator, left: Word, right: Word) -> Word? {
+  claim (result is not none) == (operator is :add | :subtract)
+  claim if result is some(row) and right.word_type == left.word_type {
+    are_carries(row, operator is :subtract, left, right)
+  }
+
   if operator is not :add | :subtract { return none }
   (first, second) = (left.bits().to_integer(), right.bits().to_integer())
   total = if operator is :add { first.add(second) } else { first.sub(second) }
 
   // Each bit of the total is the xor of the two above it and the carry into its column.
-  word.unsigned(left.word_type.width + 1)
-    .wrap(Gate.just_one.apply(Gate.just_one.apply(total, first), second))
+  mixed = Gate.just_one.apply(Gate.just_one.apply(total, first), second)
+  row = word.unsigned(left.word_type.width + 1).wrap(mixed)
+  proof if right.word_type == left.word_type {
+    spec subtracts = operator is :subtract
+    prove every column in 0..row.word_type.width {
+      bit(row.number.value(), column)
+        == carry_into(column, subtracts, left.number.value(), right.number.value())
+    } by {
+      bitwise.low_bit_is_kept(row.number.value(), mixed.value(), row.word_type.width, column)
+      xor_leaves_the_carry(column, subtracts, first.value(), second.value())
+      carry_needs_only_low_bits(
+        column,
+        subtracts,
+        first.value(),
+        left.number.value(),
+        second.value(),
+        right.number.value(),
+        left.word_type.width,
+      )
+    }
+  }
+
+  row
 }
