@@ -29,6 +29,19 @@ pub proof fn bit_of_joined(low: Int, low_width: Int, high: Int, place: Int) {
   }
 }
 
+pub proof fn bit_is_parity_of_quotient(number: Int, place: Int) {
+  claim bit(number, place) == number.floor_div(power(2, place)).floor_mod(2)
+
+  if place > 0 {
+    bit_of_joined(
+      number.floor_mod(power(2, place)),
+      place,
+      number.floor_div(power(2, place)),
+      place,
+    )
+  }
+}
+
 // Reducing a number to a width keeps the bits within that width.
 pub proof fn low_bit_is_kept(a: Int, b: Int, width: Int, place: Int) {
   require big.is_congruent(a, b, power(2, width)), 0 <= place < width

@@ -5,12 +5,88 @@ part proofs/flags
 import big { Integer, Nat, power }
 import ./bitwise { Gate, bit }
 import ./operators { Operator }
-import ./word { Word }
+import ./word { Width, Word, WordType }
 
 pub data Flags { carry: Bool = false, overflow: Bool = false }
 
+// Whether these are the flags that the operation leaves.
+pub spec fn Flags.are_for(self, operator: Operator, left: Word, right: Word) -> Bool {
+  (word_type, a, b) = (left.word_type, left.number.value(), right.number.value())
+  @carry == sets_carry(operator, word_type, a, b)
+    and @overflow == sets_overflow(operator, word_type, a, b)
+}
+
+spec fn sets_carry(operator: Operator, word_type: WordType, a: Int, b: Int) -> Bool {
+  width = word_type.width
+  match operator {
+    :add | :subtract => carry_into(width, operator is :subtract, a, b) == 1
+    :multiply => is_out_of_range(operator, word.unsigned(width), a, b)
+    :shift_left => 1 <= b <= width and bit(a, width - b) == 1
+    :shift_right => b >= 1 and bit(a, b - 1) == 1
+    :rotate_left => is_last_around_set(a, b, width)
+    :rotate_right => is_last_around_set(a, -b, width)
+    :divide | :remainder | :bit_and | :bit_xor | :bit_or => false
+  }
+}
+
+spec fn sets_overflow(operator: Operator, word_type: WordType, a: Int, b: Int) -> Bool {
+  (width, subtracts) = (word_type.width, operator is :subtract)
+  signed = word.signed(width)
+  match operator {
+    :add | :subtract => carry_into(width, subtracts, a, b) != carry_into(width - 1, subtracts, a, b)
+    :multiply => is_out_of_range(operator, signed, a, b)
+    :divide => a == -power(2, width - 1) and b == -1
+    :shift_left => not signed.holds(signed.reduced(a) * power(2, b))
+    :remainder | :shift_right | :rotate_left | :rotate_right | :bit_and | :bit_xor | :bit_or =>
+      false
+  }
+}
+
+// Whether the result doesn't fit when both operands' bits are read as this type.
+spec fn is_out_of_range(operator: Operator, reading: WordType, a: Int, b: Int) -> Bool {
+  not reading.holds(operator.plain_value(reading, reading.reduced(a), reading.reduced(b)))
+}
+
+// The last bit to go around the word, in a rotation to the left.
+spec fn is_last_around_set(number: Int, count: Int, width: Width) -> Bool {
+  count != 0 and bit(number, (if count > 0 { -count } else { -count - 1 }).floor_mod(width)) == 1
+}
+
+// Whether the operands have types that the operator takes, and `answer` is its wrapped result.
+pub spec fn is_operation(operator: Operator, left: Word, right: Word, answer: Word) -> Bool {
+  (word_type, a, b) = (answer.word_type, left.number.value(), right.number.value())
+  left.word_type == word_type
+    and (operator.takes_count or right.word_type == word_type)
+    and operator.obstacle(word_type, a, b) is none
+    and answer.is_reduction_of(operator.plain_value(word_type, a, b))
+}
+
 // `answer` is the wrapped result of the operation.
 pub fn of(operator: Operator, left: Word, right: Word, answer: Word) -> Flags {
+  claim if is_operation(operator, left, right, answer) { result.are_for(operator, left, right) }
+
+  // After a sum, a difference or a product, the flag for its type is set just if something was
+  // lost.
+  claim if is_operation(operator, left, right, answer)
+      and operator is :add | :subtract | :multiply {
+    exact = operator.plain_value(answer.word_type, left.number.value(), right.number.value())
+    (if answer.word_type.is_signed { result.overflow } else { result.carry })
+      == (answer.number.value() != exact)
+  }
+
+  proof if is_operation(operator, left, right, answer) {
+    (word_type, a, b) = (answer.word_type, left.number.value(), right.number.value())
+    top_carries_show_range(operator is :subtract, a, b, word_type.width)
+    if operator is :divide { only_one_quotient_overflows(word_type, a, b) }
+    if operator is :rotate_left {
+      last_around_is_at_an_end(word_type, a, b, answer.number.value())
+    }
+
+    if operator is :rotate_right {
+      last_around_is_at_an_end(word_type, a, -b, answer.number.value())
+    }
+  }
+
   count = right.number.magnitude
   top_bit = answer.word_type.width - 1
   match operator {
@@ -28,7 +104,7 @@ pub fn of(operator: Operator, left: Word, right: Word, answer: Word) -> Flags {
     :shift_right => Flags { carry: last_out_right(left, count) }
     :rotate_left | :rotate_right => {
       went_left = (operator is :rotate_left) != right.number.negative
-      last_around = answer.bits().has_bit(if went_left { 0 } else { top_bit })
+      last_around = answer.has_bit(if went_left { 0 } else { top_bit })
       Flags { carry: last_around and not count.is_zero() }
     }
     :remainder | :bit_and | :bit_xor | :bit_or => Flags {}
@@ -37,6 +113,16 @@ pub fn of(operator: Operator, left: Word, right: Word, answer: Word) -> Flags {
 
 // Whether the result is out of range when the operands' bits are read this way.
 fn spills(operator: Operator, left: Word, right: Word, is_signed: Bool) -> Bool {
+  spec reading = WordType { is_signed, width: left.word_type.width }
+  claim if not operator.takes_count and right.word_type == left.word_type {
+    result == is_out_of_range(operator, reading, left.number.value(), right.number.value())
+  }
+
+  claim if operator is :shift_left {
+    result
+      == not reading.holds(reading.reduced(left.number.value()) * power(2, right.number.value()))
+  }
+
   first = left.read_as(is_signed)
   second = if operator.takes_count { right } else { right.read_as(is_signed) }
   exact = operator.apply(first.word_type, first.number, second.number) catch _ {
@@ -50,10 +136,13 @@ fn last_out_left(shifted: Word, count: Nat) -> Bool {
   width = shifted.word_type.width
   count.to_u64() is some(places)
     and 1 <= places <= u64(width)
-    and shifted.bits().has_bit(width - Int(places))
+    and shifted.has_bit(width - Int(places))
 }
 
 fn last_out_right(shifted: Word, count: Nat) -> Bool {
+  claim result == (count.value() >= 1 and bit(shifted.number.value(), count.value() - 1) == 1)
+
+  proof bitwise.bit_is_parity_of_quotient(shifted.number.value(), count.value() - 1)
   earlier_places = count.checked_sub(Nat.from_u64(1)) else return false
   operators.shift_right(shifted.number, earlier_places).magnitude.is_odd()
 }
@@ -69,8 +158,8 @@ pub spec fn carry_into(column: Int, subtracts: Bool, a: Int, b: Int) -> Int {
   decreases column
 
   if column <= 0 { return 0 }
-  below = column - 1
-  carry_out(subtracts, bit(a, below), bit(b, below), carry_into(below, subtracts, a, b))
+  lower = column - 1
+  carry_out(subtracts, bit(a, lower), bit(b, lower), carry_into(lower, subtracts, a, b))
 }
 
 // Whether the word has a bit for the carry into each column, and one for the carry out of the top.

@@ -1,5 +1,6 @@
 // Words of any width, and reducing a number to one.
 import big { Integer, Nat, power }
+import ./bitwise { bit }
 
 // Only memory limits a width. A word is printed with a byte for each bit, and no text can be
 // longer than this.
@@ -80,6 +81,16 @@ pub fn Word.bits(self) -> Nat {
   claim result.value() == @number.value().floor_mod(power(2, @word_type.width))
 
   @read_as(is_signed: false).number.magnitude
+}
+
+pub fn Word.has_bit(self, place: Size) -> Bool {
+  require place < @word_type.width
+  claim result == (bit(@number.value(), place) == 1)
+
+  pattern = @bits()
+  proof bitwise.low_bit_is_kept(pattern.value(), @number.value(), @word_type.width, place)
+  proof bitwise.bit_is_parity_of_quotient(pattern.value(), place)
+  pattern.has_bit(place)
 }
 
 // The fewest bits that hold a number. Zero takes one.
