@@ -1,4 +1,5 @@
 // Lays out words in binary, hexadecimal and decimal, with their bits in columns.
+import ./digits { binary, decimal, hexadecimal }
 import ./word { Word }
 
 // A row of carries isn't a number, so it's only shown in binary.
@@ -26,8 +27,9 @@ pub fn add_line(edit out: Text, label: Str, text: Str) {
 // One line for each row.
 fn add_narrow(edit out: Text, rows: [Row]) {
   binaries = right_aligned(rows.map(row => grouped(binary(row.word), 4)))
-  hexes = right_aligned(rows.map(row => if row.is_number { hexadecimal(row.word) } else { "" }))
-  decimals = right_aligned(rows.map(row => if row.is_number { "{row.word.number}" } else { "" }))
+  hexes =
+    right_aligned(rows.map(row => if row.is_number { "0x{hexadecimal(row.word)}" } else { "" }))
+  decimals = right_aligned(rows.map(row => if row.is_number { decimal(row.word) } else { "" }))
   for i, row in rows {
     numbers = if row.is_number { "  {hexes[i]}  {decimals[i]}  {row.word.word_type}" } else { "" }
     add_line(edit out, row.label, "{binaries[i]}{numbers}")
@@ -54,23 +56,14 @@ fn add_bands(edit out: Text, rows: [Row], widest: Int) {
 fn add_wide_numbers(edit out: Text, rows: [Row]) {
   numbers = rows.filter(row => row.is_number)
   out.add("  hexadecimal\n")
-  for i, digits in right_aligned(numbers.map(row => hexadecimal(row.word))) {
+  for i, digits in right_aligned(numbers.map(row => "0x{hexadecimal(row.word)}")) {
     add_line(edit out, numbers[i].label, digits)
   }
 
   out.add("  decimal\n")
-  for i, digits in right_aligned(numbers.map(row => row.word.number.decimal())) {
+  for i, digits in right_aligned(numbers.map(row => decimal(row.word))) {
     add_line(edit out, numbers[i].label, "{digits}  {numbers[i].word.word_type}")
   }
-}
-
-fn binary(shown: Word) -> Text {
-  shown.bits().to_radix(2).pad_start(shown.word_type.width, '0')
-}
-
-// Like the binary, this is the bit pattern, so it has no minus sign.
-fn hexadecimal(shown: Word) -> Text {
-  "0x{shown.bits().to_radix(16).pad_start(shown.word_type.width.ceil_div(4), '0')}"
 }
 
 // Puts a space between groups of digits, counting from the right.
