@@ -1,5 +1,8 @@
 // Gives each part of a parsed expression a type, and turns the parts into instructions.
+part proofs/compile
+
 import big { Integer }
+import ./meaning
 import ./program { Action, Instruction, Operand, Span }
 import ./syntax { Node }
 import ./word { WordType }
@@ -7,6 +10,8 @@ import ./word { WordType }
 // `nodes` comes from `syntax.parse`. The result has at least one instruction, and the last gives
 // the value of the whole expression.
 pub fn instructions(nodes: [Node], default_type: WordType) -> List<Instruction> {
+  proved require nodes.size > 0 and syntax.is_tree(nodes)
+
   types = infer_types(nodes, default_type)
   var builder = Builder {}
   for index, node in nodes { builder.add(node, types[index]) }
@@ -30,6 +35,10 @@ fn common_type(left: WordType, right: WordType) -> WordType {
 
 // The type that each node gets from the suffixes and casts inside it, if any.
 fn stated_types(nodes: [Node]) -> List<WordType?> {
+  proved require syntax.is_tree(nodes)
+  claim result.size == nodes.size
+  claim every index, found in result { found == meaning.stated_type(nodes, index) }
+
   var types = List<WordType?>()
   for node in nodes {
     types.push(match node.form {
@@ -50,9 +59,23 @@ fn stated_types(nodes: [Node]) -> List<WordType?> {
 // A node with no stated type takes that of the operation that uses it. A count and the operand of a
 // cast don't, since their types have nothing to do with the result's.
 fn infer_types(nodes: [Node], default_type: WordType) -> List<WordType> {
+  proved require nodes.size > 0 and syntax.is_tree(nodes)
+  claim meaning.are_types(result, nodes, default_type)
+
   stated = stated_types(nodes)
   var types = stated.map(found => found else default_type)
   for index, node in reverse nodes {
+    invariant types.size == nodes.size
+    invariant types[nodes.size - 1] == (stated[nodes.size - 1] else default_type)
+    invariant every at in 0..nodes.size {
+      if stated[at] is some(found) { types[at] == found }
+    }
+
+    invariant every done in index..nodes.size {
+      meaning.gives_types(done, types, nodes, default_type)
+    }
+
+    spec before = types
     inherit = types[index]
     match node.form {
       :literal(_) => {}
@@ -64,6 +87,14 @@ fn infer_types(nodes: [Node], default_type: WordType) -> List<WordType> {
         types[right] = stated[right]
           else (if operator.takes_count { own_type(nodes[right], default_type) } else { inherit })
       }
+    }
+
+    prove every at in 0..nodes.size { node.form.has_operand(at) or types[at] == before[at] }
+    prove meaning.gives_types(index, types, nodes, default_type)
+    prove every done in index + 1..nodes.size {
+      meaning.gives_types(done, types, nodes, default_type)
+    } by {
+      given_types_are_kept(done, index, before, types, nodes, default_type)
     }
   }
 

@@ -16,6 +16,36 @@ pub type Form =
 
 pub data Node { form: Form, span: Span }
 
+pub spec fn Form.has_operand(self, node: Int) -> Bool {
+  match self {
+    :literal(_) => false
+    :prefixed(_, operand) | :cast(operand, _) => node == operand
+    :binary(_, left, right) => node == left or node == right
+  }
+}
+
+// Whether the operands are different nodes, and all before `end`.
+pub spec fn Form.uses_only_before(self, end: Int) -> Bool {
+  match self {
+    :literal(_) => true
+    :prefixed(_, operand) | :cast(operand, _) => operand < end
+    :binary(_, left, right) => left < right < end
+  }
+}
+
+// Whether each node comes after its operands, and shares them with no other.
+pub spec fn is_tree(nodes: [Node]) -> Bool {
+  every index, node in nodes {
+    node.form.uses_only_before(index) and every operand in 0..index {
+      if node.form.has_operand(operand) { is_unused(operand, nodes[..index]) }
+    }
+  }
+}
+
+pub spec fn is_unused(operand: Int, nodes: [Node]) -> Bool {
+  every node in nodes { not node.form.has_operand(operand) }
+}
+
 // A node that's waiting to be used. Its span takes in any parentheses around it.
 data Parsed { node: Size, span: Span }
 
@@ -27,13 +57,33 @@ type Pending =
 
 type Parser { input: scan.Scanner, nodes: List<Node> = [], pending: List<Pending> = [] }
 
+// Whether the nodes make trees, and the pending operators have different roots of them, all before
+// `end`, as their left sides.
+spec fn Parser.is_in_order(self, end: Int) -> Bool {
+  is_tree(@nodes) and every at, waiting in @pending {
+    if waiting is :infix(_, left) {
+      left.node < end and is_unused(left.node, @nodes) and every lower in @pending[..at] {
+        if lower is :infix(_, other) { other.node < left.node }
+      }
+    }
+  }
+}
+
+spec fn Parser.has_just_read(self, operand: Parsed) -> Bool {
+  operand.node == @nodes.size - 1 and @is_in_order(operand.node)
+}
+
 const word_bytes = ascii_set_where(c => c is '0'..='9' | 'a'..='z' | 'A'..='Z' | '_')
 
 // Returns the nodes in the order that they're evaluated, so the whole expression is the last.
 pub fn parse(text: Str) -> List<Node> fails scan.ParseError {
+  claim if succeeds { result.size > 0 and is_tree(result) }
+
   var parser = Parser { input: scan.new(text) }
   var operand = parser.read_operand()
   while parser.input.skip_to_token() is not none {
+    invariant parser.has_just_read(operand)
+
     if parser.input.eat_keyword("as", word_bytes) {
       operand = parser.read_cast(operand)
     } else if parser.input.eat(")") {
@@ -60,7 +110,12 @@ const tightest = 7
 
 // Reads a number, and sets aside the parentheses and prefixes before it.
 fn Parser.read_operand(edit self) -> Parsed {
+  proved require @is_in_order(@nodes.size)
+  claim if succeeds { @has_just_read(result) }
+
   loop {
+    invariant @is_in_order(@nodes.size)
+
     _ = @input.skip_to_token()
     start = @input.offset()
     if @input.eat("(") {
@@ -92,6 +147,9 @@ fn Parser.read_number(edit self, start: Size, is_negative: Bool) -> Parsed {
 
 // A cast binds less tightly than a prefix, and more tightly than any infix operator.
 fn Parser.read_cast(edit self, operand: Parsed) -> Parsed {
+  proved require @has_just_read(operand)
+  claim if succeeds { @has_just_read(result) }
+
   source = @apply_pending(operand, tightest)
   _ = @input.skip_to_token()
   start = @input.offset()
@@ -117,6 +175,9 @@ fn Parser.read_operator(edit self) -> Operator {
 }
 
 fn Parser.close_parenthesis(edit self, operand: Parsed) -> Parsed {
+  proved require @has_just_read(operand)
+  claim if succeeds { @has_just_read(result) }
+
   inner = @apply_pending(operand, loosest)
   end = @input.offset()
   some(:parenthesis(start)) = @pending.pop() else fail @input.error_at(end - 1, "this ) has no (")
@@ -125,8 +186,13 @@ fn Parser.close_parenthesis(edit self, operand: Parsed) -> Parsed {
 
 // Applies the waiting operators that bind at least as tightly as `precedence`.
 fn Parser.apply_pending(edit self, last: Parsed, precedence: Int) -> Parsed {
+  proved require @has_just_read(last)
+  claim @has_just_read(result)
+
   var operand = last
   loop {
+    invariant @has_just_read(operand)
+
     (form, start) = match @pending.last() {
       some(:prefix(prefix, at)) => (Form.prefixed(prefix, operand.node), at)
       some(:infix(operator, left)) if operator.precedence >= precedence =>
