@@ -5,20 +5,34 @@ import big { Integer }
 import ./meaning
 import ./program { Action, Instruction, Operand, Span }
 import ./syntax { Node }
+import ./trace { Evaluation }
 import ./word { WordType }
 
 // `nodes` comes from `syntax.parse`. The result has at least one instruction, and the last gives
 // the value of the whole expression.
 pub fn instructions(nodes: [Node], default_type: WordType) -> List<Instruction> {
   proved require nodes.size > 0 and syntax.is_tree(nodes)
+  claim result.size > 0 and program.is_well_typed(result)
+  claim result[result.size - 1].word_type
+    == (meaning.stated_type(nodes, nodes.size - 1) else default_type)
+  claim every evaluation: Evaluation {
+    meaning.of_operand(:result_of(result.size - 1), result, evaluation)
+      == meaning.of_node(nodes.size - 1, nodes, infer_types(nodes, default_type), evaluation)
+  }
 
   types = infer_types(nodes, default_type)
   var builder = Builder {}
-  for index, node in nodes { builder.add(node, types[index]) }
+  for index in 0..nodes.size {
+    invariant builder.parts.size == index and builder.has_compiled(nodes, types)
+    invariant index == 0 or builder.ends_with(builder.parts[index - 1].operand)
+
+    builder.add(index, nodes, types)
+  }
 
   // A number by itself still gets a step to show it.
-  if builder.instructions.is_empty() {
-    _ = builder.emit(:convert(builder.parts[0].operand), types[0], nodes[0].span)
+  whole = builder.parts[nodes.size - 1]
+  if whole.operand is :constant(_) {
+    _ = builder.emit(:convert(whole.operand), whole.word_type, whole.span)
   }
 
   take builder.instructions
@@ -112,7 +126,17 @@ data Part { operand: Operand, word_type: WordType, span: Span }
 
 type Builder { instructions: List<Instruction> = [], parts: List<Part> = [] }
 
-fn Builder.add(edit self, node: Node, word_type: WordType) {
+fn Builder.add(edit self, index: Size, nodes: [Node], types: [WordType]) {
+  proved require index == @parts.size and index < nodes.size and @has_compiled(nodes, types)
+  proved require nodes[index].form.uses_only_before(index)
+  proved require if nodes[index].form is :prefixed(_, inner) { types[inner] == types[index] }
+  proved require if nodes[index].form is :cast(_, target) { target == types[index] }
+  claim @parts.size == index + 1
+    and @has_compiled(nodes, types)
+    and @ends_with(@parts[index].operand)
+
+  spec before = self
+  (node, word_type) = (nodes[index], types[index])
   operand = match node.form {
     :literal(literal) => {
       written = word_type.widened_for(literal.number)
@@ -138,6 +162,12 @@ fn Builder.add(edit self, node: Node, word_type: WordType) {
     }
   }
 
+  prove @extends(before) and @ends_with(operand) and operand.word_type(@instructions) == word_type
+  prove every evaluation: Evaluation {
+    @value(operand, evaluation) == meaning.of_node(index, nodes, types, evaluation)
+  }
+
+  prove @has_compiled(nodes, types)
   @parts.push(Part { operand, word_type, span: node.span })
 }
 
@@ -147,6 +177,15 @@ fn constant(word_type: WordType, number: Int) -> Operand {
 
 // A conversion is a step of its own, so that it takes the blame if it changes the value.
 fn Builder.converted(edit self, source: Part, word_type: WordType) -> Operand {
+  proved require program.is_well_typed(@instructions)
+  proved require source.operand.word_type(@instructions) == source.word_type
+  claim @extends(old self) and result.word_type(@instructions) == word_type
+  claim result == source.operand or @ends_with(result)
+  claim every evaluation: Evaluation {
+    @value(result, evaluation)
+      == meaning.kept((old self).value(source.operand, evaluation), word_type, evaluation)
+  }
+
   if source.word_type == word_type { return source.operand }
   @emit(:convert(source.operand), word_type, source.span, is_implied: true)
 }
@@ -158,6 +197,17 @@ fn Builder.emit(
   span: Span,
   is_implied: Bool = false,
 ) -> Operand {
+  proved require program.is_well_typed(@instructions)
+  proved require Instruction { action, word_type, span, is_implied }.can_follow(@instructions)
+  claim @extends(old self)
+    and @ends_with(result)
+    and result is :result_of(_)
+    and result.word_type(@instructions) == word_type
+  claim every evaluation: Evaluation {
+    @value(result, evaluation)
+      == meaning.of_action(action, word_type, old @instructions, evaluation)
+  }
+
   @instructions.push(Instruction { action, word_type, span, is_implied })
   :result_of(@instructions.size - 1)
 }

@@ -1,6 +1,137 @@
 // What a parsed expression means, stated on its tree as README.md has it. None of this is run.
+import ./bitwise { Gate }
+import ./operators { Operator }
+import ./program { Action, Instruction, Operand }
 import ./syntax { Node }
+import ./trace { Evaluation, Step }
 import ./word { WordType }
+
+// The value of a node in one of the two evaluations, or none if it has no value there.
+pub spec fn of_node(index: Int, nodes: [Node], types: [WordType], evaluation: Evaluation) -> Int? {
+  decreases index
+
+  if not (0 <= index < nodes.size == types.size and nodes[index].form.uses_only_before(index)) {
+    return none
+  }
+
+  word_type = types[index]
+  match nodes[index].form {
+    :literal(literal) => kept(literal.number.value(), word_type, evaluation)
+    :cast(operand, target) => kept(of_node(operand, nodes, types, evaluation), target, evaluation)
+    :prefixed(prefix, operand) => {
+      number = try of_node(operand, nodes, types, evaluation)
+      exact = match prefix {
+        :negate => -number
+        :invert => Gate.just_one.combined(number, word_type.reduced(-1))
+      }
+
+      kept(exact, word_type, evaluation)
+    }
+    :binary(operator, left, right) => {
+      a = kept(of_node(left, nodes, types, evaluation), word_type, evaluation)
+      b = of_node(right, nodes, types, evaluation)
+      applied(
+        operator,
+        a,
+        if operator.takes_count { b } else { kept(b, word_type, evaluation) },
+        word_type,
+        evaluation,
+      )
+    }
+  }
+}
+
+// The same for a constant, or for the result of one of the instructions.
+pub spec fn of_operand(
+  operand: Operand,
+  instructions: [Instruction],
+  evaluation: Evaluation,
+) -> Int? {
+  decreases (instructions.size, 0)
+
+  match operand {
+    :constant(constant) => constant.number.value()
+    :result_of(index) => {
+      instruction = try instructions.get(index)
+      of_action(instruction.action, instruction.word_type, instructions[..index], evaluation)
+    }
+  }
+}
+
+pub spec fn of_action(
+  action: Action,
+  word_type: WordType,
+  earlier: [Instruction],
+  evaluation: Evaluation,
+) -> Int? {
+  decreases (earlier.size, 1)
+
+  match action {
+    :convert(operand) => kept(of_operand(operand, earlier, evaluation), word_type, evaluation)
+    :apply(operator, left, right) => {
+      (a, b) = (of_operand(left, earlier, evaluation), of_operand(right, earlier, evaluation))
+      applied(operator, a, b, word_type, evaluation)
+    }
+  }
+}
+
+// What an evaluation keeps of a number that has this type.
+pub spec fn kept(number: Int?, word_type: WordType, evaluation: Evaluation) -> Int? {
+  if evaluation is :wrapped { word_type.reduced(try number) } else { number }
+}
+
+pub spec fn applied(
+  operator: Operator,
+  left: Int?,
+  right: Int?,
+  word_type: WordType,
+  evaluation: Evaluation,
+) -> Int? {
+  (a, b) = (try left, try right)
+  if evaluation.obstacle(operator, word_type, a, b) is not none { return none }
+  kept(operator.plain_value(word_type, a, b), word_type, evaluation)
+}
+
+// The evaluator's steps have the values that their instructions mean.
+pub proof fn steps_follow_instructions(
+  steps: [Step],
+  instructions: [Instruction],
+  max_shift: Size,
+  index: Size,
+  evaluation: Evaluation,
+) {
+  require index < steps.size == instructions.size, program.is_well_typed(instructions)
+  require every i in 0..steps.size { steps[i].carries_out(instructions[i], steps[..i], max_shift) }
+  require evaluation is :wrapped or evaluation == :unlimited(max_shift)
+  claim steps[index].value(evaluation).known()
+    == of_operand(:result_of(index), instructions, evaluation)
+  decreases index
+
+  instruction = instructions[index]
+  prove instruction.can_follow(instructions[..index])
+  (left, right) = match instruction.action {
+    :convert(operand) => (operand, operand)
+    :apply(_, first, second) => (first, second)
+  }
+
+  if left is :result_of(i) {
+    steps_follow_instructions(steps, instructions, max_shift, i, evaluation)
+  }
+
+  if right is :result_of(i) {
+    steps_follow_instructions(steps, instructions, max_shift, i, evaluation)
+  }
+
+  prove trace.operand_value(left, steps[..index], evaluation).known()
+    == of_operand(left, instructions[..index], evaluation)
+  prove trace.operand_value(right, steps[..index], evaluation).known()
+    == of_operand(right, instructions[..index], evaluation)
+  prove steps[index].carries_out(instruction, steps[..index], max_shift)
+  exact = trace.plain_result(instruction, steps[..index], evaluation).known()
+  prove kept(exact, instruction.word_type, evaluation)
+    == of_action(instruction.action, instruction.word_type, instructions[..index], evaluation)
+  prove steps[index].value(evaluation).known() == kept(exact, instruction.word_type, evaluation)
+}
 
 // The type that a node gets from the suffixes and casts inside it, if any.
 pub spec fn stated_type(nodes: [Node], index: Int) -> WordType? {
@@ -27,6 +158,9 @@ spec fn rank(word_type: WordType) -> Int { 2 * word_type.width + Int(not word_ty
 pub spec fn are_types(types: [WordType], nodes: [Node], default_type: WordType) -> Bool {
   last = nodes.size - 1
   types.size == nodes.size
+    and every index in 0..nodes.size {
+      types[index] == (stated_type(nodes, index) else types[index])
+    }
     and last >= 0
     and types[last] == (stated_type(nodes, last) else default_type)
     and every index in 0..nodes.size { gives_types(index, types, nodes, default_type) }

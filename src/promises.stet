@@ -102,6 +102,10 @@ pub type Evaluation = wrapped | unlimited(max_shift: Size)
 // A value as a claim sees it.
 pub spec type Plain = number(Int) | missing(step: Int, cause: Undefined)
 
+pub spec fn Plain.known(self) -> Int? {
+  if self is :number(number) { number } else { none }
+}
+
 pub spec fn Step.value(self, evaluation: Evaluation) -> Plain {
   if evaluation is :wrapped {
     match @wrapped {

@@ -19,6 +19,7 @@ pub type Outcome {
   pub readonly needed: NeededType?,
 }
   claim @word.is_reduction_of(@exact.value())
+  claim @word.number.value() == @word.word_type.reduced(@exact.value())
   claim (@needed is none) == @word.word_type.holds(@exact.value())
   claim (@needed is none) == (@word.number.value() == @exact.value())
   claim if @needed is some(needed) { needed.is_smallest_for(@exact.value(), @word.word_type) }

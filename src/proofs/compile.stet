@@ -21,3 +21,35 @@ proof fn given_types_are_kept(
     prove nodes[..done][index] == nodes[index]
   }
 }
+
+spec fn Builder.value(self, operand: Operand, evaluation: Evaluation) -> Int? {
+  meaning.of_operand(operand, @instructions, evaluation)
+}
+
+// Whether each part so far has the type and the values of its node.
+spec fn Builder.has_compiled(self, nodes: [Node], types: [WordType]) -> Bool {
+  program.is_well_typed(@instructions)
+    and @parts.size <= nodes.size == types.size
+    and every index, part in @parts {
+      part.word_type == types[index]
+        and part.operand.word_type(@instructions) == part.word_type
+        and every evaluation: Evaluation {
+          @value(part.operand, evaluation) == meaning.of_node(index, nodes, types, evaluation)
+        }
+    }
+}
+
+// Whether all that's new is instructions, which leave every older operand as it was.
+spec fn Builder.extends(self, before: Builder) -> Bool {
+  @parts == before.parts and program.is_well_typed(@instructions) and every operand: Operand {
+    if operand.word_type(before.instructions) is some(word_type) {
+      operand.word_type(@instructions) == word_type and every evaluation: Evaluation {
+        @value(operand, evaluation) == before.value(operand, evaluation)
+      }
+    }
+  }
+}
+
+spec fn Builder.ends_with(self, operand: Operand) -> Bool {
+  if operand is :result_of(index) { index == @instructions.size - 1 } else { true }
+}
