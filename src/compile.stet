@@ -72,7 +72,7 @@ fn stated_types(nodes: [Node]) -> List<WordType?> {
 
 // A node with no stated type takes that of the operation that uses it. A count and the operand of a
 // cast don't, since their types have nothing to do with the result's.
-fn infer_types(nodes: [Node], default_type: WordType) -> List<WordType> {
+pub fn infer_types(nodes: [Node], default_type: WordType) -> List<WordType> {
   proved require nodes.size > 0 and syntax.is_tree(nodes)
   claim meaning.are_types(result, nodes, default_type)
 

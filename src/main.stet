@@ -3,11 +3,8 @@ import cli
 import io
 import scan
 import system
-import ./compile
 import ./literals
-import ./report { Report }
-import ./syntax
-import ./trace
+import ./report { Report, Verdict }
 import ./word { WordType }
 
 // Evaluates an expression such as '(200u8 + 100) / 2' in its stated widths and without limits, and
@@ -26,25 +23,19 @@ Options is cli.Cli {
   expression as "EXPRESSION", default_type as "-t --type TYPE", max_shift as "--max-shift N"
 }
 
-// How an expression turned out. A worse verdict has a higher code.
-table Verdict | exit_code: u8 {
-  intact      | 0
-  lossy       | 1
-  no_answer   | 2
-}
-
 // Prints a step at a time, since a report is much larger than the values in it.
 fn explain(source: Str, default_type: WordType, max_shift: Size) -> Verdict {
-  instructions = compile.instructions(syntax.parse(source), default_type)
-  steps = trace.evaluate(instructions, max_shift)
-  explanation = Report { source, instructions, steps, max_shift }
+  claim if succeeds and Report(source, default_type, max_shift) returns expected {
+    result == expected.verdict()
+  }
+
+  explanation = Report(source, default_type, max_shift)
   io.with_stdout(add => {
-    for index in 0..steps.size { add("{explanation.step_text(index)}\n") }
+    for index in 0..explanation.steps.size { add("{explanation.step_text(index)}\n") }
     add(explanation.summary())
   })
 
-  if steps[steps.size - 1].wrapped is :missing(_) { return :no_answer }
-  if trace.first_loss(steps) is none { :intact } else { :lossy }
+  explanation.verdict()
 }
 
 fn describe(mistake: scan.ParseError, source: Str) -> Text {
@@ -59,6 +50,12 @@ fn complain(message: Str) -> u8 {
 
 // Returns the exit code. `place` goes before the message about a mistake.
 fn run(source: Str, place: Str, default_type: WordType, max_shift: Size) -> u8 {
+  claim if succeeds and Report(source, default_type, max_shift) returns expected {
+    result == expected.verdict().exit_code
+  }
+
+  claim if succeeds and Report(source, default_type, max_shift) fails _ { result == 2 }
+
   verdict = explain(source, default_type, max_shift) catch scan.ParseError(mistake) {
     return complain("{place}{describe(mistake, source)}")
   }
@@ -68,6 +65,14 @@ fn run(source: Str, place: Str, default_type: WordType, max_shift: Size) -> u8 {
 
 // Carries on after a mistake, and returns the worst exit code.
 fn run_each_line(default_type: WordType, max_shift: Size) -> u8 {
+  claim if succeeds {
+    every run(_, _, _, _) returned code { result >= code }
+  }
+
+  claim if succeeds and result != 0 {
+    any run(_, _, _, _) returned code { result == code }
+  }
+
   if Terminal.is_terminal(:input) {
     io.print_error("Type an expression on each line. Ctrl-D ends.")
   }
@@ -85,6 +90,12 @@ fn run_each_line(default_type: WordType, max_shift: Size) -> u8 {
 }
 
 fn main() -> u8 {
+  // It never exits with a better code than an expression's, and exits with 1 only for a loss.
+  claim every run(_, _, _, _) returned code { result >= code }
+  claim if result == 1 {
+    any run(_, _, _, _) returned code { code == 1 }
+  }
+
   options = cli.read<Options>("anywidth") catch e { return cli.report(e) }
   default_type = literals.parse_type(options.default_type) catch mistake {
     return complain("--type: {mistake.message}")

@@ -1,13 +1,72 @@
 // Puts an evaluation into words: each step, and then the two answers and the first loss.
 import big { Integer }
+import ./compile
 import ./flags { Flags }
 import ./grid { Row }
+import ./meaning
 import ./program { Instruction, Operand }
-import ./trace { Gap, Outcome, Step }
-import ./word { Word }
+import ./syntax
+import ./trace { Evaluation, Gap, Outcome, Step }
+import ./word { Word, WordType }
 
-// There's a step for each instruction, and at least one.
-pub data Report { source: Str, instructions: [Instruction], steps: [Step], max_shift: Size }
+pub type Report {
+  source: Str,
+  instructions: List<Instruction>,
+  pub readonly steps: List<Step>,
+  max_shift: Size,
+}
+  claim @steps.size == @instructions.size > 0 and program.is_well_typed(@instructions)
+  claim every i in 0..@steps.size {
+    @steps[i].carries_out(@instructions[i], @steps[..i], @max_shift)
+  }
+  claim trace.departs_at_first_loss(@steps)
+
+pub fn Report.new(source: Str, default_type: WordType, max_shift: Size) -> Report {
+  // The two answers are those of the parsed expression.
+  claim if succeeds and syntax.parse(source) returns nodes {
+    types = compile.infer_types(nodes, default_type)
+    every evaluation in [Evaluation.wrapped, :unlimited(max_shift)] {
+      result.answer().value(evaluation).known()
+        == meaning.of_node(nodes.size - 1, nodes, types, evaluation)
+    }
+  }
+
+  instructions = compile.instructions(syntax.parse(source), default_type)
+  steps = trace.evaluate(instructions, max_shift)
+  proof meaning.steps_follow_instructions(steps, instructions, max_shift, steps.size - 1, :wrapped)
+  proof meaning.steps_follow_instructions(
+    steps,
+    instructions,
+    max_shift,
+    steps.size - 1,
+    :unlimited(max_shift),
+  )
+  Report { source, instructions, steps, max_shift }
+}
+
+// The step that gives the value of the whole expression.
+pub fn Report.answer(self) -> read Step { @steps[@steps.size - 1] }
+
+// How an expression turned out. A worse verdict has a higher code.
+pub table Verdict | exit_code: u8 {
+  intact          | 0
+  lossy           | 1
+  no_answer       | 2
+}
+
+pub fn Report.verdict(self) -> Verdict {
+  claim (result.exit_code == 2) == (@answer().wrapped is :missing(_))
+  claim (result.exit_code == 1)
+    == (@answer().wrapped is :known(_) and any step in @steps { step.is_loss() })
+
+  // A script that sees 0 can trust the answer, and every value on the way to it.
+  claim if result.exit_code == 0 {
+    every step in @steps { step.agrees() }
+  }
+
+  if @answer().wrapped is :missing(_) { return :no_answer }
+  if trace.first_loss(@steps) is none { :intact } else { :lossy }
+}
 
 // A long expression would otherwise be repeated in the heading of each of its steps.
 const max_excerpt_size = 64
@@ -85,7 +144,7 @@ fn Report.add_findings(self, edit out: Text, instruction: Instruction, outcome: 
 }
 
 pub fn Report.summary(self) -> Text {
-  last = @steps[@steps.size - 1]
+  last = @answer()
   wrapped = match last.wrapped {
     :known(outcome) => "{outcome.word.number} ({outcome.word.word_type})"
     :missing(gap) => gap_text(gap)

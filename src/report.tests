@@ -1,13 +1,7 @@
-import ./compile
-import ./syntax
-import ./word
-
 // The text of the last step, and the summary.
 fn ending(source: Str) -> (Text, Text) {
-  instructions = compile.instructions(syntax.parse(source), word.signed(32))
-  steps = trace.evaluate(instructions, 100)
-  report = Report { source, instructions, steps, max_shift: 100 }
-  (report.step_text(steps.size - 1), report.summary())
+  report = Report(source, word.signed(32), 100)
+  (report.step_text(report.steps.size - 1), report.summary())
 }
 
 test "a sum shows its carries, its flags and its true value" {
