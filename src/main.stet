@@ -26,7 +26,7 @@ Options is cli.Cli {
 // Prints a step at a time, since a report is much larger than the values in it.
 fn explain(source: Str, default_type: WordType, max_shift: Size) -> Verdict {
   claim if succeeds and Report(source, default_type, max_shift) returns expected {
-    result == expected.verdict()
+    result == expected.verdict() and io.printed() is some(out) and out.ends_with(expected.summary())
   }
 
   explanation = Report(source, default_type, max_shift)

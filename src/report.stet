@@ -1,4 +1,6 @@
 // Puts an evaluation into words: each step, and then the two answers and the first loss.
+part wording
+
 import big { Integer }
 import ./compile
 import ./flags { Flags }
@@ -144,6 +146,15 @@ fn Report.add_findings(self, edit out: Text, instruction: Instruction, outcome: 
 }
 
 pub fn Report.summary(self) -> Text {
+  claim result
+    == "Wrapped:    ".bytes
+      + wrapped_wording(@answer())
+      + "\nTrue:       "
+      + true_wording(@answer())
+      + "\nFirst loss: "
+      + @blame()
+      + "\n"
+
   last = @answer()
   wrapped = match last.wrapped {
     :known(outcome) => "{outcome.word.number} ({outcome.word.word_type})"
@@ -159,6 +170,19 @@ pub fn Report.summary(self) -> Text {
 }
 
 fn Report.blame(self) -> Text {
+  claim if every step in @steps { not step.is_loss() } { result == "none" }
+  claim every i, step in @steps {
+    if step.is_loss() and every earlier in @steps[..i] { not earlier.is_loss() } {
+      step.wrapped is :known(outcome)
+        and result
+          == "step ".bytes
+            + signed_decimal(i + 1)
+            + ": "
+            + @title(i)
+            + loss_wording(outcome, @max_shift)
+    }
+  }
+
   index = trace.first_loss(@steps) else return "none"
   :known(outcome) = @steps[index].wrapped else panic("a loss has a value")
   needed = outcome.needed else panic("a loss needs another type")
@@ -181,6 +205,8 @@ fn Report.own_result(self, outcome: Outcome) -> Integer? {
 }
 
 fn Report.own_result_text(self, outcome: Outcome) -> Text {
+  claim result == own_wording(outcome, @max_shift)
+
   if @own_result(outcome) is some(number) { return "{number}" }
   "{outcome.exact.factor} * 2^{outcome.exact.exponent}"
 }
