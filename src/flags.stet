@@ -16,7 +16,7 @@ pub spec fn Flags.are_for(self, operator: Operator, left: Word, right: Word) -> 
     and @overflow == sets_overflow(operator, word_type, a, b)
 }
 
-spec fn sets_carry(operator: Operator, word_type: WordType, a: Int, b: Int) -> Bool {
+pub spec fn sets_carry(operator: Operator, word_type: WordType, a: Int, b: Int) -> Bool {
   width = word_type.width
   match operator {
     :add | :subtract => carry_into(width, operator is :subtract, a, b) == 1
@@ -29,7 +29,7 @@ spec fn sets_carry(operator: Operator, word_type: WordType, a: Int, b: Int) -> B
   }
 }
 
-spec fn sets_overflow(operator: Operator, word_type: WordType, a: Int, b: Int) -> Bool {
+pub spec fn sets_overflow(operator: Operator, word_type: WordType, a: Int, b: Int) -> Bool {
   (width, subtracts) = (word_type.width, operator is :subtract)
   signed = word.signed(width)
   match operator {

@@ -74,48 +74,22 @@ pub fn Report.verdict(self) -> Verdict {
 const max_excerpt_size = 64
 
 pub fn Report.step_text(self, index: Size) -> Text {
-  step = @steps[index]
-  var rows = @operand_rows(@instructions[index]), notes = List<(Str, Text)>()
-  truth: Integer? = if step.unlimited is :known(number) { number } else { none }
-  var is_truth_shown = false
-
-  match step.wrapped {
-    :known(outcome) => {
-      rows.push(Row { label: "=", word: outcome.word })
-      is_truth_shown = truth == outcome.word.number
-      if outcome.needed is not none {
-        match @own_result(outcome) {
-          some(own) if truth == own => {}
-          some(own) =>
-            rows.push(Row { label: "own", word: outcome.word.word_type.widened_for(own) })
-          none => notes.push(("own", @own_result_text(outcome)))
-        }
-      }
-    }
-    :missing(gap) => notes.push(("=", gap_text(gap)))
-  }
-
-  match step.unlimited {
-    :known(_) if is_truth_shown => {}
-    :known(number) =>
-      rows.push(Row { label: "true", word: @instructions[index].word_type.widened_for(number) })
-    :missing(gap) => notes.push(("true", gap_text(gap)))
-  }
-
   var out = "Step {index + 1}: {@title(index)}\n"
-  grid.add(edit out, rows)
-  for (label, note) in notes { grid.add_line(edit out, label, note) }
-  if step.wrapped is :known(outcome) { @add_findings(edit out, @instructions[index], outcome) }
+  grid.add(edit out, @operand_rows(index) + @result_rows(index))
+  for (label, note) in @notes(index) { grid.add_line(edit out, label, note) }
   out
 }
 
 // An operand that has no value has no row.
-fn Report.operand_rows(self, instruction: Instruction) -> List<Row> {
+fn Report.operand_rows(self, index: Size) -> List<Row> {
+  claim @shows_operands(result, index)
+
   var rows = List<Row>()
-  match instruction.action {
+  match @instructions[index].action {
     :convert(operand) => if @word_of(operand) is some(word) { rows.push(Row { label: "", word }) }
     :apply(operator, left, right) => {
       (first, second) = (@word_of(left), @word_of(right))
+      proof @operands_are_typed(index)
       if (first, second) is (some(a), some(b)) and flags.carries(operator, a, b) is some(word) {
         label = if operator is :add { "carry" } else { "borrow" }
         rows.push(Row { label, word, is_number: false })
@@ -129,20 +103,80 @@ fn Report.operand_rows(self, instruction: Instruction) -> List<Row> {
   rows
 }
 
-fn Report.add_findings(self, edit out: Text, instruction: Instruction, outcome: Outcome) {
-  set = match instruction.action {
+// A value that an earlier row has isn't repeated, except that `true` takes the place of `own`.
+fn Report.result_rows(self, index: Size) -> List<Row> {
+  claim shows_results(result, @steps[index])
+
+  (step, word_type) = (@steps[index], @instructions[index].word_type)
+  var rows = List<Row>()
+  if step.wrapped is :known(outcome) {
+    rows.push(Row { label: "=", word: outcome.word })
+    if outcome.needed is not none
+        and @own_result(outcome) is some(own)
+        and not is_true_value(own, step) {
+      rows.push(Row { label: "own", word: word_type.widened_for(own) })
+    }
+
+    if is_true_value(outcome.word.number, step) { return rows }
+  }
+
+  if step.unlimited is :known(number) {
+    rows.push(Row { label: "true", word: word_type.widened_for(number) })
+  }
+
+  rows
+}
+
+fn is_true_value(number: Integer, step: Step) -> Bool {
+  claim result == (step.unlimited is :known(truth) and truth.value() == number.value())
+
+  :known(truth) = step.unlimited else return false
+  proof truth.equals_by_value(number)
+  truth == number
+}
+
+// The lines below the rows, each as a label and a text.
+fn Report.notes(self, index: Size) -> List<(Str, Text)> {
+  claim (@steps[index].wrapped is :known(_)) == any note in result { note.0 == "flags" }
+  claim every note in result {
+    if note.0 == "flags" { @shows_flags(note.1, index) }
+  }
+
+  step = @steps[index]
+  var notes = List<(Str, Text)>()
+  match step.wrapped {
+    :known(outcome) => if @own_result(outcome) is none {
+      notes.push(("own", @own_result_text(outcome)))
+    }
+    :missing(gap) => notes.push(("=", gap_text(gap)))
+  }
+
+  if step.unlimited is :missing(gap) { notes.push(("true", gap_text(gap))) }
+  :known(outcome) = step.wrapped else return notes
+  notes.push(("flags", @flags_text(index, outcome)))
+  if outcome.needed is some(needed) {
+    notes.push(("lost", "doesn't fit in {outcome.word.word_type}, needs {needed}"))
+  }
+
+  notes
+}
+
+fn Report.flags_text(self, index: Size, outcome: Outcome) -> Text {
+  proved require index < @steps.size and @steps[index].wrapped == :known(outcome)
+  claim @shows_flags(result, index)
+
+  set = match @instructions[index].action {
     :convert(_) => Flags {}
     :apply(operator, left, right) => {
       (some(first), some(second)) =
         (@word_of(left), @word_of(right)) else panic("a step that has a value has operands")
+      proof @operands_are_typed(index)
+      prove flags.is_operation(operator, first, second, outcome.word)
       flags.of(operator, first, second, outcome.word)
     }
   }
 
-  grid.add_line(edit out, "flags", "carry {Int(set.carry)}, overflow {Int(set.overflow)}")
-  if outcome.needed is some(needed) {
-    grid.add_line(edit out, "lost", "doesn't fit in {outcome.word.word_type}, needs {needed}")
-  }
+  "carry {Int(set.carry)}, overflow {Int(set.overflow)}"
 }
 
 pub fn Report.summary(self) -> Text {
@@ -197,6 +231,8 @@ fn Report.blame(self) -> Text {
 }
 
 fn Report.word_of(self, operand: Operand) -> Word? {
+  claim result == @wrapped_word(operand)
+
   trace.word_of(operand, @steps) catch Gap { .. } { return none }
 }
 

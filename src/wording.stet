@@ -1,5 +1,89 @@
-// What the summary has to say, in terms of the proved values. None of this is run.
+// What a report has to say, in terms of the proved values. None of this is run.
 part of report
+
+// Whether these are a row for each operand that has a value, below the carries if there are any.
+spec fn Report.shows_operands(self, rows: [Row], index: Size) -> Bool {
+  instruction = @instructions.get(index) else return false
+  numbers = rows.filter(row => row.is_number).map(row => row.word)
+  match instruction.action {
+    :convert(operand) => rows.size == numbers.size and numbers == @known_words(operand)
+    :apply(operator, left, right) => {
+      if numbers != @known_words(left) + @known_words(right) { return false }
+      if numbers.size < 2 or operator is not :add | :subtract { return rows.size == numbers.size }
+      rows.size == 3
+        and rows[0].label == (if operator is :add { "carry" } else { "borrow" })
+        and flags.are_carries(rows[0].word, operator is :subtract, rows[1].word, rows[2].word)
+    }
+  }
+}
+
+// Whether each row has the value that its label names, and no value is left out.
+spec fn shows_results(rows: [Row], step: Step) -> Bool {
+  every row in rows {
+    row.is_number and labeled_value(row.label, step) == row.word.number.value()
+  }
+    and (step.wrapped is :missing(_) or any row in rows { row.label == "=" })
+    and (step.unlimited is :missing(_) or step.agrees() or any row in rows { row.label == "true" })
+}
+
+spec fn labeled_value(label: Str, step: Step) -> Int? {
+  if label == "true" {
+    return if step.unlimited is :known(number) { number.value() } else { none }
+  }
+
+  :known(outcome) = step.wrapped else return none
+  if label == "=" {
+    outcome.word.number.value()
+  } else if label == "own" {
+    outcome.exact.value()
+  } else {
+    none
+  }
+}
+
+spec fn Report.shows_flags(self, text: [u8], index: Size) -> Bool {
+  instruction = @instructions.get(index) else return false
+  :apply(operator, left, right) = instruction.action else return text == "carry 0, overflow 0"
+  (some(first), some(second)) = (@wrapped_word(left), @wrapped_word(right)) else return false
+  (word_type, a, b) = (instruction.word_type, first.number.value(), second.number.value())
+  text
+    == "carry ".bytes
+      + signed_decimal(Int(flags.sets_carry(operator, word_type, a, b)))
+      + ", overflow "
+      + signed_decimal(Int(flags.sets_overflow(operator, word_type, a, b)))
+}
+
+spec fn Report.wrapped_word(self, operand: Operand) -> Word? {
+  match operand {
+    :constant(constant) => constant
+    :result_of(index) => if (try @steps.get(index)).wrapped is :known(outcome) {
+      outcome.word
+    } else {
+      none
+    }
+  }
+}
+
+spec fn Report.known_words(self, operand: Operand) -> [Word] {
+  if @wrapped_word(operand) is some(word) { [word] } else { [] }
+}
+
+// An operator's operands come from earlier steps, and have the types that it takes.
+proof fn Report.operands_are_typed(self, index: Size) {
+  require index < @steps.size
+
+  spec instruction = @instructions[index]
+  claim if instruction.action is :apply(operator, left, right)
+      and @wrapped_word(left) is some(a)
+      and @wrapped_word(right) is some(b) {
+    a.word_type == instruction.word_type
+      and (operator.takes_count or b.word_type == instruction.word_type)
+      and trace.operand_value(left, @steps[..index], :wrapped) == :number(a.number.value())
+      and trace.operand_value(right, @steps[..index], :wrapped) == :number(b.number.value())
+  }
+
+  prove instruction.can_follow(@instructions[..index])
+}
 
 spec fn wrapped_wording(step: Step) -> [u8] {
   match step.wrapped {
