@@ -55,7 +55,8 @@ type Pending =
   | prefix(Prefix, start: Size)
   | infix(Operator, left: Parsed)
 
-type Parser { input: scan.Scanner, nodes: List<Node> = [], pending: List<Pending> = [] }
+// `at` is the offset of the first byte that hasn't been read.
+type Parser { text: Str, at: Size = 0, nodes: List<Node> = [], pending: List<Pending> = [] }
 
 // Whether the nodes make trees, and the pending operators have different roots of them, all before
 // `end`, as their left sides.
@@ -73,20 +74,21 @@ spec fn Parser.has_just_read(self, operand: Parsed) -> Bool {
   operand.node == @nodes.size - 1 and @is_in_order(operand.node)
 }
 
+const blanks = ascii_set(" \t\n\r\u{c}")
 const word_bytes = ascii_set_where(c => c is '0'..='9' | 'a'..='z' | 'A'..='Z' | '_')
 
 // Returns the nodes in the order that they're evaluated, so the whole expression is the last.
 pub fn parse(text: Str) -> List<Node> fails scan.ParseError {
   claim if succeeds { result.size > 0 and is_tree(result) }
 
-  var parser = Parser { input: scan.new(text) }
+  var parser = Parser { text }
   var operand = parser.read_operand()
-  while parser.input.skip_to_token() is not none {
+  while parser.skip_blanks() is not none {
     invariant parser.has_just_read(operand)
 
-    if parser.input.eat_keyword("as", word_bytes) {
+    if parser.eat("as") {
       operand = parser.read_cast(operand)
-    } else if parser.input.eat(")") {
+    } else if parser.eat(")") {
       operand = parser.close_parenthesis(operand)
     } else {
       operator = parser.read_operator()
@@ -98,7 +100,7 @@ pub fn parse(text: Str) -> List<Node> fails scan.ParseError {
 
   _ = parser.apply_pending(operand, loosest)
   if parser.pending.last() is some(:parenthesis(start)) {
-    fail parser.input.error_at(start, "this ( is never closed")
+    fail parser.error_at(start, "this ( is never closed")
   }
 
   take parser.nodes
@@ -116,33 +118,33 @@ fn Parser.read_operand(edit self) -> Parsed {
   loop {
     invariant @is_in_order(@nodes.size)
 
-    _ = @input.skip_to_token()
-    start = @input.offset()
-    if @input.eat("(") {
+    _ = @skip_blanks()
+    start = @at
+    if @eat("(") {
       @pending.push(:parenthesis(start))
-    } else if @input.eat("~") {
+    } else if @eat("~") {
       @pending.push(:prefix(:invert, start))
-    } else if @input.eat("-") {
+    } else if @eat("-") {
       // The sign belongs to the number, or -128i8 would lose information on its way.
       if @is_at_number() { return @read_number(start, is_negative: true) }
       @pending.push(:prefix(:negate, start))
     } else if @is_at_number() {
       return @read_number(start, is_negative: false)
     } else {
-      fail @input.error("expected a number")
+      fail @error_at(@at, "expected a number")
     }
   }
 }
 
-fn Parser.is_at_number(edit self) -> Bool { @input.skip_to_token() is some('0'..='9') }
+fn Parser.is_at_number(edit self) -> Bool { @skip_blanks() is some('0'..='9') }
 
 fn Parser.read_number(edit self, start: Size, is_negative: Bool) -> Parsed {
-  var literal = literals.parse_number(@input.eat_word(word_bytes)) catch mistake {
-    fail @input.error_at(start, mistake.message)
+  var literal = literals.parse_number(@eat_word()) catch mistake {
+    fail @error_at(start, mistake.message)
   }
 
   if is_negative { literal.number = literal.number.neg() }
-  @add(:literal(literal), start, @input.offset())
+  @add(:literal(literal), start, @at)
 }
 
 // A cast binds less tightly than a prefix, and more tightly than any infix operator.
@@ -151,27 +153,19 @@ fn Parser.read_cast(edit self, operand: Parsed) -> Parsed {
   claim if succeeds { @has_just_read(result) }
 
   source = @apply_pending(operand, tightest)
-  _ = @input.skip_to_token()
-  start = @input.offset()
-  target = literals.parse_type(@input.eat_word(word_bytes)) catch mistake {
-    fail @input.error_at(start, mistake.message)
-  }
+  _ = @skip_blanks()
+  start = @at
+  target = literals.parse_type(@eat_word()) catch mistake { fail @error_at(start, mistake.message) }
 
-  @add(:cast(source.node, target), source.span.start, @input.offset())
+  @add(:cast(source.node, target), source.span.start, @at)
 }
 
 fn Parser.read_operator(edit self) -> Operator {
   for operator in Operator.all {
-    is_found = if word_bytes.has(operator.symbol[0]) {
-      @input.eat_keyword(operator.symbol, word_bytes)
-    } else {
-      @input.eat(operator.symbol)
-    }
-
-    if is_found { return operator }
+    if @eat(operator.symbol) { return operator }
   }
 
-  fail @input.error("expected an operator")
+  fail @error_at(@at, "expected an operator")
 }
 
 fn Parser.close_parenthesis(edit self, operand: Parsed) -> Parsed {
@@ -179,8 +173,8 @@ fn Parser.close_parenthesis(edit self, operand: Parsed) -> Parsed {
   claim if succeeds { @has_just_read(result) }
 
   inner = @apply_pending(operand, loosest)
-  end = @input.offset()
-  some(:parenthesis(start)) = @pending.pop() else fail @input.error_at(end - 1, "this ) has no (")
+  end = @at
+  some(:parenthesis(start)) = @pending.pop() else fail @error_at(end - 1, "this ) has no (")
   Parsed { node: inner.node, span: Span { start, end } }
 }
 
@@ -194,7 +188,7 @@ fn Parser.apply_pending(edit self, last: Parsed, precedence: Int) -> Parsed {
     invariant @has_just_read(operand)
 
     (form, start) = match @pending.last() {
-      some(:prefix(prefix, at)) => (Form.prefixed(prefix, operand.node), at)
+      some(:prefix(prefix, from)) => (Form.prefixed(prefix, operand.node), from)
       some(:infix(operator, left)) if operator.precedence >= precedence =>
         (Form.binary(operator, left.node, operand.node), left.span.start)
       else => return operand
@@ -209,4 +203,32 @@ fn Parser.add(edit self, take form: Form, start: Size, end: Size) -> Parsed {
   span = Span { start, end }
   @nodes.push(Node { form, span })
   Parsed { node: @nodes.size - 1, span }
+}
+
+// Returns the next byte after any blanks, and leaves it unread.
+fn Parser.skip_blanks(edit self) -> u8? {
+  @at = @text.bytes.skip(@at, blanks)
+  @text.get(@at)
+}
+
+// Reads the token if it comes next. One that's a word mustn't be just the start of a longer one.
+fn Parser.eat(edit self, token: Str) -> Bool {
+  end = @at + token.size
+  if not @text.bytes[@at..].starts_with(token) { return false }
+  if word_bytes.has(token[0]) and @text.get(end) is some(next) and word_bytes.has(next) {
+    return false
+  }
+
+  @at = end
+  true
+}
+
+fn Parser.eat_word(edit self) -> Str {
+  start = @at
+  @at = @text.bytes.skip(start, word_bytes)
+  @text[start..@at]
+}
+
+fn Parser.error_at(self, offset: Size, message: Str) -> scan.ParseError {
+  scan.new(@text).error_at(offset, message)
 }

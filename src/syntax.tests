@@ -35,6 +35,12 @@ test "a minus sign before a number is part of it" {
   expect grouped("--2") == "(negate -2)"
 }
 
+test "any kind of blank may separate two tokens" {
+  blank = each(" ", "\t", "\n", "\r\n", "\u{c}")
+  expect grouped(["", "-", "1", "as", "u8", "rotl", "(", "2", ")", ""].join(blank))
+    == "((-1 as u8) rotl 2)"
+}
+
 test "a node's span has its operands' parentheses, but not its own" {
   text = "((1 + 2) * ~(3))"
   sources = parse(text).map(node => "{text[node.span.start..node.span.end]}")
