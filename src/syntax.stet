@@ -1,4 +1,6 @@
 // Parses an expression. It keeps its own stacks and doesn't recurse, so nesting has no limit.
+part grammar, proofs/syntax
+
 import scan
 import ./literals { Literal }
 import ./operators { Operator }
@@ -58,33 +60,19 @@ type Pending =
 // `at` is the offset of the first byte that hasn't been read.
 type Parser { text: Str, at: Size = 0, nodes: List<Node> = [], pending: List<Pending> = [] }
 
-// Whether the nodes make trees, and the pending operators have different roots of them, all before
-// `end`, as their left sides.
-spec fn Parser.is_in_order(self, end: Int) -> Bool {
-  is_tree(@nodes) and every at, waiting in @pending {
-    if waiting is :infix(_, left) {
-      left.node < end and is_unused(left.node, @nodes) and every lower in @pending[..at] {
-        if lower is :infix(_, other) { other.node < left.node }
-      }
-    }
-  }
-}
-
-spec fn Parser.has_just_read(self, operand: Parsed) -> Bool {
-  operand.node == @nodes.size - 1 and @is_in_order(operand.node)
-}
-
 const blanks = ascii_set(" \t\n\r\u{c}")
 const word_bytes = ascii_set_where(c => c is '0'..='9' | 'a'..='z' | 'A'..='Z' | '_')
 
 // Returns the nodes in the order that they're evaluated, so the whole expression is the last.
 pub fn parse(text: Str) -> List<Node> fails scan.ParseError {
   claim if succeeds { result.size > 0 and is_tree(result) }
+  claim if succeeds { is_spelled_by(result, text) }
 
   var parser = Parser { text }
   var operand = parser.read_operand()
   while parser.skip_blanks() is not none {
-    invariant parser.has_just_read(operand)
+    invariant parser.text == text and parser.has_just_read(operand, tightest)
+    invariant token_start(text, parser.at) == token_start(text, operand.span.end)
 
     if parser.eat("as") {
       operand = parser.read_cast(operand)
@@ -112,11 +100,11 @@ const tightest = 7
 
 // Reads a number, and sets aside the parentheses and prefixes before it.
 fn Parser.read_operand(edit self) -> Parsed {
-  proved require @is_in_order(@nodes.size)
-  claim if succeeds { @has_just_read(result) }
+  proved require @wants_operand()
+  claim if succeeds { @has_just_read(result, tightest) and @at == result.span.end }
 
   loop {
-    invariant @is_in_order(@nodes.size)
+    invariant @wants_operand()
 
     _ = @skip_blanks()
     start = @at
@@ -139,6 +127,13 @@ fn Parser.read_operand(edit self) -> Parsed {
 fn Parser.is_at_number(edit self) -> Bool { @skip_blanks() is some('0'..='9') }
 
 fn Parser.read_number(edit self, start: Size, is_negative: Bool) -> Parsed {
+  proved require @is_in_order(@nodes.size)
+    and @follows_text()
+    and start == operand_start(@text, @pending, @nodes)
+  proved require (past_token(@text, start, "-") is not none) == is_negative
+  proved require @at == token_start(@text, past_token(@text, start, "-") else start)
+  claim if succeeds { @has_just_read(result, tightest) and @at == result.span.end }
+
   var literal = literals.parse_number(@eat_word()) catch mistake {
     fail @error_at(start, mistake.message)
   }
@@ -149,8 +144,9 @@ fn Parser.read_number(edit self, start: Size, is_negative: Bool) -> Parsed {
 
 // A cast binds less tightly than a prefix, and more tightly than any infix operator.
 fn Parser.read_cast(edit self, operand: Parsed) -> Parsed {
-  proved require @has_just_read(operand)
-  claim if succeeds { @has_just_read(result) }
+  proved require @has_just_read(operand, tightest)
+    and past_token(@text, operand.span.end, "as") == @at
+  claim if succeeds { @has_just_read(result, tightest) and @at == result.span.end }
 
   source = @apply_pending(operand, tightest)
   _ = @skip_blanks()
@@ -161,6 +157,10 @@ fn Parser.read_cast(edit self, operand: Parsed) -> Parsed {
 }
 
 fn Parser.read_operator(edit self) -> Operator {
+  claim if succeeds {
+    appears_at(@text, result.symbol, old @at) and @at == old @at + result.symbol.size
+  }
+
   for operator in Operator.all {
     if @eat(operator.symbol) { return operator }
   }
@@ -169,23 +169,26 @@ fn Parser.read_operator(edit self) -> Operator {
 }
 
 fn Parser.close_parenthesis(edit self, operand: Parsed) -> Parsed {
-  proved require @has_just_read(operand)
-  claim if succeeds { @has_just_read(result) }
+  proved require @has_just_read(operand, tightest)
+    and past_token(@text, operand.span.end, ")") == @at
+  claim if succeeds { @has_just_read(result, tightest) and @at == result.span.end }
 
   inner = @apply_pending(operand, loosest)
   end = @at
   some(:parenthesis(start)) = @pending.pop() else fail @error_at(end - 1, "this ) has no (")
+  proof parentheses_enclose(@text, start, @nodes[inner.node], inner.span, end)
   Parsed { node: inner.node, span: Span { start, end } }
 }
 
 // Applies the waiting operators that bind at least as tightly as `precedence`.
 fn Parser.apply_pending(edit self, last: Parsed, precedence: Int) -> Parsed {
-  proved require @has_just_read(last)
-  claim @has_just_read(result)
+  proved require loosest <= precedence <= tightest and @has_just_read(last, tightest)
+  claim @has_just_read(result, precedence) and result.span.end == last.span.end
+  claim level_wanted(@pending) <= precedence
 
   var operand = last
   loop {
-    invariant @has_just_read(operand)
+    invariant @has_just_read(operand, precedence) and operand.span.end == last.span.end
 
     (form, start) = match @pending.last() {
       some(:prefix(prefix, from)) => (Form.prefixed(prefix, operand.node), from)
@@ -200,6 +203,12 @@ fn Parser.apply_pending(edit self, last: Parsed, precedence: Int) -> Parsed {
 }
 
 fn Parser.add(edit self, take form: Form, start: Size, end: Size) -> Parsed {
+  proved require @follows_text() and start == operand_start(@text, @pending, @nodes)
+  proved require past_form(@text, start, form, @nodes) == end
+  claim @follows_text() and start == operand_start(@text, @pending, @nodes)
+  claim @nodes == old @nodes + [Node { form, span: result.span }]
+  claim result.node == @nodes.size - 1 and result.span == Span { start, end }
+
   span = Span { start, end }
   @nodes.push(Node { form, span })
   Parsed { node: @nodes.size - 1, span }
@@ -213,6 +222,12 @@ fn Parser.skip_blanks(edit self) -> u8? {
 
 // Reads the token if it comes next. One that's a word mustn't be just the start of a longer one.
 fn Parser.eat(edit self, token: Str) -> Bool {
+  claim if result {
+    appears_at(@text, token, old @at) and @at == old @at + token.size
+  } else {
+    @at == old @at
+  }
+
   end = @at + token.size
   if not @text.bytes[@at..].starts_with(token) { return false }
   if word_bytes.has(token[0]) and @text.get(end) is some(next) and word_bytes.has(next) {
