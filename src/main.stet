@@ -45,11 +45,14 @@ fn describe(mistake: scan.ParseError, source: Str) -> Text {
 }
 
 fn complain(message: Str) -> u8 {
+  claim result == 2
+
   io.report(Verdict.no_answer.exit_code, "anywidth: {system.unquoted_line(message)}")
 }
 
 // Returns the exit code. `place` goes before the message about a mistake.
 fn run(source: Str, place: Str, default_type: WordType, max_shift: Size) -> u8 {
+  claim if succeeds { result <= 2 }
   claim if succeeds and Report(source, default_type, max_shift) returns expected {
     result == expected.verdict().exit_code
   }
@@ -65,6 +68,7 @@ fn run(source: Str, place: Str, default_type: WordType, max_shift: Size) -> u8 {
 
 // Carries on after a mistake, and returns the worst exit code.
 fn run_each_line(default_type: WordType, max_shift: Size) -> u8 {
+  claim every run(_, _, _, _) returned code { code <= 2 }
   claim if succeeds {
     every run(_, _, _, _) returned code { result >= code }
   }
