@@ -21,12 +21,7 @@ pub proof fn bit_of_joined(low: Int, low_width: Int, high: Int, place: Int) {
     == if place < low_width { bit(low, place) } else { bit(high, place - low_width) }
   decreases low_width
 
-  if low_width > 0 {
-    prove (low + power(2, low_width) * high).floor_div(2)
-      == low / 2 + power(2, low_width - 1) * high
-    prove (low + power(2, low_width) * high).floor_mod(2) == low % 2
-    if place > 0 { bit_of_joined(low / 2, low_width - 1, high, place - 1) }
-  }
+  if low_width > 0 and place > 0 { bit_of_joined(low / 2, low_width - 1, high, place - 1) }
 }
 
 pub proof fn bit_is_parity_of_quotient(number: Int, place: Int) {
@@ -135,14 +130,11 @@ fn twos_complement(number: Integer, size: Size) -> List<u64> {
   if not number.negative { return number.magnitude.low_limbs(size) }
   pattern = number.add(place_above(size))
   prove not number.magnitude.is_zero()
-  prove 0 <= pattern.value() < place_value(2 * size)
-  prove pattern.magnitude.value() % pow256(8 * size) == pattern.value()
   pattern.magnitude.low_limbs(size)
 }
 
 fn place_above(limb_count: Size) -> Integer {
   claim result.value() == place_value(2 * limb_count)
 
-  proof big.limb_place_value(limb_count)
   Integer.from_int(1).shl(64 * limb_count)
 }

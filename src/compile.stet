@@ -79,11 +79,7 @@ pub fn infer_types(nodes: [Node], default_type: WordType) -> List<WordType> {
   stated = stated_types(nodes)
   var types = stated.map(found => found else default_type)
   for index, node in reverse nodes {
-    invariant types.size == nodes.size
     invariant types[nodes.size - 1] == (stated[nodes.size - 1] else default_type)
-    invariant every at in 0..nodes.size {
-      if stated[at] is some(found) { types[at] == found }
-    }
 
     invariant every done in index..nodes.size {
       meaning.gives_types(done, types, nodes, default_type)
@@ -103,8 +99,6 @@ pub fn infer_types(nodes: [Node], default_type: WordType) -> List<WordType> {
       }
     }
 
-    prove every at in 0..nodes.size { node.form.has_operand(at) or types[at] == before[at] }
-    prove meaning.gives_types(index, types, nodes, default_type)
     prove every done in index + 1..nodes.size {
       meaning.gives_types(done, types, nodes, default_type)
     } by {

@@ -22,7 +22,6 @@ pub fn hexadecimal(shown: Word) -> Text {
   claim spell(result, 4, shown)
 
   count = shown.word_type.width.ceil_div(4)
-  proof big.power_of_two_is_monotonic(shown.word_type.width, 4 * count)
   low_digits(shown.bits(), 4, count)
 }
 
@@ -41,7 +40,6 @@ inline fn low_digits(number: Nat, bits_per_digit: Int, count: Size) -> Text {
 
   var out = ""
   for index in reverse 0..count {
-    invariant out.size == count - index and every digit in out.bytes { digit_of(digit) < radix }
     invariant if is_covered {
       value_of_digits(out, radix) == number.value() / power(2, bits_per_digit * index)
     }

@@ -108,7 +108,6 @@ pub proof fn steps_follow_instructions(
   decreases index
 
   instruction = instructions[index]
-  prove instruction.can_follow(instructions[..index])
   (left, right) = match instruction.action {
     :convert(operand) => (operand, operand)
     :apply(_, first, second) => (first, second)
@@ -124,13 +123,13 @@ pub proof fn steps_follow_instructions(
 
   prove trace.operand_value(left, steps[..index], evaluation).known()
     == of_operand(left, instructions[..index], evaluation)
+
+  // The right operand has its meaning too, so the operation is given the same numbers.
   prove trace.operand_value(right, steps[..index], evaluation).known()
     == of_operand(right, instructions[..index], evaluation)
-  prove steps[index].carries_out(instruction, steps[..index], max_shift)
   exact = trace.plain_result(instruction, steps[..index], evaluation).known()
   prove kept(exact, instruction.word_type, evaluation)
     == of_action(instruction.action, instruction.word_type, instructions[..index], evaluation)
-  prove steps[index].value(evaluation).known() == kept(exact, instruction.word_type, evaluation)
 }
 
 // The type that a node gets from the suffixes and casts inside it, if any.

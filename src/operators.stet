@@ -80,10 +80,14 @@ pub proof fn rotation_moves_each_bit(word_type: WordType, number: Int, count: In
   (top, rest) =
     (pattern.floor_div(power(2, width - places)), pattern.floor_mod(power(2, width - places)))
   big.exponents_add(2, places, width - places)
+
+  // The bits that leave at the top are just enough to fill the places that open at the bottom.
   prove 0 <= top < power(2, places)
   bitwise.bit_of_joined(top, places, pattern, place)
   bitwise.bit_of_joined(rest, width - places, top, from)
   bitwise.low_bit_is_kept(pattern, number, width, from)
+
+  // Cutting the result down to the word keeps this bit.
   bitwise.low_bit_is_kept(
     rotated(word_type, number, count),
     top + power(2, places) * pattern,

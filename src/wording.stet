@@ -81,8 +81,6 @@ proof fn Report.operands_are_typed(self, index: Size) {
       and trace.operand_value(left, @steps[..index], :wrapped) == :number(a.number.value())
       and trace.operand_value(right, @steps[..index], :wrapped) == :number(b.number.value())
   }
-
-  prove instruction.can_follow(@instructions[..index])
 }
 
 spec fn wrapped_wording(step: Step) -> [u8] {

@@ -20,7 +20,6 @@ proof fn Gate.acts_on_each_limb(self, a: [u64], above_a: Int, b: [u64], above_b:
     @acts_on_each_limb(a[1..], above_a, b[1..], above_b, out[1..])
     below = place_value(2 * (out.size - 1))
     prove place == 0x1_0000_0000 * 0x1_0000_0000 * below
-    big.power_of_two_is_shift(64)
     @acts_on_low_bits(
       a[0],
       limbs_value(a[1..]) + below * above_a,
@@ -38,17 +37,9 @@ proof fn Gate.acts_on_low_bits(self, a: u64, above_a: Int, b: u64, above_b: Int,
   decreases count
 
   if count > 0 {
-    half = power(2, count - 1)
     @acts_on_low_bits(a / 2, above_a, b / 2, above_b, count - 1)
-    @acts_on_lowest_bit(a % 2, a / 2 + half * above_a, b % 2, b / 2 + half * above_b)
     @splits_a_limb(a, b)
   }
-}
-
-proof fn Gate.acts_on_lowest_bit(self, a: Int, above_a: Int, b: Int, above_b: Int) {
-  require 0 <= a <= 1, 0 <= b <= 1
-  claim @combined(a + 2 * above_a, b + 2 * above_b)
-    == @output(a, b) + 2 * @combined(above_a, above_b)
 }
 
 proof fn Gate.splits_a_limb(self, a: u64, b: u64) {

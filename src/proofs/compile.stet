@@ -14,12 +14,6 @@ proof fn given_types_are_kept(
   require meaning.gives_types(done, before, nodes, default_type)
   require every at in 0..nodes.size { nodes[index].form.has_operand(at) or after[at] == before[at] }
   claim meaning.gives_types(done, after, nodes, default_type)
-
-  prove every at in 0..done {
-    if nodes[done].form.has_operand(at) { after[at] == before[at] }
-  } by {
-    prove nodes[..done][index] == nodes[index]
-  }
 }
 
 spec fn Builder.value(self, operand: Operand, evaluation: Evaluation) -> Int? {

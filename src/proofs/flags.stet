@@ -63,6 +63,8 @@ proof fn carry_needs_only_low_bits(
 
   if column > 0 {
     carry_needs_only_low_bits(column - 1, subtracts, a, other_a, b, other_b, width)
+
+    // Both operands have the same bit as before in the column below.
     bitwise.low_bit_is_kept(a, other_a, width, column - 1)
     bitwise.low_bit_is_kept(b, other_b, width, column - 1)
   }

@@ -86,7 +86,6 @@ proof fn parentheses_enclose(text: Str, start: Int, node: Node, inner: Span, end
   claim every level in 0..=prefix_level { past_operand(text, start, node, level) == end }
 
   operand_is_ahead(text, inner.start, node)
-  prove past_operand(text, start + 1, node, 0) == inner.end
 }
 
 proof fn operand_is_ahead(text: Str, from: Int, node: Node) {

@@ -29,12 +29,6 @@ proof fn low_bits_stay_true(
       instruction.word_type.width,
       width,
     )
-    big.congruence_is_transitive(
-      outcome.word.number.value(),
-      outcome.exact.value(),
-      number.value(),
-      big.power(2, width),
-    )
   }
 }
 
@@ -58,6 +52,4 @@ proof fn reduction_is_kept(a: Int, true_a: Int, b: Int, true_b: Int, width: Int)
 proof fn fewer_bits_agree(a: Int, b: Int, width: Int, fewer: Int) {
   require big.is_congruent(a, b, big.power(2, width)), 0 <= fewer <= width
   claim big.is_congruent(a, b, big.power(2, fewer))
-
-  big.exponents_add(2, fewer, width - fewer)
 }
