@@ -33,6 +33,15 @@ pub fn Report.new(source: Str, default_type: WordType, max_shift: Size) -> Repor
     }
   }
 
+  claim if succeeds
+      and syntax.parse(source) returns nodes
+      and result.answer().wrapped is :known(outcome) {
+    outcome.word.word_type == (meaning.stated_type(nodes, nodes.size - 1) else default_type)
+  }
+
+  // Only the parser refuses an expression.
+  claim if syntax.parse(source) returns _ { succeeds }
+
   instructions = compile.instructions(syntax.parse(source), default_type)
   steps = trace.evaluate(instructions, max_shift)
   proof meaning.steps_follow_instructions(steps, instructions, max_shift, steps.size - 1, :wrapped)
@@ -141,6 +150,8 @@ fn Report.notes(self, index: Size) -> List<(Str, Text)> {
   claim every note in result {
     if note.0 == "flags" { @shows_flags(note.1, index) }
   }
+
+  claim @steps[index].is_loss() == any note in result { note.0 == "lost" }
 
   step = @steps[index]
   var notes = List<(Str, Text)>()
