@@ -214,6 +214,26 @@ class Model:
         return Value(text, t, wrapped, true)
 
 
+def check_columns(lines, widths):
+    """Each row's bits have to end in the same column, under a heading that says which they are."""
+    expected = widths
+    if max(widths) > 36:
+        expected = []
+        for low in reversed(range(0, max(widths), 64)):
+            high = min(low + 64, max(widths)) - 1
+            expected.append(f"  bit {low}" if high == low else f"  bits {high} to {low}")
+            expected += [min(width - low, 64) for width in widths if width > low]
+    ends, group = set(), 8 if max(widths) > 36 else 4
+    for line, item in zip(lines, expected):
+        if isinstance(item, str):
+            assert line == item, lines
+            continue
+        found = re.match(rf".{{9}} *([01]{{1,{group}}}( [01]{{{group}}})*)(  0x|   |$)", line)
+        assert found and len(found[1].replace(" ", "")) == item, lines
+        ends.add(found.end(1))
+    assert len(ends) == 1, lines
+
+
 def read_step(text):
     """Reads a printed step, and checks that each row's three forms have the same value."""
     heading, *lines = text.split("\n")
@@ -236,6 +256,8 @@ def read_step(text):
         assert fits(n, t) and "".join(binary) == bits(n, t), text
         assert hexadecimal == f"0x{n % 2**t.width:0{(t.width + 3) // 4}x}", text
         rows.append((label, n, t))
+    if rows:
+        check_columns(lines, [size.width if isinstance(size, Type) else size for _, _, size in rows])
     return heading, rows, notes
 
 
@@ -327,6 +349,7 @@ triples = itertools.product(PLAIN + COUNTED, repeat=3)
 count += compare([f"7 {a} 5 {b} 3 {c} 2" for a, b, c in triples])
 count += compare(list(short_texts(["3", "-", "~", "(", ")", "*", "as u2"], 5, " ")))
 count += compare(list(short_texts("019abox_ui", 4, "")))
+count += compare(["1" + "".join(end) for end in itertools.product(["as", "rotl", " ", "u8", "2"], repeat=4)])
 for limit in [0, 8, 20, 65536]:
     count += compare(list(shifts_around(limit)), Options(max_shift=limit))
 for t, limit in [("i32", 300), ("u1", 0), ("i4", 5), ("u12", 16), ("i65", 100)]:
