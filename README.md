@@ -53,17 +53,43 @@ NOTES.md has the finer points.
 
 ## What's proved
 
-These hold for every list of steps that the evaluator finishes, at every width. They rely on the claims of the `big` library.
+These hold at every width, for every run that finishes. They rely on the claims of std and the `big` library.
 
-- Each wrapped sum, difference, product, left shift or cast is the exact result of its wrapped operands, reduced to the step's width. If an expression has only sums, differences, products and casts, all of one width, each wrapped value is also the true one reduced to that width.
+**The expression** (src/grammar.stet, src/meaning.stet)
+- If a text is accepted, its tree is that text: all of it, with the operators, parentheses and precedence above. Only the parser refuses an expression.
+- Each part gets its type by the rules above, including bare numbers and the default type.
+- The wrapped answer, its type and the true answer are those of that tree.
+
+**Each step** (src/operators.stet, src/promises.stet)
+- Its wrapped value is the exact result of its wrapped operands, reduced to its width, and its true value is the exact result of their true values. That goes for every operator and for casts. `& ^ |` and the rotations are proved bit by bit.
+- It has no value just when it divides by zero, shifts by a negative count, rotates a number that doesn't fit, or uses a step that has none. It also has no true value after a very long left shift. The step and the cause that it names are the right ones.
+- A sum, a difference, a product, a cast, `& ^ |` or a left shift has true low bits, as far up its word as its operands do. So it's the true value reduced to its width whenever they're true in that width, whatever their types and the other steps are. For the other operators, and for a shift's count, the operands have to be wholly true.
+
+**The blame** (src/trace.stet, src/exact.stet)
 - The blamed step is the first whose own result didn't fit its type.
 - Every step before it has the same value wrapped as without limits, or has no value either way, and the blamed step differs. If no step is blamed, that goes for all of them.
 - The suggested width holds that result, and no smaller one of the same signedness does.
 
+**Carries and flags** (src/flags.stet)
+- Every carry or borrow is the one that a ripple adder gives, and both flags of every operator follow the rules here and in NOTES.md.
+- After `+ - *`, the flag for the step's type (overflow if it's signed, and otherwise carry) is set just when the step lost something.
+
+**What's shown** (src/wording.stet, src/digits.stet, src/main.stet)
+- A step's rows hold its operands, its carries and the values that their labels name, and its line of flags has its flags.
+- A word's binary and hexadecimal digits spell its bit pattern, and its decimal spells its value.
+- An expression's output ends with its summary, which has exactly the two answers, the blamed step's number, its result and the width that it needs.
+- An expression's exit code is 2 if it's refused or has no wrapped value, or else 1 if a step is blamed, or else 0. The program's code is never lower than an expression's, and is 1 only if one of theirs is.
+
 ## What's only tested
 
-- Parsing an expression, choosing its types and turning it into steps.
-- The values of `/ % >> rotl rotr & ^ | ~` before they're wrapped.
-- The carries, the flags, and all that's printed.
+- What a number's digits and a type's name are worth, and the table of the operators' symbols and of which ones take a count. The claims take these as they find them.
+- That every valid text is accepted, and what's said about a mistake.
+- The order of the steps, that there are no others, and their headings.
+- Putting a step's rows and digits on the page, in columns and bands, when an `own` row appears, and the words of a step's `lost` and `no value` lines.
+- Reading the options, the arguments and the lines of standard input.
 
-test/model.py compares the rows, flags and blame with a plain model, for each binary operator on all operands of 1 to 4 bits, and for 6,000 random expressions of up to 200 bits. test/large.sh runs million-bit words and 100,000 steps. Indexes and sizes are checked at run time, and a word that's too wide for memory ends the program with code 102.
+test/model.py, which needs python3, compares the built program with a plain model that has its own parser. For some 51,000 texts it checks which are refused, and every heading, row, column, flag and summary of the rest. It runs one in 40 by itself, to check the exit code. The texts include each binary operator on all operands of 1 to 4 bits, every three operators in a row, all short strings of a few tokens, shifts on each side of `--max-shift`, and 10,000 random expressions of up to 200 bits, in every radix and with several `--type`s. test/large.sh runs million-bit words and 100,000 steps.
+
+## What's checked at run time
+
+Indexes, sizes and a few cases that can't happen are checked as it runs, and a failure would end it with code 101. A word that's too wide for memory ends it with code 102.
