@@ -38,7 +38,9 @@ inline fn low_digits(number: Nat, bits_per_digit: Int, count: Size) -> Text {
   claim result.size == count and every digit in result.bytes { digit_of(digit) < radix }
   claim if is_covered { value_of_digits(result, radix) == number.value() }
 
+  // If memory can't hold the digits, this finds that out before any are written.
   var out = ""
+  out.reserve(count)
   for index in reverse 0..count {
     invariant if is_covered {
       value_of_digits(out, radix) == number.value() / power(2, bits_per_digit * index)

@@ -3,6 +3,7 @@ import cli
 import io
 import scan
 import system
+import tasks
 import ./literals
 import ./report { Report, Verdict }
 import ./word { WordType }
@@ -59,7 +60,10 @@ fn run(source: Str, place: Str, default_type: WordType, max_shift: Size) -> u8 {
 
   claim if succeeds and Report(source, default_type, max_shift) fails _ { result == 2 }
 
-  verdict = explain(source, default_type, max_shift) catch scan.ParseError(mistake) {
+  // Only an isolated task is held to the memory that the machine or its container has.
+  verdict = tasks.isolated(
+    () => explain(source, default_type, max_shift)
+  ) catch scan.ParseError(mistake) {
     return complain("{place}{describe(mistake, source)}")
   }
 
@@ -93,6 +97,8 @@ fn run_each_line(default_type: WordType, max_shift: Size) -> u8 {
   worst
 }
 
+const out_of_memory_code = 102
+
 fn main() -> u8 {
   // It never exits with a better code than an expression's, and exits with 1 only for a loss.
   claim every run(_, _, _, _) returned code { result >= code }
@@ -110,6 +116,11 @@ fn main() -> u8 {
   } else {
     run(options.expression.map(part => part.text()).join(" "), "", default_type, options.max_shift)
   }) catch e {
-    complain("{e}")
+    match e {
+      io.Error(problem) => complain("{problem}")
+      tasks.StopReport(stop) if stop.reason is :memory =>
+        io.report(out_of_memory_code, "anywidth: there isn't enough memory for that expression")
+      tasks.StopReport(_) => panic("only a lack of memory stops the work")
+    }
   }
 }

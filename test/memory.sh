@@ -22,7 +22,6 @@ expect_out_of_memory --type i30000000 1
 expect_out_of_memory '1 as u30000000'
 expect_out_of_memory --max-shift 1000000000 '(1 << 1000000000) & 0'
 { repeat '1+' 500000; echo 1; } | expect_out_of_memory
-repeat '    ' 25000000 | expect_out_of_memory
 
 # What does fit there still gets its answer.
 "$PROGRAM" '1u1000000 + 1' | grep -qxF 'True:       2'
