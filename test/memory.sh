@@ -30,3 +30,7 @@ expect_out_of_memory --max-shift 1000000000 '(1 << 1000000000) & 0'
 unset STET_MEMORY
 expect_out_of_memory 1u200000000000000
 expect_out_of_memory 1i200000000000000
+
+# The widest word that's accepted has a row of carries that's wider still.
+expect_out_of_memory '1u281474976710656 + 1'
+expect_out_of_memory '-(1u281474976710656)'
