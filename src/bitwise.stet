@@ -95,10 +95,14 @@ pub proof fn Gate.keeps_low_bits(self, a: Int, other_a: Int, b: Int, other_b: In
   }
 }
 
+// The limit is the big library's.
+type LimbCount = Int where 0 <= it <= 1 << 48
+
 pub fn Gate.apply(self, left: Integer, right: Integer) -> Integer {
   claim result.value() == @combined(left.value(), right.value())
 
-  size = max(left.magnitude.limbs.size, right.magnitude.limbs.size)
+  size = LimbCount.of(max(left.magnitude.limbs.size, right.magnitude.limbs.size))
+    else panic("no memory holds a number that long")
   (first, second) = (twos_complement(left, size), twos_complement(right, size))
   limbs = List.filled_by(size, i => @on_limbs(first[i], second[i]))
   proof @acts_on_each_limb(first, sign_of(left), second, sign_of(right), limbs)
@@ -118,7 +122,7 @@ fn Gate.on_limbs(self, a: u64, b: u64) -> u64 {
 }
 
 // The lowest `size` limbs of the number in two's complement.
-fn twos_complement(number: Integer, size: Size) -> List<u64> {
+fn twos_complement(number: Integer, size: LimbCount) -> List<u64> {
   require size >= number.magnitude.limbs.size
   claim result.size == size
   claim number.value() == limbs_value(result) + place_value(2 * size) * sign_of(number)
@@ -133,7 +137,7 @@ fn twos_complement(number: Integer, size: Size) -> List<u64> {
   pattern.magnitude.low_limbs(size)
 }
 
-fn place_above(limb_count: Size) -> Integer {
+fn place_above(limb_count: LimbCount) -> Integer {
   claim result.value() == place_value(2 * limb_count)
 
   Integer.from_int(1).shl(64 * limb_count)

@@ -1,6 +1,6 @@
 // Lays out words in binary, hexadecimal and decimal, with their bits in columns.
 import ./digits { binary, decimal, hexadecimal }
-import ./word { Word }
+import ./word { Width, Word }
 
 // A row of carries isn't a number, so it's only shown in binary.
 pub data Row { label: Str, word: Word, is_number: Bool = true }
@@ -37,7 +37,7 @@ fn add_narrow(edit out: Text, rows: [Row]) {
 }
 
 // The bits are cut into bands, highest first, so that a column still lines up in a terminal.
-fn add_bands(edit out: Text, rows: [Row], widest: Int) {
+fn add_bands(edit out: Text, rows: [Row], widest: Width) {
   binaries = rows.map(row => binary(row.word))
   full_band = min(widest, band_width)
   line_size = full_band + (full_band - 1) / 8
@@ -67,11 +67,11 @@ fn add_wide_numbers(edit out: Text, rows: [Row]) {
 }
 
 // Puts a space between groups of digits, counting from the right.
-fn grouped(digits: Str, group_size: Int) -> Text {
+fn grouped(digits: Str, group_size: Width) -> Text {
   var out = ""
   for i, digit in digits.bytes {
     if i > 0 and (digits.size - i) % group_size == 0 { out.push(' ') }
-    out.push(digit)
+    out.push_char(Char(digit))
   }
 
   out

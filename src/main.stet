@@ -1,4 +1,6 @@
 // anywidth [OPTIONS] [EXPRESSION...]
+must only panic explicitly
+
 import cli
 import io
 import scan
@@ -40,7 +42,7 @@ fn explain(source: Str, default_type: WordType, max_shift: Size) -> Verdict {
 }
 
 fn describe(mistake: scan.ParseError, source: Str) -> Text {
-  rest = source[mistake.offset..]
+  rest = source.slice(mistake.offset, source.size) else panic("a mistake is in the source")
   if rest.is_empty() { return "at the end: {mistake.message}" }
   "column {mistake.offset + 1}, at '{rest.first_bytes(16)}': {mistake.message}"
 }

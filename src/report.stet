@@ -83,6 +83,8 @@ pub fn Report.verdict(self) -> Verdict {
 const max_excerpt_size = 64
 
 pub fn Report.step_text(self, index: Size) -> Text {
+  require index < @steps.size
+
   var out = "Step {index + 1}: {@title(index)}\n"
   grid.add(edit out, @operand_rows(index) + @result_rows(index))
   for (label, note) in @notes(index) { grid.add_line(edit out, label, note) }
@@ -91,6 +93,7 @@ pub fn Report.step_text(self, index: Size) -> Text {
 
 // An operand that has no value has no row.
 fn Report.operand_rows(self, index: Size) -> List<Row> {
+  require index < @steps.size
   claim @shows_operands(result, index)
 
   var rows = List<Row>()
@@ -114,6 +117,7 @@ fn Report.operand_rows(self, index: Size) -> List<Row> {
 
 // A value that an earlier row has isn't repeated, except that `true` takes the place of `own`.
 fn Report.result_rows(self, index: Size) -> List<Row> {
+  require index < @steps.size
   claim shows_results(result, @steps[index])
 
   (step, word_type) = (@steps[index], @instructions[index].word_type)
@@ -146,6 +150,7 @@ fn is_true_value(number: Integer, step: Step) -> Bool {
 
 // The lines below the rows, each as a label and a text.
 fn Report.notes(self, index: Size) -> List<(Str, Text)> {
+  require index < @steps.size
   claim (@steps[index].wrapped is :known(_)) == any note in result { note.0 == "flags" }
   claim every note in result {
     if note.0 == "flags" { @shows_flags(note.1, index) }
@@ -259,8 +264,11 @@ fn Report.own_result_text(self, outcome: Outcome) -> Text {
 }
 
 fn Report.title(self, index: Size) -> Text {
+  require index < @steps.size
+
   instruction = @instructions[index]
-  text = excerpt(@source[instruction.span.start..instruction.span.end])
+  span = instruction.span
+  text = excerpt(@source.slice(span.start, span.end) else panic("a span is in the source"))
   if instruction.is_implied { "{text}, converted to {instruction.word_type}" } else { text }
 }
 

@@ -59,6 +59,7 @@ type Pending =
 
 // `at` is the offset of the first byte that hasn't been read.
 type Parser { text: Str, at: Size = 0, nodes: List<Node> = [], pending: List<Pending> = [] }
+  claim @at <= @text.size
 
 const blanks = ascii_set(" \t\n\r\u{c}")
 const word_bytes = ascii_set_where(c => c is '0'..='9' | 'a'..='z' | 'A'..='Z' | '_')
@@ -222,6 +223,7 @@ fn Parser.skip_blanks(edit self) -> u8? {
 
 // Reads the token if it comes next. One that's a word mustn't be just the start of a longer one.
 fn Parser.eat(edit self, token: Str) -> Bool {
+  require token.size > 0
   claim if result {
     appears_at(@text, token, old @at) and @at == old @at + token.size
   } else {
@@ -241,7 +243,7 @@ fn Parser.eat(edit self, token: Str) -> Bool {
 fn Parser.eat_word(edit self) -> Str {
   start = @at
   @at = @text.bytes.skip(start, word_bytes)
-  @text[start..@at]
+  @text.slice(start, @at) else panic("all that has been read is ASCII")
 }
 
 fn Parser.error_at(self, offset: Size, message: Str) -> scan.ParseError {

@@ -120,7 +120,7 @@ fn calculate(
 pub fn word_of(operand: Operand, steps: [Step]) -> Word {
   match operand {
     :constant(constant) => constant
-    :result_of(index) => match steps[index].wrapped {
+    :result_of(index) => match earlier_step(steps, index).wrapped {
       :known(outcome) => outcome.word
       :missing(gap) => fail gap
     }
@@ -130,11 +130,15 @@ pub fn word_of(operand: Operand, steps: [Step]) -> Word {
 fn true_value_of(operand: Operand, steps: [Step]) -> Integer {
   match operand {
     :constant(constant) => constant.number
-    :result_of(index) => match steps[index].unlimited {
+    :result_of(index) => match earlier_step(steps, index).unlimited {
       :known(number) => number
       :missing(gap) => fail gap
     }
   }
+}
+
+fn earlier_step(steps: [Step], index: Size) -> read Step {
+  steps.get(index) else panic("an operand comes from an earlier step")
 }
 
 // The index of the step to blame.
