@@ -184,7 +184,7 @@ pub fn carries(operator: Operator, left: Word, right: Word) -> Word? {
 
   // Each bit of the total is the xor of the two above it and the carry into its column.
   mixed = Gate.just_one.apply(Gate.just_one.apply(total, first), second)
-  row = word.unsigned(left.word_type.width + 1).wrap(mixed)
+  row = word.unsigned(word.width_or_stop(left.word_type.width + 1)).wrap(mixed)
   proof if right.word_type == left.word_type {
     spec subtracts = operator is :subtract
     prove every column in 0..row.word_type.width {

@@ -2,11 +2,19 @@
 import big { Integer, Nat, power }
 import ./bitwise { bit }
 
-// Only memory limits a width. A word is printed with a byte for each bit, and no text can be
-// longer than this.
+// Only memory limits a width. A word is printed with a byte for each bit, and no memory holds more
+// bytes than this.
 pub const max_width = 1 << 48
 
 pub type Width = Int where 1 <= it <= max_width
+
+// For a width that's worked out, which may be more than any that the expression states.
+pub fn width_or_stop(bits: Int) -> Width {
+  require bits >= 1
+  claim result == bits
+
+  Width.of(bits) else out_of_memory()
+}
 
 // A type such as u12 or i200. Signed types use two's complement.
 pub data WordType { is_signed: Bool, width: Width }
@@ -114,5 +122,5 @@ pub fn WordType.widened_for(self, number: Integer) -> Word {
   is_signed = @is_signed or number.negative
   needed = smallest_width(number, is_signed)
   proof fits_wider(number.value(), is_signed, needed, @width)
-  WordType { is_signed, width: max(@width, needed) }.wrap(number)
+  WordType { is_signed, width: width_or_stop(max(@width, needed)) }.wrap(number)
 }
