@@ -101,8 +101,7 @@ type LimbCount = Int where 0 <= it <= 1 << 48
 pub fn Gate.apply(self, left: Integer, right: Integer) -> Integer {
   claim result.value() == @combined(left.value(), right.value())
 
-  size = LimbCount.of(max(left.magnitude.limbs.size, right.magnitude.limbs.size))
-    else panic("no memory holds a number that long")
+  size = max(left.magnitude.limbs.size, right.magnitude.limbs.size)
   (first, second) = (twos_complement(left, size), twos_complement(right, size))
   limbs = List.filled_by(size, i => @on_limbs(first[i], second[i]))
   proof @acts_on_each_limb(first, sign_of(left), second, sign_of(right), limbs)
