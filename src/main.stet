@@ -108,6 +108,9 @@ fn main() -> u8 {
     any run(_, _, _, _) returned code { code == 1 }
   }
 
+  // Input that couldn't be read, or a report that wasn't finished, never passes for an answer.
+  claim if io.each_stdin_line failed _ or explain failed _ or run failed _ { result >= 2 }
+
   options = cli.read<Options>("anywidth") catch e { return cli.report(e) }
   default_type = literals.parse_type(options.default_type) catch mistake {
     return complain("--type: {mistake.message}")

@@ -21,3 +21,15 @@ expect 1 'It needs:   25 bits (i25)' --type i24 '4096 * 2048'
 expect 1 'It needs:   201 bits (u201)' '~0u200 + 1'
 expect 1 'First loss: step 1: 0u64 - 1' '1u64 << (0u64 - 1)'
 expect 2 "anywidth: column 1, at '(1': this ( is never closed" '(1'
+expect 2 "anywidth: \"standard input\": it's a folder" < .
+
+# A report that can't be written isn't an answer, whether its expression is an argument or a line.
+for arguments in 1 '255u8+1' ''; do
+  code=0
+  echo 1 | "$PROGRAM" $arguments > /dev/full 2> out || code=$?
+  if [ "$code" != 2 ] || ! grep -qxF 'anywidth: "standard output": the disk is full' out; then
+    echo "'$arguments' on a full disk: expected exit code 2, but got $code and:"
+    cat out
+    exit 1
+  fi
+done
