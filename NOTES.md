@@ -1,10 +1,12 @@
 # Notes
 
 ## Open questions
-- **Which is "the true one" that a wrapped sum equals?** Here it's the exact sum of the step's wrapped operands. It can't always be the value without limits: `(200u8 + 100) / 2 + 1` wraps to 23, and its true value is 151. It's that value too whenever both operands are still true in the sum's width.
+- **What is `~` without limits?** Here it flips only the bits of the stated width, so a mask is never blamed. But the true value then depends on that width: `(250u8 + 15) & ~15` blames the sum, and yet shows a true value of 0, where u9 or any wider type gives 256. And `~(200u8 + 100)` is truly 467. The alternative is `-x - 1`, which gives 256 and -301, but blames every `~` of an unsigned word, even `~0u8`, ahead of any real loss after it.
+- **What is a rotation without limits?** Here a true value that doesn't fit its word can't be rotated, so a hash's `(0x9e37u16 * 3) rotl 5` has no true value. The alternative is to rotate its low bits, which would show the wrapped answer as the true one.
+- **Which is "the true one" that a wrapped sum equals?** Here it's the exact sum of the step's wrapped operands. It can't always be the value without limits: `(200u8 + 100) / 2 + 1` wraps to 23, and its true value is 151. `(200u8 + 100) as u16 + 1` is 45 against 301. It's that value too whenever both operands are still true in the sum's width.
 - **Does "the smallest width" keep the step's sign?** Here it does, so `100i8 + 100` needs i9, although u8 would hold 200. A negative result is the exception, since no unsigned width holds it: `3u8 - 5` needs i2.
-- **What are `~` and a rotation without limits?** Both only mean something in a word. Here `~` flips the bits of the stated width, so a mask is never blamed, and a rotation of a true value that doesn't fit its word has no true value.
 - **Does "without limits" cover a shift by billions?** `1u32 << 0xffff_ffff` has a true value of over a billion digits. The spec gives no limit, so nothing is refused, but that value is only worked out if the user raises `--max-shift`.
+- **Should "any bit width" have a practical limit?** Here only memory sets one, so a mistyped width of a few billion bits can fill most of the machine's memory before it's stopped. The alternative is to refuse widths above a limit that an option raises.
 
 ## Rules that must always hold
 1. Each wrapped sum, difference or product equals the true one reduced to the stated width.
@@ -29,4 +31,5 @@
 - A decimal number with a leading zero is refused, since C would read it as octal.
 - A width above 2^48 is refused, since no memory could hold its digits.
 - A step's heading leaves out the middle of a source that's longer than 64 characters.
-- On standard input, blank lines are skipped, a mistake doesn't stop the later lines, and the exit code is the highest of them all.
+- On standard input, blank lines are skipped, a mistake doesn't stop the later lines, and the exit code is the highest of them all. Running out of memory does stop them, and so does a failed read or write.
+- A closed pipe, as after `| head`, ends it quietly with code 141.

@@ -29,7 +29,7 @@ Its result: 5000, which doesn't fit in u12
 It needs:   13 bits (u13)
 ```
 
-`=` is the wrapped result, and `true` is the value without limits, where that differs. `own` is a step's result from its wrapped operands before it's cut down, where that differs from both. Words of more than 36 bits are shown in bands of 64.
+`=` is the wrapped result, and `true` is the value without limits, where that differs. `own` is a step's result from its wrapped operands before it's cut down, where that differs from both. A step with a row of more than 36 bits is shown in bands of 64.
 
 ```
 tmp/anywidth '~0u200 * 3 + 1'
@@ -38,7 +38,7 @@ tmp/anywidth '(0xabc_u12 rotl 4) as i12 >> 2'
 printf '7i4 + 1\n-6i8 / 2u8\n' | tmp/anywidth
 ```
 
-With no expression, it reads one from each line of standard input. It exits with 0 if nothing was lost, 1 if something was, and 2 if an expression can't be read or has no wrapped value.
+With no expression, it reads one from each line of standard input. It exits with 0 if nothing was lost, 1 if something was, and 2 if an expression can't be read or has no wrapped value, or if reading or writing fails. An expression that's too big for memory ends it with 102.
 
 ## Expressions
 
@@ -78,18 +78,20 @@ These hold at every width, for every run that finishes. They rely on the claims 
 - A step's rows hold its operands, its carries and the values that their labels name, and its line of flags has its flags.
 - A word's binary and hexadecimal digits spell its bit pattern, and its decimal spells its value.
 - An expression's output ends with its summary, which has exactly the two answers, the blamed step's number, its result and the width that it needs.
-- An expression's exit code is 2 if it's refused or has no wrapped value, or else 1 if a step is blamed, or else 0. The program's code is never lower than an expression's, and is 1 only if one of theirs is.
+- An expression's exit code is 2 if it's refused or has no wrapped value, or else 1 if a step is blamed, or else 0. The program's code is never lower than an expression's, and is 1 only if one of theirs is. It's never 0 or 1 after standard input couldn't be read or a report couldn't be finished.
 
 ## What's only tested
 
 - What a number's digits and a type's name are worth, and the table of the operators' symbols and of which ones take a count. The claims take these as they find them.
 - That every valid text is accepted, and what's said about a mistake.
-- The order of the steps, that there are no others, and their headings.
-- Putting a step's rows and digits on the page, in columns and bands, when an `own` row appears, and the words of a step's `lost` and `no value` lines.
+- That every operator and conversion gets a step, that there are no others, and their order and headings. The claims on the answer would still hold if a loss that's later undone had no step.
+- Putting a step's rows and digits on the page, in columns and bands, when an `own` row appears, the operator that labels a row, the type that a result's row is shown in, and the words of a step's `lost` line and of each cause of `no value`.
 - Reading the options, the arguments and the lines of standard input.
 
-test/model.py, which needs python3, compares the built program with a plain model that has its own parser. For some 51,000 texts it checks which are refused, and every heading, row, column, flag and summary of the rest. It runs one in 40 by itself, to check the exit code. The texts include each binary operator on all operands of 1 to 4 bits, every three operators in a row, all short strings of a few tokens, shifts on each side of `--max-shift`, and 10,000 random expressions of up to 200 bits, in every radix and with several `--type`s. test/large.sh runs million-bit words and 100,000 steps.
+test/model.py, which needs python3, compares the built program with a plain model that has its own parser. For some 51,000 texts it checks which are refused, and every heading, row, column, flag and summary of the rest. It runs one in 40 by itself, to check the exit code. The texts include each binary operator on all operands of 1 to 4 bits, every three operators in a row, all short strings of a few tokens, shifts on each side of `--max-shift`, and 10,000 random expressions of up to 200 bits, in every radix and with several `--type`s. test/large.sh runs million-bit words and 100,000 steps, and test/memory.sh runs out of memory in several ways.
 
 ## What's checked at run time
 
-Indexes, sizes and a few cases that can't happen are checked as it runs, and a failure would end it with code 101. A word that's too wide for memory ends it with code 102.
+Every index, size and sum in src/ is proved safe, apart from the count of input lines. A few assumptions, such as that a step's heading lies within the source, are checked as it runs, and a failure would end it with code 101. `stet check -v` lists them.
+
+A step takes about 12 bytes of memory for each bit of a sum's width. An expression is stopped with code 102 when it nears all the memory of the machine or its container, or the limit in a variable such as `STET_MEMORY=2G`.
