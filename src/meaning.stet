@@ -121,6 +121,7 @@ pub proof fn steps_follow_instructions(
     steps_follow_instructions(steps, instructions, max_shift, i, evaluation)
   }
 
+  // The left operand is a constant or an earlier step, so it has its meaning.
   prove trace.operand_value(left, steps[..index], evaluation).known()
     == of_operand(left, instructions[..index], evaluation)
 
