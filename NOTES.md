@@ -2,16 +2,11 @@
 
 ## Open questions
 - **What is `~` without limits?** Here it flips only the bits of the stated width, so a mask is never blamed. But the true value then depends on that width: `(250u8 + 15) & ~15` blames the sum, and yet shows a true value of 0, where u9 or any wider type gives 256. And `~(200u8 + 100)` is truly 467. The alternative is `-x - 1`, which gives 256 and -301, but blames every `~` of an unsigned word, even `~0u8`, ahead of any real loss after it.
-- **What is a rotation without limits?** Here a true value that doesn't fit its word can't be rotated, so a hash's `(0x9e37u16 * 3) rotl 5` has no true value. The alternative is to rotate its low bits, which would show the wrapped answer as the true one.
-- **Which is "the true one" that a wrapped sum equals?** Here it's the exact sum of the step's wrapped operands. It can't always be the value without limits: `(200u8 + 100) / 2 + 1` wraps to 23, and its true value is 151. `(200u8 + 100) as u16 + 1` is 45 against 301. It's that value too whenever both operands are still true in the sum's width.
-- **Does "the smallest width" keep the step's sign?** Here it does, so `100i8 + 100` needs i9, although u8 would hold 200. A negative result is the exception, since no unsigned width holds it: `3u8 - 5` needs i2.
-- **Does "without limits" cover a shift by billions?** `1u32 << 0xffff_ffff` has a true value of over a billion digits. The spec gives no limit, so nothing is refused, but that value is only worked out if the user raises `--max-shift`.
-- **Should "any bit width" have a practical limit?** Here only memory sets one, so a mistyped width of a few billion bits can fill most of the machine's memory before it's stopped. The alternative is to refuse widths above a limit that an option raises.
 
 ## Rules that must always hold
-1. Each wrapped sum, difference or product equals the true one reduced to the stated width.
+1. Each wrapped sum, difference or product equals the true one reduced to the stated width. "The true one" is the exact result of the step's wrapped operands. It's also the value without limits while both are true in the step's width.
 2. A step is blamed only if its own result didn't fit.
-3. The suggested width is the smallest that holds that result.
+3. The suggested width is the smallest that holds that result. It keeps the step's sign, unless the result is negative, so `100i8 + 100` needs i9 and `3u8 - 5` needs i2.
 4. No loss goes unreported: every step before the blamed one has its true value, and if none is blamed, so has the answer.
 5. The carries and flags are those that a processor of that width would give.
 6. The binary, the hexadecimal and the decimal on a row all show the same value.
@@ -25,11 +20,13 @@
 - `/` rounds toward zero, `%` has the sign of its left side, and `>>` keeps the sign of a signed word.
 - A shift's count isn't reduced to the width, as some processors do, so `1u8 << 8` is 0. A rotation by a negative count goes the other way.
 - A shift or a rotation has the type of its left side. A bare number that's a count or the operand of a cast is taken as it is, and a longer expression there with no type of its own has the default type.
+- A rotation of a true value that doesn't fit its word has no true value, as in `(0x9e37u16 * 3) rotl 5`.
+- No shift is refused for its length. `--max-shift` only limits which true values are worked out.
 - A division by zero or a shift by a negative count has no value, and nor have the steps that use it. The other steps, and the other evaluation, go on.
 - After `-`, the carry flag means a borrow. After a shift or a rotation, it's the last bit that left. `<<` overflows if its signed reading doesn't fit, and `/` only for the lowest signed number over -1. Casts, `%` and the bitwise operators clear both flags.
 - Binary and hexadecimal show the bit pattern in the type at the end of the row, and only the decimal has a sign.
 - A decimal number with a leading zero is refused, since C would read it as octal.
-- A width above 2^48 is refused, since no memory could hold its digits.
+- A width above 2^48 is refused, since no memory could hold its digits. Below that, only memory limits a width.
 - A step's heading leaves out the middle of a source that's longer than 64 characters.
 - On standard input, blank lines are skipped, a mistake doesn't stop the later lines, and the exit code is the highest of them all. Running out of memory does stop them, and so does a failed read or write.
 - A closed pipe, as after `| head`, ends it quietly with code 141.
