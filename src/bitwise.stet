@@ -48,6 +48,13 @@ pub proof fn low_bit_is_kept(a: Int, b: Int, width: Int, place: Int) {
   bit_of_joined(b.floor_mod(modulus), width, b.floor_div(modulus), place)
 }
 
+pub proof fn complement_flips_each_bit(number: Int, place: Int) {
+  claim bit(-1 - number, place) == 1 - bit(number, place)
+  decreases place
+
+  if place > 0 { complement_flips_each_bit(number.floor_div(2), place - 1) }
+}
+
 // The gate's truth table.
 pub spec fn Gate.output(self, a: Int, b: Int) -> Int {
   match self {

@@ -1,5 +1,5 @@
 // What a parsed expression means, stated on its tree as README.md has it. None of this is run.
-import ./bitwise { Gate }
+import ./bitwise { Gate, bit }
 import ./operators { Operator }
 import ./program { Action, Instruction, Operand }
 import ./syntax { Node }
@@ -28,11 +28,22 @@ pub spec fn of_node(index: Int, nodes: [Node], types: [WordType], evaluation: Ev
       kept(exact, word_type, evaluation)
     }
     :binary(operator, left, right) => {
-      a = kept(of_node(left, nodes, types, evaluation), word_type, evaluation)
-      b = of_node(right, nodes, types, evaluation)
+      is_true_and = operator is :bit_and and evaluation is :unlimited(_)
+      a = if is_true_and and mask_operand(left, right, word_type, nodes, types) is some(inner) {
+        complement(of_node(inner, nodes, types, evaluation))
+      } else {
+        of_node(left, nodes, types, evaluation)
+      }
+
+      b = if is_true_and and mask_operand(right, left, word_type, nodes, types) is some(inner) {
+        complement(of_node(inner, nodes, types, evaluation))
+      } else {
+        of_node(right, nodes, types, evaluation)
+      }
+
       applied(
         operator,
-        a,
+        kept(a, word_type, evaluation),
         if operator.takes_count { b } else { kept(b, word_type, evaluation) },
         word_type,
         evaluation,
@@ -41,7 +52,70 @@ pub spec fn of_node(index: Int, nodes: [Node], types: [WordType], evaluation: Ev
   }
 }
 
-// The same for a constant, or for the result of one of the instructions.
+// What follows the `~`, if `side` is the mask of an `&` that has this type.
+spec fn mask_operand(
+  side: Int,
+  other: Int,
+  word_type: WordType,
+  nodes: [Node],
+  types: [WordType],
+) -> Size? {
+  if inverted_operand(other, word_type, nodes, types) is not none { return none }
+  inverted_operand(side, word_type, nodes, types)
+}
+
+// What follows the `~`, if the node is an unsigned `~` of this type.
+pub spec fn inverted_operand(
+  index: Int,
+  word_type: WordType,
+  nodes: [Node],
+  types: [WordType],
+) -> Size? {
+  :prefixed(:invert, operand) = (try nodes.get(index)).form else return none
+  if operand < index and types.get(index) == word_type and not word_type.is_signed {
+    operand
+  } else {
+    none
+  }
+}
+
+// The number with every bit flipped, however high.
+spec fn complement(number: Int?) -> Int? { -1 - (try number) }
+
+// A mask clears the bits that it names from the true value, and leaves every other.
+pub proof fn mask_clears_only_its_bits(
+  index: Int,
+  mask: Int,
+  other: Int,
+  nodes: [Node],
+  types: [WordType],
+  max_shift: Size,
+  place: Int,
+) {
+  require 0 <= index < nodes.size == types.size, nodes[index].form.uses_only_before(index)
+  require nodes[index].form is :binary(:bit_and, left, right)
+    and ((mask == left and other == right) or (mask == right and other == left))
+
+  spec truth = Evaluation.unlimited(max_shift)
+  claim if mask_operand(mask, other, types[index], nodes, types) is some(inner) {
+    masked = of_node(index, nodes, types, truth)
+    match (of_node(other, nodes, types, truth), of_node(inner, nodes, types, truth)) {
+      (some(number), some(named)) => masked is some(found)
+        and bit(found, place) == (if bit(named, place) == 1 { 0 } else { bit(number, place) })
+      else => masked is none
+    }
+  }
+
+  if mask_operand(mask, other, types[index], nodes, types) is some(inner)
+      and of_node(other, nodes, types, truth) is some(number)
+      and of_node(inner, nodes, types, truth) is some(named) {
+    bitwise.complement_flips_each_bit(named, place)
+    Gate.both.acts_on_each_bit(number, -1 - named, place)
+    Gate.both.acts_on_each_bit(-1 - named, number, place)
+  }
+}
+
+// The value of a constant, or of the result of one of the instructions.
 pub spec fn of_operand(
   operand: Operand,
   instructions: [Instruction],

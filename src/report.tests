@@ -89,3 +89,24 @@ test "a conversion that nobody wrote is named" {
 
 expect excerpt("1 +\n\t2") == "1 + 2"
 expect excerpt("{"1".repeat(50)} + {"2".repeat(50)}") == "{"1".repeat(32)} ... {"2".repeat(32)}"
+
+// Something to do to a running value. A mask names the bits of a difference, which may be negative.
+type Change = add(u8) | subtract(u8) | multiply(u8) | mask_after(u8, u8) | mask_before(u8, u8)
+
+test "sums, products and masks truly give what a wide enough type does" (changes: [Change; 6]) {
+  var source = "250"
+  for change in changes {
+    source = match change {
+      :add(n) => "({source} + {n})"
+      :subtract(n) => "({source} - {n})"
+      :multiply(n) => "({source} * {n})"
+      :mask_after(a, b) => "({source} & ~({a} - {b}))"
+      :mask_before(a, b) => "(~({a} - {b}) & {source})"
+    }
+  }
+
+  (narrow, wide) = (Report(source, word.unsigned(8), 0), Report(source, word.signed(64), 0))
+  expect wide.verdict() is :intact
+  expect wide.answer().wrapped is :known(outcome)
+    and narrow.answer().unlimited == :known(outcome.word.number)
+}

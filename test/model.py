@@ -18,8 +18,9 @@ from grammar import Type, name
 
 getattr(sys, "set_int_max_str_digits", int)(0)  # Newer Pythons limit how long a decimal may be.
 
-# Where an evaluation has no value, it has the text that says why.
-Value = namedtuple("Value", "text type wrapped true")
+# Where an evaluation has no value, it has the text that says why. An unsigned ~ keeps its
+# operand's true value in `inverted`.
+Value = namedtuple("Value", "text type wrapped true inverted", defaults=(None,))
 Options = namedtuple("Options", "type max_shift", defaults=(Type(True, 32), 65536))
 
 # A left shift that isn't carried out.
@@ -79,6 +80,15 @@ def exact(op, a, b, t, step, max_shift):
         quotient = abs(a) // abs(b) * (-1 if (a < 0) != (b < 0) else 1)
         return quotient if op == "/" else a - quotient * b
     return eval(f"a {op} b")
+
+
+def masked(x, y):
+    """The true value of an & that has a mask on one side."""
+    sides = [side.true if side.inverted is None else side.inverted for side in (x, y)]
+    if any(map(is_gap, sides)):
+        return next(filter(is_gap, sides))
+    number, named = sides if x.inverted is None else reversed(sides)
+    return number - (number & named)
 
 
 def ripple(op, a, b, t):
@@ -150,7 +160,8 @@ class Model:
         if op == "neg":
             return self.binary("-", Value("", t, 0, 0), x, text)
         if op == "~":
-            return self.binary("^", x, Value("", t, wrap(-1, t), wrap(-1, t)), text)
+            flipped = self.binary("^", x, Value("", t, wrap(-1, t), wrap(-1, t)), text)
+            return flipped if t.signed else flipped._replace(inverted=x.true)
         if op in COUNTED:
             return self.binary(op, x, self.apart(node.operands[1]), text)
         y = self.evaluate(node.operands[1], t)
@@ -172,6 +183,8 @@ class Model:
         t, step = x.type, len(self.steps) + 1
         own = exact(op, x.wrapped, y.wrapped, t, step, self.options.max_shift)
         true = exact(op, x.true, y.true, t, step, self.options.max_shift)
+        if op == "&" and (x.inverted is None) != (y.inverted is None):
+            true = masked(x, y)
         if isinstance(true, Far):
             true = f"no value, as step {step} shifts further than --max-shift"
         rows = [("", x.wrapped, x.type), (op, y.wrapped, y.type)]
@@ -342,6 +355,15 @@ def shifts_around(limit):
         yield f"({number} << {count}) + 1"
 
 
+def masks_and_lookalikes():
+    """Pairs of sides that fit, overflow or have no value, each with and without a ~ in some form."""
+    values = ["6", "(13 + 14)", "(3 - 9)", "(1 / 0)", "(9 * 9 / 5)", "22"]
+    forms = ["{}", "~{}", "((~{}))", "~~{}", "(~{} as u4)", "({} ^ 15)", "~({} + 0u3)", "~({} + 0i4)"]
+    sides = [form.format(value) for form in forms for value in values]
+    for left, op, right in itertools.product(sides, "&|", sides):
+        yield f"{left} {op} {right}"
+
+
 rng = random.Random(1)
 count = compare(list(small_words()))
 count += compare([random_tree(rng, random_types(rng), rng.randint(1, 4)) for _ in range(6000)])
@@ -350,6 +372,8 @@ count += compare([f"7 {a} 5 {b} 3 {c} 2" for a, b, c in triples])
 count += compare(list(short_texts(["3", "-", "~", "(", ")", "*", "as u2"], 5, " ")))
 count += compare(list(short_texts("019abox_ui", 4, "")))
 count += compare(["1" + "".join(end) for end in itertools.product(["as", "rotl", " ", "u8", "2"], repeat=4)])
+for t in ["u4", "i4", "u70"]:
+    count += compare(list(masks_and_lookalikes()), Options(grammar.read_type(t)))
 for limit in [0, 8, 20, 65536]:
     count += compare(list(shifts_around(limit)), Options(max_shift=limit))
 for t, limit in [("i32", 300), ("u1", 0), ("i4", 5), ("u12", 16), ("i65", 100)]:
