@@ -1,7 +1,7 @@
 # Notes
 
 ## Open questions
-- **What is `~` without limits?** Here it flips only the bits of the stated width, so a mask is never blamed. But the true value then depends on that width: `(250u8 + 15) & ~15` blames the sum, and yet shows a true value of 0, where u9 or any wider type gives 256. And `~(200u8 + 100)` is truly 467. The alternative is `-x - 1`, which gives 256 and -301, but blames every `~` of an unsigned word, even `~0u8`, ahead of any real loss after it.
+- **What is `~` without limits, after a loss?** Here it flips only the bits of the stated width, so `~(200u8 + 100)` is truly 467, which no width gives.
 
 ## Rules that must always hold
 1. Each wrapped sum, difference or product equals the true one reduced to the stated width. "The true one" is the exact result of the step's wrapped operands. It's also the value without limits while both are true in the step's width.
@@ -10,6 +10,7 @@
 4. No loss goes unreported: every step before the blamed one has its true value, and if none is blamed, so has the answer.
 5. The carries and flags are those that a processor of that width would give.
 6. The binary, the hexadecimal and the decimal on a row all show the same value.
+7. A mask clears only the bits that it names from the true value.
 
 ## Other rules
 - Bits that `>>`, `/` or `&` drop aren't a loss, since the true value drops them too.

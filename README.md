@@ -47,6 +47,8 @@ With no expression, it reads one from each line of standard input. It exits with
 - **Operators,** from the tightest: `-x ~x`, then `x as u8`, `* / %`, `+ -`, `<< >> rotl rotr`, `&`, `^` and `|`. Parentheses group.
 - **Mixed types** meet in the wider one, or in the unsigned one if they're as wide. Unlike in C, nothing is promoted to int. Each conversion is a step that can be blamed.
 - **Flags** are a processor's. For `+ - *` the carry says that the unsigned reading didn't fit, and the overflow that the signed one didn't, so a flag can be set when nothing is lost.
+- **A mask** is one side of an unsigned `&`, left or right, that's a `~` and needs no conversion to the `&`'s type, where the other side isn't such a `~` too. Parentheses make no difference. The `&`'s true value is the other side's, with each bit cleared that's set in the true value of the `~`'s operand. Every other bit stays, however high, so `(250u8 + 15) & ~15` is truly 256. Negative numbers are two's complement without end, so `(3u8 - 5) & ~3` is truly -4. If the other side or that operand has no true value, nor has the `&`.
+- **Any other `&`** uses the true values of its two sides. So a mask that's reached any other way, such as through a conversion, a cast or another operator, has only the bits of its stated width, and `0x1234u16 & ~15u8` is 48 both ways.
 - **A very long left shift,** past both the word's width and `--max-shift` (65,536 by default), is wrapped, measured and blamed as usual, but its true value isn't worked out.
 
 NOTES.md has the finer points.
@@ -59,9 +61,10 @@ These hold at every width, for every run that finishes. They rely on the claims 
 - If a text is accepted, its tree is that text: all of it, with the operators, parentheses and precedence above. Only the parser refuses an expression.
 - Each part gets its type by the rules above, including bare numbers and the default type.
 - The wrapped answer, its type and the true answer are those of that tree.
+- The masks are just those described above. Each clears the bits that it names from the true value, and no others.
 
 **Each step** (src/operators.stet, src/promises.stet)
-- Its wrapped value is the exact result of its wrapped operands, reduced to its width, and its true value is the exact result of their true values. That goes for every operator and for casts. `& ^ |` and the rotations are proved bit by bit.
+- Its wrapped value is the exact result of its wrapped operands, reduced to its width, and its true value is the exact result of their true values. That goes for every operator and for casts. `& ^ |` and the rotations are proved bit by bit. For a mask's true value, the `&` takes that of the `~`'s operand, with every bit flipped.
 - It has no value just when it divides by zero, shifts by a negative count, rotates a number that doesn't fit, or uses a step that has none. It also has no true value after a very long left shift. The step and the cause that it names are the right ones.
 - A sum, a difference, a product, a cast, `& ^ |` or a left shift has true low bits, as far up its word as its operands do. So it's the true value reduced to its width whenever they're true in that width, whatever their types and the other steps are. For the other operators, and for a shift's count, the operands have to be wholly true.
 

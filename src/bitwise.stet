@@ -102,6 +102,29 @@ pub proof fn Gate.keeps_low_bits(self, a: Int, other_a: Int, b: Int, other_b: In
   }
 }
 
+pub proof fn xor_with_ones_subtracts(number: Int, width: Int) {
+  require width >= 0, 0 <= number < power(2, width)
+  claim Gate.just_one.combined(number, power(2, width) - 1) == power(2, width) - 1 - number
+  decreases width
+
+  if width > 0 { xor_with_ones_subtracts(number / 2, width - 1) }
+}
+
+// An `&` with a number of this width can't tell what the other side has above it.
+pub proof fn and_ignores_higher_bits(number: Int, other: Int, width: Int) {
+  require width >= 0, 0 <= number < power(2, width)
+  claim Gate.both.combined(number, other + power(2, width)) == Gate.both.combined(number, other)
+  claim Gate.both.combined(other + power(2, width), number) == Gate.both.combined(other, number)
+  decreases width
+
+  if width > 0 {
+    and_ignores_higher_bits(number / 2, other.floor_div(2), width - 1)
+  } else {
+    and_with_zero(other)
+    and_with_zero(other + 1)
+  }
+}
+
 // The limit is the big library's.
 type LimbCount = Int where 0 <= it <= 1 << 48
 

@@ -3,7 +3,8 @@ part proofs/compile
 
 import big { Integer }
 import ./meaning
-import ./program { Action, Instruction, Operand, Span }
+import ./operators { Operator }
+import ./program { Action, Instruction, Mask, Operand, Role, Span }
 import ./syntax { Node }
 import ./trace { Evaluation }
 import ./word { WordType }
@@ -141,8 +142,12 @@ fn Builder.add(edit self, index: Size, nodes: [Node], types: [WordType]) {
     }
     :prefixed(:negate, inner) =>
       @emit(:apply(:subtract, constant(word_type, 0), @parts[inner].operand), word_type, node.span)
-    :prefixed(:invert, inner) =>
-      @emit(:apply(:bit_xor, @parts[inner].operand, constant(word_type, -1)), word_type, node.span)
+    :prefixed(:invert, inner) => @emit(
+      :apply(:bit_xor, @parts[inner].operand, constant(word_type, -1)),
+      word_type,
+      node.span,
+      role: if word_type.is_signed { :plain } else { :inversion },
+    )
     :cast(inner, _) => @emit(:convert(@parts[inner].operand), word_type, node.span)
     :binary(operator, left, right) => {
       first = @converted(@parts[left], word_type)
@@ -152,7 +157,10 @@ fn Builder.add(edit self, index: Size, nodes: [Node], types: [WordType]) {
         @converted(@parts[right], word_type)
       }
 
-      @emit(:apply(operator, first, second), word_type, node.span)
+      prove first.inverted(@instructions) == @inverted_part(left, word_type, nodes, types)
+      prove operator.takes_count
+        or second.inverted(@instructions) == @inverted_part(right, word_type, nodes, types)
+      @emit_binary(operator, first, second, word_type, node.span)
     }
   }
 
@@ -169,12 +177,55 @@ fn constant(word_type: WordType, number: Int) -> Operand {
   :constant(word_type.wrap(Integer.from_int(number)))
 }
 
+// The operands have been converted already, so a `~` of another type isn't seen as a mask.
+fn Builder.emit_binary(
+  edit self,
+  operator: Operator,
+  left: Operand,
+  right: Operand,
+  word_type: WordType,
+  span: Span,
+) -> Operand {
+  proved require program.is_well_typed(@instructions) and left.word_type(@instructions) == word_type
+  proved require right.word_type(@instructions) is some(found)
+    and (operator.takes_count or found == word_type)
+  claim @extends(old self) and @ends_with(result) and result.word_type(@instructions) == word_type
+  claim result.inverted(@instructions) is none
+  claim every evaluation: Evaluation {
+    a = (old self).side_value(operator, left, right, evaluation)
+    b = (old self).side_value(operator, right, left, evaluation)
+    @value(result, evaluation) == meaning.applied(operator, a, b, word_type, evaluation)
+  }
+
+  role: Role = match (@as_mask(left), @as_mask(right)) {
+    (some(mask), none) | (none, some(mask)) if operator is :bit_and => :masked(mask)
+    else => :plain
+  }
+
+  @emit(:apply(operator, left, right), word_type, span, role: role)
+}
+
+fn Builder.as_mask(self, operand: Operand) -> Mask? {
+  proved require operand.word_type(@instructions) is not none
+
+  :result_of(index) = operand else return none
+  Instruction { role: :inversion, action: :apply(_, inverted, _), .. } =
+    @instructions[index] else return none
+  Mask { index, inverted }
+}
+
 // A conversion is a step of its own, so that it takes the blame if it changes the value.
 fn Builder.converted(edit self, source: Part, word_type: WordType) -> Operand {
   proved require program.is_well_typed(@instructions)
   proved require source.operand.word_type(@instructions) == source.word_type
   claim @extends(old self) and result.word_type(@instructions) == word_type
   claim result == source.operand or @ends_with(result)
+  claim if source.word_type == word_type {
+    result == source.operand
+  } else {
+    result.inverted(@instructions) is none
+  }
+
   claim every evaluation: Evaluation {
     @value(result, evaluation)
       == meaning.kept((old self).value(source.operand, evaluation), word_type, evaluation)
@@ -190,18 +241,22 @@ fn Builder.emit(
   word_type: WordType,
   span: Span,
   is_implied: Bool = false,
+  role: Role = :plain,
 ) -> Operand {
+  spec instruction = Instruction { action: old action, word_type, span, is_implied, role }
+
   proved require program.is_well_typed(@instructions)
-  proved require Instruction { action, word_type, span, is_implied }.can_follow(@instructions)
+  proved require instruction.can_follow(@instructions)
   claim @extends(old self)
     and @ends_with(result)
     and result is :result_of(_)
     and result.word_type(@instructions) == word_type
   claim every evaluation: Evaluation {
-    @value(result, evaluation)
-      == meaning.of_action(action, word_type, old @instructions, evaluation)
+    @value(result, evaluation) == meaning.of_instruction(instruction, old @instructions, evaluation)
   }
 
-  @instructions.push(Instruction { action, word_type, span, is_implied })
+  claim @instructions[@instructions.size - 1] == instruction
+
+  @instructions.push(Instruction { action, word_type, span, is_implied, role })
   :result_of(@instructions.size - 1)
 }

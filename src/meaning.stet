@@ -1,7 +1,7 @@
 // What a parsed expression means, stated on its tree as README.md has it. None of this is run.
 import ./bitwise { Gate, bit }
 import ./operators { Operator }
-import ./program { Action, Instruction, Operand }
+import ./program { Instruction, Operand }
 import ./syntax { Node }
 import ./trace { Evaluation, Step }
 import ./word { WordType }
@@ -80,7 +80,7 @@ pub spec fn inverted_operand(
 }
 
 // The number with every bit flipped, however high.
-spec fn complement(number: Int?) -> Int? { -1 - (try number) }
+pub spec fn complement(number: Int?) -> Int? { -1 - (try number) }
 
 // A mask clears the bits that it names from the true value, and leaves every other.
 pub proof fn mask_clears_only_its_bits(
@@ -125,28 +125,44 @@ pub spec fn of_operand(
 
   match operand {
     :constant(constant) => constant.number.value()
-    :result_of(index) => {
-      instruction = try instructions.get(index)
-      of_action(instruction.action, instruction.word_type, instructions[..index], evaluation)
+    :result_of(index) =>
+      of_instruction(try instructions.get(index), instructions[..index], evaluation)
+  }
+}
+
+pub spec fn of_instruction(
+  instruction: Instruction,
+  earlier: [Instruction],
+  evaluation: Evaluation,
+) -> Int? {
+  decreases (earlier.size, 2)
+
+  word_type = instruction.word_type
+  match instruction.action {
+    :convert(operand) =>
+      kept(of_input(operand, instruction, earlier, evaluation), word_type, evaluation)
+    :apply(operator, left, right) => {
+      a = of_input(left, instruction, earlier, evaluation)
+      b = of_input(right, instruction, earlier, evaluation)
+      applied(operator, a, b, word_type, evaluation)
     }
   }
 }
 
-pub spec fn of_action(
-  action: Action,
-  word_type: WordType,
+// An operand as the instruction reads it.
+spec fn of_input(
+  operand: Operand,
+  instruction: Instruction,
   earlier: [Instruction],
   evaluation: Evaluation,
 ) -> Int? {
   decreases (earlier.size, 1)
 
-  match action {
-    :convert(operand) => kept(of_operand(operand, earlier, evaluation), word_type, evaluation)
-    :apply(operator, left, right) => {
-      (a, b) = (of_operand(left, earlier, evaluation), of_operand(right, earlier, evaluation))
-      applied(operator, a, b, word_type, evaluation)
-    }
+  if evaluation is :unlimited(_) and instruction.mask_at(operand) is some(mask) {
+    return complement(of_operand(mask.inverted, earlier, evaluation))
   }
+
+  of_operand(operand, earlier, evaluation)
 }
 
 // What an evaluation keeps of a number that has this type.
@@ -195,16 +211,21 @@ pub proof fn steps_follow_instructions(
     steps_follow_instructions(steps, instructions, max_shift, i, evaluation)
   }
 
+  if instruction.role is :masked(mask) and mask.inverted is :result_of(i) {
+    prove instructions[mask.index].can_follow(instructions[..mask.index])
+    steps_follow_instructions(steps, instructions, max_shift, i, evaluation)
+  }
+
   // The left operand is a constant or an earlier step, so it has its meaning.
-  prove trace.operand_value(left, steps[..index], evaluation).known()
-    == of_operand(left, instructions[..index], evaluation)
+  prove trace.input_value(left, instruction, steps[..index], evaluation).known()
+    == of_input(left, instruction, instructions[..index], evaluation)
 
   // The right operand has its meaning too, so the operation is given the same numbers.
-  prove trace.operand_value(right, steps[..index], evaluation).known()
-    == of_operand(right, instructions[..index], evaluation)
+  prove trace.input_value(right, instruction, steps[..index], evaluation).known()
+    == of_input(right, instruction, instructions[..index], evaluation)
   exact = trace.plain_result(instruction, steps[..index], evaluation).known()
   prove kept(exact, instruction.word_type, evaluation)
-    == of_action(instruction.action, instruction.word_type, instructions[..index], evaluation)
+    == of_instruction(instruction, instructions[..index], evaluation)
 }
 
 // The type that a node gets from the suffixes and casts inside it, if any.

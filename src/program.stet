@@ -10,8 +10,30 @@ pub type Operand = constant(Word) | result_of(Size)
 
 pub type Action = convert(Operand) | apply(Operator, Operand, Operand)
 
+// An unsigned `~` on one side of an `&`: the index of its instruction, and what it inverts.
+pub data Mask { index: Size, inverted: Operand }
+
+// An inversion is an unsigned `~`, whose action is an xor with all ones. A role only changes how
+// the operands' true values are read.
+pub type Role = plain | inversion | masked(Mask)
+
 // An implied instruction is a conversion that the expression needs but doesn't spell out.
-pub data Instruction { action: Action, word_type: WordType, span: Span, is_implied: Bool = false }
+pub data Instruction {
+  action: Action,
+  word_type: WordType,
+  span: Span,
+  is_implied: Bool = false,
+  role: Role = :plain,
+}
+
+// The instruction's mask, if that's what this operand is.
+pub fn Instruction.mask_at(self, operand: Operand) -> read Mask? {
+  if @role is :masked(mask) and operand is :result_of(index) and index == mask.index {
+    mask
+  } else {
+    none
+  }
+}
 
 // None if the operand isn't the result of one of these instructions.
 pub spec fn Operand.word_type(self, instructions: [Instruction]) -> WordType? {
@@ -28,10 +50,34 @@ pub spec fn is_well_typed(instructions: [Instruction]) -> Bool {
 }
 
 pub spec fn Instruction.can_follow(self, earlier: [Instruction]) -> Bool {
-  match @action {
+  @suits_role(earlier) and match @action {
     :convert(operand) => operand.word_type(earlier) is not none
     :apply(operator, left, right) => left.word_type(earlier) == @word_type
       and right.word_type(earlier) is some(found)
       and (operator.takes_count or found == @word_type)
+  }
+}
+
+// An inversion flips all of an unsigned word, and a masked `&` has an inversion on just one side.
+spec fn Instruction.suits_role(self, earlier: [Instruction]) -> Bool {
+  match @role {
+    :plain => true
+    :inversion => not @word_type.is_signed
+      and @action is :apply(:bit_xor, _, :constant(ones))
+      and ones.number.value() == @word_type.reduced(-1)
+    :masked(mask) => @action is :apply(:bit_and, left, right)
+      and (left == :result_of(mask.index)) != (right == :result_of(mask.index))
+      and Operand.result_of(mask.index).inverted(earlier) == mask.inverted
+  }
+}
+
+// What the operand inverts, if it's the result of an inversion.
+pub spec fn Operand.inverted(self, instructions: [Instruction]) -> Operand? {
+  :result_of(index) = self else return none
+  instruction = try instructions.get(index)
+  if instruction.role is :inversion and instruction.action is :apply(_, operand, _) {
+    operand
+  } else {
+    none
   }
 }

@@ -25,17 +25,21 @@ pub spec fn departs_at_first_loss(steps: [Step]) -> Bool {
 // expression matters, and the operands may have any types.
 pub spec fn Step.keeps_low_bits(self, instruction: Instruction, earlier: [Step]) -> Bool {
   every width in 1..=instruction.word_type.width {
-    if reads_true_bits(instruction.action, earlier, width) { @has_true_bits(width) }
+    if reads_true_bits(instruction, earlier, width) { @has_true_bits(width) }
   }
 }
 
-// Whether all the bits that the lowest `width` of the result depend on are true.
-pub spec fn reads_true_bits(action: Action, earlier: [Step], width: Int) -> Bool {
-  match action {
+// Whether all the bits that the lowest `width` of the result depend on are true. A mask's bits are
+// those of what it inverts.
+pub spec fn reads_true_bits(instruction: Instruction, earlier: [Step], width: Int) -> Bool {
+  match instruction.action {
     :convert(operand) => has_true_bits(operand, earlier, width)
     :apply(operator, left, right) => match operator {
-      :add | :subtract | :multiply | :bit_and | :bit_xor | :bit_or =>
-        has_true_bits(left, earlier, width) and has_true_bits(right, earlier, width)
+      :add | :subtract | :multiply | :bit_and | :bit_xor | :bit_or => has_true_bits(
+        instruction.mask_at(left)?.inverted else left,
+        earlier,
+        width,
+      ) and has_true_bits(instruction.mask_at(right)?.inverted else right, earlier, width)
       :shift_left => has_true_bits(left, earlier, width) and is_true(right, earlier)
       :divide | :remainder | :shift_right | :rotate_left | :rotate_right =>
         is_true(left, earlier) and is_true(right, earlier)
@@ -133,6 +137,22 @@ pub spec fn operand_value(operand: Operand, earlier: [Step], evaluation: Evaluat
   }
 }
 
+// An operand as the instruction reads it. Without limits, a mask flips every bit of what it
+// inverts, however high.
+pub spec fn input_value(
+  operand: Operand,
+  instruction: Instruction,
+  earlier: [Step],
+  evaluation: Evaluation,
+) -> Plain {
+  if evaluation is :unlimited(_) and instruction.mask_at(operand) is some(mask) {
+    inverted = operand_value(mask.inverted, earlier, evaluation)
+    return if inverted is :number(number) { :number(-1 - number) } else { inverted }
+  }
+
+  operand_value(operand, earlier, evaluation)
+}
+
 // An instruction's result before it's wrapped. An operand with no value passes its gap on.
 pub spec fn plain_result(
   instruction: Instruction,
@@ -140,10 +160,10 @@ pub spec fn plain_result(
   evaluation: Evaluation,
 ) -> Plain {
   match instruction.action {
-    :convert(operand) => operand_value(operand, earlier, evaluation)
+    :convert(operand) => input_value(operand, instruction, earlier, evaluation)
     :apply(operator, left, right) => {
-      first = operand_value(left, earlier, evaluation)
-      second = operand_value(right, earlier, evaluation)
+      first = input_value(left, instruction, earlier, evaluation)
+      second = input_value(right, instruction, earlier, evaluation)
       :number(a) = first else return first
       :number(b) = second else return second
       match evaluation.obstacle(operator, instruction.word_type, a, b) {

@@ -35,6 +35,7 @@ pub data Step { wrapped: Wrapped, unlimited: Unlimited }
 // Returns a step for each instruction. A true value is left out if it takes a shift by more than
 // both `max_shift` and the width.
 pub fn evaluate(instructions: [Instruction], max_shift: Size) -> List<Step> {
+  proved require program.is_well_typed(instructions)
   claim result.size == instructions.size
   claim every i in 0..result.size {
     result[i].carries_out(instructions[i], result[..i], max_shift)
@@ -51,10 +52,12 @@ pub fn evaluate(instructions: [Instruction], max_shift: Size) -> List<Step> {
   var steps = List<Step>()
   for done, instruction in instructions {
     invariant steps.size == done
+    invariant every i in 0..done { steps[i].carries_out(instructions[i], steps[..i], max_shift) }
 
     // Until something is lost, both evaluations have the same operands, and so the same results.
     invariant departs_at_first_loss(steps)
 
+    proof role_suits_steps(instructions, steps, max_shift)
     steps.push(perform(instruction, steps, max_shift))
   }
 
@@ -62,6 +65,7 @@ pub fn evaluate(instructions: [Instruction], max_shift: Size) -> List<Step> {
 }
 
 fn perform(instruction: Instruction, earlier: [Step], max_shift: Size) -> Step {
+  proved require has_operands_for_role(instruction, earlier)
   claim result.carries_out(instruction, earlier, max_shift)
   claim result.keeps_low_bits(instruction, earlier)
   claim if every step in earlier { step.agrees() } { result.agrees() != result.is_loss() }
@@ -82,8 +86,12 @@ fn perform(instruction: Instruction, earlier: [Step], max_shift: Size) -> Step {
 
   step = Step { wrapped, unlimited }
   prove step.carries_out(instruction, earlier, max_shift)
+  proof if every step_before in earlier { step_before.agrees() } {
+    role_changes_nothing_before_a_loss(instruction, earlier, max_shift)
+  }
+
   prove every width in 1..=instruction.word_type.width {
-    if reads_true_bits(instruction.action, earlier, width) { step.has_true_bits(width) }
+    if reads_true_bits(instruction, earlier, width) { step.has_true_bits(width) }
   } by {
     low_bits_stay_true(step, instruction, earlier, max_shift, width)
   }
@@ -97,9 +105,19 @@ fn in_stated_width(instruction: Instruction, earlier: [Step]) -> Outcome {
 }
 
 fn without_limits(instruction: Instruction, earlier: [Step], max_shift: Size) -> Integer {
-  exact = calculate(instruction, earlier.size, operand => true_value_of(operand, earlier))
+  exact = calculate(instruction, earlier.size, operand => true_input(operand, instruction, earlier))
   exact.written_out(max(max_shift, instruction.word_type.width))
     else fail Gap { step: earlier.size, cause: :too_far }
+}
+
+// An operand's true value, as the instruction reads it. A mask has ones without end above its word,
+// so that it clears only the bits that it names.
+fn true_input(operand: Operand, instruction: Instruction, earlier: [Step]) -> Integer {
+  if instruction.mask_at(operand) is some(mask) {
+    return Integer.from_int(-1).sub(true_value_of(mask.inverted, earlier))
+  }
+
+  true_value_of(operand, earlier)
 }
 
 fn calculate(

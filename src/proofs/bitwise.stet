@@ -52,3 +52,10 @@ proof fn halves_are_congruent(a: Int, b: Int, modulus: Int) {
     == (a.floor_mod(2) == b.floor_mod(2)
       and big.is_congruent(a.floor_div(2), b.floor_div(2), modulus))
 }
+
+proof fn and_with_zero(number: Int) {
+  claim Gate.both.combined(0, number) == 0 and Gate.both.combined(number, 0) == 0
+  decreases if number < 0 { -1 - number } else { number }
+
+  if number < -1 or number > 0 { and_with_zero(number.floor_div(2)) }
+}

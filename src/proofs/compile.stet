@@ -20,6 +20,24 @@ spec fn Builder.value(self, operand: Operand, evaluation: Evaluation) -> Int? {
   meaning.of_operand(operand, @instructions, evaluation)
 }
 
+// One side of an operator, as the operator reads it.
+spec fn Builder.side_value(
+  self,
+  operator: Operator,
+  side: Operand,
+  other: Operand,
+  evaluation: Evaluation,
+) -> Int? {
+  if operator is :bit_and
+      and evaluation is :unlimited(_)
+      and other.inverted(@instructions) is none
+      and side.inverted(@instructions) is some(inverted) {
+    return meaning.complement(@value(inverted, evaluation))
+  }
+
+  @value(side, evaluation)
+}
+
 // Whether each part so far has the type and the values of its node.
 spec fn Builder.has_compiled(self, nodes: [Node], types: [WordType]) -> Bool {
   program.is_well_typed(@instructions)
@@ -30,16 +48,32 @@ spec fn Builder.has_compiled(self, nodes: [Node], types: [WordType]) -> Bool {
         and every evaluation: Evaluation {
           @value(part.operand, evaluation) == meaning.of_node(index, nodes, types, evaluation)
         }
+        and part.operand.inverted(@instructions)
+          == @inverted_part(index, part.word_type, nodes, types)
     }
+}
+
+// What the node inverts, if it's an unsigned `~` of this type.
+spec fn Builder.inverted_part(
+  self,
+  index: Int,
+  word_type: WordType,
+  nodes: [Node],
+  types: [WordType],
+) -> Operand? {
+  inner = try meaning.inverted_operand(index, word_type, nodes, types)
+  @parts.get(inner)?.operand
 }
 
 // Whether all that's new is instructions, which leave every older operand as it was.
 spec fn Builder.extends(self, before: Builder) -> Bool {
   @parts == before.parts and program.is_well_typed(@instructions) and every operand: Operand {
     if operand.word_type(before.instructions) is some(word_type) {
-      operand.word_type(@instructions) == word_type and every evaluation: Evaluation {
-        @value(operand, evaluation) == before.value(operand, evaluation)
-      }
+      operand.word_type(@instructions) == word_type
+        and operand.inverted(@instructions) == operand.inverted(before.instructions)
+        and every evaluation: Evaluation {
+          @value(operand, evaluation) == before.value(operand, evaluation)
+        }
     }
   }
 }

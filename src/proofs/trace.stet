@@ -1,4 +1,4 @@
-// Why wrapping leaves the low bits true.
+// Why wrapping leaves the low bits true, and why a role only matters after a loss.
 part of trace
 
 proof fn low_bits_stay_true(
@@ -9,15 +9,21 @@ proof fn low_bits_stay_true(
   width: Int,
 ) {
   require step.carries_out(instruction, earlier, max_shift)
-  require 1 <= width <= instruction.word_type.width,
-    reads_true_bits(instruction.action, earlier, width)
+  require has_operands_for_role(instruction, earlier)
+  require 1 <= width <= instruction.word_type.width, reads_true_bits(instruction, earlier, width)
   claim step.has_true_bits(width)
+
+  if instruction.role is :masked(mask)
+      and operand_value(mask.inverted, earlier, :wrapped) is :number(x)
+      and operand_value(mask.inverted, earlier, :unlimited(max_shift)) is :number(true_x) {
+    flipping_keeps_low_bits(x, true_x, instruction.word_type.width, width)
+  }
 
   if instruction.action is :apply(operator, left, right)
       and operand_value(left, earlier, :wrapped) is :number(a)
-      and operand_value(left, earlier, :unlimited(max_shift)) is :number(true_a)
+      and input_value(left, instruction, earlier, :unlimited(max_shift)) is :number(true_a)
       and operand_value(right, earlier, :wrapped) is :number(b)
-      and operand_value(right, earlier, :unlimited(max_shift)) is :number(true_b) {
+      and input_value(right, instruction, earlier, :unlimited(max_shift)) is :number(true_b) {
     reduction_is_kept(a, true_a, b, true_b, width)
   }
 
@@ -52,4 +58,80 @@ proof fn reduction_is_kept(a: Int, true_a: Int, b: Int, true_b: Int, width: Int)
 proof fn fewer_bits_agree(a: Int, b: Int, width: Int, fewer: Int) {
   require big.is_congruent(a, b, big.power(2, width)), 0 <= fewer <= width
   claim big.is_congruent(a, b, big.power(2, fewer))
+}
+
+proof fn flipping_keeps_low_bits(x: Int, true_x: Int, width: Int, fewer: Int) {
+  require big.is_congruent(x, true_x, big.power(2, fewer)), 0 <= fewer <= width
+  claim big.is_congruent(big.power(2, width) - 1 - x, -1 - true_x, big.power(2, fewer))
+
+  fewer_bits_agree(big.power(2, width) - 1 - x, -1 - x, width, fewer)
+}
+
+// Whether the wrapped operands are what the instruction's role takes them for.
+spec fn has_operands_for_role(instruction: Instruction, earlier: [Step]) -> Bool {
+  if instruction.role is :plain { return true }
+  :apply(operator, left, right) = instruction.action else return false
+  word_type = instruction.word_type
+  not word_type.is_signed
+    and operator == (if instruction.role is :inversion { Operator.bit_xor } else { :bit_and })
+    and is_word_of(word_type, left, earlier)
+    and is_word_of(word_type, right, earlier)
+    and if instruction.role is :masked(mask) {
+      (left == :result_of(mask.index)) != (right == :result_of(mask.index))
+        and is_word_of(word_type, mask.inverted, earlier)
+        and operand_value(:result_of(mask.index), earlier, :wrapped)
+          == flipped(operand_value(mask.inverted, earlier, :wrapped), word_type.width)
+    }
+}
+
+spec fn is_word_of(word_type: WordType, operand: Operand, earlier: [Step]) -> Bool {
+  (if operand is :result_of(index) { index < earlier.size })
+    and if operand_value(operand, earlier, :wrapped) is :number(number) { word_type.holds(number) }
+}
+
+spec fn flipped(value: Plain, width: Int) -> Plain {
+  if value is :number(number) { :number(big.power(2, width) - 1 - number) } else { value }
+}
+
+proof fn role_suits_steps(instructions: [Instruction], steps: [Step], max_shift: Size) {
+  require program.is_well_typed(instructions), steps.size < instructions.size
+  require every i in 0..steps.size { steps[i].carries_out(instructions[i], steps[..i], max_shift) }
+  claim has_operands_for_role(instructions[steps.size], steps)
+
+  instruction = instructions[steps.size]
+  width = instruction.word_type.width
+  prove instruction.can_follow(instructions[..steps.size])
+  if instruction.role is :masked(mask) {
+    prove instructions[mask.index].can_follow(instructions[..mask.index])
+    prove instruction.word_type.reduced(-1) == big.power(2, width) - 1
+    prove is_word_of(instruction.word_type, mask.inverted, steps)
+    prove operand_value(mask.inverted, steps[..mask.index], :wrapped)
+      == operand_value(mask.inverted, steps, :wrapped)
+    if operand_value(mask.inverted, steps, :wrapped) is :number(x) {
+      bitwise.xor_with_ones_subtracts(x, width)
+    }
+  }
+}
+
+proof fn role_changes_nothing_before_a_loss(
+  instruction: Instruction,
+  earlier: [Step],
+  max_shift: Size,
+) {
+  require has_operands_for_role(instruction, earlier), every step in earlier { step.agrees() }
+  claim if instruction.role is not :plain {
+    plain_result(instruction, earlier, :unlimited(max_shift)).known()
+      == plain_result(instruction, earlier, :wrapped).known()
+  }
+
+  if instruction.role is :masked(mask)
+      and instruction.action is :apply(_, left, right)
+      and operand_value(mask.inverted, earlier, :wrapped) is :number(x)
+      and operand_value(
+        if left == :result_of(mask.index) { right } else { left },
+        earlier,
+        :wrapped,
+      ) is :number(other) {
+    bitwise.and_ignores_higher_bits(other, -1 - x, instruction.word_type.width)
+  }
 }
