@@ -254,3 +254,137 @@ test "a narrower ~ is no mask" with scenarios {
 
   expect_loss("'(0xff00u16 + 0x1234) & ~15u8'", stdout)
 }
+
+test "an unsigned ~ of a number that doesn't fit has no true value" with scenarios {
+  stdout = """
+    Step 1: 200u8 + 100
+      carry  1 1000 0000
+               1100 1000   0xc8  200  u8
+      +        0110 0100   0x64  100  u8
+      =        0010 1100   0x2c   44  u8
+      true   1 0010 1100  0x12c  300  u9
+      flags  carry 1, overflow 0
+      lost   doesn't fit in u8, needs u9
+
+    Step 2: ~(200u8 + 100)
+             0010 1100  0x2c   44  u8
+      ^      1111 1111  0xff  255  u8
+      =      1101 0011  0xd3  211  u8
+      true   no value, as step 2 inverts a number that doesn't fit its word
+      flags  carry 0, overflow 0
+
+    Wrapped:    211 (u8)
+    True:       no value, as step 2 inverts a number that doesn't fit its word
+    First loss: step 1: 200u8 + 100
+    Its result: 300, which doesn't fit in u8
+    It needs:   9 bits (u9)
+
+    """
+
+  expect_loss("'~(200u8 + 100)'", stdout)
+}
+
+test "an & goes by its mask's operand, even if the ~ has no true value" with scenarios {
+  stdout = """
+    Step 1: 1 << 9
+                0000 0001   0x01    1  u8
+      <<             1001    0x9    9  u4
+      =         0000 0000   0x00    0  u8
+      true   10 0000 0000  0x200  512  u10
+      flags  carry 0, overflow 1
+      lost   doesn't fit in u8, needs u10
+
+    Step 2: ~(1 << 9)
+             0000 0000  0x00    0  u8
+      ^      1111 1111  0xff  255  u8
+      =      1111 1111  0xff  255  u8
+      true   no value, as step 2 inverts a number that doesn't fit its word
+      flags  carry 0, overflow 0
+
+    Step 3: 0xffu8 & ~(1 << 9)
+             1111 1111  0xff  255  u8
+      &      1111 1111  0xff  255  u8
+      =      1111 1111  0xff  255  u8
+      flags  carry 0, overflow 0
+
+    Wrapped:    255 (u8)
+    True:       255
+    First loss: step 1: 1 << 9
+    Its result: 512, which doesn't fit in u8
+    It needs:   10 bits (u10)
+
+    """
+
+  expect_loss("'0xffu8 & ~(1 << 9)'", stdout)
+}
+
+test "neither side is a mask if both are a ~" with scenarios {
+  stdout = """
+    Step 1: ~1u8
+             0000 0001  0x01    1  u8
+      ^      1111 1111  0xff  255  u8
+      =      1111 1110  0xfe  254  u8
+      flags  carry 0, overflow 0
+
+    Step 2: 200u8 + 100
+      carry  1 1000 0000
+               1100 1000   0xc8  200  u8
+      +        0110 0100   0x64  100  u8
+      =        0010 1100   0x2c   44  u8
+      true   1 0010 1100  0x12c  300  u9
+      flags  carry 1, overflow 0
+      lost   doesn't fit in u8, needs u9
+
+    Step 3: ~(200u8 + 100)
+             0010 1100  0x2c   44  u8
+      ^      1111 1111  0xff  255  u8
+      =      1101 0011  0xd3  211  u8
+      true   no value, as step 3 inverts a number that doesn't fit its word
+      flags  carry 0, overflow 0
+
+    Step 4: ~1u8 & ~(200u8 + 100)
+             1111 1110  0xfe  254  u8
+      &      1101 0011  0xd3  211  u8
+      =      1101 0010  0xd2  210  u8
+      true   no value, as step 3 inverts a number that doesn't fit its word
+      flags  carry 0, overflow 0
+
+    Wrapped:    210 (u8)
+    True:       no value, as step 3 inverts a number that doesn't fit its word
+    First loss: step 2: 200u8 + 100
+    Its result: 300, which doesn't fit in u8
+    It needs:   9 bits (u9)
+
+    """
+
+  expect_loss("'~1u8 & ~(200u8 + 100)'", stdout)
+}
+
+test "a signed ~ keeps its true value after a loss" with scenarios {
+  stdout = """
+    Step 1: 100i8 + 100
+      carry  0 1100 1000
+               0110 0100   0x64  100  i8
+      +        0110 0100   0x64  100  i8
+      =        1100 1000   0xc8  -56  i8
+      true   0 1100 1000  0x0c8  200  i9
+      flags  carry 0, overflow 1
+      lost   doesn't fit in i8, needs i9
+
+    Step 2: ~(100i8 + 100)
+               1100 1000   0xc8   -56  i8
+      ^        1111 1111   0xff    -1  i8
+      =        0011 0111   0x37    55  i8
+      true   1 0011 0111  0x137  -201  i9
+      flags  carry 0, overflow 0
+
+    Wrapped:    55 (i8)
+    True:       -201
+    First loss: step 1: 100i8 + 100
+    Its result: 200, which doesn't fit in i8
+    It needs:   9 bits (i9)
+
+    """
+
+  expect_loss("'~(100i8 + 100)'", stdout)
+}
