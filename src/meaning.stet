@@ -1,4 +1,5 @@
 // What a parsed expression means, stated on its tree as README.md has it. None of this is run.
+import big
 import ./bitwise { Gate, bit }
 import ./operators { Operator }
 import ./program { Instruction, Operand }
@@ -20,6 +21,8 @@ pub spec fn of_node(index: Int, nodes: [Node], types: [WordType], evaluation: Ev
     :cast(operand, target) => kept(of_node(operand, nodes, types, evaluation), target, evaluation)
     :prefixed(prefix, operand) => {
       number = try of_node(operand, nodes, types, evaluation)
+      is_too_wide = not word_type.is_signed and not word_type.holds(number)
+      if prefix is :invert and evaluation is :unlimited(_) and is_too_wide { return none }
       exact = match prefix {
         :negate => -number
         :invert => Gate.just_one.combined(number, word_type.reduced(-1))
@@ -112,6 +115,34 @@ pub proof fn mask_clears_only_its_bits(
     bitwise.complement_flips_each_bit(named, place)
     Gate.both.acts_on_each_bit(number, -1 - named, place)
     Gate.both.acts_on_each_bit(-1 - named, number, place)
+  }
+}
+
+// The true value of an unsigned `~` is never made up. It's the word's highest number less the
+// operand, and there's none just if the operand has none or is outside the word.
+pub proof fn inversion_stays_in_its_word(
+  index: Int,
+  nodes: [Node],
+  types: [WordType],
+  max_shift: Size,
+) {
+  require 0 <= index < nodes.size == types.size
+
+  spec truth = Evaluation.unlimited(max_shift)
+  spec highest = big.power(2, types[index].width) - 1
+  claim if inverted_operand(index, types[index], nodes, types) is some(inner) {
+    match of_node(inner, nodes, types, truth) {
+      some(number) if 0 <= number <= highest =>
+        of_node(index, nodes, types, truth) == highest - number
+      else => of_node(index, nodes, types, truth) is none
+    }
+  }
+
+  if inverted_operand(index, types[index], nodes, types) is some(inner)
+      and of_node(inner, nodes, types, truth) is some(number)
+      and 0 <= number <= highest {
+    prove types[index].reduced(-1) == highest
+    bitwise.xor_with_ones_subtracts(number, types[index].width)
   }
 }
 

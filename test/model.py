@@ -160,8 +160,7 @@ class Model:
         if op == "neg":
             return self.binary("-", Value("", t, 0, 0), x, text)
         if op == "~":
-            flipped = self.binary("^", x, Value("", t, wrap(-1, t), wrap(-1, t)), text)
-            return flipped if t.signed else flipped._replace(inverted=x.true)
+            return self.invert(x, text)
         if op in COUNTED:
             return self.binary(op, x, self.apart(node.operands[1]), text)
         y = self.evaluate(node.operands[1], t)
@@ -178,6 +177,16 @@ class Model:
 
     def convert(self, x, t, text):
         return self.record(text, t, [("", x.wrapped, x.type)], x.wrapped, x.true, (0, 0))
+
+    def invert(self, x, text):
+        t, step = x.type, len(self.steps) + 1
+        ones = Value("", t, wrap(-1, t), wrap(-1, t))
+        if t.signed:
+            return self.binary("^", x, ones, text)
+        true = x.true
+        if not is_gap(true) and not fits(true, t):
+            true = f"no value, as step {step} inverts a number that doesn't fit its word"
+        return self.binary("^", x._replace(true=true), ones, text)._replace(inverted=x.true)
 
     def binary(self, op, x, y, text):
         t, step = x.type, len(self.steps) + 1
