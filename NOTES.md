@@ -1,7 +1,7 @@
 # Notes
 
 ## Open questions
-- **What is `~` without limits, after a loss?** Here it flips only the bits of the stated width, so `~(200u8 + 100)` is truly 467, which no width gives.
+None.
 
 ## Rules that must always hold
 1. Each wrapped sum, difference or product equals the true one reduced to the stated width. "The true one" is the exact result of the step's wrapped operands. It's also the value without limits while both are true in the step's width.
@@ -24,6 +24,7 @@
 - A rotation of a true value that doesn't fit its word has no true value, as in `(0x9e37u16 * 3) rotl 5`.
 - No shift is refused for its length. `--max-shift` only limits which true values are worked out.
 - A division by zero or a shift by a negative count has no value, and nor have the steps that use it. The other steps, and the other evaluation, go on.
+- If both operands have no value, the step gives the left one's cause. For a true value, a mask's cause is that of its `~`'s operand.
 - After `-`, the carry flag means a borrow. After a shift or a rotation, it's the last bit that left. `<<` overflows if its signed reading doesn't fit, and `/` only for the lowest signed number over -1. Casts, `%` and the bitwise operators clear both flags.
 - Binary and hexadecimal show the bit pattern in the type at the end of the row, and only the decimal has a sign.
 - A decimal number with a leading zero is refused, since C would read it as octal.

@@ -49,6 +49,7 @@ With no expression, it reads one from each line of standard input. It exits with
 - **Flags** are a processor's. For `+ - *` the carry says that the unsigned reading didn't fit, and the overflow that the signed one didn't, so a flag can be set when nothing is lost.
 - **A mask** is one side of an unsigned `&`, left or right, that's a `~` and needs no conversion to the `&`'s type, where the other side isn't such a `~` too. Parentheses make no difference. The `&`'s true value is the other side's, with each bit cleared that's set in the true value of the `~`'s operand. Every other bit stays, however high, so `(250u8 + 15) & ~15` is truly 256. Negative numbers are two's complement without end, so `(3u8 - 5) & ~3` is truly -4. If the other side or that operand has no true value, nor has the `&`.
 - **Any other `&`** uses the true values of its two sides. So a mask that's reached any other way, such as through a conversion, a cast or another operator, has only the bits of its stated width, and `0x1234u16 & ~15u8` is 48 both ways.
+- **An unsigned `~`** flips the bits of its stated width. If its operand's true value doesn't fit that type, as in `~(200u8 + 100)`, it has no true value. Nor have the steps that use it, except an `&` whose mask it is, so `0xffu8 & ~(1 << 9)` is truly 255. A signed `~x` is always `-x - 1`.
 - **A very long left shift,** past both the word's width and `--max-shift` (65,536 by default), is wrapped, measured and blamed as usual, but its true value isn't worked out.
 
 NOTES.md has the finer points.
@@ -62,11 +63,12 @@ These hold at every width, for every run that finishes. They rely on the claims 
 - Each part gets its type by the rules above, including bare numbers and the default type.
 - The wrapped answer, its type and the true answer are those of that tree.
 - The masks are just those described above. Each clears the bits that it names from the true value, and no others.
+- An unsigned `~` has a true value just when its operand has one that fits, and it's then the type's highest number less that one.
 
 **Each step** (src/operators.stet, src/promises.stet)
-- Its wrapped value is the exact result of its wrapped operands, reduced to its width, and its true value is the exact result of their true values. That goes for every operator and for casts. `& ^ |` and the rotations are proved bit by bit. For a mask's true value, the `&` takes that of the `~`'s operand, with every bit flipped.
-- It has no value just when it divides by zero, shifts by a negative count, rotates a number that doesn't fit, or uses a step that has none. It also has no true value after a very long left shift. The step and the cause that it names are the right ones.
-- A sum, a difference, a product, a cast, `& ^ |` or a left shift has true low bits, as far up its word as its operands do. So it's the true value reduced to its width whenever they're true in that width, whatever their types and the other steps are. For the other operators, and for a shift's count, the operands have to be wholly true.
+- Its wrapped value is the exact result of its wrapped operands, reduced to its width, and its true value is the exact result of their true values. That goes for every operator and for casts. `& ^ |` and the rotations are proved bit by bit. A mask counts as the true value of the `~`'s operand, with every bit flipped.
+- It has no value just when it divides by zero, shifts by a negative count, rotates a number that doesn't fit, or uses a step that has none. It also has no true value after a very long left shift, or if it's an unsigned `~` of a number that doesn't fit. Without limits, an `&` uses its mask's operand and not the `~`. The step and the cause that it names are the right ones.
+- A sum, a difference, a product, a cast, `& ^ |` or a left shift has true low bits, as far up its word as its operands do, if it has a true value. A mask's are those of the `~`'s operand. So it's the true value reduced to its width whenever they're true in that width, whatever their types and the other steps are. For the other operators, and for a shift's count, the operands have to be wholly true.
 
 **The blame** (src/trace.stet, src/exact.stet)
 - The blamed step is the first whose own result didn't fit its type.
@@ -91,7 +93,7 @@ These hold at every width, for every run that finishes. They rely on the claims 
 - Putting a step's rows and digits on the page, in columns and bands, when an `own` row appears, the operator that labels a row, the type that a result's row is shown in, and the words of a step's `lost` line and of each cause of `no value`.
 - Reading the options, the arguments and the lines of standard input.
 
-test/model.py, which needs python3, compares the built program with a plain model that has its own parser. For some 51,000 texts it checks which are refused, and every heading, row, column, flag and summary of the rest. It runs one in 40 by itself, to check the exit code. The texts include each binary operator on all operands of 1 to 4 bits, every three operators in a row, all short strings of a few tokens, shifts on each side of `--max-shift`, and 10,000 random expressions of up to 200 bits, in every radix and with several `--type`s. test/large.sh runs million-bit words and 100,000 steps, and test/memory.sh runs out of memory in several ways.
+test/model.py, which needs python3, compares the built program with a plain model that has its own parser. For some 65,000 texts it checks which are refused, and every heading, row, column, flag and summary of the rest. It runs one in 40 by itself, to check the exit code. The texts include each binary operator on all operands of 1 to 4 bits, every three operators in a row, all short strings of a few tokens, masks and their lookalikes on each side of `&` and `|`, shifts on each side of `--max-shift`, and 10,000 random expressions of up to 200 bits, in every radix and with several `--type`s. A generated test checks that sums, products and masks in u8 truly give what they do in i64. test/large.sh runs million-bit words and 100,000 steps, and test/memory.sh runs out of memory in several ways.
 
 ## What's checked at run time
 

@@ -193,7 +193,8 @@ spec fn of_input(
     return complement(of_operand(mask.inverted, earlier, evaluation))
   }
 
-  of_operand(operand, earlier, evaluation)
+  number = try of_operand(operand, earlier, evaluation)
+  if evaluation.is_too_wide_for(instruction, number) { none } else { number }
 }
 
 // What an evaluation keeps of a number that has this type.

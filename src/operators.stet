@@ -22,11 +22,12 @@ pub table Operator | symbol: Str | precedence: Int | takes_count: Bool {
 }
 
 // Why an operation has no result.
-pub table Undefined | reason: Str {
-  division_by_zero  | "divides by zero"
-  negative_shift    | "shifts by a negative count"
-  too_wide          | "rotates a number that doesn't fit its word"
-  too_far           | "shifts further than --max-shift"
+pub table Undefined  | reason: Str {
+  division_by_zero   | "divides by zero"
+  negative_shift     | "shifts by a negative count"
+  too_wide           | "rotates a number that doesn't fit its word"
+  too_wide_to_invert | "inverts a number that doesn't fit its word"
+  too_far            | "shifts further than --max-shift"
 }
 
 // Why the operator has no result for these operands, if it has none.

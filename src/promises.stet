@@ -138,7 +138,7 @@ pub spec fn operand_value(operand: Operand, earlier: [Step], evaluation: Evaluat
 }
 
 // An operand as the instruction reads it. Without limits, a mask flips every bit of what it
-// inverts, however high.
+// inverts, however high, and an inversion takes only a number that fits its word.
 pub spec fn input_value(
   operand: Operand,
   instruction: Instruction,
@@ -150,7 +150,18 @@ pub spec fn input_value(
     return if inverted is :number(number) { :number(-1 - number) } else { inverted }
   }
 
-  operand_value(operand, earlier, evaluation)
+  value = operand_value(operand, earlier, evaluation)
+  if value is :number(number) and evaluation.is_too_wide_for(instruction, number) {
+    return :missing(earlier.size, :too_wide_to_invert)
+  }
+
+  value
+}
+
+pub spec fn Evaluation.is_too_wide_for(self, instruction: Instruction, number: Int) -> Bool {
+  self is :unlimited(_)
+    and instruction.role is :inversion
+    and not instruction.word_type.holds(number)
 }
 
 // An instruction's result before it's wrapped. An operand with no value passes its gap on.

@@ -111,13 +111,19 @@ fn without_limits(instruction: Instruction, earlier: [Step], max_shift: Size) ->
 }
 
 // An operand's true value, as the instruction reads it. A mask has ones without end above its word,
-// so that it clears only the bits that it names.
+// so that it clears only the bits that it names. An inversion needs an operand that fits, since its
+// result would otherwise depend on how much wider the word was made.
 fn true_input(operand: Operand, instruction: Instruction, earlier: [Step]) -> Integer {
   if instruction.mask_at(operand) is some(mask) {
     return Integer.from_int(-1).sub(true_value_of(mask.inverted, earlier))
   }
 
-  true_value_of(operand, earlier)
+  exact = Exact { factor: true_value_of(operand, earlier) }
+  if instruction.role is :inversion and exact.shortfall(instruction.word_type) is not none {
+    fail Gap { step: earlier.size, cause: :too_wide_to_invert }
+  }
+
+  take exact.factor
 }
 
 fn calculate(
