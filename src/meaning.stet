@@ -141,7 +141,6 @@ pub proof fn inversion_stays_in_its_word(
   if inverted_operand(index, types[index], nodes, types) is some(inner)
       and of_node(inner, nodes, types, truth) is some(number)
       and 0 <= number <= highest {
-    prove types[index].reduced(-1) == highest
     bitwise.xor_with_ones_subtracts(number, types[index].width)
   }
 }

@@ -63,8 +63,6 @@ proof fn fewer_bits_agree(a: Int, b: Int, width: Int, fewer: Int) {
 proof fn flipping_keeps_low_bits(x: Int, true_x: Int, width: Int, fewer: Int) {
   require big.is_congruent(x, true_x, big.power(2, fewer)), 0 <= fewer <= width
   claim big.is_congruent(big.power(2, width) - 1 - x, -1 - true_x, big.power(2, fewer))
-
-  fewer_bits_agree(big.power(2, width) - 1 - x, -1 - x, width, fewer)
 }
 
 // Whether the wrapped operands are what the instruction's role takes them for.
