@@ -157,6 +157,7 @@ fn Builder.add(edit self, index: Size, nodes: [Node], types: [WordType]) {
         @converted(@parts[right], word_type)
       }
 
+      // A side is an inversion just if its node is an unsigned `~` that needed no conversion.
       prove first.inverted(@instructions) == @inverted_part(left, word_type, nodes, types)
       prove operator.takes_count
         or second.inverted(@instructions) == @inverted_part(right, word_type, nodes, types)

@@ -43,8 +43,8 @@ pub spec fn Operand.word_type(self, instructions: [Instruction]) -> WordType? {
   }
 }
 
-// Whether each instruction reads only earlier ones, and an operator's operands have its type. A
-// count may have any.
+// Whether each instruction reads only earlier ones and suits its role, and an operator's operands
+// have its type. A count may have any.
 pub spec fn is_well_typed(instructions: [Instruction]) -> Bool {
   every index, instruction in instructions { instruction.can_follow(instructions[..index]) }
 }
