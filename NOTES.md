@@ -1,7 +1,9 @@
 # Notes
 
 ## Open questions
-None.
+1. Is a divisor still "a lone name" in parentheses, or after a conversion that nobody wrote? It's taken to be, so `a / (b)` is answered at any size, even if `b` is narrower than `a`. `a / (b as u64)` and `a / -b` aren't.
+2. Does `u0` "look like a type"? Any `u` or `i` with only digits after it is taken to, so it can't be a name. `u`, `U8` and `u8x` can.
+3. Which form does an end take when two very long shifts give it, as `2 * 2^70000` and `1 * 2^70001` do? It takes that of the first combination.
 
 ## Rules that must always hold
 1. Each wrapped sum, difference or product equals the true one reduced to the stated width. "The true one" is the exact result of the step's wrapped operands. It's also the value without limits while both are true in the step's width.
@@ -11,13 +13,16 @@ None.
 5. The carries and flags are those that a processor of that width would give.
 6. The binary, the hexadecimal and the decimal on a row all show the same value.
 7. A mask clears only the bits that it names from the true value.
+8. A report for ranges says that nothing is lost only if no combination loses anything. Fixing the inputs at its `First at` values gives the same trouble at the same step.
+9. Every range is exact: both ends occur, and nothing lies outside them. The suggested width is the smallest that holds it.
+10. Declaring inputs changes nothing for an expression that has no names.
 
 ## Other rules
 - Bits that `>>`, `/` or `&` drop aren't a loss, since the true value drops them too.
 - A cast that changes the value is a loss, even if it keeps the bits, as `-1i8 as u8` does. So is a number that doesn't fit its type, such as `0xffi8`.
 - The first loss is blamed even if a later step undoes it, as in `3u8 - 5 + 10`.
 - Steps run from left to right, innermost first. The conversions for mixed types come just before their operator.
-- A minus sign just before a number is part of it, so `-128i8` loses nothing. Any other `-x` is shown as `0 - x`, and `~x` as an xor with all ones.
+- A minus sign just before a number is part of it, so `-128i8` loses nothing. Any other `-x`, even before a name, is shown as `0 - x`, and `~x` as an xor with all ones.
 - `/` rounds toward zero, `%` has the sign of its left side, and `>>` keeps the sign of a signed word.
 - A shift's count isn't reduced to the width, as some processors do, so `1u8 << 8` is 0. A rotation by a negative count goes the other way.
 - A shift or a rotation has the type of its left side. A bare number that's a count or the operand of a cast is taken as it is, and a longer expression there with no type of its own has the default type.
@@ -30,5 +35,9 @@ None.
 - A decimal number with a leading zero is refused, since C would read it as octal.
 - A width above 2^48 is refused, since no memory could hold its digits. Below that, only memory limits a width.
 - A step's heading leaves out the middle of a source that's longer than 64 characters.
+- A declaration has no blanks, and its ends are written as an expression's numbers are, so `010` is refused there too.
+- A range with one value is still written with both ends, as in `5 to 5`.
+- If a step loses information for some combinations and has no value for others, `First at` gives the first that has no value.
+- Whether an expression is refused for `--max-cases` goes by how it's written, and not by its values. So `a ^ -1` is refused where `~a` isn't, and so is `(a + b) ^ 1`, though its report would stop at the sum.
 - On standard input, blank lines are skipped, a mistake doesn't stop the later lines, and the exit code is the highest of them all. Running out of memory does stop them, and so does a failed read or write.
 - A closed pipe, as after `| head`, ends it quietly with code 141.
