@@ -1,4 +1,4 @@
-// Reads the words of an expression: numbers such as 0xfff_u12, and types such as i24.
+// Reads the words of an expression: numbers such as 0xfff_u12, types such as i24, and names.
 import big { Integer, Nat }
 import system
 import ./word { Width, WordType }
@@ -20,6 +20,19 @@ pub fn parse_type(text: Str) -> WordType {
   count = number.to_integer().to_int() else fail Mistake.vast_width
   width = Width.of(count) else fail Mistake.vast_width
   WordType { is_signed: text.starts_with("i"), width }
+}
+
+pub const word_bytes = ascii_set_where(c => c is '0'..='9' | 'a'..='z' | 'A'..='Z' | '_')
+
+// Whether an input may be called this. `u0` looks like a type, though it's refused as one.
+pub fn is_name(text: Str) -> Bool {
+  first = text.get(0) else return false
+  looks_like_type =
+    type_letters.has(first) and text.size > 1 and text.bytes[1..].all(c => c.is_digit())
+  text.bytes.all(c => word_bytes.has(c))
+    and not first.is_digit()
+    and not looks_like_type
+    and text is not "as" | "rotl" | "rotr"
 }
 
 // Neither letter is a digit in any radix that's allowed.

@@ -6,6 +6,7 @@ import io
 import scan
 import system
 import tasks
+import ./inputs
 import ./literals
 import ./report { Report, Verdict }
 import ./word { WordType }
@@ -20,10 +21,14 @@ data Options {
   expression: List<cli.AnyText>,
   default_type: Text = "i32",  // the type of numbers that get none from the expression
   max_shift: Size = 65_536,    // the longest shift past a word's width to find a true value for
+  inputs: List<cli.AnyText>,   // declares a name, as in adc:u16=0..4095, vref:u16=3300 or a:u8
 }
 
 Options is cli.Cli {
-  expression as "EXPRESSION", default_type as "-t --type TYPE", max_shift as "--max-shift N"
+  expression as "EXPRESSION",
+  default_type as "-t --type TYPE",
+  max_shift as "--max-shift N",
+  inputs as "--input DECLARATION"
 }
 
 // Prints a step at a time, since a report is much larger than the values in it.
@@ -114,6 +119,10 @@ fn main() -> u8 {
   options = cli.read<Options>("anywidth") catch e { return cli.report(e) }
   default_type = literals.parse_type(options.default_type) catch mistake {
     return complain("--type: {mistake.message}")
+  }
+
+  _ = inputs.parse_all(options.inputs.map(input => input.text())) catch bad {
+    return complain("--input '{bad.declaration}': {bad.message}")
   }
 
   (if options.expression.is_empty() {

@@ -388,3 +388,21 @@ test "a signed ~ keeps its true value after a loss" with scenarios {
 
   expect_loss("'~(100i8 + 100)'", stdout)
 }
+
+test "a bad declaration is quoted, and nothing is evaluated" with scenarios {
+  with_tool(() => {
+    expect run_command("--input adc:u8=0..4095 '1 + 1'") == CommandResult {
+      exit_code: 2,
+      stderr: "anywidth: --input 'adc:u8=0..4095': an end doesn't fit the type\n",
+    }
+
+    dashed = run_command("--input -a:u8", input: "1\n")
+    expect dashed.exit_code == 2 and dashed.stdout == "" and dashed.stderr.contains("'-a:u8'")
+  })
+}
+
+test "inputs that an expression doesn't name are ignored, however wide" with scenarios {
+  with_tool(() => {
+    expect run_command("--input a:u8 --input b:i200000000000000 1 + 1") == run_command("1 + 1")
+  })
+}

@@ -2,7 +2,7 @@
 part grammar, proofs/syntax
 
 import scan
-import ./literals { Literal }
+import ./literals { Literal, word_bytes }
 import ./operators { Operator }
 import ./program { Span }
 import ./word { WordType }
@@ -62,7 +62,6 @@ type Parser { text: Str, at: Size = 0, nodes: List<Node> = [], pending: List<Pen
   claim @at <= @text.size
 
 const blanks = ascii_set(" \t\n\r\u{c}")
-const word_bytes = ascii_set_where(c => c is '0'..='9' | 'a'..='z' | 'A'..='Z' | '_')
 
 // Returns the nodes in the order that they're evaluated, so the whole expression is the last.
 pub fn parse(text: Str) -> List<Node> fails scan.ParseError {

@@ -60,10 +60,16 @@ pub spec fn Word.is_reduction_of(self, number: Int) -> Bool {
   big.is_congruent(@number.value(), number, power(2, @word_type.width))
 }
 
-fn WordType.lowest(self) -> Integer {
+pub fn WordType.lowest(self) -> Integer {
   claim result.value() == if @is_signed { -power(2, @width - 1) } else { 0 }
 
   if @is_signed { Integer.from_int(-1).shl(@width - 1) } else { Integer.from_int(0) }
+}
+
+pub fn WordType.highest(self) -> Integer {
+  claim result.value() == power(2, if @is_signed { @width - 1 } else { @width }) - 1
+
+  Integer.from_int(1).shl(if @is_signed { @width - 1 } else { @width }).sub_int(1)
 }
 
 // Keeps the low bits of a number, as a register of this type would.
