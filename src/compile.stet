@@ -30,9 +30,9 @@ pub fn instructions(nodes: [Node], default_type: WordType) -> List<Instruction> 
     builder.add(index, nodes, types)
   }
 
-  // A number by itself still gets a step to show it.
+  // A number or a name by itself still gets a step to show it.
   whole = builder.parts[nodes.size - 1]
-  if whole.operand is :constant(_) {
+  if whole.operand is not :result_of(_) {
     _ = builder.emit(:convert(whole.operand), whole.word_type, whole.span)
   }
 
@@ -58,6 +58,7 @@ fn stated_types(nodes: [Node]) -> List<WordType?> {
   for node in nodes {
     types.push(match node.form {
       :literal(literal) => literal.suffix
+      :name(_, lowest) => lowest.word_type
       :prefixed(_, operand) => types[operand]
       :cast(_, target) => target
       :binary(operator, left, _) if operator.takes_count => types[left]
@@ -89,7 +90,7 @@ pub fn infer_types(nodes: [Node], default_type: WordType) -> List<WordType> {
     spec before = types
     inherit = types[index]
     match node.form {
-      :literal(_) => {}
+      :literal(_) | :name(_, _) => {}
       :prefixed(_, operand) => types[operand] = inherit
       :cast(operand, _) =>
         types[operand] = stated[operand] else own_type(nodes[operand], default_type)
@@ -126,6 +127,7 @@ fn Builder.add(edit self, index: Size, nodes: [Node], types: [WordType]) {
   proved require nodes[index].form.uses_only_before(index)
   proved require if nodes[index].form is :prefixed(_, inner) { types[inner] == types[index] }
   proved require if nodes[index].form is :cast(_, target) { target == types[index] }
+  proved require if nodes[index].form is :name(_, lowest) { lowest.word_type == types[index] }
   claim @parts.size == index + 1
     and @has_compiled(nodes, types)
     and @ends_with(@parts[index].operand)
@@ -140,6 +142,7 @@ fn Builder.add(edit self, index: Size, nodes: [Node], types: [WordType]) {
         word_type,
       )
     }
+    :name(position, lowest) => Operand.input(position, lowest)
     :prefixed(:negate, inner) =>
       @emit(:apply(:subtract, constant(word_type, 0), @parts[inner].operand), word_type, node.span)
     :prefixed(:invert, inner) => @emit(

@@ -1,12 +1,16 @@
+import ./inputs
+
 fn operand_text(operand: Operand) -> Text {
   match operand {
     :constant(constant) => "{constant.number}{constant.word_type}"
+    :input(position, lowest) => "@{position}{lowest.word_type}"
     :result_of(index) => "#{index}"
   }
 }
 
 fn listing(text: Str) -> Text {
-  lines = instructions(syntax.parse(text), word.signed(32)).map(instruction => {
+  declared = inputs.parse_all(["a:u8", "b:i12=-5"])
+  lines = instructions(syntax.parse(text, declared), word.signed(32)).map(instruction => {
     action = match instruction.action {
       :convert(operand) =>
         "{operand_text(operand)} {if instruction.is_implied { "to" } else { "as" }}"
@@ -51,4 +55,11 @@ test "negating subtracts from zero, and inverting flips the stated bits" {
   expect listing("-(5i8)") == "0i8 - 5i8 in i8"
   expect listing("~5i8") == "5i8 ^ -1i8 in i8"
   expect listing("9u8 & ~1") == "1u8 ^ 255u8 in u8, 9u8 & #0 in u8"
+}
+
+test "a name acts as a number of its type" {
+  expect listing("b") == "@1i12 as i12"
+  expect listing("a * 3 + b") == "@0u8 * 3u8 in u8, #0 to i12, #1 + @1i12 in i12"
+  expect listing("1 << a") == "1i32 << @0u8 in i32"
+  expect listing("-a") == "0u8 - @0u8 in u8"
 }

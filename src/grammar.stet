@@ -5,24 +5,25 @@
 part of syntax
 
 // Whether the whole text is the last node, and each node's span is that node.
-pub spec fn is_spelled_by(nodes: [Node], text: Str) -> Bool {
+pub spec fn is_spelled_by(nodes: [Node], text: Str, inputs: [Input]) -> Bool {
   whole = nodes.last() else return false
   past_operand(text, 0, whole, 0) is some(end)
     and token_start(text, end) == text.size
-    and are_in_place(nodes, text)
+    and are_in_place(nodes, text, inputs)
 }
 
-spec fn are_in_place(nodes: [Node], text: Str) -> Bool {
+spec fn are_in_place(nodes: [Node], text: Str, inputs: [Input]) -> Bool {
   every index, node in nodes {
-    past_form(text, node.span.start, node.form, nodes[..index]) == node.span.end
+    past_form(text, node.span.start, node.form, nodes[..index], inputs) == node.span.end
   }
 }
 
 // An operator's left side may bind as loosely as it does, but not its right, so they group from the
 // left.
-spec fn past_form(text: Str, from: Int, form: Form, earlier: [Node]) -> Int? {
+spec fn past_form(text: Str, from: Int, form: Form, earlier: [Node], inputs: [Input]) -> Int? {
   match form {
     :literal(literal) => past_literal(text, from, literal)
+    :name(position, lowest) => past_name(text, from, try inputs.get(position), lowest)
     :prefixed(prefix, operand) => past_operand(
       text,
       try past_prefix(text, from, prefix),
@@ -61,7 +62,7 @@ const cast_level = 7
 
 spec fn Form.level(self) -> Int {
   match self {
-    :literal(_) | :prefixed(_, _) => prefix_level
+    :literal(_) | :name(_, _) | :prefixed(_, _) => prefix_level
     :cast(_, _) => cast_level
     :binary(operator, _, _) => level_of(operator)
   }
@@ -93,6 +94,12 @@ spec fn past_literal(text: Str, from: Int, literal: Literal) -> Int? {
     and literal.suffix == found.suffix
     and literal.number.value() == (if sign_end is none { 1 } else { -1 }) * found.number.value()
   if is_right { start + digits.size } else { none }
+}
+
+spec fn past_name(text: Str, from: Int, input: Input, lowest: Word) -> Int? {
+  start = token_start(text, from)
+  name = try word_at(text, start)
+  if name == input.name and input.starts_at(lowest) { start + name.size } else { none }
 }
 
 spec fn past_type(text: Str, from: Int, target: WordType) -> Int? {

@@ -3,13 +3,34 @@ import big { Integer }
 import ./exact { Exact }
 import ./literals
 import ./range { Range }
-import ./word { WordType }
+import ./word { Word, WordType }
 
 // With no `ends`, it takes all of its type's values. Those aren't worked out unless an expression
 // names it, since they may be more than memory can hold.
 pub type Input { pub readonly name: Text, pub readonly word_type: WordType, ends: Range? }
+  claim if @ends is some(ends) {
+    ends.low.value() <= ends.high.value()
+      and @word_type.holds(ends.low.value())
+      and @word_type.holds(ends.high.value())
+  }
 
 pub fn Input.range(self) -> Range { @ends else range.of_type(@word_type) }
+
+pub fn Input.lowest(self) -> Word {
+  claim @starts_at(result)
+
+  @word_type.wrap(if @ends is some(ends) { ends.low } else { @word_type.lowest() })
+}
+
+// Whether the word has the input's type and its lowest value.
+pub spec fn Input.starts_at(self, word: Word) -> Bool {
+  word.word_type == @word_type
+    and if @ends is some(ends) {
+      word.number.value() == ends.low.value()
+    } else {
+      not @word_type.holds(word.number.value() - 1)
+    }
+}
 
 // Every type has at least two values.
 pub fn Input.is_ranged(self) -> Bool { not (@ends is some(ends) and ends.is_single()) }

@@ -6,7 +6,7 @@ import io
 import scan
 import system
 import tasks
-import ./inputs
+import ./inputs { Input }
 import ./literals
 import ./report { Report, Verdict }
 import ./word { WordType }
@@ -31,13 +31,19 @@ Options is cli.Cli {
   inputs as "--input DECLARATION"
 }
 
+// The options, once they've been checked.
+data Settings { default_type: WordType, max_shift: Size, inputs: List<Input> }
+
 // Prints a step at a time, since a report is much larger than the values in it.
-fn explain(source: Str, default_type: WordType, max_shift: Size) -> Verdict {
-  claim if succeeds and Report(source, default_type, max_shift) returns expected {
+fn explain(source: Str, settings: Settings) -> Verdict {
+  claim if succeeds
+      and Report(
+        source, settings.default_type, settings.max_shift, settings.inputs,
+      ) returns expected {
     result == expected.verdict() and io.printed() is some(out) and out.ends_with(expected.summary())
   }
 
-  explanation = Report(source, default_type, max_shift)
+  explanation = Report(source, settings.default_type, settings.max_shift, settings.inputs)
   io.with_stdout(add => {
     for index in 0..explanation.steps.size { add("{explanation.step_text(index)}\n") }
     add(explanation.summary())
@@ -59,18 +65,22 @@ fn complain(message: Str) -> u8 {
 }
 
 // Returns the exit code. `place` goes before the message about a mistake.
-fn run(source: Str, place: Str, default_type: WordType, max_shift: Size) -> u8 {
+fn run(source: Str, place: Str, settings: Settings) -> u8 {
   claim if succeeds { result <= 2 }
-  claim if succeeds and Report(source, default_type, max_shift) returns expected {
+  claim if succeeds
+      and Report(
+        source, settings.default_type, settings.max_shift, settings.inputs,
+      ) returns expected {
     result == expected.verdict().exit_code
   }
 
-  claim if succeeds and Report(source, default_type, max_shift) fails _ { result == 2 }
+  claim if succeeds
+      and Report(source, settings.default_type, settings.max_shift, settings.inputs) fails _ {
+    result == 2
+  }
 
   // Only an isolated task is held to the memory that the machine or its container has.
-  verdict = tasks.isolated(
-    () => explain(source, default_type, max_shift)
-  ) catch scan.ParseError(mistake) {
+  verdict = tasks.isolated(() => explain(source, settings)) catch scan.ParseError(mistake) {
     return complain("{place}{describe(mistake, source)}")
   }
 
@@ -78,14 +88,14 @@ fn run(source: Str, place: Str, default_type: WordType, max_shift: Size) -> u8 {
 }
 
 // Carries on after a mistake, and returns the worst exit code.
-fn run_each_line(default_type: WordType, max_shift: Size) -> u8 {
-  claim every run(_, _, _, _) returned code { code <= 2 }
+fn run_each_line(settings: Settings) -> u8 {
+  claim every run(_, _, _) returned code { code <= 2 }
   claim if succeeds {
-    every run(_, _, _, _) returned code { result >= code }
+    every run(_, _, _) returned code { result >= code }
   }
 
   claim if succeeds and result != 0 {
-    any run(_, _, _, _) returned code { result == code }
+    any run(_, _, _) returned code { result == code }
   }
 
   if Terminal.is_terminal(:input) {
@@ -97,7 +107,7 @@ fn run_each_line(default_type: WordType, max_shift: Size) -> u8 {
     line_number += 1
     source = line.utf8_lossy()
     if source.is_blank() { return }
-    worst = max(worst, run(source, "line {line_number}, ", default_type, max_shift))
+    worst = max(worst, run(source, "line {line_number}, ", settings))
     Console.print("")
   })
 
@@ -108,9 +118,9 @@ const out_of_memory_code = 102
 
 fn main() -> u8 {
   // It never exits with a better code than an expression's, and exits with 1 only for a loss.
-  claim every run(_, _, _, _) returned code { result >= code }
+  claim every run(_, _, _) returned code { result >= code }
   claim if result == 1 {
-    any run(_, _, _, _) returned code { code == 1 }
+    any run(_, _, _) returned code { code == 1 }
   }
 
   // Input that couldn't be read, or a report that wasn't finished, never passes for an answer.
@@ -121,14 +131,16 @@ fn main() -> u8 {
     return complain("--type: {mistake.message}")
   }
 
-  _ = inputs.parse_all(options.inputs.map(input => input.text())) catch bad {
+  declared = inputs.parse_all(options.inputs.map(input => input.text())) catch bad {
     return complain("--input '{bad.declaration}': {bad.message}")
   }
 
+  fixed = declared.filter(input => not input.is_ranged())
+  settings = Settings { default_type, max_shift: options.max_shift, inputs: fixed }
   (if options.expression.is_empty() {
-    run_each_line(default_type, options.max_shift)
+    run_each_line(settings)
   } else {
-    run(options.expression.map(part => part.text()).join(" "), "", default_type, options.max_shift)
+    run(options.expression.map(part => part.text()).join(" "), "", settings)
   }) catch e {
     match e {
       io.Error(problem) => complain("{problem}")

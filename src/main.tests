@@ -68,7 +68,7 @@ test "mistakes are reported, and exit with 2" with scenarios {
     expect run_command("1 +")
       == CommandResult { exit_code: 2, stderr: "anywidth: at the end: expected a number\n" }
     expect run_command("--typo u8 1").stderr
-      == "anywidth: column 3, at 'typo u8 1': expected a number\n"
+      == "anywidth: column 3, at 'typo u8 1': expected a number or an input, but no --input declares typo\n"
     expect run_command("-t u0 1")
       == CommandResult { exit_code: 2, stderr: "anywidth: --type: a word needs at least one bit\n" }
     expect run_command("--max-shift -1 1").exit_code == 2
@@ -405,4 +405,25 @@ test "inputs that an expression doesn't name are ignored, however wide" with sce
   with_tool(() => {
     expect run_command("--input a:u8 --input b:i200000000000000 1 + 1") == run_command("1 + 1")
   })
+}
+
+test "an expression of fixed inputs gets the ordinary report" with scenarios {
+  stdout = """
+    Step 1: adc * 3300
+               0000 0000 0001 0100   0x0014     20  u16
+      *        0000 1100 1110 0100   0x0ce4   3300  u16
+      =        0000 0001 1101 0000   0x01d0    464  u16
+      true   1 0000 0001 1101 0000  0x101d0  66000  u17
+      flags  carry 1, overflow 1
+      lost   doesn't fit in u16, needs u17
+
+    Wrapped:    464 (u16)
+    True:       66000
+    First loss: step 1: adc * 3300
+    Its result: 66000, which doesn't fit in u16
+    It needs:   17 bits (u17)
+
+    """
+
+  expect_loss("--input adc:u16=20 {each("", "--input spare:u8")} 'adc * 3300'", stdout)
 }

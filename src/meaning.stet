@@ -18,6 +18,7 @@ pub spec fn of_node(index: Int, nodes: [Node], types: [WordType], evaluation: Ev
   word_type = types[index]
   match nodes[index].form {
     :literal(literal) => kept(literal.number.value(), word_type, evaluation)
+    :name(_, lowest) => lowest.number.value()
     :cast(operand, target) => kept(of_node(operand, nodes, types, evaluation), target, evaluation)
     :prefixed(prefix, operand) => {
       number = try of_node(operand, nodes, types, evaluation)
@@ -145,7 +146,7 @@ pub proof fn inversion_stays_in_its_word(
   }
 }
 
-// The value of a constant, or of the result of one of the instructions.
+// The value of a constant or an input, or of the result of one of the instructions.
 pub spec fn of_operand(
   operand: Operand,
   instructions: [Instruction],
@@ -154,7 +155,7 @@ pub spec fn of_operand(
   decreases (instructions.size, 0)
 
   match operand {
-    :constant(constant) => constant.number.value()
+    :constant(given) | :input(_, given) => given.number.value()
     :result_of(index) =>
       of_instruction(try instructions.get(index), instructions[..index], evaluation)
   }
@@ -266,6 +267,7 @@ pub spec fn stated_type(nodes: [Node], index: Int) -> WordType? {
   if not (0 <= index < nodes.size and nodes[index].form.uses_only_before(index)) { return none }
   match nodes[index].form {
     :literal(literal) => literal.suffix
+    :name(_, lowest) => lowest.word_type
     :prefixed(_, operand) => stated_type(nodes, operand)
     :cast(_, target) => target
     :binary(operator, left, right) => {
@@ -304,7 +306,7 @@ pub spec fn gives_types(
   }
 
   match nodes[index].form {
-    :literal(_) => true
+    :literal(_) | :name(_, _) => true
     :prefixed(_, operand) => types[operand] == types[index]
     :cast(operand, _) => is_type_apart(types[operand], nodes, operand, default_type)
     :binary(operator, left, right) => types[left] == (stated_type(nodes, left) else types[index])

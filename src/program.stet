@@ -5,8 +5,9 @@ import ./word { Word, WordType }
 // A range of bytes in the expression's text.
 pub data Span { start: Size, end: Size }
 
-// `result_of` holds the index of an earlier instruction.
-pub type Operand = constant(Word) | result_of(Size)
+// `result_of` holds the index of an earlier instruction. An input has its lowest value, which is
+// all that an ordinary report needs, since there it has no other.
+pub type Operand = constant(Word) | input(position: Size, lowest: Word) | result_of(Size)
 
 pub type Action = convert(Operand) | apply(Operator, Operand, Operand)
 
@@ -38,7 +39,7 @@ pub fn Instruction.mask_at(self, operand: Operand) -> read Mask? {
 // None if the operand isn't the result of one of these instructions.
 pub spec fn Operand.word_type(self, instructions: [Instruction]) -> WordType? {
   match self {
-    :constant(constant) => constant.word_type
+    :constant(given) | :input(_, given) => given.word_type
     :result_of(index) => instructions.get(index)?.word_type
   }
 }

@@ -126,7 +126,7 @@ pub spec fn Step.value(self, evaluation: Evaluation) -> Plain {
 
 pub spec fn operand_value(operand: Operand, earlier: [Step], evaluation: Evaluation) -> Plain {
   match operand {
-    :constant(constant) => :number(constant.number.value())
+    :constant(given) | :input(_, given) => :number(given.number.value())
 
     // The evaluator panics if an index is too high.
     :result_of(index) => if index < earlier.size {

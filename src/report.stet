@@ -5,6 +5,7 @@ import big { Integer }
 import ./compile
 import ./flags { Flags }
 import ./grid { Row }
+import ./inputs { Input }
 import ./meaning
 import ./program { Instruction, Operand }
 import ./syntax
@@ -23,9 +24,15 @@ pub type Report {
   }
   claim trace.departs_at_first_loss(@steps)
 
-pub fn Report.new(source: Str, default_type: WordType, max_shift: Size) -> Report {
+// An input counts as its lowest value.
+pub fn Report.new(
+  source: Str,
+  default_type: WordType,
+  max_shift: Size,
+  inputs: [Input] = [],
+) -> Report {
   // The two answers are those of the parsed expression.
-  claim if succeeds and syntax.parse(source) returns nodes {
+  claim if succeeds and syntax.parse(source, inputs) returns nodes {
     types = compile.infer_types(nodes, default_type)
     every evaluation in [Evaluation.wrapped, :unlimited(max_shift)] {
       result.answer().value(evaluation).known()
@@ -34,15 +41,15 @@ pub fn Report.new(source: Str, default_type: WordType, max_shift: Size) -> Repor
   }
 
   claim if succeeds
-      and syntax.parse(source) returns nodes
+      and syntax.parse(source, inputs) returns nodes
       and result.answer().wrapped is :known(outcome) {
     outcome.word.word_type == (meaning.stated_type(nodes, nodes.size - 1) else default_type)
   }
 
   // Only the parser refuses an expression.
-  claim if syntax.parse(source) returns _ { succeeds }
+  claim if syntax.parse(source, inputs) returns _ { succeeds }
 
-  instructions = compile.instructions(syntax.parse(source), default_type)
+  instructions = compile.instructions(syntax.parse(source, inputs), default_type)
   steps = trace.evaluate(instructions, max_shift)
   proof meaning.steps_follow_instructions(steps, instructions, max_shift, steps.size - 1, :wrapped)
   proof meaning.steps_follow_instructions(

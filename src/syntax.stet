@@ -2,16 +2,19 @@
 part grammar, proofs/syntax
 
 import scan
+import ./inputs { Input }
 import ./literals { Literal, word_bytes }
 import ./operators { Operator }
 import ./program { Span }
-import ./word { WordType }
+import ./word { Word, WordType }
 
 pub type Prefix = negate | invert
 
-// Each Size is the index of an earlier node.
+// A name has its input's position and lowest value. Each other Size is the index of an earlier
+// node.
 pub type Form =
   | literal(Literal)
+  | name(position: Size, lowest: Word)
   | prefixed(Prefix, Size)
   | cast(Size, WordType)
   | binary(Operator, Size, Size)
@@ -20,7 +23,7 @@ pub data Node { form: Form, span: Span }
 
 pub spec fn Form.has_operand(self, node: Int) -> Bool {
   match self {
-    :literal(_) => false
+    :literal(_) | :name(_, _) => false
     :prefixed(_, operand) | :cast(operand, _) => node == operand
     :binary(_, left, right) => node == left or node == right
   }
@@ -29,7 +32,7 @@ pub spec fn Form.has_operand(self, node: Int) -> Bool {
 // Whether the operands are different nodes, and all before `end`.
 pub spec fn Form.uses_only_before(self, end: Int) -> Bool {
   match self {
-    :literal(_) => true
+    :literal(_) | :name(_, _) => true
     :prefixed(_, operand) | :cast(operand, _) => operand < end
     :binary(_, left, right) => left < right < end
   }
@@ -58,20 +61,28 @@ type Pending =
   | infix(Operator, left: Parsed)
 
 // `at` is the offset of the first byte that hasn't been read.
-type Parser { text: Str, at: Size = 0, nodes: List<Node> = [], pending: List<Pending> = [] }
+type Parser {
+  text: Str,
+  inputs: [Input],
+  at: Size = 0,
+  nodes: List<Node> = [],
+  pending: List<Pending> = [],
+}
   claim @at <= @text.size
 
 const blanks = ascii_set(" \t\n\r\u{c}")
 
 // Returns the nodes in the order that they're evaluated, so the whole expression is the last.
-pub fn parse(text: Str) -> List<Node> fails scan.ParseError {
+pub fn parse(text: Str, inputs: [Input]) -> List<Node> fails scan.ParseError {
   claim if succeeds { result.size > 0 and is_tree(result) }
-  claim if succeeds { is_spelled_by(result, text) }
+  claim if succeeds { is_spelled_by(result, text, inputs) }
 
-  var parser = Parser { text }
+  var parser = Parser { text, inputs }
   var operand = parser.read_operand()
   while parser.skip_blanks() is not none {
-    invariant parser.text == text and parser.has_just_read(operand, tightest)
+    invariant parser.text == text
+      and parser.inputs == inputs
+      and parser.has_just_read(operand, tightest)
     invariant token_start(text, parser.at) == token_start(text, operand.span.end)
 
     if parser.eat("as") {
@@ -98,7 +109,7 @@ pub fn parse(text: Str) -> List<Node> fails scan.ParseError {
 const loosest = 0
 const tightest = 7
 
-// Reads a number, and sets aside the parentheses and prefixes before it.
+// Reads a number or a name, and sets aside the parentheses and prefixes before it.
 fn Parser.read_operand(edit self) -> Parsed {
   proved require @wants_operand()
   claim if succeeds { @has_just_read(result, tightest) and @at == result.span.end }
@@ -119,7 +130,7 @@ fn Parser.read_operand(edit self) -> Parsed {
     } else if @is_at_number() {
       return @read_number(start, is_negative: false)
     } else {
-      fail @error_at(@at, "expected a number")
+      return @read_name()
     }
   }
 }
@@ -140,6 +151,18 @@ fn Parser.read_number(edit self, start: Size, is_negative: Bool) -> Parsed {
 
   if is_negative { literal.number = literal.number.neg() }
   @add(:literal(literal), start, @at)
+}
+
+fn Parser.read_name(edit self) -> Parsed {
+  proved require @wants_operand() and @at == token_start(@text, @at)
+  claim if succeeds { @has_just_read(result, tightest) and @at == result.span.end }
+
+  start = @at
+  name = @eat_word()
+  if not literals.is_name(name) { fail @error_at(start, "expected a number") }
+  position = @inputs.find_where(input => input.name == name)
+    else fail @error_at(start, "expected a number or an input, but no --input declares {name}")
+  @add(:name(position, @inputs[position].lowest()), start, @at)
 }
 
 // A cast binds less tightly than a prefix, and more tightly than any infix operator.
@@ -204,7 +227,7 @@ fn Parser.apply_pending(edit self, last: Parsed, precedence: Int) -> Parsed {
 
 fn Parser.add(edit self, take form: Form, start: Size, end: Size) -> Parsed {
   proved require @follows_text() and start == operand_start(@text, @pending, @nodes)
-  proved require past_form(@text, start, form, @nodes) == end
+  proved require past_form(@text, start, form, @nodes, @inputs) == end
   claim @follows_text() and start == operand_start(@text, @pending, @nodes)
   claim @nodes == old @nodes + [Node { form, span: result.span }]
   claim result.node == @nodes.size - 1 and result.span == Span { start, end }

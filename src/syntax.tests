@@ -1,10 +1,12 @@
 // The expression with parentheses around every operation, or else its mistake.
 fn grouped(text: Str) -> Text {
-  nodes = parse(text) catch e { return "{e.offset}: {e.message}" }
+  declared = inputs.parse_all(["a:u8", "ask:i4", "_1:u8=7"])
+  nodes = parse(text, declared) catch e { return "{e.offset}: {e.message}" }
   var shown = List<Text>()
   for node in nodes {
     shown.push(match node.form {
       :literal(literal) => "{literal.number}"
+      :name(position, _) => declared[position].name
       :prefixed(prefix, operand) => "({prefix.name} {shown[operand]})"
       :cast(operand, target) => "({shown[operand]} as {target})"
       :binary(operator, left, right) => "({shown[left]} {operator.symbol} {shown[right]})"
@@ -43,7 +45,7 @@ test "any kind of blank may separate two tokens" {
 
 test "a node's span has its operands' parentheses, but not its own" {
   text = "((1 + 2) * ~(3))"
-  sources = parse(text).map(node => "{text[node.span.start..node.span.end]}")
+  sources = parse(text, []).map(node => "{text[node.span.start..node.span.end]}")
   expect sources == ["1", "2", "1 + 2", "3", "~(3)", "(1 + 2) * ~(3)"]
 }
 
@@ -57,6 +59,20 @@ test "a mistake says where it is" {
   expect grouped("1 + 2)") == "5: this ) has no ("
   expect grouped("1 as int") == "5: expected a type such as u12 or i24"
   expect grouped("2 + 1u0") == "4: a word needs at least one bit"
+}
+
+test "a name is an operand, and a minus sign is never part of it" {
+  expect grouped("a*ask+_1") == "((a * ask) + _1)"
+  expect grouped("-a as i9 - -ask") == "(((negate a) as i9) - (negate ask))"
+}
+
+test "a name has to be declared" {
+  name = each("b", "A", "aa", "a1", "asu8", "a_name_of_more_than_sixteen_bytes")
+  expect grouped("a + {name}") == "4: expected a number or an input, but no --input declares {name}"
+}
+
+test "a word that can't be a name is the mistake that it always was" {
+  expect grouped("1 + {each("u8", "i0", "as", "rotl", "rotr")}") == "4: expected a number"
 }
 
 test "any text is parsed or refused" (text: Text) { expect not grouped(text).is_empty() }

@@ -143,7 +143,7 @@ fn calculate(
 // An operand's value in its stated width.
 pub fn word_of(operand: Operand, steps: [Step]) -> Word {
   match operand {
-    :constant(constant) => constant
+    :constant(given) | :input(_, given) => given
     :result_of(index) => match earlier_step(steps, index).wrapped {
       :known(outcome) => outcome.word
       :missing(gap) => fail gap
@@ -153,7 +153,7 @@ pub fn word_of(operand: Operand, steps: [Step]) -> Word {
 
 fn true_value_of(operand: Operand, steps: [Step]) -> Integer {
   match operand {
-    :constant(constant) => constant.number
+    :constant(given) | :input(_, given) => given.number
     :result_of(index) => match earlier_step(steps, index).unlimited {
       :known(number) => number
       :missing(gap) => fail gap

@@ -55,7 +55,7 @@ spec fn Report.shows_flags(self, text: [u8], index: Size) -> Bool {
 
 spec fn Report.wrapped_word(self, operand: Operand) -> Word? {
   match operand {
-    :constant(constant) => constant
+    :constant(given) | :input(_, given) => given
     :result_of(index) => if (try @steps.get(index)).wrapped is :known(outcome) {
       outcome.word
     } else {

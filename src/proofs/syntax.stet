@@ -16,7 +16,7 @@ spec fn Parser.is_in_order(self, end: Int) -> Bool {
 // Whether the text begins with what's pending, and each operator there can be part of the operand
 // that the one before it is waiting for.
 spec fn Parser.follows_text(self) -> Bool {
-  are_in_place(@nodes, @text) and every at, waiting in @pending {
+  are_in_place(@nodes, @text, @inputs) and every at, waiting in @pending {
     waiting.start() == operand_start(@text, @pending[..at], @nodes)
       and waiting.end(@text, @nodes) is not none
       and if waiting is :infix(operator, _) {
