@@ -36,6 +36,30 @@ pub fn Exact.written_out(self, max_shift: Size) -> Integer? {
   @factor.shl(Int(shift))
 }
 
+// The number in full, or none if a word of this type can't hold it.
+pub fn Exact.fitted(self, word_type: WordType) -> Integer? {
+  number = try @written_out(word_type.width)
+  if number.negative and not word_type.is_signed { return none }
+  if word.smallest_width(number, word_type.is_signed) <= word_type.width { number } else { none }
+}
+
+// Returns -1, 0 or 1, as `Integer.compare` does. No shift is longer than the other factor.
+pub fn Exact.compare(self, other: Exact) -> Int {
+  match @exponent.compare(other.exponent) {
+    0 => @factor.compare(other.factor)
+    1 => compare_to_less_shifted(self, other)
+    else => -compare_to_less_shifted(other, self)
+  }
+}
+
+fn compare_to_less_shifted(far: Exact, near: Exact) -> Int {
+  exponent = far.exponent.checked_sub(near.exponent) else panic("the first is shifted further")
+  match (Exact { factor: far.factor, exponent }).written_out(near.factor.magnitude.bit_length()) {
+    some(number) => number.compare(near.factor)
+    none => far.factor.sign()
+  }
+}
+
 // What a word of this type keeps of the number.
 pub fn Exact.wrapped(self, word_type: WordType) -> Word {
   claim result.word_type == word_type

@@ -31,3 +31,17 @@ test "an exponent acts as the shift that it stands for" (factor: i16, exponent: 
   expect scaled(factor, exponent).wrapped(word_type) == shifted.wrapped(word_type)
   expect scaled(factor, exponent).shortfall(word_type) == shifted.shortfall(word_type)
 }
+
+test "numbers compare as they do in full" (a: i8, a_shift: u8, b: i8, b_shift: u8) {
+  (first, second) = (a_shift % 12, b_shift % 12)
+  expect scaled(a, first).compare(scaled(b, second))
+    == ((Int(a) << first) - (Int(b) << second)).sign()
+}
+
+test "shifts too far for any memory are still compared" {
+  far = u64.max_value()
+  expect scaled(2, far - 1).compare(scaled(1, far)) == 0
+  expect scaled(3, far - 1).compare(scaled(1, far)) == 1
+  expect scaled(-1, far).compare(scaled(-1000, 0)) == -1
+  expect scaled(0, far).compare(scaled(1, 0)) == -1
+}

@@ -1,5 +1,6 @@
 // Ranges of whole numbers.
 import big { Integer }
+import ./exact { Exact, NeededType }
 import ./word { WordType }
 
 // The numbers from `low` to `high`, both included.
@@ -11,3 +12,21 @@ pub fn of_type(word_type: WordType) -> Range {
 }
 
 pub fn Range.is_single(self) -> Bool { @low.compare(@high) == 0 }
+
+// The lowest and the highest of a step's own results, which may be too long to write out.
+pub data Extent { low: Exact, high: Exact }
+
+pub fn Extent.new(only: Exact) -> Extent { Extent { low: only, high: only } }
+
+// An end is kept in the form that first reached it.
+pub fn Extent.include(edit self, number: Exact) {
+  if number.compare(@low) < 0 { @low = number }
+  if number.compare(@high) > 0 { @high = number }
+}
+
+// The narrowest type that holds both ends. It keeps the stated sign unless one is negative.
+pub fn Extent.smallest_type(self, stated: WordType) -> NeededType {
+  for_low = @low.smallest_type(stated.is_signed)
+  for_high = @high.smallest_type(for_low.is_signed)
+  if for_low.width.compare(for_high.width) > 0 { for_low } else { for_high }
+}

@@ -1,0 +1,14 @@
+// What an expression's steps do over all the combinations of its inputs.
+import big { Integer }
+import ./operators { Undefined }
+import ./range { Extent }
+
+// Why a walk through the steps ended. A step that loses information has its result listed as the
+// last, and one that has no value comes just after the last.
+pub type Ending = intact | loss | no_value(Undefined)
+
+// An extent for each step, as far as the earliest that any combination has trouble at.
+pub data Survey { extents: List<Extent>, ending: Ending }
+
+// `first_at` is the first combination with the survey's trouble, or the lowest if there's none.
+pub data Finding { survey: Survey, first_at: List<Integer> }
