@@ -1,15 +1,17 @@
 // anywidth [OPTIONS] [EXPRESSION...]
 must only panic explicitly
 
+import big { Nat }
 import cli
 import io
 import scan
 import system
 import tasks
-import ./inputs { Input }
+import ./explanation { Explanation, Settings }
+import ./inputs
 import ./literals
-import ./report { Report, Verdict }
-import ./word { WordType }
+import ./range_report { TooManyCases }
+import ./report { Verdict }
 
 // Evaluates an expression such as '(200u8 + 100) / 2' in its stated widths and without limits, and
 // finds the first step that lost information. With no expression, it reads one from each line of
@@ -20,32 +22,28 @@ import ./word { WordType }
 data Options {
   expression: List<cli.AnyText>,
   default_type: Text = "i32",  // the type of numbers that get none from the expression
-  max_shift: Size = 65_536,    // the longest shift past a word's width to find a true value for
-  inputs: List<cli.AnyText>,   // declares a name, as in adc:u16=0..4095, vref:u16=3300 or a:u8
+  max_shift: Size = 65_536,  // the longest shift past a word's width to find a true value for
+  inputs: List<cli.AnyText>,  // declares a name, as in adc:u16=0..4095, vref:u16=3300 or a:u8
+  max_cases: Nat = Nat.from_u64(1_048_576),  // the most combinations of inputs to try one by one
 }
 
 Options is cli.Cli {
   expression as "EXPRESSION",
   default_type as "-t --type TYPE",
   max_shift as "--max-shift N",
-  inputs as "--input DECLARATION"
+  inputs as "--input DECLARATION",
+  max_cases as "--max-cases N"
 }
-
-// The options, once they've been checked.
-data Settings { default_type: WordType, max_shift: Size, inputs: List<Input> }
 
 // Prints a step at a time, since a report is much larger than the values in it.
 fn explain(source: Str, settings: Settings) -> Verdict {
-  claim if succeeds
-      and Report(
-        source, settings.default_type, settings.max_shift, settings.inputs,
-      ) returns expected {
+  claim if succeeds and Explanation(source, settings) returns expected {
     result == expected.verdict() and io.printed() is some(out) and out.ends_with(expected.summary())
   }
 
-  explanation = Report(source, settings.default_type, settings.max_shift, settings.inputs)
+  explanation = Explanation(source, settings)
   io.with_stdout(add => {
-    for index in 0..explanation.steps.size { add("{explanation.step_text(index)}\n") }
+    for index in 0..explanation.step_count() { add("{explanation.step_text(index)}\n") }
     add(explanation.summary())
   })
 
@@ -67,21 +65,22 @@ fn complain(message: Str) -> u8 {
 // Returns the exit code. `place` goes before the message about a mistake.
 fn run(source: Str, place: Str, settings: Settings) -> u8 {
   claim if succeeds { result <= 2 }
-  claim if succeeds
-      and Report(
-        source, settings.default_type, settings.max_shift, settings.inputs,
-      ) returns expected {
+  claim if succeeds and Explanation(source, settings) returns expected {
     result == expected.verdict().exit_code
   }
 
-  claim if succeeds
-      and Report(source, settings.default_type, settings.max_shift, settings.inputs) fails _ {
-    result == 2
-  }
+  claim if succeeds and Explanation(source, settings) fails _ { result == 2 }
 
   // Only an isolated task is held to the memory that the machine or its container has.
-  verdict = tasks.isolated(() => explain(source, settings)) catch scan.ParseError(mistake) {
-    return complain("{place}{describe(mistake, source)}")
+  verdict = tasks.isolated(() => explain(source, settings)) catch e {
+    return match e {
+      scan.ParseError(mistake) => complain("{place}{describe(mistake, source)}")
+      TooManyCases(_) => complain(
+        "{place}the inputs have more combinations than --max-cases, which is {settings.max_cases}"
+      )
+      io.Error(problem) => fail problem
+      tasks.StopReport(stop) => fail stop
+    }
   }
 
   verdict.exit_code
@@ -135,8 +134,13 @@ fn main() -> u8 {
     return complain("--input '{bad.declaration}': {bad.message}")
   }
 
-  fixed = declared.filter(input => not input.is_ranged())
-  settings = Settings { default_type, max_shift: options.max_shift, inputs: fixed }
+  settings = Settings {
+    default_type,
+    max_shift: options.max_shift,
+    inputs: declared,
+    max_cases: options.max_cases,
+  }
+
   (if options.expression.is_empty() {
     run_each_line(settings)
   } else {

@@ -427,3 +427,127 @@ test "an expression of fixed inputs gets the ordinary report" with scenarios {
 
   expect_loss("--input adc:u16=20 {each("", "--input spare:u8")} 'adc * 3300'", stdout)
 }
+
+fn expect_intact(arguments: Str, stdout: Str) {
+  with_tool(() => expect run_command(arguments) == CommandResult { stdout })
+}
+
+test "a product that's too wide for some readings" with scenarios {
+  stdout = """
+    Step 1: adc * 3300
+      range  0 to 13513500, needs u24, has u16
+
+    First loss: step 1: adc * 3300
+    Its range:  0 to 13513500, which doesn't fit in u16
+    It needs:   24 bits (u24)
+    First at:   adc = 20
+
+    """
+
+  expect_loss("--input adc:u16=0..4095 'adc * 3300 / 4095'", stdout)
+}
+
+test "a product that's safe for every reading" with scenarios {
+  stdout = """
+    Step 1: adc as u32
+      range  0 to 4095, needs u12, has u32
+
+    Step 2: adc as u32 * vref
+      range  0 to 13513500, needs u24, has u32
+
+    Step 3: adc as u32 * vref / 4095
+      range  0 to 3300, needs u12, has u32
+
+    Answer:     0 to 3300 (u32)
+    First loss: none
+
+    """
+
+  expect_intact(
+    "--input adc:u16=0..0xfff --input vref:u32=3300 --input spare:u64 'adc as u32 * vref / 4095'",
+    stdout,
+  )
+}
+
+test "an input that's named twice" with scenarios {
+  stdout = """
+    Step 1: avg >> 3
+      range  0 to 31, needs u5, has u8
+
+    Step 2: avg - (avg >> 3)
+      range  0 to 224, needs u8, has u8
+
+    Step 3: avg - (avg >> 3) + x
+      range  0 to 255, needs u8, has u8
+
+    Answer:     0 to 255 (u8)
+    First loss: none
+
+    """
+
+  expect_intact("--input avg:u8 --input x:u8=0..31 'avg - (avg >> 3) + x'", stdout)
+}
+
+test "the inputs hold for every line" with scenarios {
+  stdout = """
+    Step 1: temp, converted to u16
+      range  -40 to 125, needs i8, has u16
+
+    First loss: step 1: temp, converted to u16
+    Its range:  -40 to 125, which doesn't fit in u16
+    It needs:   8 bits, signed (i8)
+    First at:   temp = -40, gain = 1
+
+    Step 1: gain as i16
+      range  1 to 8, needs i5, has i16
+
+    Step 2: gain as i16 - 3
+      range  -2 to 5, needs i4, has i16
+
+    Step 3: temp / (gain as i16 - 3)
+      range  no value, as step 3 divides by zero
+
+    Answer:     no value, as step 3 divides by zero
+    First at:   temp = -40, gain = 3
+
+
+    Step 1: -temp
+      range  -125 to 40, needs i8, has i16
+
+    Answer:     -125 to 40 (i16)
+    First loss: none
+
+
+    """
+
+  with_tool(() => {
+    ended = run_command(
+      "--input temp:i16=-40..125 --input gain:u16=1..8",
+      input: "temp * gain\ntemp / (gain as i16 - 3)\ntemp * gian\n-temp\n",
+    )
+    expect ended.exit_code == 2 and ended.stdout == stdout
+    expect ended.stderr.contains("gian")
+  })
+}
+
+test "--max-cases counts the combinations of the inputs that are named" with scenarios {
+  declared = "--input a:u8=1..3 --input b:u2 --input c:u8=9 --input spare:u64"
+  with_tool(() => {
+    expect answer("{declared} --max-cases {each("12", "99999999999999999999")} a ^ b ^ a ^ c")
+      == (0, "Answer: 8 to 11 (u8) First loss: none")
+    expect run_command("{declared} --max-cases 11 a ^ b ^ a ^ c") == CommandResult {
+      exit_code: 2,
+      stderr: "anywidth: the inputs have more combinations than --max-cases, which is 11\n",
+    }
+
+    expect answer("{declared} --max-cases 0 c ^ 1").0 == 0
+  })
+}
+
+test "an end from a very long shift is written as a power of two" with scenarios {
+  with_tool(() => {
+    expect answer("--input n:u32=69998..70000 '1u8 << (n | 0)'").1.ends_with(
+      "Its range: 1 * 2^69998 to 1 * 2^70000, which doesn't fit in u8 It needs: 70001 bits (u70001) First at: n = 69998"
+    )
+  })
+}

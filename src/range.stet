@@ -1,5 +1,5 @@
 // Ranges of whole numbers.
-import big { Integer }
+import big { Integer, Nat }
 import ./exact { Exact, NeededType }
 import ./word { WordType }
 
@@ -12,6 +12,17 @@ pub fn of_type(word_type: WordType) -> Range {
 }
 
 pub fn Range.is_single(self) -> Bool { @low.compare(@high) == 0 }
+
+// Whether there are more than `limit` ways to choose a number from each range.
+pub fn has_more_combinations(ranges: [Range], limit: Nat) -> Bool {
+  var count = Nat.from_u64(1)
+  for range in ranges {
+    if count.compare(limit) > 0 { return true }
+    count = count.mul(range.high.sub(range.low).add_int(1).magnitude)
+  }
+
+  count.compare(limit) > 0
+}
 
 // The lowest and the highest of a step's own results, which may be too long to write out.
 pub data Extent { low: Exact, high: Exact }

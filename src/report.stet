@@ -3,6 +3,7 @@ part wording
 
 import big { Integer }
 import ./compile
+import ./exact { Exact, NeededType }
 import ./flags { Flags }
 import ./grid { Row }
 import ./inputs { Input }
@@ -31,6 +32,8 @@ pub fn Report.new(
   max_shift: Size,
   inputs: [Input] = [],
 ) -> Report {
+  from source
+
   // The two answers are those of the parsed expression.
   claim if succeeds and syntax.parse(source, inputs) returns nodes {
     types = compile.infer_types(nodes, default_type)
@@ -244,13 +247,17 @@ fn Report.blame(self) -> Text {
   :known(outcome) = @steps[index].wrapped else panic("a loss has a value")
   needed = outcome.needed else panic("a loss needs another type")
   stated = outcome.word.word_type
-  bits = if needed.width.to_u64() == 1 { "1 bit" } else { "{needed.width} bits" }
-  sign = if needed.is_signed != stated.is_signed { ", signed" } else { "" }
   """
     step {index + 1}: {@title(index)}
     Its result: {@own_result_text(outcome)}, which doesn't fit in {stated}
-    It needs:   {bits}{sign} ({needed})
+    It needs:   {needed_text(needed, stated)}
     """
+}
+
+pub fn needed_text(needed: NeededType, stated: WordType) -> Text {
+  bits = if needed.width.to_u64() == 1 { "1 bit" } else { "{needed.width} bits" }
+  sign = if needed.is_signed != stated.is_signed { ", signed" } else { "" }
+  "{bits}{sign} ({needed})"
 }
 
 fn Report.word_of(self, operand: Operand) -> Word? {
@@ -266,16 +273,23 @@ fn Report.own_result(self, outcome: Outcome) -> Integer? {
 fn Report.own_result_text(self, outcome: Outcome) -> Text {
   claim result == own_wording(outcome, @max_shift)
 
-  if @own_result(outcome) is some(number) { return "{number}" }
-  "{outcome.exact.factor} * 2^{outcome.exact.exponent}"
+  exact_text(outcome.exact, outcome.word.word_type, @max_shift)
+}
+
+pub fn exact_text(exact: Exact, word_type: WordType, max_shift: Size) -> Text {
+  if exact.written_out(max(max_shift, word_type.width)) is some(number) { return "{number}" }
+  "{exact.factor} * 2^{exact.exponent}"
 }
 
 fn Report.title(self, index: Size) -> Text {
   require index < @steps.size
 
-  instruction = @instructions[index]
+  title(@source, @instructions[index])
+}
+
+pub fn title(source: Str, instruction: Instruction) -> Text {
   span = instruction.span
-  text = excerpt(@source.slice(span.start, span.end) else panic("a span is in the source"))
+  text = excerpt(source.slice(span.start, span.end) else panic("a span is in the source"))
   if instruction.is_implied { "{text}, converted to {instruction.word_type}" } else { text }
 }
 
@@ -291,4 +305,4 @@ fn excerpt(text: Str) -> Text {
   ends.words().list().join(" ")
 }
 
-fn gap_text(gap: Gap) -> Text { "no value, as step {gap.step + 1} {gap.cause.reason}" }
+pub fn gap_text(gap: Gap) -> Text { "no value, as step {gap.step + 1} {gap.cause.reason}" }

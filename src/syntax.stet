@@ -105,6 +105,23 @@ pub fn parse(text: Str, inputs: [Input]) -> List<Node> fails scan.ParseError {
   take parser.nodes
 }
 
+// The inputs that the expression names, in the order that they were declared.
+pub fn named_inputs(text: Str, declared: [Input]) -> List<Input> fails scan.ParseError {
+  // This saves parsing twice when there's nothing to find.
+  if declared.is_empty() { return [] }
+
+  var positions = Set<Int>(), named = List<Input>()
+  for node in parse(text, declared) {
+    if node.form is :name(position, _) { positions.add(position) }
+  }
+
+  for position, input in declared {
+    if positions.has(position) { named.push(input) }
+  }
+
+  named
+}
+
 // These are below and above the precedence of every infix operator.
 const loosest = 0
 const tightest = 7

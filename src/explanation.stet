@@ -1,0 +1,53 @@
+// Chooses an expression's report: the one for ranges if it names a ranged input, or else the
+// ordinary one.
+import big { Nat }
+import ./inputs { Input }
+import ./range_report { RangeReport }
+import ./report { Report, Verdict }
+import ./syntax
+import ./word { WordType }
+
+// The options, once they've been checked.
+pub data Settings { default_type: WordType, max_shift: Size, inputs: List<Input>, max_cases: Nat }
+
+pub type Explanation = values(Report) | ranges(RangeReport)
+
+pub fn Explanation.new(source: Str, settings: Settings) -> Explanation {
+  (default_type, max_shift) = (settings.default_type, settings.max_shift)
+  named = syntax.named_inputs(source, settings.inputs)
+  if named.any(input => input.is_ranged()) {
+    :ranges(RangeReport(source, default_type, max_shift, named, settings.max_cases))
+  } else {
+    :values(Report(source, default_type, max_shift, named))
+  }
+}
+
+pub fn Explanation.step_count(self) -> Size {
+  match self {
+    :values(ordinary) => ordinary.steps.size
+    :ranges(ranged) => ranged.step_count()
+  }
+}
+
+pub fn Explanation.step_text(self, index: Size) -> Text {
+  require index < @step_count()
+
+  match self {
+    :values(ordinary) => ordinary.step_text(index)
+    :ranges(ranged) => ranged.step_text(index)
+  }
+}
+
+pub fn Explanation.summary(self) -> Text {
+  match self {
+    :values(ordinary) => ordinary.summary()
+    :ranges(ranged) => ranged.summary()
+  }
+}
+
+pub fn Explanation.verdict(self) -> Verdict {
+  match self {
+    :values(ordinary) => ordinary.verdict()
+    :ranges(ranged) => ranged.verdict()
+  }
+}

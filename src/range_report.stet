@@ -1,0 +1,108 @@
+// Puts a survey into words: each step's range, and then the answer or the first trouble.
+import big { Nat }
+import ./compile
+import ./grid
+import ./inputs { Input }
+import ./program { Instruction }
+import ./range { Range }
+import ./report { Verdict }
+import ./survey { Finding }
+import ./sweep
+import ./syntax
+import ./trace { Gap }
+import ./word { WordType }
+
+pub type RangeReport {
+  source: Str,
+  inputs: List<Input>,
+  instructions: List<Instruction>,
+  finding: Finding,
+  max_shift: Size,
+}
+
+pub type TooManyCases {}
+
+// `inputs` are just those that the expression names, in the order that they were declared.
+pub fn RangeReport.new(
+  source: Str,
+  default_type: WordType,
+  max_shift: Size,
+  take inputs: List<Input>,
+  max_cases: Nat,
+) -> RangeReport {
+  instructions = compile.instructions(syntax.parse(source, inputs), default_type)
+  finding = find(instructions, inputs.map(input => input.range()), max_cases)
+  RangeReport { source, inputs, instructions, finding, max_shift }
+}
+
+fn find(instructions: [Instruction], inputs: [Range], max_cases: Nat) -> Finding {
+  if range.has_more_combinations(inputs, max_cases) { fail TooManyCases {} }
+  sweep.find(instructions, inputs)
+}
+
+pub fn RangeReport.verdict(self) -> Verdict {
+  match @finding.survey.ending {
+    :intact => :intact
+    :loss => :lossy
+    :no_value(_) => :no_answer
+  }
+}
+
+pub fn RangeReport.step_count(self) -> Size {
+  @finding.survey.extents.size + Int(@finding.survey.ending is :no_value(_))
+}
+
+pub fn RangeReport.step_text(self, index: Size) -> Text {
+  require index < @step_count()
+
+  word_type = @instructions[index].word_type
+  line = if @finding.survey.extents.get(index) is some(extent) {
+    "{@range_text(index)}, needs {extent.smallest_type(word_type)}, has {word_type}"
+  } else {
+    @gap_text()
+  }
+
+  var out = "Step {index + 1}: {report.title(@source, @instructions[index])}\n"
+  grid.add_line(edit out, "range", line)
+  out
+}
+
+pub fn RangeReport.summary(self) -> Text {
+  last = @step_count() - 1
+  stated = @instructions[last].word_type
+  match @finding.survey.ending {
+    :intact => "Answer:     {@range_text(last)} ({stated})\nFirst loss: none\n"
+    :no_value(_) => "Answer:     {@gap_text()}\nFirst at:   {@first_at_text()}\n"
+    :loss => """
+      First loss: step {last + 1}: {report.title(@source, @instructions[last])}
+      Its range:  {@range_text(last)}, which doesn't fit in {stated}
+      It needs:   {report.needed_text(@finding.survey.extents[last].smallest_type(stated), stated)}
+      First at:   {@first_at_text()}
+
+      """
+  }
+}
+
+fn RangeReport.range_text(self, index: Size) -> Text {
+  require index < @finding.survey.extents.size
+
+  (extent, word_type) = (@finding.survey.extents[index], @instructions[index].word_type)
+  low = report.exact_text(extent.low, word_type, @max_shift)
+  "{low} to {report.exact_text(extent.high, word_type, @max_shift)}"
+}
+
+fn RangeReport.gap_text(self) -> Text {
+  :no_value(cause) = @finding.survey.ending else panic("only a step with no value has no range")
+  report.gap_text(Gap { step: @finding.survey.extents.size, cause })
+}
+
+fn RangeReport.first_at_text(self) -> Text {
+  var settings = List<Text>()
+  for position, input in @inputs {
+    if input.is_ranged() {
+      settings.push("{input.name} = {@finding.first_at[position]}")
+    }
+  }
+
+  settings.join(", ")
+}
