@@ -149,6 +149,7 @@ fn Builder.add(edit self, index: Size, nodes: [Node], types: [WordType]) {
       :apply(:bit_xor, @parts[inner].operand, constant(word_type, -1)),
       word_type,
       node.span,
+      is_complement: true,
       role: if word_type.is_signed { :plain } else { :inversion },
     )
     :cast(inner, _) => @emit(:convert(@parts[inner].operand), word_type, node.span)
@@ -245,9 +246,17 @@ fn Builder.emit(
   word_type: WordType,
   span: Span,
   is_implied: Bool = false,
+  is_complement: Bool = false,
   role: Role = :plain,
 ) -> Operand {
-  spec instruction = Instruction { action: old action, word_type, span, is_implied, role }
+  spec instruction = Instruction {
+    action: old action,
+    word_type,
+    span,
+    is_implied,
+    is_complement,
+    role,
+  }
 
   proved require program.is_well_typed(@instructions)
   proved require instruction.can_follow(@instructions)
@@ -261,6 +270,6 @@ fn Builder.emit(
 
   claim @instructions[@instructions.size - 1] == instruction
 
-  @instructions.push(Instruction { action, word_type, span, is_implied, role })
+  @instructions.push(Instruction { action, word_type, span, is_implied, is_complement, role })
   :result_of(@instructions.size - 1)
 }

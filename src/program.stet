@@ -18,13 +18,22 @@ pub data Mask { index: Size, inverted: Operand }
 // the operands' true values are read.
 pub type Role = plain | inversion | masked(Mask)
 
-// An implied instruction is a conversion that the expression needs but doesn't spell out.
+// An implied instruction is a conversion that the expression needs but doesn't spell out. A
+// complement is a `~` of either sign, and not a `^` that happens to do the same.
 pub data Instruction {
   action: Action,
   word_type: WordType,
   span: Span,
   is_implied: Bool = false,
+  is_complement: Bool = false,
   role: Role = :plain,
+}
+
+pub fn Instruction.operands(self) -> List<Operand> {
+  match @action {
+    :convert(operand) => [operand]
+    :apply(_, left, right) => [left, right]
+  }
 }
 
 // The instruction's mask, if that's what this operand is.

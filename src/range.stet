@@ -11,6 +11,12 @@ pub fn of_type(word_type: WordType) -> Range {
   Range { low: word_type.lowest(), high: word_type.highest() }
 }
 
+pub fn single(number: Integer) -> Range { Range { low: number, high: number } }
+
+pub fn Range.has(self, number: Integer) -> Bool {
+  @low.compare(number) <= 0 and number.compare(@high) <= 0
+}
+
 pub fn Range.is_single(self) -> Bool { @low.compare(@high) == 0 }
 
 // Whether there are more than `limit` ways to choose a number from each range.
@@ -28,6 +34,15 @@ pub fn has_more_combinations(ranges: [Range], limit: Nat) -> Bool {
 pub data Extent { low: Exact, high: Exact }
 
 pub fn Extent.new(only: Exact) -> Extent { Extent { low: only, high: only } }
+
+pub fn Range.extent(take self) -> Extent {
+  Extent { low: Exact { factor: @low }, high: Exact { factor: @high } }
+}
+
+// The ends in full, or none if a word of this type can't hold them both.
+pub fn Extent.fitted(self, word_type: WordType) -> Range? {
+  Range { low: try @low.fitted(word_type), high: try @high.fitted(word_type) }
+}
 
 // An end is kept in the form that first reached it.
 pub fn Extent.include(edit self, number: Exact) {
