@@ -19,6 +19,20 @@ pub fn Range.has(self, number: Integer) -> Bool {
 
 pub fn Range.is_single(self) -> Bool { @low.compare(@high) == 0 }
 
+pub fn Range.negated(self) -> Range { Range { low: @high.neg(), high: @low.neg() } }
+
+pub fn Range.plus(self, number: Integer) -> Range {
+  Range { low: @low.add(number), high: @high.add(number) }
+}
+
+// The numbers that are in both ranges.
+pub fn Range.overlap(self, other: Range) -> Range {
+  Range {
+    low: if @low.compare(other.low) > 0 { @low } else { other.low },
+    high: if @high.compare(other.high) < 0 { @high } else { other.high },
+  }
+}
+
 // Whether there are more than `limit` ways to choose a number from each range.
 pub fn has_more_combinations(ranges: [Range], limit: Nat) -> Bool {
   var count = Nat.from_u64(1)
