@@ -551,3 +551,39 @@ test "an end from a very long shift is written as a power of two" with scenarios
     )
   })
 }
+
+test "two whole u64 inputs" with scenarios {
+  stdout = """
+    Step 1: b + a
+      range  0 to 36893488147419103230, needs u65, has u64
+
+    First loss: step 1: b + a
+    Its range:  0 to 36893488147419103230, which doesn't fit in u64
+    It needs:   65 bits (u65)
+    First at:   a = 1, b = 18446744073709551615
+
+    """
+
+  expect_loss("--input a:u64 --input b:u64 '(b + a) / 2'", stdout)
+}
+
+test "only an expression that has to be tried is held to --max-cases" with scenarios {
+  stdout = """
+
+    Step 1: a - b
+      range  -255 to 255, needs i9, has u8
+
+    First loss: step 1: a - b
+    Its range:  -255 to 255, which doesn't fit in u8
+    It needs:   9 bits, signed (i9)
+    First at:   a = 0, b = 1
+
+
+    """
+
+  with_tool(() => {
+    ended = run_command("--max-cases 65535 --input a:u8 --input b:u8", input: "a ^ b\na - b\n")
+    expect ended.exit_code == 2 and ended.stdout == stdout
+    expect ended.stderr.contains("--max-cases")
+  })
+}

@@ -74,7 +74,11 @@ fn divisors(dividend: Integer, quotients: Range, within: Range) -> Range {
   if dividend.negative { return divisors(dividend.neg(), quotients.negated(), within) }
   Range {
     low: floor_div(dividend, quotients.high.add_int(1)).add_int(1),
-    high: if quotients.low.sign() > 0 { floor_div(dividend, quotients.low) } else { within.high },
+    high: if quotients.low.sign() > 0 {
+      floor_div(dividend, quotients.low)
+    } else {
+      copy within.high
+    },
   }
 }
 
@@ -90,7 +94,7 @@ fn right_counts(number: Integer, results: Range, within: Range) -> Range {
     high: if results.low.sign() > 0 {
       bit_length(floor_div(number, results.low)).sub_int(1)
     } else {
-      within.high
+      copy within.high
     },
   }
 }

@@ -1,8 +1,10 @@
 // Puts a survey into words: each step's range, and then the answer or the first trouble.
 import big { Nat }
 import ./compile
+import ./corners
 import ./grid
 import ./inputs { Input }
+import ./narrowing
 import ./program { Instruction }
 import ./range { Range }
 import ./report { Verdict }
@@ -36,8 +38,13 @@ pub fn RangeReport.new(
 }
 
 fn find(instructions: [Instruction], inputs: [Range], max_cases: Nat) -> Finding {
-  if range.has_more_combinations(inputs, max_cases) { fail TooManyCases {} }
-  sweep.find(instructions, inputs)
+  if not corners.can_survey(instructions, inputs) {
+    if range.has_more_combinations(inputs, max_cases) { fail TooManyCases {} }
+    return sweep.find(instructions, inputs)
+  }
+
+  whole = corners.survey(instructions, inputs)
+  Finding { first_at: narrowing.first_at(instructions, inputs, whole), survey: whole }
 }
 
 pub fn RangeReport.verdict(self) -> Verdict {
@@ -48,9 +55,7 @@ pub fn RangeReport.verdict(self) -> Verdict {
   }
 }
 
-pub fn RangeReport.step_count(self) -> Size {
-  @finding.survey.extents.size + Int(@finding.survey.ending is :no_value(_))
-}
+pub fn RangeReport.step_count(self) -> Size { @finding.survey.step_count() }
 
 pub fn RangeReport.step_text(self, index: Size) -> Text {
   require index < @step_count()

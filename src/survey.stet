@@ -10,5 +10,8 @@ pub type Ending = intact | loss | no_value(Undefined)
 // An extent for each step, as far as the earliest that any combination has trouble at.
 pub data Survey { extents: List<Extent>, ending: Ending }
 
+// The steps that are reported, the last of which is the one in trouble.
+pub fn Survey.step_count(self) -> Size { @extents.size + Int(@ending is :no_value(_)) }
+
 // `first_at` is the first combination with the survey's trouble, or the lowest if there's none.
 pub data Finding { survey: Survey, first_at: List<Integer> }
