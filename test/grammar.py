@@ -4,7 +4,8 @@ from collections import namedtuple
 
 Type = namedtuple("Type", "signed width")
 
-# `op` is an operator, "number", "neg" or "as". `type` is a number's suffix or a cast's target.
+# `op` is an operator, "number", "name", "neg" or "as". `type` is a number's suffix, a name's type or
+# a cast's target.
 Node = namedtuple("Node", "op text operands type number", defaults=((), None, None))
 
 # From the loosest to the tightest.
@@ -33,7 +34,8 @@ def read_number(word):
     return int(digits.replace("_", ""), 0), read_type(suffix) if suffix else None
 
 
-def parse(text):
+def parse(text, names={}):
+    """`names` has the type and the value of each input."""
     tokens, at = list(re.finditer(r"\w+|<<|>>|\S", text)), 0
 
     def peek():
@@ -60,6 +62,8 @@ def parse(text):
         if token in ("-", "~"):
             inner = operand()
             return Node("neg" if token == "-" else "~", since(first), (inner,))
+        if token in names:
+            return Node("name", token, (), *names[token])
         number, suffix = read_number(token)
         return Node("number", since(first), type=suffix, number=number)
 

@@ -21,7 +21,7 @@ getattr(sys, "set_int_max_str_digits", int)(0)  # Newer Pythons limit how long a
 # Where an evaluation has no value, it has the text that says why. An unsigned ~ keeps its
 # operand's true value in `inverted`.
 Value = namedtuple("Value", "text type wrapped true inverted", defaults=(None,))
-Options = namedtuple("Options", "type max_shift", defaults=(Type(True, 32), 65536))
+Options = namedtuple("Options", "type max_shift names", defaults=(Type(True, 32), 65536, {}))
 
 # A left shift that isn't carried out.
 Far = namedtuple("Far", "number count")
@@ -129,7 +129,7 @@ def common(types):
 
 def stated(node):
     """The type that a part gets from the suffixes and casts inside it, if any."""
-    if node.op in ("number", "as"):
+    if node.op in ("number", "name", "as"):
         return node.type
     return common(filter(None, map(stated, node.operands[:1] if node.op in COUNTED else node.operands)))
 
@@ -143,7 +143,8 @@ class Model:
 
     def __init__(self, text, options):
         self.options, self.steps, self.blame = options, [], None
-        answer = self.evaluate(grammar.parse(text), options.type)
+        self.results = []  # Each step's heading, own result and type, for ranges.py.
+        answer = self.evaluate(grammar.parse(text, options.names), options.type)
         if not self.steps:
             self.convert(answer, answer.type, answer.text)
         wrapped = answer.wrapped if is_gap(answer.wrapped) else f"{answer.wrapped} ({name(answer.type)})"
@@ -152,7 +153,7 @@ class Model:
 
     def evaluate(self, node, context):
         t, op, text = stated(node) or context, node.op, excerpt(node.text)
-        if op == "number":
+        if op in ("number", "name"):
             return self.fit(Value(text, widened(t, node.number), node.number, node.number), t)
         if op == "as":
             return self.convert(self.apart(node.operands[0]), t, text)
@@ -204,6 +205,7 @@ class Model:
 
     def record(self, text, t, rows, own, true, set_flags):
         step, rows, notes = len(self.steps) + 1, [row for row in rows if not is_gap(row[1])], []
+        self.results.append((text, own, t))
         wrapped, needed = own, None
         if isinstance(own, Far):
             needed = smallest(own.number, t.signed)
@@ -373,19 +375,20 @@ def masks_and_lookalikes():
         yield f"{left} {op} {right}"
 
 
-rng = random.Random(1)
-count = compare(list(small_words()))
-count += compare([random_tree(rng, random_types(rng), rng.randint(1, 4)) for _ in range(6000)])
-triples = itertools.product(PLAIN + COUNTED, repeat=3)
-count += compare([f"7 {a} 5 {b} 3 {c} 2" for a, b, c in triples])
-count += compare(list(short_texts(["3", "-", "~", "(", ")", "*", "as u2"], 5, " ")))
-count += compare(list(short_texts("019abox_ui", 4, "")))
-count += compare(["1" + "".join(end) for end in itertools.product(["as", "rotl", " ", "u8", "2"], repeat=4)])
-for t in ["u4", "i4", "u70"]:
-    count += compare(list(masks_and_lookalikes()), Options(grammar.read_type(t)))
-for limit in [0, 8, 20, 65536]:
-    count += compare(list(shifts_around(limit)), Options(max_shift=limit))
-for t, limit in [("i32", 300), ("u1", 0), ("i4", 5), ("u12", 16), ("i65", 100)]:
-    texts = [grammar.random_text(rng, random_types(rng)) for _ in range(800)]
-    count += compare(texts, Options(grammar.read_type(t), limit))
-print(count, "expressions agree with the model")
+if __name__ == "__main__":
+    rng = random.Random(1)
+    count = compare(list(small_words()))
+    count += compare([random_tree(rng, random_types(rng), rng.randint(1, 4)) for _ in range(6000)])
+    triples = itertools.product(PLAIN + COUNTED, repeat=3)
+    count += compare([f"7 {a} 5 {b} 3 {c} 2" for a, b, c in triples])
+    count += compare(list(short_texts(["3", "-", "~", "(", ")", "*", "as u2"], 5, " ")))
+    count += compare(list(short_texts("019abox_ui", 4, "")))
+    count += compare(["1" + "".join(end) for end in itertools.product(["as", "rotl", " ", "u8", "2"], repeat=4)])
+    for t in ["u4", "i4", "u70"]:
+        count += compare(list(masks_and_lookalikes()), Options(grammar.read_type(t)))
+    for limit in [0, 8, 20, 65536]:
+        count += compare(list(shifts_around(limit)), Options(max_shift=limit))
+    for t, limit in [("i32", 300), ("u1", 0), ("i4", 5), ("u12", 16), ("i65", 100)]:
+        texts = [grammar.random_text(rng, random_types(rng)) for _ in range(800)]
+        count += compare(texts, Options(grammar.read_type(t), limit))
+    print(count, "expressions agree with the model")

@@ -1,0 +1,195 @@
+#!/usr/bin/env python3
+"""Compares the built program's reports for ranges with what model.py gives for each combination.
+
+Small ranges are tried in full. For wide ones that have to be answered, each step only rises or only
+falls with any one input, so this tries their ends and finds the first trouble by halving.
+"""
+import itertools
+import math
+import random
+import re
+from collections import namedtuple
+from fractions import Fraction
+
+import grammar
+import model
+from grammar import Type, name
+from model import Far, Model, Options, bounds, is_gap
+
+Input = namedtuple("Input", "name type low high")
+STEADY = ["+", "-", "*", "<<", ">>", "/"]
+
+
+def names_in(node):
+    return [node.text] if node.op == "name" else [n for x in node.operands for n in names_in(x)]
+
+
+def is_prompt(node, ranged):
+    """The ticket's rule for what's answered however wide the ranges are."""
+    used = [n for n in names_in(node) if n in ranged]
+    if not used or node.op == "name":
+        return True
+    divisor = node.operands[-1]
+    if node.op == "/" and divisor.op != "name" and ranged & set(names_in(divisor)):
+        return False
+    is_steady = node.op in STEADY + ["neg", "~", "as"]
+    return is_steady and len(set(used)) == len(used) and all(is_prompt(x, ranged) for x in node.operands)
+
+
+def order(own):
+    """Sorts results without carrying out a far shift."""
+    number, count = own if isinstance(own, Far) else (own, 0)
+    sign, length = (number > 0) - (number < 0), number.bit_length()
+    return sign, sign * (length + count), Fraction(number, 2**length)
+
+
+def width_for(own, signed):
+    number, count = own if isinstance(own, Far) else (own, 0)
+    return model.smallest(number, signed).width + count
+
+
+def trouble(own, t):
+    return "no value" if is_gap(own) else "loss" if isinstance(own, Far) or not model.fits(own, t) else None
+
+
+def written(own):
+    return f"{own.number} * 2^{own.count}" if isinstance(own, Far) else str(own)
+
+
+def fixed(inputs, values, options):
+    return options._replace(names={x.name: (x.type, value) for x, value in zip(inputs, values)})
+
+
+def expected(text, inputs, options, is_wide):
+    """Returns the exit code, the report, and the first combination that has its trouble."""
+    cache = {}
+
+    def results(values):
+        if values not in cache:
+            cache[values] = Model(text, fixed(inputs, values, options)).results
+        return cache[values]
+
+    def combinations(ends):
+        pick = lambda a, b: sorted({a, b, min(max(0, a), b)}) if is_wide else range(a, b + 1)
+        return list(itertools.product(*itertools.starmap(pick, ends)))
+
+    def first_with(kind, step):
+        has_it = lambda values: trouble(*results(values)[step][1:]) == kind
+        ends = [(x.low, x.high) for x in inputs]
+        if not is_wide:
+            return next(filter(has_it, combinations(ends)))
+        for at, (low, high) in enumerate(ends):
+            start = low
+            while low < high:
+                middle = (low + high) // 2
+                found = any(map(has_it, combinations([*ends[:at], (start, middle), *ends[at + 1 :]])))
+                low, high = (low, middle) if found else (middle + 1, high)
+            ends[at] = low, low
+        return tuple(low for low, _ in ends)
+
+    out = ""
+    for step, tried in enumerate(zip(*map(results, combinations([(x.low, x.high) for x in inputs])))):
+        (heading, _, t), owns = tried[0], [own for _, own, _ in tried]
+        troubles = {trouble(own, t) for own in owns}
+        out += f"Step {step + 1}: {heading}\n  range  "
+        if "no value" in troubles:
+            gap, code, first = next(filter(is_gap, owns)), 2, first_with("no value", step)
+            out += f"{gap}\n\nAnswer:     {gap}\n"
+            break
+        low, high = min(owns, key=order), max(owns, key=order)
+        signed = t.signed or order(low)[0] < 0
+        needed = Type(signed, max(width_for(own, signed) for own in owns))
+        ends = f"{written(low)} to {written(high)}"
+        out += f"{ends}, needs {name(needed)}, has {name(t)}\n\n"
+        if "loss" in troubles:
+            code, first = 1, first_with("loss", step)
+            size = ("1 bit" if needed.width == 1 else f"{needed.width} bits") + ", signed" * (signed != t.signed)
+            out += f"First loss: step {step + 1}: {heading}\nIts range:  {ends}, which doesn't fit in {name(t)}\n"
+            out += f"It needs:   {size} ({name(needed)})\n"
+            break
+    else:
+        return 0, f"{out}Answer:     {ends} ({name(t)})\nFirst loss: none\n", None
+    settings = [f"{x.name} = {value}" for x, value in zip(inputs, first) if x.low < x.high]
+    return code, f"{out}First at:   {', '.join(settings)}\n", first
+
+
+def declare(inputs):
+    ends = lambda x: "" if (x.low, x.high + 1) == bounds(x.type) else f"={x.low:#x}..{x.high}"
+    return [word for x in inputs for word in ("--input", f"{x.name}:{name(x.type)}{ends(x)}")]
+
+
+def check_fixed(text, inputs, values, options):
+    """Runs the program with each input at one value, which gives the ordinary report."""
+    settings = [x._replace(low=value, high=value) for x, value in zip(inputs, values)]
+    ended, ordinary = model.run(options, [*declare(settings), "--", text]), Model(text, fixed(inputs, values, options))
+    assert ended.returncode == ordinary.exit_code, (text, ended)
+    model.check(text, ordinary, ended.stdout.removesuffix("\n"))
+    return ended.stdout
+
+
+def compare(text, declared, options, rng, is_wide=False):
+    tree = grammar.parse(text, fixed(declared, [0] * len(declared), options).names)
+    inputs = [x for x in declared if x.name in names_in(tree)]
+    ranged = {x.name for x in inputs if x.low < x.high}
+    if not ranged:
+        return check_fixed(text, inputs, [x.low for x in inputs], options) and "fixed"
+
+    count = math.prod(x.high - x.low + 1 for x in inputs)
+    limit = 0 if is_wide else rng.choice([count, count, count, count - 1])
+    ended = model.run(options, [*declare(declared), "--max-cases", str(limit), "--", text])
+    if limit < count and not is_prompt(tree, ranged):
+        assert (ended.returncode, ended.stdout) == (2, "") and "--max-cases" in ended.stderr, ended
+        return "refused"
+
+    code, report, first = expected(text, inputs, options, is_wide)
+    assert (ended.returncode, ended.stdout, ended.stderr) == (code, report, ""), (ended, report)
+    if first:
+        step = report.count("\n  range  ")
+        again = check_fixed(text, inputs, first, options).split("\n\n")
+        sign = "\n  lost   " if code == 1 else f"\n  =      no value, as step {step} "
+        assert sign in again[step - 1] and not re.search("lost|no value", "".join(again[: step - 1])), ended
+    return ("intact", "lossy", "no value")[code]
+
+
+def random_input(rng, label, types, is_wide):
+    t = rng.choice(types)
+    least, end = bounds(t)
+    if is_wide and rng.random() < 0.2:
+        return Input(label, t, least, end - 1)
+    spread = lambda: rng.getrandbits(rng.randint(1, t.width))
+    low = rng.choice([least, end - 3, 0, 0, 1, 1, 2, -1, -3, spread(), -spread()])
+    low = min(max(low, least), end - 1)
+    return Input(label, t, low, min(low + (spread() if is_wide else rng.randrange(5)), end - 1))
+
+
+def random_text(rng, leaves, types, operators):
+    if len(leaves) == 1:
+        text = leaves[0]
+    else:
+        cut = rng.randrange(1, len(leaves))
+        left, right = (random_text(rng, part, types, operators) for part in (leaves[:cut], leaves[cut:]))
+        text = f"({left} {rng.choice(operators)} {right})"
+    return rng.choice([text] * 12 + [f"-{text}", f"~{text}", f"({text} as {name(rng.choice(types))})"])
+
+
+def run_batch(rng, size, widths, operators, repeats, is_wide=False):
+    seen = dict.fromkeys(["intact", "lossy", "no value", "refused", "fixed"], 0)
+    for _ in range(size):
+        types = [Type(rng.random() < 0.7, rng.choice(widths)) for _ in range(rng.choice([1, 1, 2]))]
+        declared = [random_input(rng, label, types, is_wide) for label in rng.sample("abc", 3)]
+        leaves = rng.sample("abc", rng.randint(1, 3)) + rng.choices("abc", k=rng.randint(0, repeats))
+        leaves += rng.choices(["0", "1", "2", "3", "7", "-1", "-5", "100", "(7 % 4)"], k=rng.randint(0, 2))
+        rng.shuffle(leaves)
+        options = Options(types[0], rng.choice([0, 20, 300]))
+        seen[compare(random_text(rng, leaves, types, operators), declared, options, rng, is_wide)] += 1
+
+    # A batch that never met some outcome would have checked less than it seems to.
+    assert seen["intact"] and seen["lossy"] and seen["no value"], seen
+    print(seen)
+
+
+rng = random.Random(1)
+run_batch(rng, 1500, [1, 3, 4, 5, 8], STEADY, 0)
+run_batch(rng, 1200, [1, 3, 4, 5, 8, 65], STEADY + grammar.OPERATORS, 2)
+run_batch(rng, 300, [8, 16, 33, 64, 65], STEADY, 0, is_wide=True)
+run_batch(rng, 40, [200], STEADY, 0, is_wide=True)
