@@ -1,35 +1,58 @@
 // Surveys an expression without trying its combinations. If no two operands depend on the same
 // input, each reaches its ends whatever the other does. And if an operator only rises or only falls
 // with each operand, its own ends come from theirs, whatever gaps lie between them.
-import big { Integer }
+part proofs/corners, proofs/monotonic
+
+import big { Integer, power }
+import ./bitwise { Gate }
 import ./exact { Exact }
 import ./operators { Operator, Undefined }
 import ./program { Instruction, Operand }
 import ./range { Extent, Range }
-import ./survey { Survey }
+import ./survey {
+  Survey, are_bounds, are_reached, covers, is_combination, occurs, operand_value, own_result,
+}
 import ./word { WordType }
 
 // Whether `survey` may be used. `inputs` has the range of each input, by its position.
 pub fn can_survey(instructions: [Instruction], inputs: [Range]) -> Bool {
+  claim if result { is_read_once(instructions, inputs) }
+
   reads_each_once(instructions, inputs) and varies_steadily(instructions, inputs)
 }
 
-// Whether no ranged input is read twice, nor any step's result.
 fn reads_each_once(instructions: [Instruction], inputs: [Range]) -> Bool {
-  var inputs_read = Set<Int>(), steps_read = Set<Int>()
-  for instruction in instructions {
-    for operand in instruction.operands() {
-      is_new = match operand {
-        :constant(_) => true
-        :input(position, _) => range_at(inputs, position).is_single() or inputs_read.add(position)
-        :result_of(index) => steps_read.add(index)
-      }
+  claim if result { is_read_once(instructions, inputs) }
 
-      if not is_new { return false }
+  var seen = Set<Source>()
+  for done, instruction in instructions {
+    invariant every index in 0..done { reads_anew(instructions, index, inputs) }
+    invariant every earlier in instructions[..done] {
+      (if source_of(earlier.left(), inputs) is some(source) { seen.has(source) })
+        and if source_of(earlier.right(), inputs) is some(source) { seen.has(source) }
     }
+
+    is_new = match instruction.action {
+      :convert(operand) => mark(edit seen, operand, inputs)
+      :apply(_, left, right) => mark(edit seen, left, inputs) and mark(edit seen, right, inputs)
+    }
+
+    if not is_new { return false }
   }
 
   true
+}
+
+// What mustn't be read twice: a ranged input, or a step's result.
+pub type Source = input(Size) | step(Size)
+
+// Returns false if the operand has been read already.
+fn mark(edit seen: Set<Source>, operand: Operand, inputs: [Range]) -> Bool {
+  match operand {
+    :constant(_) => true
+    :input(position, _) => range_at(inputs, position).is_single() or seen.add(:input(position))
+    :result_of(index) => seen.add(:step(index))
+  }
 }
 
 // Whether all that depends on a ranged input goes through operators whose ends are at the corners.
@@ -60,43 +83,75 @@ fn varies(operand: Operand, varying: [Bool], inputs: [Range]) -> Bool {
   match operand {
     :constant(_) => false
     :input(position, _) => not range_at(inputs, position).is_single()
-    :result_of(index) => varying[index]
+    :result_of(index) => varying.get(index) else panic("an operand comes from an earlier step")
   }
 }
 
 fn is_lone_name(operand: Operand, instructions: [Instruction]) -> Bool {
   :result_of(index) = operand else return operand is :input(_, _)
-  instructions[index] is Instruction { is_implied: true, action: :convert(:input(_, _)), .. }
+  instructions.get(index)
+    is some(Instruction { is_implied: true, action: :convert(:input(_, _)), .. })
 }
 
+// The instructions have to pass `can_survey`, for these inputs or for wider ones.
 pub fn survey(instructions: [Instruction], inputs: [Range]) -> Survey {
+  claim result.is_complete(instructions) and are_bounds(result.extents, instructions, inputs)
+  claim if range.are_in_order(inputs) and is_read_once(instructions, inputs) {
+    are_reached(result.extents, instructions, inputs)
+  }
+
   // An extent that fits is written out, so that later steps can read its ends as their factors.
   var extents = List<Extent>()
-  for instruction in instructions {
-    own = match instruction.action {
-      :convert(operand) => range_of(operand, extents, inputs).extent()
-      :apply(operator, left, right) => at_corners(
-        operator,
-        instruction.word_type,
-        range_of(left, extents, inputs),
-        range_of(right, extents, inputs),
-      ) catch cause {
-        return Survey { extents, ending: :no_value(cause) }
-      }
+  for done, instruction in instructions {
+    invariant extents.size == done and are_written_out(extents, instructions)
+    invariant are_exact(extents, instructions, inputs)
+
+    own = next_extent(instructions, extents, inputs) catch cause {
+      return Survey { extents, ending: :no_value(cause) }
     }
 
     fitted = own.fitted(instruction.word_type) else {
+      proof one_more_is_exact(extents, own, own, instructions, inputs)
       extents.push(own)
       return Survey { extents, ending: :loss }
     }
 
-    extents.push(fitted.extent())
+    written = fitted.extent()
+    proof one_more_is_exact(extents, own, written, instructions, inputs)
+    extents.push(written)
   }
 
   Survey { extents, ending: :intact }
 }
 
+fn next_extent(instructions: [Instruction], earlier: [Extent], inputs: [Range]) -> Extent {
+  proved require earlier.size < instructions.size and are_written_out(earlier, instructions)
+  proved require are_exact(earlier, instructions, inputs)
+  claim if succeeds { is_exact(result, instructions, earlier.size, inputs) }
+
+  instruction = instructions[earlier.size]
+  match instruction.action {
+    :convert(operand) => {
+      ends = range_of(operand, earlier, inputs)
+      proof operand_is_exact(operand, ends, earlier, instructions, inputs)
+      proof conversion_is_exact(ends.extent(), ends, instructions, earlier.size, inputs)
+      ends.extent()
+    }
+    :apply(operator, left, right) => {
+      (first, second) = (range_of(left, earlier, inputs), range_of(right, earlier, inputs))
+      proof operand_is_exact(left, first, earlier, instructions, inputs)
+      proof operand_is_exact(right, second, earlier, instructions, inputs)
+      own = at_corners(operator, instruction.word_type, first, second)
+      proof operation_is_exact(operator, own, first, second, instructions, earlier.size, inputs)
+      own
+    }
+  }
+}
+
 fn at_corners(operator: Operator, word_type: WordType, left: Range, right: Range) -> Extent {
+  claim if succeeds { spans_corners(result, operator, word_type, left, right) }
+
+  if not is_monotonic(operator, word_type, left, right) { panic("can_survey refuses this step") }
   if operator is :divide and right.has(Integer.from_int(0)) { fail Undefined.division_by_zero }
 
   var extent = Extent(operator.apply(word_type, left.low, right.low))
@@ -108,12 +163,29 @@ fn at_corners(operator: Operator, word_type: WordType, left: Range, right: Range
   extent
 }
 
+// Whether the operator only rises or only falls with each operand, wherever it has a value.
+fn is_monotonic(operator: Operator, word_type: WordType, left: Range, right: Range) -> Bool {
+  claim if result { is_monotonic_on(operator, word_type, left, right) }
+
+  if operator is :add | :subtract | :multiply | :divide | :shift_left | :shift_right { return true }
+  if not right.is_single() { return false }
+  left.is_single()
+    or (operator is :bit_xor
+      and right.low.compare(word_type.wrap(Integer.from_int(-1)).number) == 0
+      and (copy left).extent().fitted(word_type) is not none)
+}
+
 // `extents` come from a survey, and an operand that's a step has to be one that fits.
 pub fn range_of(operand: Operand, extents: [Extent], inputs: [Range]) -> Range {
+  claim is_range_of(result, operand, extents, inputs)
+
   match operand {
     :constant(constant) => range.single(constant.number)
     :input(position, _) => range_at(inputs, position)
-    :result_of(index) => Range { low: extents[index].low.factor, high: extents[index].high.factor }
+    :result_of(index) => {
+      extent = extents.get(index) else panic("an operand comes from an earlier step")
+      Range { low: extent.low.factor, high: extent.high.factor }
+    }
   }
 }
 

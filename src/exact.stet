@@ -38,13 +38,22 @@ pub fn Exact.written_out(self, max_shift: Size) -> Integer? {
 
 // The number in full, or none if a word of this type can't hold it.
 pub fn Exact.fitted(self, word_type: WordType) -> Integer? {
+  claim (result is not none) == word_type.holds(@value())
+  claim if result is some(number) { number.value() == @value() }
+
+  proof @is_near_if_held(word_type)
   number = try @written_out(word_type.width)
   if number.negative and not word_type.is_signed { return none }
-  if word.smallest_width(number, word_type.is_signed) <= word_type.width { number } else { none }
+  needed = word.smallest_width(number, word_type.is_signed)
+  proof word.fits_wider(number.value(), word_type.is_signed, needed, word_type.width)
+  proof word.fits_wider(number.value(), word_type.is_signed, word_type.width, needed - 1)
+  if needed <= word_type.width { number } else { none }
 }
 
 // Returns -1, 0 or 1, as `Integer.compare` does. No shift is longer than the other factor.
 pub fn Exact.compare(self, other: Exact) -> Int {
+  claim result == order(@value(), other.value())
+
   match @exponent.compare(other.exponent) {
     0 => @factor.compare(other.factor)
     1 => compare_to_less_shifted(self, other)
@@ -52,12 +61,33 @@ pub fn Exact.compare(self, other: Exact) -> Int {
   }
 }
 
+spec fn order(a: Int, b: Int) -> Int {
+  if a < b { -1 } else if a == b { 0 } else { 1 }
+}
+
 fn compare_to_less_shifted(far: Exact, near: Exact) -> Int {
+  proved require far.exponent.value() > near.exponent.value()
+  claim result == order(far.value(), near.value())
+
   exponent = far.exponent.checked_sub(near.exponent) else panic("the first is shifted further")
-  match (Exact { factor: far.factor, exponent }).written_out(near.factor.magnitude.bit_length()) {
-    some(number) => number.compare(near.factor)
-    none => far.factor.sign()
+  proof big.exponents_add(2, exponent.value(), near.exponent.value())
+  proof scaling_keeps_order(
+    far.factor.value() * power(2, exponent.value()),
+    near.factor.value(),
+    power(2, near.exponent.value()),
+  )
+  prove order(far.value(), near.value())
+    == order(far.factor.value() * power(2, exponent.value()), near.factor.value())
+  length = near.factor.magnitude.bit_length()
+  proof if exponent.value() > length {
+    shift_outgrows(far.factor.value(), exponent.value(), length)
   }
+
+  if (Exact { factor: far.factor, exponent }).written_out(length) is some(number) {
+    return number.compare(near.factor)
+  }
+
+  far.factor.sign()
 }
 
 // What a word of this type keeps of the number.
@@ -130,4 +160,17 @@ proof fn shift_adds_width(factor: Int, exponent: Int, is_signed: Bool, width: In
     or not fits(factor * power(2, exponent), is_signed, width + exponent - 1)
 
   if exponent > 0 { shift_adds_width(factor, exponent - 1, is_signed, width) }
+}
+
+proof fn scaling_keeps_order(a: Int, b: Int, scale: Int) {
+  require scale > 0
+  claim order(a * scale, b * scale) == order(a, b)
+}
+
+proof fn shift_outgrows(factor: Int, exponent: Int, length: Int) {
+  require 0 <= length <= exponent
+  claim if factor > 0 { factor * power(2, exponent) >= power(2, length) }
+  claim if factor < 0 { factor * power(2, exponent) <= -power(2, length) }
+
+  big.power_of_two_is_monotonic(length, exponent)
 }

@@ -14,7 +14,21 @@ pub type Input { pub readonly name: Text, pub readonly word_type: WordType, ends
       and @word_type.holds(ends.high.value())
   }
 
-pub fn Input.range(self) -> Range { @ends else range.of_type(@word_type) }
+pub fn Input.range(self) -> Range {
+  claim @has_range(result) and result.low.value() <= result.high.value()
+
+  @ends else range.of_type(@word_type)
+}
+
+// Whether this is the range that was declared, or else that of the input's type.
+pub spec fn Input.has_range(self, found: Range) -> Bool {
+  if @ends is some(ends) { return found == ends }
+  (low, high) = (found.low.value(), found.high.value())
+  @word_type.holds(low)
+    and @word_type.holds(high)
+    and not @word_type.holds(low - 1)
+    and not @word_type.holds(high + 1)
+}
 
 pub fn Input.lowest(self) -> Word {
   claim @starts_at(result)

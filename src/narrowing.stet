@@ -9,6 +9,8 @@ import ./survey { Survey }
 
 // `whole` comes from `corners.survey`, for the same instructions and inputs.
 pub fn first_at(instructions: [Instruction], inputs: [Range], whole: Survey) -> List<Integer> {
+  proved require whole.is_complete(instructions)
+
   if whole.ending is :intact { return inputs.map(input => input.low) }
 
   steps = instructions[..whole.step_count()]
@@ -42,6 +44,8 @@ fn Scene.range_of(self, operand: Operand) -> Range {
 // The values of an input that keep the last step out of trouble, whatever the others do in
 // `narrowed`. It works back from that step, along the one path that leads there from the input.
 fn safe_values(position: Size, steps: [Instruction], whole: Scene, narrowed: Scene) -> Range {
+  require steps.size > 0
+
   var path = path_from(position, steps)
   var safe = if whole.survey.ending is :no_value(cause) {
     // The input leads to a divisor, which is safe until it rises to zero, or else to a count.

@@ -36,6 +36,19 @@ pub fn Instruction.operands(self) -> List<Operand> {
   }
 }
 
+// A conversion's one operand counts as both.
+pub spec fn Instruction.left(self) -> Operand {
+  match @action {
+    :convert(operand) | :apply(_, operand, _) => operand
+  }
+}
+
+pub spec fn Instruction.right(self) -> Operand {
+  match @action {
+    :convert(operand) | :apply(_, _, operand) => operand
+  }
+}
+
 // The instruction's mask, if that's what this operand is.
 pub fn Instruction.mask_at(self, operand: Operand) -> read Mask? {
   if @role is :masked(mask) and operand is :result_of(index) and index == mask.index {

@@ -1,5 +1,5 @@
 // Puts a survey into words: each step's range, and then the answer or the first trouble.
-import big { Nat }
+import big { Integer, Nat }
 import ./compile
 import ./corners
 import ./grid
@@ -8,7 +8,7 @@ import ./narrowing
 import ./program { Instruction }
 import ./range { Range }
 import ./report { Verdict }
-import ./survey { Finding }
+import ./survey { Finding, Survey }
 import ./sweep
 import ./syntax
 import ./trace { Gap }
@@ -17,10 +17,14 @@ import ./word { WordType }
 pub type RangeReport {
   source: Str,
   inputs: List<Input>,
+  ranges: List<Range>,
   instructions: List<Instruction>,
   finding: Finding,
   max_shift: Size,
 }
+  claim @instructions.size > 0 and @ranges.size == @inputs.size
+  claim every position, input in @inputs { input.has_range(@ranges[position]) }
+  claim @finding.is_true_of(@instructions, @ranges)
 
 pub type TooManyCases {}
 
@@ -33,18 +37,46 @@ pub fn RangeReport.new(
   max_cases: Nat,
 ) -> RangeReport {
   instructions = compile.instructions(syntax.parse(source, inputs), default_type)
-  finding = find(instructions, inputs.map(input => input.range()), max_cases)
-  RangeReport { source, inputs, instructions, finding, max_shift }
+  ranges = inputs.map(input => input.range())
+  finding = find(instructions, ranges, max_cases)
+  RangeReport { source, inputs, ranges, instructions, finding, max_shift }
 }
 
 fn find(instructions: [Instruction], inputs: [Range], max_cases: Nat) -> Finding {
+  proved require program.is_well_typed(instructions) and range.are_in_order(inputs)
+  claim if succeeds { result.is_true_of(instructions, inputs) }
+
   if not corners.can_survey(instructions, inputs) {
     if range.has_more_combinations(inputs, max_cases) { fail TooManyCases {} }
     return sweep.find(instructions, inputs)
   }
 
   whole = corners.survey(instructions, inputs)
-  Finding { first_at: narrowing.first_at(instructions, inputs, whole), survey: whole }
+  first_at = narrowing.first_at(instructions, inputs, whole)
+  if not bears_out(first_at, whole, instructions, inputs) { panic("narrowing finds the trouble") }
+  Finding { survey: whole, first_at }
+}
+
+// Narrowing isn't proved, so its answer is tried before it's shown.
+fn bears_out(
+  values: [Integer],
+  whole: Survey,
+  instructions: [Instruction],
+  inputs: [Range],
+) -> Bool {
+  proved require program.is_well_typed(instructions)
+  claim if result {
+    survey.is_combination(values, inputs)
+      and (whole.ending is :intact or whole.has_trouble(instructions, values))
+  }
+
+  if values.size != inputs.size { return false }
+  for position, input in inputs {
+    if not input.has(values[position]) { return false }
+  }
+
+  tried = sweep.trial(instructions, instructions.size, values)
+  tried.ending == whole.ending and tried.results.size == whole.extents.size
 }
 
 pub fn RangeReport.verdict(self) -> Verdict {

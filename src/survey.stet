@@ -1,7 +1,10 @@
 // What an expression's steps do over all the combinations of its inputs.
+part combinations
+
 import big { Integer }
 import ./operators { Undefined }
-import ./range { Extent }
+import ./program { Instruction, Operand }
+import ./range { Extent, Range }
 
 // Why a walk through the steps ended. A step that loses information has its result listed as the
 // last, and one that has no value comes just after the last.
