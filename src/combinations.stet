@@ -55,6 +55,45 @@ pub spec fn operand_value(
   }
 }
 
+// Where each input is fixed at its value, the steps of an ordinary report have these own results.
+pub proof fn ordinary_steps_agree(
+  steps: [Step],
+  instructions: [Instruction],
+  max_shift: Size,
+  index: Size,
+  values: [Integer],
+) {
+  require index < steps.size == instructions.size, program.is_well_typed(instructions)
+  require every i in 0..steps.size { steps[i].carries_out(instructions[i], steps[..i], max_shift) }
+  require every instruction in instructions {
+    is_fixed_at(instruction.left(), values) and is_fixed_at(instruction.right(), values)
+  }
+
+  claim own_result(instructions, index, values)
+    == if steps[index].wrapped is :known(outcome) { outcome.exact.value() } else { none }
+  decreases index
+
+  (instruction, earlier) = (instructions[index], steps[..index])
+  prove instruction.can_follow(instructions[..index])
+  if instruction.left() is :result_of(i) {
+    ordinary_steps_agree(steps, instructions, max_shift, i, values)
+  }
+
+  if instruction.right() is :result_of(i) {
+    ordinary_steps_agree(steps, instructions, max_shift, i, values)
+  }
+
+  // Both ways of evaluating give the operation the same numbers.
+  prove every operand in [instruction.left(), instruction.right()] {
+    operand_value(operand, instructions, index, values)
+      == trace.operand_value(operand, earlier, :wrapped).known()
+  }
+}
+
+spec fn is_fixed_at(operand: Operand, values: [Integer]) -> Bool {
+  if operand is :input(position, lowest) { values.get(position) == lowest.number } else { true }
+}
+
 // Why a step has no value, if its operands have theirs.
 pub spec fn obstacle(instructions: [Instruction], index: Int, values: [Integer]) -> Undefined? {
   instruction = try instructions.get(index)

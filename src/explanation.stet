@@ -13,6 +13,18 @@ pub data Settings { default_type: WordType, max_shift: Size, inputs: List<Input>
 pub type Explanation = values(Report) | ranges(RangeReport)
 
 pub fn Explanation.new(source: Str, settings: Settings) -> Explanation {
+  claim if syntax.named_inputs(source, settings.inputs) returns named {
+    if named.any(input => input.is_ranged()) {
+      if succeeds { result is :ranges(_) }
+    } else if Report(source, settings.default_type, settings.max_shift, named) returns expected {
+      succeeds and result == :values(expected)
+    } else {
+      fails
+    }
+  } else {
+    fails
+  }
+
   (default_type, max_shift) = (settings.default_type, settings.max_shift)
   named = syntax.named_inputs(source, settings.inputs)
   if named.any(input => input.is_ranged()) {
@@ -39,6 +51,8 @@ pub fn Explanation.step_text(self, index: Size) -> Text {
 }
 
 pub fn Explanation.summary(self) -> Text {
+  claim if self is :values(ordinary) { result == ordinary.summary() }
+
   match self {
     :values(ordinary) => ordinary.summary()
     :ranges(ranged) => ranged.summary()
@@ -46,6 +60,9 @@ pub fn Explanation.summary(self) -> Text {
 }
 
 pub fn Explanation.verdict(self) -> Verdict {
+  claim if self is :values(ordinary) { result == ordinary.verdict() }
+  claim if self is :ranges(ranged) { result == ranged.verdict() }
+
   match self {
     :values(ordinary) => ordinary.verdict()
     :ranges(ranged) => ranged.verdict()

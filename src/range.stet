@@ -41,13 +41,34 @@ pub fn Range.overlap(self, other: Range) -> Range {
 
 // Whether there are more than `limit` ways to choose a number from each range.
 pub fn has_more_combinations(ranges: [Range], limit: Nat) -> Bool {
+  proved require are_in_order(ranges)
+  claim result == (combination_count(ranges) > limit.value())
+
   var count = Nat.from_u64(1)
-  for range in ranges {
+  for done, range in ranges {
+    invariant count.value() == combination_count(ranges[..done])
+
+    proof count_only_grows(ranges, done)
     if count.compare(limit) > 0 { return true }
     count = count.mul(range.high.sub(range.low).add_int(1).magnitude)
   }
 
   count.compare(limit) > 0
+}
+
+pub spec fn combination_count(ranges: [Range]) -> Int {
+  last = ranges.last() else return 1
+  combination_count(ranges[..ranges.size - 1]) * (last.high.value() - last.low.value() + 1)
+}
+
+proof fn count_only_grows(ranges: [Range], done: Int) {
+  require are_in_order(ranges), 0 <= done <= ranges.size
+  claim 1 <= combination_count(ranges[..done]) <= combination_count(ranges)
+  decreases ranges.size
+
+  if ranges.size > 0 {
+    count_only_grows(ranges[..ranges.size - 1], min(done, ranges.size - 1))
+  }
 }
 
 // The lowest and the highest of a step's own results, which may be too long to write out.

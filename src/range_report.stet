@@ -36,6 +36,10 @@ pub fn RangeReport.new(
   take inputs: List<Input>,
   max_cases: Nat,
 ) -> RangeReport {
+  claim if succeeds and syntax.parse(source, old inputs) returns nodes {
+    result.instructions == compile.instructions(nodes, default_type) and result.inputs == old inputs
+  }
+
   instructions = compile.instructions(syntax.parse(source, inputs), default_type)
   ranges = inputs.map(input => input.range())
   finding = find(instructions, ranges, max_cases)
@@ -45,6 +49,13 @@ pub fn RangeReport.new(
 fn find(instructions: [Instruction], inputs: [Range], max_cases: Nat) -> Finding {
   proved require program.is_well_typed(instructions) and range.are_in_order(inputs)
   claim if succeeds { result.is_true_of(instructions, inputs) }
+  claim if succeeds and not corners.can_survey(instructions, inputs) {
+    result.is_first(instructions, inputs)
+  }
+
+  claim fails
+    == (range.combination_count(inputs) > max_cases.value()
+      and not corners.can_survey(instructions, inputs))
 
   if not corners.can_survey(instructions, inputs) {
     if range.has_more_combinations(inputs, max_cases) { fail TooManyCases {} }
@@ -80,6 +91,25 @@ fn bears_out(
 }
 
 pub fn RangeReport.verdict(self) -> Verdict {
+  spec last = @finding.survey.step_count() - 1
+
+  // A script that sees 0 can trust every step, for every combination. Otherwise it can still trust
+  // those before the last that's reported.
+  claim every values: List<Integer> {
+    if survey.is_combination(values, @ranges) {
+      every index in 0..(if result.exit_code == 0 { @instructions.size } else { last }) {
+        survey.is_intact(@instructions, index, values)
+      }
+    }
+  }
+
+  // No alarm is false, and a step that's blamed for a loss always has a value.
+  claim if result.exit_code != 0 { not survey.is_intact(@instructions, last, @finding.first_at) }
+  claim (result.exit_code == 2) == any values: List<Integer> {
+    survey.is_combination(values, @ranges)
+      and survey.own_result(@instructions, last, values) is none
+  }
+
   match @finding.survey.ending {
     :intact => :intact
     :loss => :lossy

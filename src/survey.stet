@@ -5,6 +5,7 @@ import big { Integer }
 import ./operators { Undefined }
 import ./program { Instruction, Operand }
 import ./range { Extent, Range }
+import ./trace { Step }
 
 // Why a walk through the steps ended. A step that loses information has its result listed as the
 // last, and one that has no value comes just after the last.

@@ -107,6 +107,9 @@ pub fn parse(text: Str, inputs: [Input]) -> List<Node> fails scan.ParseError {
 
 // The inputs that the expression names, in the order that they were declared.
 pub fn named_inputs(text: Str, declared: [Input]) -> List<Input> fails scan.ParseError {
+  claim if declared.size == 0 { succeeds and result.size == 0 }
+  claim if parse(text, declared) returns _ { succeeds }
+
   // This saves parsing twice when there's nothing to find.
   if declared.is_empty() { return [] }
 
