@@ -1,11 +1,14 @@
 #!/bin/sh
-# Runs $PROGRAM on very wide words, very long expressions and very deep nesting.
+# Runs $PROGRAM on very wide words, very long expressions, very deep nesting and very many inputs.
 set -eu
 
-# Takes a line that the summary has to have, and reads the expression from standard input.
+# Takes a line that the summary has to have and any options, and reads the expression from standard
+# input.
 expect() {
-  "$PROGRAM" | tail -n 6 > summary
-  grep -qxF -- "$1" summary || { echo "expected '$1', but got:"; cut -c 1-200 summary; exit 1; }
+  line=$1
+  shift
+  "$PROGRAM" "$@" | tail -n 6 > summary
+  grep -qxF -- "$line" summary || { echo "expected '$line', but got:"; cut -c 1-200 summary; exit 1; }
 }
 
 repeat() { yes "$1" | head -n "$2" | tr -d '\n'; }
@@ -16,3 +19,13 @@ echo '~0u1000000 * ~0' | expect 'It needs:   2000000 bits (u2000000)'
 echo '1u64 << ~0u64' | expect 'It needs:   18446744073709551616 bits (u18446744073709551616)'
 echo '((~0u1000000 + 15) & ~15) >> 999999' | expect 'True:       2'
 { printf '(250u8 + 15)'; repeat '&~15' 50000; echo; } | expect 'True:       256'
+
+# These have far too many combinations to try.
+echo 'a * b' | expect 'It needs:   2000000 bits (u2000000)' --input a:u1000000 --input b:u1000000
+echo 'a << b' | expect 'First at:   a = 1, b = 1000000' --input a:u1000000 --input b:u1000000
+{ printf 'a'; repeat '+1' 100000; echo; } | expect 'First at:   a = 4294867296' --input a:u32
+seq -f 'x%g as u41' -s + 1000 | expect 'It needs:   42 bits (u42)' $(seq -f '--input x%g:u32' 1000)
+
+# By default, 1,048,576 combinations are tried and no more.
+echo '(a ^ b) + a' | expect 'Answer:     0 to 2046 (u11)' --input a:u11=0..1023 --input b:u10
+echo 'a ^ 1' | "$PROGRAM" --input a:u21=0..1048576 2>&1 | grep -qF -- '--max-cases'

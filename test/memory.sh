@@ -34,3 +34,6 @@ expect_out_of_memory 1i200000000000000
 # The widest word that's accepted has a row of carries that's wider still.
 expect_out_of_memory '1u281474976710656 + 1'
 expect_out_of_memory '-(1u281474976710656)'
+
+# An input's range is only worked out for an expression that names it.
+expect_out_of_memory --input a:u200000000000000 'a + 1'
