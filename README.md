@@ -38,7 +38,7 @@ tmp/anywidth '(0xabc_u12 rotl 4) as i12 >> 2'
 printf '7i4 + 1\n-6i8 / 2u8\n' | tmp/anywidth
 ```
 
-With no expression, it reads one from each line of standard input. It exits with 0 if nothing was lost, 1 if something was, and 2 if an expression can't be read or has no wrapped value, or if reading or writing fails. An expression that's too big for memory ends it with 102.
+With no expression, it reads one from each line of standard input. It exits with 0 if nothing was lost, 1 if something was, and 2 if an expression is refused or has no wrapped value, if an option is wrong, or if reading or writing fails. An expression that's too big for memory ends it with 102.
 
 ## Expressions
 
@@ -52,6 +52,28 @@ With no expression, it reads one from each line of standard input. It exits with
 - **An unsigned `~`** flips the bits of its stated width. If its operand's true value doesn't fit that type, as in `~(200u8 + 100)`, it has no true value. Nor have the steps that use it, except an `&` whose mask it is, so `0xffu8 & ~(1 << 9)` is truly 255. A signed `~x` is always `-x - 1`.
 - **A very long left shift,** past both the word's width and `--max-shift` (65,536 by default), is wrapped, measured and blamed as usual, but its true value isn't worked out.
 
+## Inputs
+
+To ask whether an expression is safe for every value of its variables, declare each with `--input`:
+
+```
+$ tmp/anywidth --input adc:u16=0..4095 'adc * 3300 / 4095'
+Step 1: adc * 3300
+  range  0 to 13513500, needs u24, has u16
+
+First loss: step 1: adc * 3300
+Its range:  0 to 13513500, which doesn't fit in u16
+It needs:   24 bits (u24)
+First at:   adc = 20
+```
+
+- **A declaration** gives a range with both ends included, as above, or all of a type's values, as in `a:u8`, or one value, as in `vref:u16=3300`. An input with one value is *fixed*, and any other is *ranged*. An end is a number in any radix, perhaps negative, without a type. Declarations hold for every line of standard input, and those that an expression doesn't name are ignored.
+- **A name** is ASCII letters, digits and `_`, and case matters. It can't start with a digit, be `as`, `rotl` or `rotr`, or look like a type. It acts as a number of its type, except that `-x` is always `0 - x`. Put `--` before an argument such as `-temp`, which would look like the option `-t`.
+- **The report** is the ordinary one if no ranged input is named. Otherwise each step has its lowest and highest own result over all combinations of the inputs, and the smallest type that holds both. It stops after the earliest step that, for any combination, has no value or doesn't fit. It exits with 2 if that step ever has no value, or else with 1, or with 0 if there's no such step.
+- **`First at`** is the first combination with that trouble at that step. The lowest value of the input that was declared first wins, then that of the second, and so on. Fix the inputs at those values to see the bits.
+- **Ranges of any size** are answered promptly if each ranged input is named only once, and whatever depends on one goes only through `+ - * << >>`, `-x`, `~x`, casts and conversions, or through a `/` whose divisor is a lone name or depends on no ranged input.
+- **Any other expression** has each combination tried. If there are more than `--max-cases`, which is 1,048,576 by default, it's refused with exit code 2 and no report. That many take a second or two for ten steps.
+
 NOTES.md has the finer points.
 
 ## What's proved
@@ -59,7 +81,7 @@ NOTES.md has the finer points.
 These hold at every width, for every run that finishes. They rely on the claims of std and the `big` library.
 
 **The expression** (src/grammar.stet, src/meaning.stet)
-- If a text is accepted, its tree is that text: all of it, with the operators, parentheses and precedence above. Only the parser refuses an expression.
+- If a text is accepted, its tree is that text: all of it, with the operators, parentheses and precedence above. A name has the type and the lowest value of an input that's called that. Only the parser refuses an expression that names no ranged input.
 - Each part gets its type by the rules above, including bare numbers and the default type.
 - The wrapped answer, its type and the true answer are those of that tree.
 - The masks are just those described above. Each clears the bits that it names from the true value, and no others.
@@ -79,11 +101,18 @@ These hold at every width, for every run that finishes. They rely on the claims 
 - Every carry or borrow is the one that a ripple adder gives, and both flags of every operator follow the rules here and in NOTES.md.
 - After `+ - *`, the flag for the step's type (overflow if it's signed, and otherwise carry) is set just when the step lost something.
 
+**Ranges** (src/combinations.stet, src/range_report.stet, src/range.stet)
+- Every range that's found is exact, whether or not the combinations are tried: both ends occur, and no combination gives a result outside them. The results meant are those that the ordinary evaluation of the same steps gives.
+- The type that's found for a range is the smallest that holds it, and keeps the step's sign unless an end is negative.
+- The exit code is 0 only if no combination loses anything or has no value at any step. Otherwise that holds for every step before the last that's reported, and the code is 2 just if some combination has no value at that one.
+- The `First at` combination has the reported trouble at that step. Where the combinations are tried, that's proved, and so is that none before it does. Where they aren't, it's checked on every call, and that it's the first is only tested.
+- An expression is refused for `--max-cases` only if it has more combinations than that.
+
 **What's shown** (src/wording.stet, src/digits.stet, src/main.stet)
-- A step's rows hold its operands, its carries and the values that their labels name, and its line of flags has its flags.
+- In an ordinary report, a step's rows hold its operands, its carries and the values that their labels name, and its line of flags has its flags.
 - A word's binary and hexadecimal digits spell its bit pattern, and its decimal spells its value.
-- An expression's output ends with its summary, which has exactly the two answers, the blamed step's number, its result and the width that it needs.
-- An expression's exit code is 2 if it's refused or has no wrapped value, or else 1 if a step is blamed, or else 0. The program's code is never lower than an expression's, and is 1 only if one of theirs is. It's never 0 or 1 after standard input couldn't be read or a report couldn't be finished.
+- An expression's output ends with its summary. In an ordinary report, that has exactly the two answers, the blamed step's number, its result and the width that it needs.
+- A refused expression's exit code is 2. An ordinary report's is 2 if it has no wrapped value, or else 1 if a step is blamed, or else 0. The program's code is never lower than an expression's, and is 1 only if one of theirs is. It's never 0 or 1 after standard input couldn't be read or a report couldn't be finished.
 
 ## What's only tested
 
@@ -91,12 +120,15 @@ These hold at every width, for every run that finishes. They rely on the claims 
 - That every valid text is accepted, and what's said about a mistake.
 - That every operator and conversion gets a step, that there are no others, and their order and headings. The claims on the answer would still hold if a loss that's later undone had no step.
 - Putting a step's rows and digits on the page, in columns and bands, when an `own` row appears, the operator that labels a row, the type that a result's row is shown in, and the words of a step's `lost` line and of each cause of `no value`.
-- Reading the options, the arguments and the lines of standard input.
+- Which inputs an expression names, which expressions are answered at any size, that an expression has the same steps when its inputs are fixed, and putting a report for ranges into words.
+- Reading the options, the declarations, the arguments and the lines of standard input.
 
-test/model.py, which needs python3, compares the built program with a plain model that has its own parser. For some 65,000 texts it checks which are refused, and every heading, row, column, flag and summary of the rest. It runs one in 40 by itself, to check the exit code. The texts include each binary operator on all operands of 1 to 4 bits, every three operators in a row, all short strings of a few tokens, masks and their lookalikes on each side of `&` and `|`, shifts on each side of `--max-shift`, and 10,000 random expressions of up to 200 bits, in every radix and with several `--type`s. A generated test checks that sums, products and masks in u8 truly give what they do in i64. test/large.sh runs million-bit words and 100,000 steps, and test/memory.sh runs out of memory in several ways.
+test/model.py, which needs python3, compares the built program with a plain model that has its own parser. For some 65,000 texts it checks which are refused, and every heading, row, column, flag and summary of the rest. It runs one in 40 by itself, to check the exit code. The texts include each binary operator on all operands of 1 to 4 bits, every three operators in a row, all short strings of a few tokens, masks and their lookalikes on each side of `&` and `|`, shifts on each side of `--max-shift`, and 10,000 random expressions of up to 200 bits, in every radix and with several `--type`s. A generated test checks that sums, products and masks in u8 truly give what they do in i64.
+
+test/ranges.py checks the whole report, or the refusal, for 3,000 random expressions with inputs. It runs that model on every combination of small ranges, and on the ends of ranges of up to 200 bits. Then it fixes the inputs at `First at`, and looks for the same trouble in the ordinary report. test/large.sh runs million-bit words and inputs, 100,000 steps, 1,000 inputs and 1,048,576 combinations, and test/memory.sh runs out of memory in several ways.
 
 ## What's checked at run time
 
-Every index, size and sum in src/ is proved safe, apart from the count of input lines. A few assumptions, such as that a step's heading lies within the source, are checked as it runs, and a failure would end it with code 101. `stet check -v` lists them.
+Every index, size and sum in src/ is proved safe, apart from the count of input lines. A few assumptions, such as that a step's heading lies within the source, or that a step whose range is taken from its operands' ends only rises or only falls with them, are checked as it runs, and a failure would end it with code 101. `stet check -v` lists them.
 
 A step takes about 12 bytes of memory for each bit of a sum's width. An expression is stopped with code 102 when it nears all the memory of the machine or its container, or the limit in a variable such as `STET_MEMORY=2G`.

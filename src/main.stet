@@ -18,12 +18,21 @@ import ./report { Verdict }
 // standard input.
 //
 // Types are uN and iN, for any N. The operators are - ~ as * / % + - << >> rotl rotr & ^ |.
+//
+// An expression may name inputs. --input adc:u16=0..4095 declares a range, a:u8 all of a type's
+// values, and vref:u16=3300 just one. If it names an input with several values, the report has each
+// step's exact range, and the first combination of values that goes wrong.
+//
+// Ranges may be of any size if each is named once and goes only through + - * << >> -x ~x, casts,
+// and / by a lone name or by something fixed. Otherwise each combination is tried, and an
+// expression with more than --max-cases of them is refused.
+//
 // It exits with 0 if nothing was lost, 1 if something was, and 2 if there's no answer.
 data Options {
   expression: List<cli.AnyText>,
   default_type: Text = "i32",  // the type of numbers that get none from the expression
   max_shift: Size = 65_536,  // the longest shift past a word's width to find a true value for
-  inputs: List<cli.AnyText>,  // declares a name, as in adc:u16=0..4095, vref:u16=3300 or a:u8
+  inputs: List<cli.AnyText>,  // declares NAME:TYPE, NAME:TYPE=VALUE or NAME:TYPE=LOW..HIGH
   max_cases: Nat = Nat.from_u64(1_048_576),  // the most combinations of inputs to try one by one
 }
 
