@@ -23,7 +23,8 @@ echo '((~0u1000000 + 15) & ~15) >> 999999' | expect 'True:       2'
 # These have far too many combinations to try.
 echo 'a * b' | expect 'It needs:   2000000 bits (u2000000)' --input a:u1000000 --input b:u1000000
 echo 'a << b' | expect 'First at:   a = 1, b = 1000000' --input a:u1000000 --input b:u1000000
-{ printf 'a'; repeat '+1' 100000; echo; } | expect 'First at:   a = 4294867296' --input a:u32
+{ printf '(a'; repeat '+1' 100000; echo ') as u32'; } |
+  expect 'First at:   a = 4294867296' --input a:u64=0..0xffff_ffff
 seq -f 'x%g as u41' -s + 1000 | expect 'It needs:   42 bits (u42)' $(seq -f '--input x%g:u32' 1000)
 
 # By default, 1,048,576 combinations are tried and no more.
