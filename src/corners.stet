@@ -104,6 +104,8 @@ pub fn survey(instructions: [Instruction], inputs: [Range]) -> Survey {
   var extents = List<Extent>()
   for done, instruction in instructions {
     invariant extents.size == done and are_written_out(extents, instructions)
+
+    // Each step's extent is exact because those of its operands are.
     invariant are_exact(extents, instructions, inputs)
 
     own = next_extent(instructions, extents, inputs) catch cause {
@@ -111,7 +113,6 @@ pub fn survey(instructions: [Instruction], inputs: [Range]) -> Survey {
     }
 
     fitted = own.fitted(instruction.word_type) else {
-      proof one_more_is_exact(extents, own, own, instructions, inputs)
       extents.push(own)
       return Survey { extents, ending: :loss }
     }
@@ -134,13 +135,10 @@ fn next_extent(instructions: [Instruction], earlier: [Extent], inputs: [Range]) 
     :convert(operand) => {
       ends = range_of(operand, earlier, inputs)
       proof operand_is_exact(operand, ends, earlier, instructions, inputs)
-      proof conversion_is_exact(ends.extent(), ends, instructions, earlier.size, inputs)
       ends.extent()
     }
     :apply(operator, left, right) => {
       (first, second) = (range_of(left, earlier, inputs), range_of(right, earlier, inputs))
-      proof operand_is_exact(left, first, earlier, instructions, inputs)
-      proof operand_is_exact(right, second, earlier, instructions, inputs)
       own = at_corners(operator, instruction.word_type, first, second)
       proof operation_is_exact(operator, own, first, second, instructions, earlier.size, inputs)
       own

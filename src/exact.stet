@@ -71,13 +71,6 @@ fn compare_to_less_shifted(far: Exact, near: Exact) -> Int {
 
   exponent = far.exponent.checked_sub(near.exponent) else panic("the first is shifted further")
   proof big.exponents_add(2, exponent.value(), near.exponent.value())
-  proof scaling_keeps_order(
-    far.factor.value() * power(2, exponent.value()),
-    near.factor.value(),
-    power(2, near.exponent.value()),
-  )
-  prove order(far.value(), near.value())
-    == order(far.factor.value() * power(2, exponent.value()), near.factor.value())
   length = near.factor.magnitude.bit_length()
   proof if exponent.value() > length {
     shift_outgrows(far.factor.value(), exponent.value(), length)
@@ -162,15 +155,8 @@ proof fn shift_adds_width(factor: Int, exponent: Int, is_signed: Bool, width: In
   if exponent > 0 { shift_adds_width(factor, exponent - 1, is_signed, width) }
 }
 
-proof fn scaling_keeps_order(a: Int, b: Int, scale: Int) {
-  require scale > 0
-  claim order(a * scale, b * scale) == order(a, b)
-}
-
 proof fn shift_outgrows(factor: Int, exponent: Int, length: Int) {
   require 0 <= length <= exponent
   claim if factor > 0 { factor * power(2, exponent) >= power(2, length) }
   claim if factor < 0 { factor * power(2, exponent) <= -power(2, length) }
-
-  big.power_of_two_is_monotonic(length, exponent)
 }

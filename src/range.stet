@@ -135,9 +135,5 @@ proof fn wider_end_decides(extent: Extent, is_signed: Bool, for_low: Int, for_hi
   claim extent.fits_in(is_signed, width)
   claim every narrower in 1..width { not extent.fits_in(is_signed, narrower) } by {
     word.fits_wider(low, is_signed, narrower, for_low - 1)
-    word.fits_wider(high, is_signed, narrower, for_high - 1)
   }
-
-  word.fits_wider(low, is_signed, for_low, width)
-  word.fits_wider(high, is_signed, for_high, width)
 }

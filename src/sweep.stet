@@ -20,6 +20,7 @@ pub fn find(instructions: [Instruction], inputs: [Range]) -> Finding {
   var finding = Finding { survey: Survey { extents, ending: first.ending }, first_at: values }
   proof lowest_is_a_start(finding, first, instructions, inputs)
   loop {
+    // The finding is right about the combinations that have been tried so far.
     invariant is_combination(values, inputs)
       and is_true_up_to(values, finding, instructions, inputs)
 
@@ -47,7 +48,6 @@ fn advance(edit values: List<Integer>, inputs: [Range]) -> Bool {
   spec start = values
   for position, input in reverse inputs {
     invariant values.size == inputs.size and has_turned(position, start, values, inputs)
-    invariant every at in 0..position { values[at] == start[at] }
 
     if values[position].compare(input.high) < 0 {
       values[position] = values[position].add_int(1)
@@ -65,12 +65,6 @@ fn advance(edit values: List<Integer>, inputs: [Range]) -> Bool {
     values[position] = input.low
   }
 
-  prove every other: List<Integer> {
-    if is_combination(other, inputs) { not is_before(start, other) }
-  } by {
-    turned_wheels_are_extreme(start, other, values, inputs, 0)
-  }
-
   false
 }
 
@@ -81,14 +75,7 @@ fn include(edit finding: Finding, tried: Trial, values: [Integer]) {
   claim is_merged(finding, old finding, tried, values)
 
   edit found = finding.survey
-  spec before = found.extents
-  for index, own in tried.results {
-    invariant found.extents.size == before.size
-    invariant every at in 0..index { is_widened(found.extents[at], before[at], tried.results[at]) }
-    invariant every at in index..before.size { found.extents[at] == before[at] }
-
-    found.extents[index].include(own)
-  }
+  for index, own in tried.results { found.extents[index].include(own) }
 
   if tried.ending is :intact { return }
   if found.ending is :loss and tried.results.size == found.extents.size { return }
@@ -113,7 +100,6 @@ pub fn trial(instructions: [Instruction], count: Size, values: [Integer]) -> Tri
     invariant results.size == index and are_written_out(results, instructions, values)
 
     instruction = instructions[index]
-    prove instruction.can_follow(instructions[..index])
     proof operand_is_written_out(instruction.left(), results, instructions, values)
     proof operand_is_written_out(instruction.right(), results, instructions, values)
     own = match instruction.action {

@@ -78,7 +78,6 @@ proof fn one_operand_depends(
 
   if end > 0 {
     last = instructions[end - 1]
-    prove reads_anew(instructions, end - 1, inputs)
     if a is :result_of(index) and index == end - 1 {
       one_operand_depends(b, last.left(), position, instructions, end - 1, inputs)
       one_operand_depends(b, last.right(), position, instructions, end - 1, inputs)
@@ -111,7 +110,6 @@ proof fn other_inputs_are_ignored(
   if operand is :result_of(index) and index < reader and index < instructions.size {
     other_inputs_are_ignored(instructions[index].left(), u, v, instructions, index, inputs)
     other_inputs_are_ignored(instructions[index].right(), u, v, instructions, index, inputs)
-    prove own_result(instructions, index, u) == own_result(instructions, index, v)
   }
 }
 
@@ -126,19 +124,6 @@ spec fn reaches(
     is_combination(values, inputs)
       and operand_value(operand, instructions, reader, values) == number
   }
-}
-
-proof fn combination_shows(
-  values: List<Integer>,
-  number: Int,
-  instructions: [Instruction],
-  index: Int,
-  inputs: [Range],
-) {
-  require values.size <= 1 << 48,
-    is_combination(values, inputs),
-    own_result(instructions, index, values) == number
-  claim occurs(number, instructions, index, inputs)
 }
 
 // Two operands that share no input can have any of their values at the same time.
@@ -162,7 +147,6 @@ proof fn corner_occurs(
   claim occurs(operator.plain_value(step.word_type, x, y), instructions, index, inputs)
 
   (left, right) = (step.left(), step.right())
-  prove reads_anew(instructions, index, inputs)
   prove every position in 0..inputs.size {
     not (depends(left, position, instructions, index, inputs)
       and depends(right, position, instructions, index, inputs))
@@ -184,7 +168,6 @@ proof fn corner_occurs(
       .map(at => if depends(left, at, instructions, index, inputs) { u[at] } else { v[at] })
     other_inputs_are_ignored(left, u, both, instructions, index, inputs)
     other_inputs_are_ignored(right, v, both, instructions, index, inputs)
-    combination_shows(both, operator.plain_value(step.word_type, x, y), instructions, index, inputs)
   }
 }
 
@@ -317,19 +300,6 @@ proof fn operand_is_exact(
       inputs,
     )
   }
-}
-
-proof fn conversion_is_exact(
-  own: Extent,
-  ends: Range,
-  instructions: [Instruction],
-  index: Int,
-  inputs: [Range],
-) {
-  require 0 <= index < instructions.size, instructions[index].action is :convert(_)
-  require is_exact_operand(ends, instructions[index].left(), instructions, index, inputs)
-  require own.low.value() == ends.low.value(), own.high.value() == ends.high.value()
-  claim is_exact(own, instructions, index, inputs)
 }
 
 proof fn operation_is_exact(

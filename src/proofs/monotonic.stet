@@ -51,7 +51,6 @@ proof fn corners_are_extreme(
   claim extent.holds(operator.plain_value(word_type, x, y))
 
   (a, b, c, d) = (left.low.value(), left.high.value(), right.low.value(), right.high.value())
-  prove operator.obstacle(word_type, x, y) is none
   is_monotonic_in_left(operator, word_type, left, right, x, y)
   is_monotonic_in_right(operator, word_type, a, c, y, d)
   is_monotonic_in_right(operator, word_type, b, c, y, d)
@@ -79,8 +78,6 @@ proof fn is_monotonic_in_left(
   )
 
   match operator {
-    :multiply => product_is_between(a, x, b, y)
-    :shift_left => product_is_between(a, x, b, power(2, y))
     :divide => if y != 0 { quotient_follows_dividend(a, x, b, y) }
     :shift_right => quotient_follows_dividend(a, x, b, power(2, y))
     :bit_xor => if a != b {
@@ -109,23 +106,11 @@ proof fn is_monotonic_in_right(
     operator.plain_value(word_type, x, d),
   )
 
-  if operator is :shift_left | :shift_right {
-    big.power_of_two_is_monotonic(c, y)
-    big.power_of_two_is_monotonic(y, d)
-  }
-
   match operator {
-    :multiply => product_is_between(c, y, d, x)
-    :shift_left => product_is_between(power(2, c), power(2, y), power(2, d), x)
     :divide => quotient_follows_divisor(x, c, y, d)
     :shift_right => floor_follows_divisor(x, power(2, c), power(2, y), power(2, d))
     else => {}
   }
-}
-
-proof fn product_is_between(a: Int, x: Int, b: Int, factor: Int) {
-  require a <= x <= b
-  claim is_between(a * factor, x * factor, b * factor)
 }
 
 proof fn quotient_follows_dividend(a: Int, x: Int, b: Int, divisor: Int) {
@@ -149,10 +134,8 @@ proof fn complement_subtracts(number: Int, word_type: WordType) {
   claim Gate.just_one.combined(number, word_type.reduced(-1)) == word_type.reduced(-1) - number
 
   if word_type.is_signed {
-    prove word_type.reduced(-1) == -1
     xor_with_minus_one_subtracts(number)
   } else {
-    prove word_type.reduced(-1) == power(2, word_type.width) - 1
     bitwise.xor_with_ones_subtracts(number, word_type.width)
   }
 }

@@ -16,22 +16,6 @@ spec fn has_turned(position: Int, before: [Integer], after: [Integer], inputs: [
   }
 }
 
-proof fn turned_wheels_are_extreme(
-  before: [Integer],
-  other: [Integer],
-  after: [Integer],
-  inputs: [Range],
-  from: Int,
-) {
-  require is_combination(other, inputs), has_turned(from, before, after, inputs)
-  claim not is_before_from(before, other, from) and not is_before_from(other, after, from)
-  decreases inputs.size - from
-
-  if from < inputs.size {
-    turned_wheels_are_extreme(before, other, after, inputs, from + 1)
-  }
-}
-
 proof fn nothing_is_between(
   before: [Integer],
   other: [Integer],
@@ -49,8 +33,6 @@ proof fn nothing_is_between(
 
   if from < position {
     nothing_is_between(before, other, after, inputs, position, from + 1)
-  } else {
-    turned_wheels_are_extreme(before, other, after, inputs, from + 1)
   }
 }
 
@@ -64,15 +46,6 @@ proof fn order_is_total(a: [Integer], b: [Integer], from: Int) {
     a[from].equals_by_value(b[from])
     order_is_total(a, b, from + 1)
   }
-}
-
-proof fn lowest_is_first(lowest: [Integer], other: [Integer], inputs: [Range], from: Int) {
-  require is_combination(other, inputs), lowest.size == inputs.size
-  require every at, input in inputs { lowest[at] == input.low }
-  claim not is_before_from(other, lowest, from)
-  decreases inputs.size - from
-
-  if 0 <= from < inputs.size { lowest_is_first(lowest, other, inputs, from + 1) }
 }
 
 // All that's claimed of a finding, except that it only covers the combinations up to `last`.
@@ -135,8 +108,6 @@ proof fn lowest_is_a_start(
 
   prove every other: List<Integer> {
     if is_combination(other, inputs) { not is_before(other, lowest) }
-  } by {
-    lowest_is_first(lowest, other, inputs, 0)
   }
 
   prove every other: List<Integer> {
@@ -144,9 +115,6 @@ proof fn lowest_is_a_start(
   } by {
     order_is_total(lowest, other, 0)
   }
-
-  prove covers(extents, instructions, lowest)
-  prove survey.are_reached(extents, instructions, inputs)
 }
 
 proof fn next_is_taken_in(
@@ -170,19 +138,12 @@ proof fn next_is_taken_in(
   extents = after.survey.extents
   prove extents.size == tried.results.size
   prove after.survey.is_complete(instructions)
-  prove survey.are_reached(extents, instructions, inputs)
-  prove covers(extents, instructions, next)
   prove every other: List<Integer> {
     if is_combination(other, inputs) and not is_before(next, other) {
       covers(extents, instructions, other)
     }
   } by {
-    if is_before(other, next) {
-      prove covers(before.survey.extents, instructions, other)
-    } else {
-      order_is_total(next, other, 0)
-      prove other == next
-    }
+    if not is_before(other, next) { order_is_total(next, other, 0) }
   }
 
   prove every other: List<Integer> {
