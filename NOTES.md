@@ -1,9 +1,7 @@
 # Notes
 
 ## Open questions
-1. Is a divisor still "a lone name" in parentheses, or after a conversion that nobody wrote? It's taken to be, so `a / (b)` is answered at any size, even if `b` is narrower than `a`. `a / (b as u64)` and `a / -b` aren't.
-2. Does `u0` "look like a type"? Any `u` or `i` with only digits after it is taken to, so it can't be a name. `u`, `U8` and `u8x` can.
-3. Which form does an end take when two very long shifts give it, as `2 * 2^70000` and `1 * 2^70001` do? It takes that of the first combination.
+1. What should `--promote` do with a negative operand when `--type` is unsigned? A promotion is meant to be only a widening, with no step, but under `--type u16` the `-3i8` of `-3i8 / 2` becomes 65533, and hiding that would break rule 4. So a promotion that changes its operand's wrapped value is a step, `-3i8, converted to u16`, and can be blamed. One that keeps the value, as in `3i8 / 2`, has no step. In a report for ranges, it's a step if any combination's value changes.
 
 ## Rules that must always hold
 1. Each wrapped sum, difference or product equals the true one reduced to the stated width. "The true one" is the exact result of the step's wrapped operands. It's also the value without limits while both are true in the step's width.
@@ -16,6 +14,8 @@
 8. A report for ranges says that nothing is lost only if no combination loses anything. Fixing the inputs at its `First at` values gives the same trouble at the same step.
 9. Every range is exact: both ends occur, and nothing lies outside them. The suggested width is the smallest that holds it.
 10. Declaring inputs changes nothing for an expression that has no names.
+11. With `--promote`, only casts, conversions, rotations and a lone value can have a type narrower than `int`.
+12. Without `--promote`, nothing is promoted, and every report is as it was before there was such a flag.
 
 ## Other rules
 - Bits that `>>`, `/` or `&` drop aren't a loss, since the true value drops them too.
@@ -25,7 +25,9 @@
 - A minus sign just before a number is part of it, so `-128i8` loses nothing. Any other `-x`, even before a name, is shown as `0 - x`, and `~x` as an xor with all ones.
 - `/` rounds toward zero, `%` has the sign of its left side, and `>>` keeps the sign of a signed word.
 - A shift's count isn't reduced to the width, as some processors do, so `1u8 << 8` is 0. A rotation by a negative count goes the other way.
-- A shift or a rotation has the type of its left side. A bare number that's a count or the operand of a cast is taken as it is, and a longer expression there with no type of its own has the default type.
+- A shift or a rotation has the type of its left side, unless `--promote` makes the shift an `int`. A bare number that's a count or the operand of a cast is taken as it is, and a longer expression there with no type of its own has the default type.
+- With `--promote`, a rotation with no type of its own takes its user's promoted type, as a bare number does, so `(1 rotl 9) + 1u8` goes around an `int`.
+- With `--promote`, a minus sign is still part of the number after it, so `-1u8` doesn't fit its type, while `-(1u8)` is the `int` -1.
 - A rotation of a true value that doesn't fit its word has no true value, as in `(0x9e37u16 * 3) rotl 5`.
 - No shift is refused for its length. `--max-shift` only limits which true values are worked out.
 - A division by zero or a shift by a negative count has no value, and nor have the steps that use it. The other steps, and the other evaluation, go on.
@@ -36,6 +38,9 @@
 - A width above 2^48 is refused, since no memory could hold its digits. Below that, only memory limits a width.
 - A step's heading leaves out the middle of a source that's longer than 64 characters.
 - A declaration has no blanks, and its ends are written as an expression's numbers are, so `010` is refused there too.
+- Any `u` or `i` with only digits after it looks like a type, so `u0` can't be a name. `u`, `U8` and `u8x` can.
+- A divisor is still a lone name in parentheses, or after a conversion or a promotion that nobody wrote. So `a / (b)` is answered at any size, even if `b` is narrower than `a`, and `a / (b as u64)` and `a / -b` aren't.
+- If two very long shifts give the same end of a range, as `2 * 2^70000` and `1 * 2^70001` do, it's written as the first combination gives it.
 - A range with one value is still written with both ends, as in `5 to 5`.
 - If a step loses information for some combinations and has no value for others, `First at` gives the first that has no value.
 - Whether an expression is refused for `--max-cases` goes by how it's written, and not by its values. So `a ^ -1` is refused where `~a` isn't, and so is `(a + b) ^ 1`, though its report would stop at the sum.
