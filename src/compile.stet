@@ -5,23 +5,24 @@ import big { Integer }
 import ./meaning
 import ./operators { Operator }
 import ./program { Action, Instruction, Mask, Operand, Role, Span }
-import ./syntax { Node }
+import ./syntax { Form, Node }
 import ./trace { Evaluation }
+import ./typing { Typing }
 import ./word { WordType }
 
 // `nodes` comes from `syntax.parse`. The result has at least one instruction, and the last gives
 // the value of the whole expression.
-pub fn instructions(nodes: [Node], default_type: WordType) -> List<Instruction> {
+pub fn instructions(nodes: [Node], typing: Typing) -> List<Instruction> {
   proved require nodes.size > 0 and syntax.is_tree(nodes)
   claim result.size > 0 and program.is_well_typed(result)
   claim result[result.size - 1].word_type
-    == (meaning.stated_type(nodes, nodes.size - 1) else default_type)
+    == (meaning.stated_type(nodes, nodes.size - 1, typing) else typing.default_type)
   claim every evaluation: Evaluation {
     meaning.of_operand(:result_of(result.size - 1), result, evaluation)
-      == meaning.of_node(nodes.size - 1, nodes, infer_types(nodes, default_type), evaluation)
+      == meaning.of_node(nodes.size - 1, nodes, infer_types(nodes, typing), evaluation)
   }
 
-  types = infer_types(nodes, default_type)
+  types = infer_types(nodes, typing)
   var builder = Builder {}
   for index in 0..nodes.size {
     invariant builder.parts.size == index and builder.has_compiled(nodes, types)
@@ -39,7 +40,7 @@ pub fn instructions(nodes: [Node], default_type: WordType) -> List<Instruction> 
   take builder.instructions
 }
 
-// As in C, but with no promotion to int: the wider type wins, and unsigned wins a tie.
+// As in C, the wider type wins, and unsigned wins a tie.
 fn common_type(left: WordType, right: WordType) -> WordType {
   if left.width > right.width or (left.width == right.width and right.is_signed) {
     left
@@ -49,14 +50,14 @@ fn common_type(left: WordType, right: WordType) -> WordType {
 }
 
 // The type that each node gets from the suffixes and casts inside it, if any.
-fn stated_types(nodes: [Node]) -> List<WordType?> {
+fn stated_types(nodes: [Node], typing: Typing) -> List<WordType?> {
   proved require syntax.is_tree(nodes)
   claim result.size == nodes.size
-  claim every index, found in result { found == meaning.stated_type(nodes, index) }
+  claim every index, found in result { found == meaning.stated_type(nodes, index, typing) }
 
   var types = List<WordType?>()
   for node in nodes {
-    types.push(match node.form {
+    found: WordType? = match node.form {
       :literal(literal) => literal.suffix
       :name(_, lowest) => lowest.word_type
       :prefixed(_, operand) => types[operand]
@@ -66,45 +67,59 @@ fn stated_types(nodes: [Node]) -> List<WordType?> {
         (some(first), some(second)) => common_type(first, second)
         (first, second) => first else second
       }
-    })
+    }
+
+    types.push(
+      if promotes(node.form) and found is some(own) { typing.promoted(own) } else { found }
+    )
   }
 
   types
 }
 
+// Whether the node is one of the operators that C does in an int or something wider.
+fn promotes(form: Form) -> Bool {
+  match form {
+    :literal(_) | :name(_, _) | :cast(_, _) | :binary(:rotate_left | :rotate_right, _, _) => false
+    :prefixed(_, _) | :binary(_, _, _) => true
+  }
+}
+
 // A node with no stated type takes that of the operation that uses it. A count and the operand of a
 // cast don't, since their types have nothing to do with the result's.
-pub fn infer_types(nodes: [Node], default_type: WordType) -> List<WordType> {
+pub fn infer_types(nodes: [Node], typing: Typing) -> List<WordType> {
   proved require nodes.size > 0 and syntax.is_tree(nodes)
-  claim meaning.are_types(result, nodes, default_type)
+  claim meaning.are_types(result, nodes, typing)
 
-  stated = stated_types(nodes)
-  var types = stated.map(found => found else default_type)
+  stated = stated_types(nodes, typing)
+  var types = stated.map(found => found else typing.default_type)
   for index, node in reverse nodes {
-    invariant types[nodes.size - 1] == (stated[nodes.size - 1] else default_type)
+    invariant types[nodes.size - 1] == (stated[nodes.size - 1] else typing.default_type)
 
-    invariant every done in index..nodes.size {
-      meaning.gives_types(done, types, nodes, default_type)
-    }
+    invariant every done in index..nodes.size { meaning.gives_types(done, types, nodes, typing) }
 
     spec before = types
     inherit = types[index]
     match node.form {
       :literal(_) | :name(_, _) => {}
-      :prefixed(_, operand) => types[operand] = inherit
+      :prefixed(_, operand) => types[operand] = stated[operand] else inherit
       :cast(operand, _) =>
-        types[operand] = stated[operand] else own_type(nodes[operand], default_type)
+        types[operand] = stated[operand] else own_type(nodes[operand], typing.default_type)
       :binary(operator, left, right) => {
         types[left] = stated[left] else inherit
         types[right] = stated[right]
-          else (if operator.takes_count { own_type(nodes[right], default_type) } else { inherit })
+          else (if operator.takes_count {
+            own_type(nodes[right], typing.default_type)
+          } else {
+            inherit
+          })
       }
     }
 
     prove every done in index + 1..nodes.size {
-      meaning.gives_types(done, types, nodes, default_type)
+      meaning.gives_types(done, types, nodes, typing)
     } by {
-      given_types_are_kept(done, index, before, types, nodes, default_type)
+      given_types_are_kept(done, index, before, types, nodes, typing)
     }
   }
 
@@ -125,7 +140,6 @@ type Builder { instructions: List<Instruction> = [], parts: List<Part> = [] }
 fn Builder.add(edit self, index: Size, nodes: [Node], types: [WordType]) {
   proved require index == @parts.size and index < nodes.size and @has_compiled(nodes, types)
   proved require nodes[index].form.uses_only_before(index)
-  proved require if nodes[index].form is :prefixed(_, inner) { types[inner] == types[index] }
   proved require if nodes[index].form is :cast(_, target) { target == types[index] }
   proved require if nodes[index].form is :name(_, lowest) { lowest.word_type == types[index] }
   claim @parts.size == index + 1
@@ -143,15 +157,20 @@ fn Builder.add(edit self, index: Size, nodes: [Node], types: [WordType]) {
       )
     }
     :name(position, lowest) => Operand.input(position, lowest)
-    :prefixed(:negate, inner) =>
-      @emit(:apply(:subtract, constant(word_type, 0), @parts[inner].operand), word_type, node.span)
-    :prefixed(:invert, inner) => @emit(
-      :apply(:bit_xor, @parts[inner].operand, constant(word_type, -1)),
-      word_type,
-      node.span,
-      is_complement: true,
-      role: if word_type.is_signed { :plain } else { :inversion },
-    )
+    :prefixed(:negate, inner) => {
+      negated = @converted(@parts[inner], word_type)
+      @emit(:apply(:subtract, constant(word_type, 0), negated), word_type, node.span)
+    }
+    :prefixed(:invert, inner) => {
+      inverted = @converted(@parts[inner], word_type)
+      @emit(
+        :apply(:bit_xor, inverted, constant(word_type, -1)),
+        word_type,
+        node.span,
+        is_complement: true,
+        role: if word_type.is_signed { :plain } else { :inversion },
+      )
+    }
     :cast(inner, _) => @emit(:convert(@parts[inner].operand), word_type, node.span)
     :binary(operator, left, right) => {
       first = @converted(@parts[left], word_type)

@@ -8,9 +8,9 @@ fn operand_text(operand: Operand) -> Text {
   }
 }
 
-fn listing(text: Str) -> Text {
+fn listing(text: Str, typing: Typing = Typing { default_type: word.signed(32) }) -> Text {
   declared = inputs.parse_all(["a:u8", "b:i12=-5"])
-  lines = instructions(syntax.parse(text, declared), word.signed(32)).map(instruction => {
+  lines = instructions(syntax.parse(text, declared), typing).map(instruction => {
     action = match instruction.action {
       :convert(operand) =>
         "{operand_text(operand)} {if instruction.is_implied { "to" } else { "as" }}"
@@ -62,4 +62,41 @@ test "a name acts as a number of its type" {
   expect listing("a * 3 + b") == "@0u8 * 3u8 in u8, #0 to i12, #1 + @1i12 in i12"
   expect listing("1 << a") == "1i32 << @0u8 in i32"
   expect listing("-a") == "0u8 - @0u8 in u8"
+}
+
+fn promoted(text: Str) -> Text {
+  listing(text, Typing { default_type: word.signed(16), promotes: true })
+}
+
+test "promoting does a narrow operator in int, and a bare number follows it" {
+  operator = each("+", "-", "*", "/", "%", "&", "^", "|")
+  expect promoted("a {operator} 300") == "@0u8 to i16, #0 {operator} 300i16 in i16"
+  expect promoted("a {operator} b") == "@0u8 to i16, @1i12 to i16, #0 {operator} #1 in i16"
+}
+
+test "promoting covers the prefixes and the left side of a shift" {
+  expect promoted("-a") == "@0u8 to i16, 0i16 - #0 in i16"
+  expect promoted("~a") == "@0u8 to i16, #0 ^ -1i16 in i16"
+  shift = each("<<", ">>")
+  expect promoted("a {shift} b") == "@0u8 to i16, #0 {shift} @1i12 in i16"
+}
+
+test "a type that's as wide as int isn't promoted, and is converted to directly" {
+  expect promoted("~1u16") == "1u16 ^ 65535u16 in u16"
+  expect promoted("b + 1u16") == "@1i12 to u16, #0 + 1u16 in u16"
+  expect promoted("(1 + 2) * 3i17") == "1i17 + 2i17 in i17, #0 * 3i17 in i17"
+}
+
+test "a rotation and a cast keep their types, and their results are promoted" {
+  rotation = each("rotl", "rotr")
+  expect promoted("(a {rotation} 1) + 1")
+    == "@0u8 {rotation} 1u1 in u8, #0 to i16, #1 + 1i16 in i16"
+  expect promoted("-(a as u4)") == "@0u8 as u4, #0 to i16, 0i16 - #1 in i16"
+  expect promoted("(1 rotl 9) + a") == "1i16 rotl 9u4 in i16, @0u8 to i16, #0 + #1 in i16"
+}
+
+test "a count, a cast's operand and the answer aren't promoted, but the operators in them are" {
+  expect promoted("a") == "@0u8 as u8"
+  expect promoted("1 << a + 1") == "@0u8 to i16, #0 + 1i16 in i16, 1i16 << #1 in i16"
+  expect promoted("(a + 1) as u8") == "@0u8 to i16, #0 + 1i16 in i16, #1 as u8"
 }

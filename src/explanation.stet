@@ -5,10 +5,10 @@ import ./inputs { Input }
 import ./range_report { RangeReport }
 import ./report { Report, Verdict }
 import ./syntax
-import ./word { WordType }
+import ./typing { Typing }
 
 // The options, once they've been checked.
-pub data Settings { default_type: WordType, max_shift: Size, inputs: List<Input>, max_cases: Nat }
+pub data Settings { typing: Typing, max_shift: Size, inputs: List<Input>, max_cases: Nat }
 
 pub type Explanation = values(Report) | ranges(RangeReport)
 
@@ -16,7 +16,7 @@ pub fn Explanation.new(source: Str, settings: Settings) -> Explanation {
   claim if syntax.named_inputs(source, settings.inputs) returns named {
     if named.any(input => input.is_ranged()) {
       if succeeds { result is :ranges(_) }
-    } else if Report(source, settings.default_type, settings.max_shift, named) returns expected {
+    } else if Report(source, settings.typing, settings.max_shift, named) returns expected {
       succeeds and result == :values(expected)
     } else {
       fails
@@ -25,12 +25,12 @@ pub fn Explanation.new(source: Str, settings: Settings) -> Explanation {
     fails
   }
 
-  (default_type, max_shift) = (settings.default_type, settings.max_shift)
+  (typing, max_shift) = (settings.typing, settings.max_shift)
   named = syntax.named_inputs(source, settings.inputs)
   if named.any(input => input.is_ranged()) {
-    :ranges(RangeReport(source, default_type, max_shift, named, settings.max_cases))
+    :ranges(RangeReport(source, typing, max_shift, named, settings.max_cases))
   } else {
-    :values(Report(source, default_type, max_shift, named))
+    :values(Report(source, typing, max_shift, named))
   }
 }
 

@@ -6,6 +6,7 @@ import ./program { Instruction }
 import ./range { Range }
 import ./survey { Finding, Survey }
 import ./syntax
+import ./typing { Typing }
 import ./word
 
 pub data Problem { instructions: List<Instruction>, inputs: List<Range> }
@@ -14,7 +15,9 @@ pub data Problem { instructions: List<Instruction>, inputs: List<Range> }
 pub fn problem(declarations: Str, source: Str) -> Problem {
   declared = inputs.parse_all(declarations.words().map(each_one => "{each_one}"))
   Problem {
-    instructions: compile.instructions(syntax.parse(source, declared), word.signed(32)),
+    instructions: compile.instructions(syntax.parse(source, declared), Typing {
+      default_type: word.signed(32),
+    }),
     inputs: declared.map(input => input.range()),
   }
 }

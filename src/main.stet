@@ -12,6 +12,7 @@ import ./inputs
 import ./literals
 import ./range_report { TooManyCases }
 import ./report { Verdict }
+import ./typing { Typing }
 
 // Evaluates an expression such as '(200u8 + 100) / 2' in its stated widths and without limits, and
 // finds the first step that lost information. With no expression, it reads one from each line of
@@ -31,6 +32,7 @@ import ./report { Verdict }
 data Options {
   expression: List<cli.AnyText>,
   default_type: Text = "i32",  // the type of numbers that get none from the expression
+  promote: Bool,  // do narrower arithmetic in the type of --type, as C does in int
   max_shift: Size = 65_536,  // the longest shift past a word's width to find a true value for
   inputs: List<cli.AnyText>,  // declares NAME:TYPE, NAME:TYPE=VALUE or NAME:TYPE=LOW..HIGH
   max_cases: Nat = Nat.from_u64(1_048_576),  // the most combinations of inputs to try one by one
@@ -144,7 +146,7 @@ fn main() -> u8 {
   }
 
   settings = Settings {
-    default_type,
+    typing: Typing { default_type, promotes: options.promote },
     max_shift: options.max_shift,
     inputs: declared,
     max_cases: options.max_cases,

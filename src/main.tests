@@ -587,3 +587,12 @@ test "only an expression that has to be tried is held to --max-cases" with scena
     expect ended.stderr.contains("--max-cases")
   })
 }
+
+test "--promote does narrow arithmetic in the type that --type names" with scenarios {
+  with_tool(() => {
+    expect answer("--promote 200u8 + 100") == (0, "Wrapped: 300 (i32) True: 300 First loss: none")
+    expect answer("--promote -t u9 '-(0u8)'") == (0, "Wrapped: 0 (u9) True: 0 First loss: none")
+    expect answer("--promote -t i8 200u8 + 100") == answer("200u8 + 100")
+    expect answer("--promote --input a:u8 a + a") == (0, "Answer: 0 to 510 (i32) First loss: none")
+  })
+}

@@ -5,6 +5,7 @@ import ./operators { Operator }
 import ./program { Instruction, Operand }
 import ./syntax { Node }
 import ./trace { Evaluation, Step }
+import ./typing { Typing }
 import ./word { WordType }
 
 // The value of a node in one of the two evaluations, or none if it has no value there.
@@ -21,7 +22,7 @@ pub spec fn of_node(index: Int, nodes: [Node], types: [WordType], evaluation: Ev
     :name(_, lowest) => lowest.number.value()
     :cast(operand, target) => kept(of_node(operand, nodes, types, evaluation), target, evaluation)
     :prefixed(prefix, operand) => {
-      number = try of_node(operand, nodes, types, evaluation)
+      number = try kept(of_node(operand, nodes, types, evaluation), word_type, evaluation)
       is_too_wide = not word_type.is_signed and not word_type.holds(number)
       if prefix is :invert and evaluation is :unlimited(_) and is_too_wide { return none }
       exact = match prefix {
@@ -261,73 +262,76 @@ pub proof fn steps_follow_instructions(
 }
 
 // The type that a node gets from the suffixes and casts inside it, if any.
-pub spec fn stated_type(nodes: [Node], index: Int) -> WordType? {
+pub spec fn stated_type(nodes: [Node], index: Int, typing: Typing) -> WordType? {
   decreases index
 
   if not (0 <= index < nodes.size and nodes[index].form.uses_only_before(index)) { return none }
   match nodes[index].form {
     :literal(literal) => literal.suffix
     :name(_, lowest) => lowest.word_type
-    :prefixed(_, operand) => stated_type(nodes, operand)
+    :prefixed(_, operand) => at_least_int(try stated_type(nodes, operand, typing), typing)
     :cast(_, target) => target
     :binary(operator, left, right) => {
-      if operator.takes_count { return stated_type(nodes, left) }
-      first = stated_type(nodes, left) else return stated_type(nodes, right)
-      second = stated_type(nodes, right) else return first
-      if rank(first) >= rank(second) { first } else { second }
+      first = stated_type(nodes, left, typing)
+      if operator is :rotate_left | :rotate_right { return first }
+      second = if operator.takes_count { none } else { stated_type(nodes, right, typing) }
+      at_least_int(try meeting(first, second), typing)
     }
   }
 }
 
+// With --promote, an operator whose type would have fewer bits than int has the type int instead.
+spec fn at_least_int(word_type: WordType, typing: Typing) -> WordType {
+  int = typing.default_type
+  if not typing.promotes or word_type.width >= int.width { word_type } else { int }
+}
+
 // Mixed types meet in the wider one, or in the unsigned one if they're as wide.
+spec fn meeting(left: WordType?, right: WordType?) -> WordType? {
+  (some(first), some(second)) = (left, right) else return left else right
+  if rank(first) >= rank(second) { first } else { second }
+}
+
 spec fn rank(word_type: WordType) -> Int { 2 * word_type.width + Int(not word_type.is_signed) }
 
 // Whether each node has the type that it states, or else the one that its user gives it.
-pub spec fn are_types(types: [WordType], nodes: [Node], default_type: WordType) -> Bool {
+pub spec fn are_types(types: [WordType], nodes: [Node], typing: Typing) -> Bool {
   last = nodes.size - 1
   types.size == nodes.size
     and every index in 0..nodes.size {
-      types[index] == (stated_type(nodes, index) else types[index])
+      types[index] == (stated_type(nodes, index, typing) else types[index])
     }
     and last >= 0
-    and types[last] == (stated_type(nodes, last) else default_type)
-    and every index in 0..nodes.size { gives_types(index, types, nodes, default_type) }
+    and types[last] == (stated_type(nodes, last, typing) else typing.default_type)
+    and every index in 0..nodes.size { gives_types(index, types, nodes, typing) }
 }
 
 // Whether the node's operands have the right types, given its own.
-pub spec fn gives_types(
-  index: Int,
-  types: [WordType],
-  nodes: [Node],
-  default_type: WordType,
-) -> Bool {
+pub spec fn gives_types(index: Int, types: [WordType], nodes: [Node], typing: Typing) -> Bool {
   if not (0 <= index < nodes.size == types.size and nodes[index].form.uses_only_before(index)) {
     return false
   }
 
   match nodes[index].form {
     :literal(_) | :name(_, _) => true
-    :prefixed(_, operand) => types[operand] == types[index]
-    :cast(operand, _) => is_type_apart(types[operand], nodes, operand, default_type)
-    :binary(operator, left, right) => types[left] == (stated_type(nodes, left) else types[index])
+    :prefixed(_, operand) =>
+      types[operand] == (stated_type(nodes, operand, typing) else types[index])
+    :cast(operand, _) => is_type_apart(types[operand], nodes, operand, typing)
+    :binary(operator, left, right) => types[left]
+        == (stated_type(nodes, left, typing) else types[index])
       and if operator.takes_count {
-        is_type_apart(types[right], nodes, right, default_type)
+        is_type_apart(types[right], nodes, right, typing)
       } else {
-        types[right] == (stated_type(nodes, right) else types[index])
+        types[right] == (stated_type(nodes, right, typing) else types[index])
       }
   }
 }
 
 // A count and the operand of a cast take no type from their user. A bare number there keeps its
 // value, and anything longer has the default type.
-spec fn is_type_apart(
-  word_type: WordType,
-  nodes: [Node],
-  index: Int,
-  default_type: WordType,
-) -> Bool {
-  if stated_type(nodes, index) is some(stated) { return word_type == stated }
+spec fn is_type_apart(word_type: WordType, nodes: [Node], index: Int, typing: Typing) -> Bool {
+  if stated_type(nodes, index, typing) is some(stated) { return word_type == stated }
   some(Node { form: :literal(literal), .. }) =
-    nodes.get(index) else return word_type == default_type
+    nodes.get(index) else return word_type == typing.default_type
   word_type.holds(literal.number.value())
 }

@@ -12,7 +12,7 @@ import ./survey { Finding, Survey }
 import ./sweep
 import ./syntax
 import ./trace { Gap }
-import ./word { WordType }
+import ./typing { Typing }
 
 pub type RangeReport {
   source: Str,
@@ -31,16 +31,16 @@ pub type TooManyCases {}
 // `inputs` are just those that the expression names, in the order that they were declared.
 pub fn RangeReport.new(
   source: Str,
-  default_type: WordType,
+  typing: Typing,
   max_shift: Size,
   take inputs: List<Input>,
   max_cases: Nat,
 ) -> RangeReport {
   claim if succeeds and syntax.parse(source, old inputs) returns nodes {
-    result.instructions == compile.instructions(nodes, default_type) and result.inputs == old inputs
+    result.instructions == compile.instructions(nodes, typing) and result.inputs == old inputs
   }
 
-  instructions = compile.instructions(syntax.parse(source, inputs), default_type)
+  instructions = compile.instructions(syntax.parse(source, inputs), typing)
   ranges = inputs.map(input => input.range())
   finding = find(instructions, ranges, max_cases)
   RangeReport { source, inputs, ranges, instructions, finding, max_shift }

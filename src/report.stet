@@ -11,6 +11,7 @@ import ./meaning
 import ./program { Instruction, Operand }
 import ./syntax
 import ./trace { Evaluation, Gap, Outcome, Step }
+import ./typing { Typing }
 import ./word { Word, WordType }
 
 pub type Report {
@@ -26,17 +27,12 @@ pub type Report {
   claim trace.departs_at_first_loss(@steps)
 
 // An input counts as its lowest value.
-pub fn Report.new(
-  source: Str,
-  default_type: WordType,
-  max_shift: Size,
-  inputs: [Input] = [],
-) -> Report {
+pub fn Report.new(source: Str, typing: Typing, max_shift: Size, inputs: [Input] = []) -> Report {
   from source
 
   // The two answers are those of the parsed expression.
   claim if succeeds and syntax.parse(source, inputs) returns nodes {
-    types = compile.infer_types(nodes, default_type)
+    types = compile.infer_types(nodes, typing)
     every evaluation in [Evaluation.wrapped, :unlimited(max_shift)] {
       result.answer().value(evaluation).known()
         == meaning.of_node(nodes.size - 1, nodes, types, evaluation)
@@ -46,13 +42,14 @@ pub fn Report.new(
   claim if succeeds
       and syntax.parse(source, inputs) returns nodes
       and result.answer().wrapped is :known(outcome) {
-    outcome.word.word_type == (meaning.stated_type(nodes, nodes.size - 1) else default_type)
+    outcome.word.word_type
+      == (meaning.stated_type(nodes, nodes.size - 1, typing) else typing.default_type)
   }
 
   // Only the parser refuses an expression.
   claim if syntax.parse(source, inputs) returns _ { succeeds }
 
-  instructions = compile.instructions(syntax.parse(source, inputs), default_type)
+  instructions = compile.instructions(syntax.parse(source, inputs), typing)
   steps = trace.evaluate(instructions, max_shift)
   proof meaning.steps_follow_instructions(steps, instructions, max_shift, steps.size - 1, :wrapped)
   proof meaning.steps_follow_instructions(

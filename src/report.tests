@@ -1,6 +1,6 @@
 // The text of the last step, and the summary.
 fn ending(source: Str) -> (Text, Text) {
-  report = Report(source, word.signed(32), 100)
+  report = Report(source, Typing { default_type: word.signed(32) }, 100)
   (report.step_text(report.steps.size - 1), report.summary())
 }
 
@@ -105,7 +105,8 @@ test "sums, products and masks truly give what a wide enough type does" (changes
     }
   }
 
-  (narrow, wide) = (Report(source, word.unsigned(8), 0), Report(source, word.signed(64), 0))
+  narrow = Report(source, Typing { default_type: word.unsigned(8) }, 0)
+  wide = Report(source, Typing { default_type: word.signed(64) }, 0)
   expect wide.verdict() is :intact
   expect wide.answer().wrapped is :known(outcome)
     and narrow.answer().unlimited == :known(outcome.word.number)

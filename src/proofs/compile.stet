@@ -8,12 +8,12 @@ proof fn given_types_are_kept(
   before: [WordType],
   after: [WordType],
   nodes: [Node],
-  default_type: WordType,
+  typing: Typing,
 ) {
   require syntax.is_tree(nodes), 0 <= index < done < nodes.size, after.size == nodes.size
-  require meaning.gives_types(done, before, nodes, default_type)
+  require meaning.gives_types(done, before, nodes, typing)
   require every at in 0..nodes.size { nodes[index].form.has_operand(at) or after[at] == before[at] }
-  claim meaning.gives_types(done, after, nodes, default_type)
+  claim meaning.gives_types(done, after, nodes, typing)
 }
 
 spec fn Builder.value(self, operand: Operand, evaluation: Evaluation) -> Int? {
