@@ -23,7 +23,7 @@ pub fn instructions(nodes: [Node], typing: Typing) -> List<Instruction> {
   }
 
   types = infer_types(nodes, typing)
-  var builder = Builder {}
+  var builder = Builder { typing }
   for index in 0..nodes.size {
     invariant builder.parts.size == index and builder.has_compiled(nodes, types)
     invariant index == 0 or builder.ends_with(builder.parts[index - 1].operand)
@@ -135,7 +135,7 @@ fn own_type(node: Node, default_type: WordType) -> WordType {
 // A node that has been compiled.
 data Part { operand: Operand, word_type: WordType, span: Span }
 
-type Builder { instructions: List<Instruction> = [], parts: List<Part> = [] }
+type Builder { typing: Typing, instructions: List<Instruction> = [], parts: List<Part> = [] }
 
 fn Builder.add(edit self, index: Size, nodes: [Node], types: [WordType]) {
   proved require index == @parts.size and index < nodes.size and @has_compiled(nodes, types)
@@ -256,7 +256,14 @@ fn Builder.converted(edit self, source: Part, word_type: WordType) -> Operand {
   }
 
   if source.word_type == word_type { return source.operand }
-  @emit(:convert(source.operand), word_type, source.span, is_implied: true)
+  is_promotion = word_type == @typing.default_type and @typing.is_below_int(source.word_type)
+  @emit(
+    :convert(source.operand),
+    word_type,
+    source.span,
+    is_implied: true,
+    is_promotion: is_promotion,
+  )
 }
 
 fn Builder.emit(
@@ -265,6 +272,7 @@ fn Builder.emit(
   word_type: WordType,
   span: Span,
   is_implied: Bool = false,
+  is_promotion: Bool = false,
   is_complement: Bool = false,
   role: Role = :plain,
 ) -> Operand {
@@ -273,6 +281,7 @@ fn Builder.emit(
     word_type,
     span,
     is_implied,
+    is_promotion,
     is_complement,
     role,
   }
@@ -289,6 +298,15 @@ fn Builder.emit(
 
   claim @instructions[@instructions.size - 1] == instruction
 
-  @instructions.push(Instruction { action, word_type, span, is_implied, is_complement, role })
+  @instructions.push(Instruction {
+    action,
+    word_type,
+    span,
+    is_implied,
+    is_promotion,
+    is_complement,
+    role,
+  })
+
   :result_of(@instructions.size - 1)
 }

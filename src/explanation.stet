@@ -41,12 +41,17 @@ pub fn Explanation.step_count(self) -> Size {
   }
 }
 
-pub fn Explanation.step_text(self, index: Size) -> Text {
+// None for a promotion that isn't shown.
+pub fn Explanation.step_text(self, index: Size) -> Text? {
   require index < @step_count()
 
   match self {
-    :values(ordinary) => ordinary.step_text(index)
-    :ranges(ranged) => ranged.step_text(index)
+    :values(ordinary) => if ordinary.numbering.shown[index] {
+      ordinary.step_text(index)
+    } else {
+      none
+    }
+    :ranges(ranged) => if ranged.numbering.shown[index] { ranged.step_text(index) } else { none }
   }
 }
 

@@ -54,7 +54,10 @@ fn explain(source: Str, settings: Settings) -> Verdict {
 
   explanation = Explanation(source, settings)
   io.with_stdout(add => {
-    for index in 0..explanation.step_count() { add("{explanation.step_text(index)}\n") }
+    for index in 0..explanation.step_count() {
+      if explanation.step_text(index) is some(text) { add("{text}\n") }
+    }
+
     add(explanation.summary())
   })
 

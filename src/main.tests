@@ -596,3 +596,61 @@ test "--promote does narrow arithmetic in the type that --type names" with scena
     expect answer("--promote --input a:u8 a + a") == (0, "Answer: 0 to 510 (i32) First loss: none")
   })
 }
+
+// The headings of the steps that are shown.
+fn headings(arguments: Str) -> List<Text> {
+  run_command(arguments).stdout
+    .lines()
+    .filter(line => line.starts_with("Step "))
+    .map(line => "{line}")
+}
+
+test "a promotion takes no number from the steps after it" with scenarios {
+  with_tool(() => {
+    expect headings("--promote '~1u8 + 2i8 / 0u8'")
+      == ["Step 1: ~1u8", "Step 2: 2i8 / 0u8", "Step 3: ~1u8 + 2i8 / 0u8"]
+    gap = "no value, as step 2 divides by zero"
+    expect answer("--promote '~1u8 + 2i8 / 0u8'")
+      == (2, "Wrapped: {gap} True: {gap} First loss: none")
+    expect answer("--promote --max-cases 0 --input a:u8 --input b:i8 '~a / b'")
+      == (2, "Answer: {gap} First at: a = 0, b = 0")
+  })
+}
+
+test "a cast to int is a step, and so is a conversion that promotes nothing" with scenarios {
+  with_tool(() => {
+    expect headings("--promote 1u8 as i32 + 1")[0] == "Step 1: 1u8 as i32"
+    expect headings("--promote -t u16 1i16 + 1u16")[0] == "Step 1: 1i16, converted to u16"
+    expect headings("1u8 + 1i32")[0] == "Step 1: 1u8, converted to i32"
+  })
+}
+
+test "a promotion to an unsigned int is a step just if it changes the value" with scenarios {
+  with_tool(() => {
+    expect answer("--promote -t u16 -- 1u8 + -3i8 / 2")
+      == (
+        1,
+        "Wrapped: 32767 (u16) True: 0 First loss: step 1: -3i8, converted to u16 Its result: -3, which doesn't fit in u16 It needs: 3 bits, signed (i3)",
+      )
+
+    expect headings("--promote -t u16 3i8 / 2") == ["Step 1: 3i8 / 2"]
+    expect headings("--promote -t u16 '(0x40i8 rotl 2) / 2'").size == 2
+    expect headings("--promote -t u16 '(0x40i8 rotl 1) / 2'")[1]
+      == "Step 2: 0x40i8 rotl 1, converted to u16"
+  })
+}
+
+test "such a promotion has the same number for ranges as at their first trouble" with scenarios {
+  with_tool(() => {
+    arguments = "--promote -t u16 'a * 2 + b'"
+    steps: List<Text> = ["Step 1: a * 2", "Step 2: b, converted to u16"]
+    expect headings("{arguments} --input a:i8=0..9 --input b:i8") == steps
+    expect answer("{arguments} --input a:i8=0..9 --input b:i8")
+      == (
+        1,
+        "First loss: step 2: b, converted to u16 Its range: -128 to 127, which doesn't fit in u16 It needs: 8 bits, signed (i8) First at: a = 0, b = -128",
+      )
+
+    expect headings("{arguments} --input a:i8=0 --input b:i8=-128")[..2] == steps
+  })
+}

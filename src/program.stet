@@ -18,13 +18,15 @@ pub data Mask { index: Size, inverted: Operand }
 // the operands' true values are read.
 pub type Role = plain | inversion | masked(Mask)
 
-// An implied instruction is a conversion that the expression needs but doesn't spell out. A
-// complement is a `~` of either sign, and not a `^` that happens to do the same.
+// An implied instruction is a conversion that the expression needs but doesn't spell out, and a
+// promotion is one of those that takes a narrower operand to int. A complement is a `~` of either
+// sign, and not a `^` that happens to do the same.
 pub data Instruction {
   action: Action,
   word_type: WordType,
   span: Span,
   is_implied: Bool = false,
+  is_promotion: Bool = false,
   is_complement: Bool = false,
   role: Role = :plain,
 }

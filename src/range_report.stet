@@ -5,6 +5,7 @@ import ./corners
 import ./grid
 import ./inputs { Input }
 import ./narrowing
+import ./numbering { Numbering }
 import ./program { Instruction }
 import ./range { Range }
 import ./report { Verdict }
@@ -20,11 +21,16 @@ pub type RangeReport {
   ranges: List<Range>,
   instructions: List<Instruction>,
   finding: Finding,
+  pub readonly numbering: Numbering,
   max_shift: Size,
 }
   claim @instructions.size > 0 and @ranges.size == @inputs.size
   claim every position, input in @inputs { input.has_range(@ranges[position]) }
   claim @finding.is_true_of(@instructions, @ranges)
+  claim @numbering.shown.size == @finding.survey.step_count()
+  claim every i, is_shown in @numbering.shown {
+    is_shown == (i == @numbering.shown.size - 1 or not @instructions[i].is_promotion)
+  }
 
 pub type TooManyCases {}
 
@@ -43,7 +49,12 @@ pub fn RangeReport.new(
   instructions = compile.instructions(syntax.parse(source, inputs), typing)
   ranges = inputs.map(input => input.range())
   finding = find(instructions, ranges, max_cases)
-  RangeReport { source, inputs, ranges, instructions, finding, max_shift }
+
+  // A promotion gets no step, unless the survey stops there because it changes some value.
+  count = finding.survey.step_count()
+  numbering =
+    Numbering(List.filled_by(count, i => not instructions[i].is_promotion or i == count - 1))
+  RangeReport { source, inputs, ranges, instructions, finding, numbering, max_shift }
 }
 
 fn find(instructions: [Instruction], inputs: [Range], max_cases: Nat) -> Finding {
@@ -129,7 +140,7 @@ pub fn RangeReport.step_text(self, index: Size) -> Text {
     @gap_text()
   }
 
-  var out = "Step {index + 1}: {report.title(@source, @instructions[index])}\n"
+  var out = "Step {@numbering.number(index)}: {report.title(@source, @instructions[index])}\n"
   grid.add_line(edit out, "range", line)
   out
 }
@@ -141,7 +152,7 @@ pub fn RangeReport.summary(self) -> Text {
     :intact => "Answer:     {@range_text(last)} ({stated})\nFirst loss: none\n"
     :no_value(_) => "Answer:     {@gap_text()}\nFirst at:   {@first_at_text()}\n"
     :loss => """
-      First loss: step {last + 1}: {report.title(@source, @instructions[last])}
+      First loss: step {@numbering.number(last)}: {report.title(@source, @instructions[last])}
       Its range:  {@range_text(last)}, which doesn't fit in {stated}
       It needs:   {report.needed_text(@finding.survey.extents[last].smallest_type(stated), stated)}
       First at:   {@first_at_text()}
@@ -160,7 +171,7 @@ fn RangeReport.range_text(self, index: Size) -> Text {
 
 fn RangeReport.gap_text(self) -> Text {
   :no_value(cause) = @finding.survey.ending else panic("only a step with no value has no range")
-  report.gap_text(Gap { step: @finding.survey.extents.size, cause })
+  report.gap_text(Gap { step: @finding.survey.extents.size, cause }, @numbering)
 }
 
 fn RangeReport.first_at_text(self) -> Text {

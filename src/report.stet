@@ -8,6 +8,7 @@ import ./flags { Flags }
 import ./grid { Row }
 import ./inputs { Input }
 import ./meaning
+import ./numbering { Numbering }
 import ./program { Instruction, Operand }
 import ./syntax
 import ./trace { Evaluation, Gap, Outcome, Step }
@@ -18,6 +19,7 @@ pub type Report {
   source: Str,
   instructions: List<Instruction>,
   pub readonly steps: List<Step>,
+  pub readonly numbering: Numbering,
   max_shift: Size,
 }
   claim @steps.size == @instructions.size > 0 and program.is_well_typed(@instructions)
@@ -25,6 +27,10 @@ pub type Report {
     @steps[i].carries_out(@instructions[i], @steps[..i], @max_shift)
   }
   claim trace.departs_at_first_loss(@steps)
+  claim @numbering.shown.size == @steps.size
+  claim every i, step in @steps {
+    @numbering.shown[i] == (step.is_loss() or not @instructions[i].is_promotion)
+  }
 
 // An input counts as its lowest value.
 pub fn Report.new(source: Str, typing: Typing, max_shift: Size, inputs: [Input] = []) -> Report {
@@ -59,7 +65,12 @@ pub fn Report.new(source: Str, typing: Typing, max_shift: Size, inputs: [Input] 
     steps.size - 1,
     :unlimited(max_shift),
   )
-  Report { source, instructions, steps, max_shift }
+
+  // A promotion gets no step, unless an unsigned int makes it change a negative number.
+  numbering =
+    Numbering(List.filled_by(steps.size, i => not instructions[i].is_promotion or steps[i].loses()))
+
+  Report { source, instructions, steps, numbering, max_shift }
 }
 
 // The step that gives the value of the whole expression.
@@ -92,7 +103,7 @@ const max_excerpt_size = 64
 pub fn Report.step_text(self, index: Size) -> Text {
   require index < @steps.size
 
-  var out = "Step {index + 1}: {@title(index)}\n"
+  var out = "Step {@numbering.number(index)}: {@title(index)}\n"
   grid.add(edit out, @operand_rows(index) + @result_rows(index))
   for (label, note) in @notes(index) { grid.add_line(edit out, label, note) }
   out
@@ -171,10 +182,10 @@ fn Report.notes(self, index: Size) -> List<(Str, Text)> {
     :known(outcome) => if @own_result(outcome) is none {
       notes.push(("own", @own_result_text(outcome)))
     }
-    :missing(gap) => notes.push(("=", gap_text(gap)))
+    :missing(gap) => notes.push(("=", gap_text(gap, @numbering)))
   }
 
-  if step.unlimited is :missing(gap) { notes.push(("true", gap_text(gap))) }
+  if step.unlimited is :missing(gap) { notes.push(("true", gap_text(gap, @numbering))) }
   :known(outcome) = step.wrapped else return notes
   notes.push(("flags", @flags_text(index, outcome)))
   if outcome.needed is some(needed) {
@@ -205,9 +216,9 @@ fn Report.flags_text(self, index: Size, outcome: Outcome) -> Text {
 pub fn Report.summary(self) -> Text {
   claim result
     == "Wrapped:    ".bytes
-      + wrapped_wording(@answer())
+      + wrapped_wording(@answer(), @numbering)
       + "\nTrue:       "
-      + true_wording(@answer())
+      + true_wording(@answer(), @numbering)
       + "\nFirst loss: "
       + @blame()
       + "\n"
@@ -215,12 +226,12 @@ pub fn Report.summary(self) -> Text {
   last = @answer()
   wrapped = match last.wrapped {
     :known(outcome) => "{outcome.word.number} ({outcome.word.word_type})"
-    :missing(gap) => gap_text(gap)
+    :missing(gap) => gap_text(gap, @numbering)
   }
 
   truth = match last.unlimited {
     :known(number) => "{number}"
-    :missing(gap) => gap_text(gap)
+    :missing(gap) => gap_text(gap, @numbering)
   }
 
   "Wrapped:    {wrapped}\nTrue:       {truth}\nFirst loss: {@blame()}\n"
@@ -233,7 +244,7 @@ fn Report.blame(self) -> Text {
       step.wrapped is :known(outcome)
         and result
           == "step ".bytes
-            + signed_decimal(i + 1)
+            + signed_decimal(@numbering.position(i))
             + ": "
             + @title(i)
             + loss_wording(outcome, @max_shift)
@@ -245,7 +256,7 @@ fn Report.blame(self) -> Text {
   needed = outcome.needed else panic("a loss needs another type")
   stated = outcome.word.word_type
   """
-    step {index + 1}: {@title(index)}
+    step {@numbering.number(index)}: {@title(index)}
     Its result: {@own_result_text(outcome)}, which doesn't fit in {stated}
     It needs:   {needed_text(needed, stated)}
     """
@@ -302,4 +313,6 @@ fn excerpt(text: Str) -> Text {
   ends.words().list().join(" ")
 }
 
-pub fn gap_text(gap: Gap) -> Text { "no value, as step {gap.step + 1} {gap.cause.reason}" }
+pub fn gap_text(gap: Gap, numbering: Numbering) -> Text {
+  "no value, as step {numbering.number(gap.step)} {gap.cause.reason}"
+}

@@ -170,5 +170,11 @@ pub fn first_loss(steps: [Step]) -> Size? {
   claim if result is some(blamed) { blamed < steps.size and steps[blamed].is_loss() }
   claim every i in 0..(result else steps.size) { not steps[i].is_loss() }
 
-  steps.find_where(step => step.wrapped is :known(outcome) and outcome.needed is not none)
+  steps.find_where(step => step.loses())
+}
+
+pub fn Step.loses(self) -> Bool {
+  claim result == @is_loss()
+
+  @wrapped is :known(outcome) and outcome.needed is not none
 }

@@ -83,23 +83,23 @@ proof fn Report.operands_are_typed(self, index: Size) {
   }
 }
 
-spec fn wrapped_wording(step: Step) -> [u8] {
+spec fn wrapped_wording(step: Step, numbering: Numbering) -> [u8] {
   match step.wrapped {
     :known(outcome) =>
       signed_decimal(outcome.word.number.value()) + " (" + stated_name(outcome) + ")"
-    :missing(gap) => gap_wording(gap)
+    :missing(gap) => gap_wording(gap, numbering)
   }
 }
 
-spec fn true_wording(step: Step) -> [u8] {
+spec fn true_wording(step: Step, numbering: Numbering) -> [u8] {
   match step.unlimited {
     :known(number) => signed_decimal(number.value())
-    :missing(gap) => gap_wording(gap)
+    :missing(gap) => gap_wording(gap, numbering)
   }
 }
 
-spec fn gap_wording(gap: Gap) -> [u8] {
-  "no value, as step ".bytes + signed_decimal(gap.step + 1) + " " + gap.cause.reason
+spec fn gap_wording(gap: Gap, numbering: Numbering) -> [u8] {
+  "no value, as step ".bytes + signed_decimal(numbering.position(gap.step)) + " " + gap.cause.reason
 }
 
 // An Outcome's claims say that `needed` is the smallest type for its own result.
