@@ -21,7 +21,7 @@ getattr(sys, "set_int_max_str_digits", int)(0)  # Newer Pythons limit how long a
 # Where an evaluation has no value, it has the text that says why. An unsigned ~ keeps its
 # operand's true value in `inverted`.
 Value = namedtuple("Value", "text type wrapped true inverted", defaults=(None,))
-Options = namedtuple("Options", "type max_shift names", defaults=(Type(True, 32), 65536, {}))
+Options = namedtuple("Options", "type max_shift names promote", defaults=(Type(True, 32), 65536, {}, False))
 
 # A left shift that isn't carried out.
 Far = namedtuple("Far", "number count")
@@ -127,11 +127,17 @@ def common(types):
     return max(types, key=lambda t: (t.width, not t.signed), default=None)
 
 
-def stated(node):
+def is_narrow(t, options):
+    return options.promote and t.width < options.type.width
+
+
+def stated(node, options=Options()):
     """The type that a part gets from the suffixes and casts inside it, if any."""
     if node.op in ("number", "name", "as"):
         return node.type
-    return common(filter(None, map(stated, node.operands[:1] if node.op in COUNTED else node.operands)))
+    operands = node.operands[:1] if node.op in COUNTED else node.operands
+    t = common(filter(None, (stated(x, options) for x in operands)))
+    return options.type if t and is_narrow(t, options) and node.op not in ("rotl", "rotr") else t
 
 
 def excerpt(text):
@@ -143,7 +149,9 @@ class Model:
 
     def __init__(self, text, options):
         self.options, self.steps, self.blame = options, [], None
-        self.results = []  # Each step's heading, own result and type, for ranges.py.
+        # For ranges.py: each step's heading, own result and type, and which of them are promotions.
+        # Promotions are listed whether or not they get a step, so that all combinations line up.
+        self.results, self.promotions = [], set()
         answer = self.evaluate(grammar.parse(text, options.names), options.type)
         if not self.steps:
             self.convert(answer, answer.type, answer.text)
@@ -152,18 +160,19 @@ class Model:
         self.exit_code = 2 if is_gap(answer.wrapped) else 1 if self.blame else 0
 
     def evaluate(self, node, context):
-        t, op, text = stated(node) or context, node.op, excerpt(node.text)
+        t, op, text = stated(node, self.options) or context, node.op, excerpt(node.text)
         if op in ("number", "name"):
             return self.fit(Value(text, widened(t, node.number), node.number, node.number), t)
         if op == "as":
             return self.convert(self.apart(node.operands[0]), t, text)
         x = self.evaluate(node.operands[0], t)
         if op == "neg":
-            return self.binary("-", Value("", t, 0, 0), x, text)
+            return self.binary("-", Value("", t, 0, 0), self.fit(x, t), text)
         if op == "~":
-            return self.invert(x, text)
+            return self.invert(self.fit(x, t), text)
         if op in COUNTED:
-            return self.binary(op, x, self.apart(node.operands[1]), text)
+            count = self.apart(node.operands[1])
+            return self.binary(op, self.fit(x, t), count, text)
         y = self.evaluate(node.operands[1], t)
         return self.binary(op, self.fit(x, t), self.fit(y, t), text)
 
@@ -174,7 +183,13 @@ class Model:
     def fit(self, x, t):
         if x.type == t:
             return x
-        return self.convert(x, t, f"{x.text}, converted to {name(t)}")._replace(text=x.text)
+        heading = f"{x.text}, converted to {name(t)}"
+        if t == self.options.type and is_narrow(x.type, self.options):
+            self.promotions.add(len(self.results))
+            if is_gap(x.wrapped) or fits(x.wrapped, t):
+                self.results.append((heading, x.wrapped, t))
+                return Value(x.text, t, x.wrapped, x.true)
+        return self.convert(x, t, heading)._replace(text=x.text)
 
     def convert(self, x, t, text):
         return self.record(text, t, [("", x.wrapped, x.type)], x.wrapped, x.true, (0, 0))
@@ -296,6 +311,7 @@ def run(options, arguments=(), lines=""):
     command = [os.environ["PROGRAM"]]
     command += ["--type", name(options.type)] if options.type != Options().type else []
     command += ["--max-shift", str(options.max_shift)] if options.max_shift != Options().max_shift else []
+    command += ["--promote"] if options.promote else []
     return subprocess.run([*command, *arguments], input=lines, capture_output=True, text=True)
 
 
@@ -375,6 +391,16 @@ def masks_and_lookalikes():
         yield f"{left} {op} {right}"
 
 
+def types_around_int():
+    """Each operator on types that are narrower than a 4-bit int, as wide and wider, and on none."""
+    sides = ["1", "9", "1u1", "-1i1", "7u3", "9u3", "3i3", "-4i3", "15u4", "-8i4", "17u5", "-3i5"]
+    sides += ["(5 rotl 1)", "(2i3 rotl 1)", "(1i3 rotr 2)", "(21 as i3)", "(1 / 0 as i3)", "~1u3", "-(1i3)"]
+    yield from sides
+    yield from (f"{prefix}({x})" for prefix, x in itertools.product("-~", sides))
+    for left, op, right in itertools.product(sides, PLAIN + COUNTED, sides):
+        yield f"{left} {op} {right}"
+
+
 if __name__ == "__main__":
     rng = random.Random(1)
     count = compare(list(small_words()))
@@ -391,4 +417,11 @@ if __name__ == "__main__":
     for t, limit in [("i32", 300), ("u1", 0), ("i4", 5), ("u12", 16), ("i65", 100)]:
         texts = [grammar.random_text(rng, random_types(rng)) for _ in range(800)]
         count += compare(texts, Options(grammar.read_type(t), limit))
+    for t in ["i4", "u4"]:
+        options = Options(grammar.read_type(t), promote=True)
+        count += compare(list(types_around_int()), options) + compare(list(masks_and_lookalikes()), options)
+    for t, limit in [("i32", 300), ("i16", 0), ("u1", 0), ("u12", 16), ("u64", 100), ("i129", 100)]:
+        texts = [grammar.random_text(rng, random_types(rng)) for _ in range(400)]
+        texts += [random_tree(rng, random_types(rng), rng.randint(1, 4)) for _ in range(400)]
+        count += compare(texts, Options(grammar.read_type(t), limit, promote=True))
     print(count, "expressions agree with the model")

@@ -73,8 +73,8 @@ def expected(text, inputs, options, is_wide):
         pick = lambda a, b: sorted({a, b, min(max(0, a), b)}) if is_wide else range(a, b + 1)
         return list(itertools.product(*itertools.starmap(pick, ends)))
 
-    def first_with(kind, step):
-        has_it = lambda values: trouble(*results(values)[step][1:]) == kind
+    def first_with(kind, index):
+        has_it = lambda values: trouble(*results(values)[index][1:]) == kind
         ends = [(x.low, x.high) for x in inputs]
         if not is_wide:
             return next(filter(has_it, combinations(ends)))
@@ -87,13 +87,17 @@ def expected(text, inputs, options, is_wide):
             ends[at] = low, low
         return tuple(low for low, _ in ends)
 
-    out = ""
-    for step, tried in enumerate(zip(*map(results, combinations([(x.low, x.high) for x in inputs])))):
+    out, step = "", 0
+    promotions = Model(text, fixed(inputs, [x.low for x in inputs], options)).promotions
+    for index, tried in enumerate(zip(*map(results, combinations([(x.low, x.high) for x in inputs])))):
         (heading, _, t), owns = tried[0], [own for _, own, _ in tried]
         troubles = {trouble(own, t) for own in owns}
-        out += f"Step {step + 1}: {heading}\n  range  "
+        if index in promotions and troubles == {None}:
+            continue
+        step += 1
+        out += f"Step {step}: {heading}\n  range  "
         if "no value" in troubles:
-            gap, code, first = next(filter(is_gap, owns)), 2, first_with("no value", step)
+            gap, code, first = next(filter(is_gap, owns)), 2, first_with("no value", index)
             out += f"{gap}\n\nAnswer:     {gap}\n"
             break
         low, high = min(owns, key=order), max(owns, key=order)
@@ -102,9 +106,9 @@ def expected(text, inputs, options, is_wide):
         ends = f"{written(low)} to {written(high)}"
         out += f"{ends}, needs {name(needed)}, has {name(t)}\n\n"
         if "loss" in troubles:
-            code, first = 1, first_with("loss", step)
+            code, first = 1, first_with("loss", index)
             size = ("1 bit" if needed.width == 1 else f"{needed.width} bits") + ", signed" * (signed != t.signed)
-            out += f"First loss: step {step + 1}: {heading}\nIts range:  {ends}, which doesn't fit in {name(t)}\n"
+            out += f"First loss: step {step}: {heading}\nIts range:  {ends}, which doesn't fit in {name(t)}\n"
             out += f"It needs:   {size} ({name(needed)})\n"
             break
     else:
@@ -172,7 +176,8 @@ def random_text(rng, leaves, types, operators):
     return rng.choice([text] * 12 + [f"-{text}", f"~{text}", f"({text} as {name(rng.choice(types))})"])
 
 
-def run_batch(rng, size, widths, operators, repeats, is_wide=False):
+def run_batch(rng, size, widths, operators, repeats, is_wide=False, ints=None):
+    """With `ints`, it promotes to one of those types."""
     seen = dict.fromkeys(["intact", "lossy", "no value", "refused", "fixed"], 0)
     for _ in range(size):
         types = [Type(rng.random() < 0.7, rng.choice(widths)) for _ in range(rng.choice([1, 1, 2]))]
@@ -181,6 +186,8 @@ def run_batch(rng, size, widths, operators, repeats, is_wide=False):
         leaves += rng.choices(["0", "1", "2", "3", "7", "-1", "-5", "100", "(7 % 4)"], k=rng.randint(0, 2))
         rng.shuffle(leaves)
         options = Options(types[0], rng.choice([0, 20, 300]))
+        if ints:
+            options = options._replace(type=grammar.read_type(rng.choice(ints)), promote=True)
         seen[compare(random_text(rng, leaves, types, operators), declared, options, rng, is_wide)] += 1
 
     # A batch that never met some outcome would have checked less than it seems to.
@@ -193,3 +200,6 @@ run_batch(rng, 1500, [1, 3, 4, 5, 8], STEADY, 0)
 run_batch(rng, 1200, [1, 3, 4, 5, 8, 65], STEADY + grammar.OPERATORS, 2)
 run_batch(rng, 300, [8, 16, 33, 64, 65], STEADY, 0, is_wide=True)
 run_batch(rng, 40, [200], STEADY, 0, is_wide=True)
+run_batch(rng, 500, [1, 3, 4, 5, 8], STEADY, 0, ints=["i5", "u5", "i8", "u8"])
+run_batch(rng, 500, [1, 3, 4, 5, 8], STEADY + grammar.OPERATORS, 2, ints=["i5", "u5", "i8", "u8"])
+run_batch(rng, 150, [8, 16, 33, 64], STEADY, 0, is_wide=True, ints=["i32", "u32", "i65"])
