@@ -15,6 +15,10 @@ import ./word { WordType }
 pub fn instructions(nodes: [Node], typing: Typing) -> List<Instruction> {
   proved require nodes.size > 0 and syntax.is_tree(nodes)
   claim result.size > 0 and program.is_well_typed(result)
+  claim every index, instruction in result {
+    meaning.follows_promotion(instruction, result[..index], typing)
+  }
+
   claim result[result.size - 1].word_type
     == (meaning.stated_type(nodes, nodes.size - 1, typing) else typing.default_type)
   claim every evaluation: Evaluation {
@@ -26,6 +30,7 @@ pub fn instructions(nodes: [Node], typing: Typing) -> List<Instruction> {
   var builder = Builder { typing }
   for index in 0..nodes.size {
     invariant builder.parts.size == index and builder.has_compiled(nodes, types)
+    invariant builder.typing == typing and builder.follows_promotion()
     invariant index == 0 or builder.ends_with(builder.parts[index - 1].operand)
 
     builder.add(index, nodes, types)
@@ -90,6 +95,7 @@ fn promotes(form: Form) -> Bool {
 pub fn infer_types(nodes: [Node], typing: Typing) -> List<WordType> {
   proved require nodes.size > 0 and syntax.is_tree(nodes)
   claim meaning.are_types(result, nodes, typing)
+  claim every index, node in nodes { meaning.is_wide_enough(node, result[index], typing) }
 
   stated = stated_types(nodes, typing)
   var types = stated.map(found => found else typing.default_type)
@@ -97,6 +103,17 @@ pub fn infer_types(nodes: [Node], typing: Typing) -> List<WordType> {
     invariant types[nodes.size - 1] == (stated[nodes.size - 1] else typing.default_type)
 
     invariant every done in index..nodes.size { meaning.gives_types(done, types, nodes, typing) }
+
+    // Only a bare number takes a type from its user that may be narrower than int.
+    invariant every at, other in nodes {
+      if stated[at] is some(own) {
+        types[at] == own
+      } else {
+        not typing.promotes
+          or other.form is :literal(_)
+          or types[at].width >= typing.default_type.width
+      }
+    }
 
     spec before = types
     inherit = types[index]
@@ -142,6 +159,9 @@ fn Builder.add(edit self, index: Size, nodes: [Node], types: [WordType]) {
   proved require nodes[index].form.uses_only_before(index)
   proved require if nodes[index].form is :cast(_, target) { target == types[index] }
   proved require if nodes[index].form is :name(_, lowest) { lowest.word_type == types[index] }
+  proved require meaning.is_wide_enough(nodes[index], types[index], @typing)
+    and @follows_promotion()
+  claim @typing == old @typing and @follows_promotion()
   claim @parts.size == index + 1
     and @has_compiled(nodes, types)
     and @ends_with(@parts[index].operand)
@@ -181,9 +201,8 @@ fn Builder.add(edit self, index: Size, nodes: [Node], types: [WordType]) {
       }
 
       // A side is an inversion just if its node is an unsigned `~` that needed no conversion.
-      prove first.inverted(@instructions) == @inverted_part(left, word_type, nodes, types)
-      prove operator.takes_count
-        or second.inverted(@instructions) == @inverted_part(right, word_type, nodes, types)
+      prove @inverts_as_node(first, left, word_type, nodes, types)
+      prove operator.takes_count or @inverts_as_node(second, right, word_type, nodes, types)
       @emit_binary(operator, first, second, word_type, node.span)
     }
   }
@@ -215,6 +234,13 @@ fn Builder.emit_binary(
     and (operator.takes_count or found == word_type)
   claim @extends(old self) and @ends_with(result) and result.word_type(@instructions) == word_type
   claim result.inverted(@instructions) is none
+  claim if (old self).follows_promotion()
+      and (not @typing.promotes
+        or operator is :rotate_left | :rotate_right
+        or word_type.width >= @typing.default_type.width) {
+    @follows_promotion()
+  }
+
   claim every evaluation: Evaluation {
     a = (old self).side_value(operator, left, right, evaluation)
     b = (old self).side_value(operator, right, left, evaluation)
@@ -244,6 +270,7 @@ fn Builder.converted(edit self, source: Part, word_type: WordType) -> Operand {
   proved require source.operand.word_type(@instructions) == source.word_type
   claim @extends(old self) and result.word_type(@instructions) == word_type
   claim result == source.operand or @ends_with(result)
+  claim if (old self).follows_promotion() { @follows_promotion() }
   claim if source.word_type == word_type {
     result == source.operand
   } else {
@@ -297,6 +324,10 @@ fn Builder.emit(
   }
 
   claim @instructions[@instructions.size - 1] == instruction
+  claim if (old self).follows_promotion()
+      and meaning.follows_promotion(instruction, old @instructions, @typing) {
+    @follows_promotion()
+  }
 
   @instructions.push(Instruction {
     action,

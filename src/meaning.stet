@@ -294,6 +294,36 @@ spec fn meeting(left: WordType?, right: WordType?) -> WordType? {
 
 spec fn rank(word_type: WordType) -> Int { 2 * word_type.width + Int(not word_type.is_signed) }
 
+// Whether the instruction is a promotion just if it's an implied conversion of something narrower
+// to int, and is itself narrower than int only if it's a cast, a conversion or a rotation.
+pub spec fn follows_promotion(
+  instruction: Instruction,
+  earlier: [Instruction],
+  typing: Typing,
+) -> Bool {
+  int = typing.default_type
+  if not typing.promotes { return not instruction.is_promotion }
+  match instruction.action {
+    :convert(operand) => instruction.is_promotion
+      == (instruction.is_implied
+        and instruction.word_type == int
+        and operand.word_type(earlier) is some(own)
+        and own.width < int.width)
+    :apply(operator, _, _) => not instruction.is_promotion
+      and (operator is :rotate_left | :rotate_right or instruction.word_type.width >= int.width)
+  }
+}
+
+// Whether the node is narrower than int only if it's a value, a cast or a rotation.
+pub spec fn is_wide_enough(node: Node, word_type: WordType, typing: Typing) -> Bool {
+  not typing.promotes
+    or word_type.width >= typing.default_type.width
+    or node.form is :literal(_)
+      | :name(_, _)
+      | :cast(_, _)
+      | :binary(:rotate_left | :rotate_right, _, _)
+}
+
 // Whether each node has the type that it states, or else the one that its user gives it.
 pub spec fn are_types(types: [WordType], nodes: [Node], typing: Typing) -> Bool {
   last = nodes.size - 1

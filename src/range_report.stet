@@ -46,6 +46,18 @@ pub fn RangeReport.new(
     result.instructions == compile.instructions(nodes, typing) and result.inputs == old inputs
   }
 
+  // What's left out is a promotion that no combination loses anything at.
+  claim if succeeds {
+    every i, is_shown in result.numbering.shown {
+      is_shown
+        or (typing.promotes and every values: List<Integer> {
+          if survey.is_combination(values, result.ranges) {
+            survey.is_intact(result.instructions, i, values)
+          }
+        })
+    }
+  }
+
   instructions = compile.instructions(syntax.parse(source, inputs), typing)
   ranges = inputs.map(input => input.range())
   finding = find(instructions, ranges, max_cases)

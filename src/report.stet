@@ -52,6 +52,13 @@ pub fn Report.new(source: Str, typing: Typing, max_shift: Size, inputs: [Input] 
       == (meaning.stated_type(nodes, nodes.size - 1, typing) else typing.default_type)
   }
 
+  // What's left out only widens: it has the values of its operand.
+  claim if succeeds {
+    every i, is_shown in result.numbering.shown {
+      is_shown or (typing.promotes and result.only_widens(i))
+    }
+  }
+
   // Only the parser refuses an expression.
   claim if syntax.parse(source, inputs) returns _ { succeeds }
 
@@ -70,7 +77,14 @@ pub fn Report.new(source: Str, typing: Typing, max_shift: Size, inputs: [Input] 
   numbering =
     Numbering(List.filled_by(steps.size, i => not instructions[i].is_promotion or steps[i].loses()))
 
-  Report { source, instructions, steps, numbering, max_shift }
+  report = Report { source, instructions, steps, numbering, max_shift }
+  prove every i, is_shown in report.numbering.shown {
+    is_shown or (typing.promotes and report.only_widens(i))
+  } by {
+    report.promotion_only_widens(i, typing)
+  }
+
+  report
 }
 
 // The step that gives the value of the whole expression.

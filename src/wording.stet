@@ -68,6 +68,26 @@ spec fn Report.known_words(self, operand: Operand) -> [Word] {
   if @wrapped_word(operand) is some(word) { [word] } else { [] }
 }
 
+// Whether the step takes its operand to a wider type, and both of its values stay as they were.
+spec fn Report.only_widens(self, index: Size) -> Bool {
+  (some(instruction), some(step)) = (@instructions.get(index), @steps.get(index)) else return false
+  instruction.action is :convert(operand)
+    and operand.word_type(@instructions[..index]) is some(own)
+    and own.width < instruction.word_type.width
+    and every evaluation in [Evaluation.wrapped, :unlimited(@max_shift)] {
+      step.value(evaluation) == trace.operand_value(operand, @steps[..index], evaluation)
+    }
+}
+
+proof fn Report.promotion_only_widens(self, index: Size, typing: Typing) {
+  require index < @steps.size
+  require meaning.follows_promotion(@instructions[index], @instructions[..index], typing)
+  claim @numbering.shown[index] or (typing.promotes and @only_widens(index))
+
+  prove @instructions[index].can_follow(@instructions[..index])
+  prove @steps[index].carries_out(@instructions[index], @steps[..index], @max_shift)
+}
+
 // An operator's operands come from earlier steps, and have the types that it takes.
 proof fn Report.operands_are_typed(self, index: Size) {
   require index < @steps.size

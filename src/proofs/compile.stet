@@ -48,34 +48,51 @@ spec fn Builder.has_compiled(self, nodes: [Node], types: [WordType]) -> Bool {
         and every evaluation: Evaluation {
           @value(part.operand, evaluation) == meaning.of_node(index, nodes, types, evaluation)
         }
-        and part.operand.inverted(@instructions)
-          == @inverted_part(index, part.word_type, nodes, types)
+        and @inverts_as_node(part.operand, index, part.word_type, nodes, types)
     }
 }
 
-// What the node inverts, if it's an unsigned `~` of this type.
-spec fn Builder.inverted_part(
+// Whether the operand is an inversion just if the node is an unsigned `~` of this type, and they
+// invert the same true value. There may be a promotion between them.
+spec fn Builder.inverts_as_node(
   self,
+  operand: Operand,
   index: Int,
   word_type: WordType,
   nodes: [Node],
   types: [WordType],
-) -> Operand? {
-  inner = try meaning.inverted_operand(index, word_type, nodes, types)
-  @parts.get(inner)?.operand
+) -> Bool {
+  inner = meaning.inverted_operand(index, word_type, nodes, types)
+    else return operand.inverted(@instructions) is none
+  operand.inverted(@instructions) is some(inverted)
+    and inverted.word_type(@instructions) is not none
+    and every evaluation: Evaluation {
+      if evaluation is :unlimited(_) {
+        @value(inverted, evaluation) == meaning.of_node(inner, nodes, types, evaluation)
+      }
+    }
+}
+
+spec fn Builder.follows_promotion(self) -> Bool {
+  every index, instruction in @instructions {
+    meaning.follows_promotion(instruction, @instructions[..index], @typing)
+  }
 }
 
 // Whether all that's new is instructions, which leave every older operand as it was.
 spec fn Builder.extends(self, before: Builder) -> Bool {
-  @parts == before.parts and program.is_well_typed(@instructions) and every operand: Operand {
-    if operand.word_type(before.instructions) is some(word_type) {
-      operand.word_type(@instructions) == word_type
-        and operand.inverted(@instructions) == operand.inverted(before.instructions)
-        and every evaluation: Evaluation {
-          @value(operand, evaluation) == before.value(operand, evaluation)
-        }
+  @typing == before.typing
+    and @parts == before.parts
+    and program.is_well_typed(@instructions)
+    and every operand: Operand {
+      if operand.word_type(before.instructions) is some(word_type) {
+        operand.word_type(@instructions) == word_type
+          and operand.inverted(@instructions) == operand.inverted(before.instructions)
+          and every evaluation: Evaluation {
+            @value(operand, evaluation) == before.value(operand, evaluation)
+          }
+      }
     }
-  }
 }
 
 spec fn Builder.ends_with(self, operand: Operand) -> Bool {
