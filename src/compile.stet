@@ -102,6 +102,7 @@ pub fn infer_types(nodes: [Node], typing: Typing) -> List<WordType> {
   for index, node in reverse nodes {
     invariant types[nodes.size - 1] == (stated[nodes.size - 1] else typing.default_type)
 
+    // The nodes that have been visited have given their operands the right types.
     invariant every done in index..nodes.size { meaning.gives_types(done, types, nodes, typing) }
 
     // Only a bare number takes a type from its user that may be narrower than int.

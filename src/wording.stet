@@ -83,9 +83,6 @@ proof fn Report.promotion_only_widens(self, index: Size, typing: Typing) {
   require index < @steps.size
   require meaning.follows_promotion(@instructions[index], @instructions[..index], typing)
   claim @numbering.shown[index] or (typing.promotes and @only_widens(index))
-
-  prove @instructions[index].can_follow(@instructions[..index])
-  prove @steps[index].carries_out(@instructions[index], @steps[..index], @max_shift)
 }
 
 // An operator's operands come from earlier steps, and have the types that it takes.
