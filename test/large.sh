@@ -30,3 +30,11 @@ seq -f 'x%g as u41' -s + 1000 | expect 'It needs:   42 bits (u42)' $(seq -f '--i
 # By default, 1,048,576 combinations are tried and no more.
 echo '(a ^ b) + a' | expect 'Answer:     0 to 2046 (u11)' --input a:u11=0..1023 --input b:u10
 echo 'a ^ 1' | "$PROGRAM" --input a:u21=0..1048576 2>&1 | grep -qF -- '--max-cases'
+
+# A promotion has no step, however many there are and however wide int is.
+{ repeat '1u1+' 100000; echo 1; } | expect 'Its result: 65536, which doesn'"'"'t fit in u16' --promote -t u16
+{ repeat '1u1+' 100000; echo '1 / 0u1'; } |
+  expect 'Wrapped:    no value, as step 100000 divides by zero' --promote
+echo '~0u1 * ~0u1' | expect 'It needs:   2000000 bits (u2000000)' --promote -t u1000000
+echo 'a * b' | expect 'It needs:   1999999 bits (i1999999)' --promote -t i1000000 --input a:u999999 --input b:u999999
+echo '(a ^ b) + a' | expect 'Answer:     0 to 2046 (i32)' --promote --input a:u10 --input b:u10
