@@ -45,12 +45,41 @@ With no expression, it reads one from each line of standard input. It exits with
 - **Types** are `uN` and `iN` (two's complement), for any N from 1.
 - **Numbers** are `171`, `0xab`, `0o253` or `0b1010_1011`, and may end in a type, as in `171u12`. One with no type takes that of what it's combined with, or else `--type`, which is i32 by default.
 - **Operators,** from the tightest: `-x ~x`, then `x as u8`, `* / %`, `+ -`, `<< >> rotl rotr`, `&`, `^` and `|`. Parentheses group.
-- **Mixed types** meet in the wider one, or in the unsigned one if they're as wide. Unlike in C, nothing is promoted to int. Each conversion is a step that can be blamed.
+- **Mixed types** meet in the wider one, or in the unsigned one if they're as wide. Unlike in C, nothing is promoted to int, unless you ask for [promotion](#promotion). Each conversion is a step that can be blamed.
 - **Flags** are a processor's. For `+ - *` the carry says that the unsigned reading didn't fit, and the overflow that the signed one didn't, so a flag can be set when nothing is lost.
 - **A mask** is one side of an unsigned `&`, left or right, that's a `~` and needs no conversion to the `&`'s type, where the other side isn't such a `~` too. Parentheses make no difference. The `&`'s true value is the other side's, with each bit cleared that's set in the true value of the `~`'s operand. Every other bit stays, however high, so `(250u8 + 15) & ~15` is truly 256. Negative numbers are two's complement without end, so `(3u8 - 5) & ~3` is truly -4. If the other side or that operand has no true value, nor has the `&`.
 - **Any other `&`** uses the true values of its two sides. So a mask that's reached any other way, such as through a conversion, a cast or another operator, has only the bits of its stated width, and `0x1234u16 & ~15u8` is 48 both ways.
 - **An unsigned `~`** flips the bits of its stated width. If its operand's true value doesn't fit that type, as in `~(200u8 + 100)`, it has no true value. Nor have the steps that use it, except an `&` whose mask it is, so `0xffu8 & ~(1 << 9)` is truly 255. A signed `~x` is always `-x - 1`.
 - **A very long left shift,** past both the word's width and `--max-shift` (65,536 by default), is wrapped, measured and blamed as usual, but its true value isn't worked out.
+
+## Promotion
+
+C widens narrow values to `int` before it computes with them. `--promote` does the same, and the type that `--type` names plays the part of `int`. That's i32 by default, where `200u8 + 100` is 300 and `0x80u8 << 24` overflows. For an AVR, use i16:
+
+```
+$ tmp/anywidth --promote --type i16 '200u8 * 200'
+Step 1: 200u8 * 200
+           0000 0000 1100 1000   0x00c8     200  i16
+  *        0000 0000 1100 1000   0x00c8     200  i16
+  =        1001 1100 0100 0000   0x9c40  -25536  i16
+  true   0 1001 1100 0100 0000  0x09c40   40000  i17
+  flags  carry 0, overflow 1
+  lost   doesn't fit in i16, needs i17
+
+Wrapped:    -25536 (i16)
+True:       40000
+First loss: step 1: 200u8 * 200
+Its result: 40000, which doesn't fit in i16
+It needs:   17 bits (i17)
+```
+
+- **An operator** whose type would have fewer bits than `int` has the type `int` instead. That goes for `+ - * / % & ^ | << >>`, `-x` and `~x`, and a bare number that takes its operator's type takes this one. A type with as many bits as `int`, or more, stays, whatever its sign.
+- **A narrower operand** is promoted when its operator's type is `int`. That gets no step, and its row just shows it as an `int`. A conversion to any other type is still a step, straight from the operand's own type, and so is a number that doesn't fit its type, such as `300u8`.
+- **A rotation** keeps the type of its left side, and **a cast** has the type that it names. Their results are promoted like any other operand.
+- **A count, a cast's operand and the final answer** aren't promoted, though the operators inside them follow these rules. So `200u8` alone stays u8.
+- **If `int` is unsigned,** promoting a negative operand changes its value. That's a loss, so it does get a step, such as `-3i8, converted to u16`. In a report for ranges, it gets one if the operand is ever negative.
+
+The flag holds for every line of standard input, for named inputs, and in the report for ranges.
 
 ## Inputs
 
@@ -82,10 +111,16 @@ These hold at every width, for every run that finishes. They rely on the claims 
 
 **The expression** (src/grammar.stet, src/meaning.stet)
 - If a text is accepted, its tree is that text: all of it, with the operators, parentheses and precedence above. A name has the type and the lowest value of an input that's called that. Only the parser refuses an expression that names no ranged input.
-- Each part gets its type by the rules above, including bare numbers and the default type.
+- Each part gets its type by the rules above, including bare numbers, the default type and promotion.
 - The wrapped answer, its type and the true answer are those of that tree.
 - The masks are just those described above. Each clears the bits that it names from the true value, and no others.
 - An unsigned `~` has a true value just when its operand has one that fits, and it's then the type's highest number less that one.
+
+**Promotion** (src/compile.stet, src/report.stet, src/range_report.stet, src/numbering.stet)
+- With `--promote`, only casts, conversions, rotations and a lone value have a type narrower than `int`.
+- In an ordinary report, the steps that are marked to be left out are just the promotions that lose nothing. Each goes to a wider type, and keeps its operand's wrapped and true values. In a report for ranges, no combination loses anything at a step that's marked so.
+- Without `--promote`, no step is marked to be left out.
+- An ordinary report's summary counts only the steps that are shown when it names one.
 
 **Each step** (src/operators.stet, src/promises.stet)
 - Its wrapped value is the exact result of its wrapped operands, reduced to its width, and its true value is the exact result of their true values. That goes for every operator and for casts. `& ^ |` and the rotations are proved bit by bit. A mask counts as the true value of the `~`'s operand, with every bit flipped.
@@ -118,14 +153,14 @@ These hold at every width, for every run that finishes. They rely on the claims 
 
 - What a number's digits and a type's name are worth, and the table of the operators' symbols and of which ones take a count. The claims take these as they find them.
 - That every valid text is accepted, and what's said about a mistake.
-- That every operator and conversion gets a step, that there are no others, and their order and headings. The claims on the answer would still hold if a loss that's later undone had no step.
+- That every operator and conversion gets a step, that there are no others, that just the unmarked ones are printed, and their order and headings. The claims on the answer would still hold if a loss that's later undone had no step.
 - Putting a step's rows and digits on the page, in columns and bands, when an `own` row appears, the operator that labels a row, the type that a result's row is shown in, and the words of a step's `lost` line and of each cause of `no value`.
 - Which inputs an expression names, which expressions are answered at any size, that an expression has the same steps when its inputs are fixed, and putting a report for ranges into words.
 - Reading the options, the declarations, the arguments and the lines of standard input.
 
-test/model.py, which needs python3, compares the built program with a plain model that has its own parser. For some 65,000 texts it checks which are refused, and every heading, row, column, flag and summary of the rest. It runs one in 40 by itself, to check the exit code. The texts include each binary operator on all operands of 1 to 4 bits, every three operators in a row, all short strings of a few tokens, masks and their lookalikes on each side of `&` and `|`, shifts on each side of `--max-shift`, and 10,000 random expressions of up to 200 bits, in every radix and with several `--type`s. A generated test checks that sums, products and masks in u8 truly give what they do in i64.
+test/model.py, which needs python3, compares the built program with a plain model that has its own parser. For some 88,000 texts it checks which are refused, and every heading, row, column, flag and summary of the rest. It runs one in 40 by itself, to check the exit code. The texts include each binary operator on all operands of 1 to 4 bits, every three operators in a row, all short strings of a few tokens, masks and their lookalikes on each side of `&` and `|`, shifts on each side of `--max-shift`, and 10,000 random expressions of up to 200 bits, in every radix and with several `--type`s. With `--promote`, they include each operator on types on both sides of a signed and an unsigned `int`, and 4,800 more random expressions. A generated test checks that sums, products and masks in u8 truly give what they do in i64.
 
-test/ranges.py checks the whole report, or the refusal, for 3,000 random expressions with inputs. It runs that model on every combination of small ranges, and on the ends of ranges of up to 200 bits. Then it fixes the inputs at `First at`, and looks for the same trouble in the ordinary report. test/large.sh runs million-bit words and inputs, 100,000 steps, 1,000 inputs and 1,048,576 combinations, and test/memory.sh runs out of memory in several ways.
+test/ranges.py checks the whole report, or the refusal, for 4,000 random expressions with inputs, over a quarter of them with `--promote`. It runs that model on every combination of small ranges, and on the ends of ranges of up to 200 bits. Then it fixes the inputs at `First at`, and looks for the same trouble in the ordinary report. test/large.sh runs million-bit words and inputs, 100,000 steps or promotions, 1,000 inputs and 1,048,576 combinations, and test/memory.sh runs out of memory in several ways.
 
 ## What's checked at run time
 

@@ -20,6 +20,10 @@ import ./typing { Typing }
 //
 // Types are uN and iN, for any N. The operators are - ~ as * / % + - << >> rotl rotr & ^ |.
 //
+// --promote computes as C does, with --type as int. An operator that would have fewer bits than int
+// has that type instead, so 200u8 + 100 is 300. Casts and rotations keep their types. Promoting an
+// operand gets no step, unless int is unsigned and the operand is negative.
+//
 // An expression may name inputs. --input adc:u16=0..4095 declares a range, a:u8 all of a type's
 // values, and vref:u16=3300 just one. If it names an input with several values, the report has each
 // step's exact range, and the first combination of values that goes wrong.
