@@ -107,25 +107,31 @@ NOTES.md has the finer points.
 
 ## What's proved
 
-These hold at every width, for every run that finishes. They rely on the claims of std and the `big` library.
+These hold at every width, for every run that finishes. They rely on the claims of std and the `big` library. A step's *own result* is what its wrapped operands give, before it's cut down to its type.
+
+The rules about losses share one gap: it's only tested that every operator and conversion gets a step. If one didn't, a loss there that's later undone could go unreported.
 
 **The expression** (src/grammar.stet, src/meaning.stet)
-- If a text is accepted, its tree is that text: all of it, with the operators, parentheses and precedence above. A name has the type and the lowest value of an input that's called that. Only the parser refuses an expression that names no ranged input.
+- An expression that's accepted is read in full, with the operators, parentheses and precedence above. In an ordinary report, a name has its input's type and value.
+- An expression that names no ranged input is refused only if it can't be parsed.
 - Each part gets its type by the rules above, including bare numbers, the default type and promotion.
-- The wrapped answer, its type and the true answer are those of that tree.
+- The wrapped answer, its type and the true answer are those of the expression as it was typed.
 - The masks are just those described above. Each clears the bits that it names from the true value, and no others.
-- An unsigned `~` has a true value just when its operand has one that fits, and it's then the type's highest number less that one.
+- An unsigned `~` has a true value just when its operand has one that fits, and it's then the type's highest number minus the operand's.
 
 **Promotion** (src/compile.stet, src/report.stet, src/range_report.stet, src/numbering.stet)
 - With `--promote`, only casts, conversions, rotations and a lone value have a type narrower than `int`.
-- In an ordinary report, the steps that are marked to be left out are just the promotions that lose nothing. Each goes to a wider type, and keeps its operand's wrapped and true values. In a report for ranges, no combination loses anything at a step that's marked so.
-- Without `--promote`, no step is marked to be left out.
-- An ordinary report's summary counts only the steps that are shown when it names one.
+- An ordinary report hides just the promotions that lose nothing. Each goes to a wider type, and keeps its operand's wrapped and true values.
+- A report for ranges never hides a step at which some combination loses anything.
+- Without `--promote`, no step is hidden.
+- The step numbers in an ordinary report's summary don't count hidden steps.
+- What's proved here is the choice of steps to hide. Printing just the others is only tested.
 
 **Each step** (src/operators.stet, src/promises.stet)
 - Its wrapped value is the exact result of its wrapped operands, reduced to its width, and its true value is the exact result of their true values. That goes for every operator and for casts. `& ^ |` and the rotations are proved bit by bit. A mask counts as the true value of the `~`'s operand, with every bit flipped.
-- It has no value just when it divides by zero, shifts by a negative count, rotates a number that doesn't fit, or uses a step that has none. It also has no true value after a very long left shift, or if it's an unsigned `~` of a number that doesn't fit. Without limits, an `&` uses its mask's operand and not the `~`. The step and the cause that it names are the right ones.
-- A sum, a difference, a product, a cast, `& ^ |` or a left shift has true low bits, as far up its word as its operands do, if it has a true value. A mask's are those of the `~`'s operand. So it's the true value reduced to its width whenever they're true in that width, whatever their types and the other steps are. For the other operators, and for a shift's count, the operands have to be wholly true.
+- It has no value just when it divides by zero, shifts by a negative count, rotates a number that doesn't fit, or uses a step that has none. The step and the cause that it names are the right ones.
+- A true value is missing in just two more cases: a very long left shift of anything but zero, and an unsigned `~` of a number that doesn't fit. An `&` with that `~` as its mask can still have one.
+- Wrapping keeps the low bits true. Say that a step has a true value, and its operands' wrapped and true values agree in their lowest N bits. Then so do the step's, up to its width. That goes for `+ - * & ^ |`, casts and the left side of `<<`, and a mask's operand stands in for the mask. A count, and the operands of any other operator, have to agree in full.
 
 **The blame** (src/trace.stet, src/exact.stet)
 - The blamed step is the first whose own result didn't fit its type.
@@ -137,23 +143,29 @@ These hold at every width, for every run that finishes. They rely on the claims 
 - After `+ - *`, the flag for the step's type (overflow if it's signed, and otherwise carry) is set just when the step lost something.
 
 **Ranges** (src/combinations.stet, src/range_report.stet, src/range.stet)
-- Every range that's found is exact, whether or not the combinations are tried: both ends occur, and no combination gives a result outside them. The results meant are those that the ordinary evaluation of the same steps gives.
-- The type that's found for a range is the smallest that holds it, and keeps the step's sign unless an end is negative.
-- The exit code is 0 only if no combination loses anything or has no value at any step. Otherwise that holds for every step before the last that's reported, and the code is 2 just if some combination has no value at that one.
-- The `First at` combination has the reported trouble at that step. Where the combinations are tried, that's proved, and so is that none before it does. Where they aren't, it's checked on every call, and that it's the first is only tested.
+
+These are proved of the steps and the inputs that a report for ranges is given. It's only tested that an expression with a ranged input gets such a report, that your options reach it, and that each name in it stands for the right input.
+
+- Every range is exact, whether or not the combinations are tried: both ends occur, and no combination gives an own result outside them.
+- The type that a range needs is the smallest that holds it, and keeps the step's sign unless an end is negative.
+- The exit code is 0 only if, for every combination, every step has a value and loses nothing.
+- Otherwise that's still true of every step before the last that's reported. The code is 2 if that last step ever has no value, and 1 if it always has one.
+- Where the combinations are tried, `First at` is the first with the reported trouble at that step. Taking the inputs in the order that you declared them is only tested.
+- Where they aren't tried, it's checked on every call that `First at` has that trouble. That it's the first is only tested.
 - An expression is refused for `--max-cases` only if it has more combinations than that.
 
 **What's shown** (src/wording.stet, src/digits.stet, src/main.stet)
 - In an ordinary report, a step's rows hold its operands, its carries and the values that their labels name, and its line of flags has its flags.
 - A word's binary and hexadecimal digits spell its bit pattern, and its decimal spells its value.
 - An expression's output ends with its summary. In an ordinary report, that has exactly the two answers, the blamed step's number, its result and the width that it needs.
-- A refused expression's exit code is 2. An ordinary report's is 2 if it has no wrapped value, or else 1 if a step is blamed, or else 0. The program's code is never lower than an expression's, and is 1 only if one of theirs is. It's never 0 or 1 after standard input couldn't be read or a report couldn't be finished.
+- A refused expression's exit code is 2. An ordinary report's is 2 if it has no wrapped value, or else 1 if a step is blamed, or else 0.
+- The program's exit code is at least that of each expression that it ran, and is 1 only if one of those is. It's never 0 or 1 after standard input couldn't be read or a report couldn't be finished.
 
 ## What's only tested
 
 - What a number's digits and a type's name are worth, and the table of the operators' symbols and of which ones take a count. The claims take these as they find them.
 - That every valid text is accepted, and what's said about a mistake.
-- That every operator and conversion gets a step, that there are no others, that just the unmarked ones are printed, and their order and headings. The claims on the answer would still hold if a loss that's later undone had no step.
+- That there are no extra steps, and the steps' order and headings.
 - Putting a step's rows and digits on the page, in columns and bands, when an `own` row appears, the operator that labels a row, the type that a result's row is shown in, and the words of a step's `lost` line and of each cause of `no value`.
 - Which inputs an expression names, which expressions are answered at any size, that an expression has the same steps when its inputs are fixed, and putting a report for ranges into words.
 - Reading the options, the declarations, the arguments and the lines of standard input.
