@@ -131,13 +131,29 @@ def is_narrow(t, options):
     return options.promote and t.width < options.type.width
 
 
+def counted(node, int_type):
+    """The type that a bare number counts as with --promote."""
+    types = [int_type] + [Type(True, width) for width in (32, 64) if width > int_type.width]
+    if re.search("(?i)0[xob]", node.text):
+        types = [each for t in types for each in (t, Type(False, t.width))]
+    return next((t for t in types if fits(node.number, t)), int_type)
+
+
 def stated(node, options=Options()):
-    """The type that a part gets from the suffixes and casts inside it, if any."""
+    """The type that a part counts as, from what's inside it. Without --promote, bare numbers give none."""
+    if node.op == "number" and options.promote:
+        return node.type or counted(node, options.type)
     if node.op in ("number", "name", "as"):
         return node.type
     operands = node.operands[:1] if node.op in COUNTED else node.operands
     t = common(filter(None, (stated(x, options) for x in operands)))
     return options.type if t and is_narrow(t, options) and node.op not in ("rotl", "rotr") else t
+
+
+def takes_operators_type(node, options):
+    if stated(node) is not None:
+        return False
+    return not options.promote or node.op == "number" or (node.op == "~" and stated(node, options).signed)
 
 
 def excerpt(text):
@@ -152,7 +168,8 @@ class Model:
         # For ranges.py: each step's heading, own result and type, and which of them are promotions.
         # Promotions are listed whether or not they get a step, so that all combinations line up.
         self.results, self.promotions = [], set()
-        answer = self.evaluate(grammar.parse(text, options.names), options.type)
+        tree = grammar.parse(text, options.names)
+        answer = self.evaluate(tree, stated(tree, options) or options.type)
         if not self.steps:
             self.convert(answer, answer.type, answer.text)
         wrapped = answer.wrapped if is_gap(answer.wrapped) else f"{answer.wrapped} ({name(answer.type)})"
@@ -160,7 +177,8 @@ class Model:
         self.exit_code = 2 if is_gap(answer.wrapped) else 1 if self.blame else 0
 
     def evaluate(self, node, context):
-        t, op, text = stated(node, self.options) or context, node.op, excerpt(node.text)
+        t = context if takes_operators_type(node, self.options) else stated(node, self.options)
+        op, text = node.op, excerpt(node.text)
         if op in ("number", "name"):
             return self.fit(Value(text, widened(t, node.number), node.number, node.number), t)
         if op == "as":
@@ -178,7 +196,9 @@ class Model:
 
     def apart(self, node):
         """Evaluates a count or the operand of a cast."""
-        return self.evaluate(node, smallest(node.number, False) if node.op == "number" else self.options.type)
+        if node.op == "number":
+            return self.evaluate(node, smallest(node.number, False))
+        return self.evaluate(node, stated(node, self.options) or self.options.type)
 
     def fit(self, x, t):
         if x.type == t:
@@ -401,6 +421,15 @@ def types_around_int():
         yield f"{left} {op} {right}"
 
 
+def bare_numbers():
+    """Numbers on each side of each type that they may count as, in each place that they may stand."""
+    numbers = [sign * 2**power - less for sign in (1, -1) for power in (15, 16, 31, 32, 40, 63, 64) for less in (0, 1)]
+    forms = ["{}", "~{}", "~~{}", "-~{}", "~({} + 0)", "~({} + 0u8)", "~({} >> 1u8)", "({} rotl 1)"]
+    places = ["{}", "{} as u8", "1u8 rotl {}", "1u8 + {}", "{} & 7u32", "7i64 | {}", "7u70 & {}", "0xffffffff & {}"]
+    for number, radix, form, place in itertools.product([1] + numbers, ["{:d}", "{:#x}"], forms, places):
+        yield place.format(form.format(radix.format(number)))
+
+
 if __name__ == "__main__":
     rng = random.Random(1)
     count = compare(list(small_words()))
@@ -424,4 +453,6 @@ if __name__ == "__main__":
         texts = [grammar.random_text(rng, random_types(rng)) for _ in range(400)]
         texts += [random_tree(rng, random_types(rng), rng.randint(1, 4)) for _ in range(400)]
         count += compare(texts, Options(grammar.read_type(t), limit, promote=True))
+    for t in ["i16", "u16", "i40"]:
+        count += compare(list(bare_numbers()), Options(grammar.read_type(t), promote=True))
     print(count, "expressions agree with the model")
