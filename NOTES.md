@@ -1,7 +1,7 @@
 # Notes
 
 ## Open questions
-1. What should `--promote` do with a negative operand when `--type` is unsigned? A promotion is meant to be only a widening, with no step, but under `--type u16` the `-3i8` of `-3i8 / 2` becomes 65533, and hiding that would break rule 4. So a promotion that changes its operand's wrapped value is a step, `-3i8, converted to u16`, and can be blamed. One that keeps the value, as in `3i8 / 2`, has no step. In a report for ranges, it's a step if any combination's value changes.
+None.
 
 ## Rules that must always hold
 1. Each wrapped sum, difference or product equals the true one reduced to the stated width. "The true one" is the exact result of the step's wrapped operands. It's also the value without limits while both are true in the step's width.
@@ -25,8 +25,10 @@
 - A minus sign just before a number is part of it, so `-128i8` loses nothing. Any other `-x`, even before a name, is shown as `0 - x`, and `~x` as an xor with all ones.
 - `/` rounds toward zero, `%` has the sign of its left side, and `>>` keeps the sign of a signed word.
 - A shift's count isn't reduced to the width, as some processors do, so `1u8 << 8` is 0. A rotation by a negative count goes the other way.
-- A shift or a rotation has the type of its left side, unless `--promote` makes the shift an `int`. A bare number that's a count or the operand of a cast is taken as it is, and a longer expression there with no type of its own has the default type.
-- With `--promote`, a rotation with no type of its own takes its user's promoted type, as a bare number does, so `(1 rotl 9) + 1u8` goes around an `int`.
+- A shift or a rotation has the type of its left side, unless `--promote` makes the shift an `int`. A bare number that's a count or the operand of a cast is taken as it is, and a longer expression there has the type that it would have alone.
+- With `--promote`, a rotation of a bare number goes around the type that the number counts as, so `(1 rotl 9) + 1u64` goes around an `int`.
+- With `--promote`, a type comes only from bare numbers if the part has no suffix, name or cast outside its counts. So `~(1 << n)` takes its operator's type, and `~(1 + n)` doesn't.
+- With `--promote`, a signed `~` of bare numbers that stands alone, or is a count or a cast's operand, has the type that it counts as.
 - With `--promote`, a minus sign is still part of the number after it, so `-1u8` doesn't fit its type, while `-(1u8)` is the `int` -1.
 - A rotation of a true value that doesn't fit its word has no true value, as in `(0x9e37u16 * 3) rotl 5`.
 - No shift is refused for its length. `--max-shift` only limits which true values are worked out.

@@ -43,7 +43,7 @@ With no expression, it reads one from each line of standard input. It exits with
 ## Expressions
 
 - **Types** are `uN` and `iN` (two's complement), for any N from 1.
-- **Numbers** are `171`, `0xab`, `0o253` or `0b1010_1011`, and may end in a type, as in `171u12`. One with no type takes that of what it's combined with, or else `--type`, which is i32 by default.
+- **Numbers** are `171`, `0xab`, `0o253` or `0b1010_1011`, and may end in a type, as in `171u12`. One with no type takes that of what it's combined with, or else `--type`, which is i32 by default. [Promotion](#promotion) has C's rule instead.
 - **Operators,** from the tightest: `-x ~x`, then `x as u8`, `* / %`, `+ -`, `<< >> rotl rotr`, `&`, `^` and `|`. Parentheses group.
 - **Mixed types** meet in the wider one, or in the unsigned one if they're as wide. Unlike in C, nothing is promoted to int, unless you ask for [promotion](#promotion). Each conversion is a step that can be blamed.
 - **Flags** are a processor's. For `+ - *` the carry says that the unsigned reading didn't fit, and the overflow that the signed one didn't, so a flag can be set when nothing is lost.
@@ -74,6 +74,8 @@ It needs:   17 bits (i17)
 ```
 
 - **An operator** whose type would have fewer bits than `int` has the type `int` instead. That goes for `+ - * / % & ^ | << >>`, `-x` and `~x`, and a bare number that takes its operator's type takes this one. A type with as many bits as `int`, or more, stays, whatever its sign.
+- **A bare number** counts as the first type that holds it, of `int` and then whichever of i32 and i64 are wider. Unless it's decimal, each of those is followed by the unsigned type of that width. If none holds it, it counts as `int`. Its operator's type is chosen as if that type were written, so the product in `t + 60 * 1000` is an `int`, whatever `t` is. The number then takes its operator's type, with no step if it fits. Alone, it has the type that it counts as, and as a count or a cast's operand it's taken as it is.
+- **A `~`** whose type is signed, and comes only from bare numbers, likewise counts as that type and then takes its operator's. So `reg & ~15` and `reg & ~(1 << n)` are masks for a u32 `reg`. But `~0x80000000` is a u32, and clears the upper half of a u64.
 - **A narrower operand** is promoted when its operator's type is `int`. That gets no step, and its row just shows it as an `int`. A conversion to any other type is still a step, straight from the operand's own type, and so is a number that doesn't fit its type, such as `300u8`.
 - **A rotation** keeps the type of its left side, and **a cast** has the type that it names. Their results are promoted like any other operand.
 - **A count, a cast's operand and the final answer** aren't promoted, though the operators inside them follow these rules. So `200u8` alone stays u8.

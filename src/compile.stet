@@ -54,7 +54,8 @@ fn common_type(left: WordType, right: WordType) -> WordType {
   }
 }
 
-// The type that each node gets from the suffixes and casts inside it, if any.
+// The type that each node counts as, from what's inside it. Bare numbers give none without
+// promotion.
 fn stated_types(nodes: [Node], typing: Typing) -> List<WordType?> {
   proved require syntax.is_tree(nodes)
   claim result.size == nodes.size
@@ -63,6 +64,7 @@ fn stated_types(nodes: [Node], typing: Typing) -> List<WordType?> {
   var types = List<WordType?>()
   for node in nodes {
     found: WordType? = match node.form {
+      :literal(literal) if typing.promotes => literal.suffix else typing.bare_type(literal)
       :literal(literal) => literal.suffix
       :name(_, lowest) => lowest.word_type
       :prefixed(_, operand) => types[operand]
@@ -82,6 +84,31 @@ fn stated_types(nodes: [Node], typing: Typing) -> List<WordType?> {
   types
 }
 
+// The stated types, less those that give way to an operator's: a bare number's, and that of a
+// signed `~` whose type comes only from bare numbers.
+fn firm_types(nodes: [Node], stated: [WordType?]) -> List<WordType?> {
+  proved require syntax.is_tree(nodes) and stated.size == nodes.size
+  claim result.size == nodes.size
+  claim every index, found in result { found == meaning.if_firm(stated[index], nodes, index) }
+
+  var types = List<WordType?>(), bare = List<Bool>()
+  for index, node in nodes {
+    is_bare = match node.form {
+      :literal(literal) => literal.suffix is none
+      :name(_, _) | :cast(_, _) => false
+      :prefixed(_, operand) => bare[operand]
+      :binary(operator, left, right) => bare[left] and (operator.takes_count or bare[right])
+    }
+
+    is_signed_complement = node.form is :prefixed(:invert, _) and stated[index]?.is_signed == true
+    gives_way = is_bare and (node.form is :literal(_) or is_signed_complement)
+    types.push(if gives_way { none } else { stated[index] })
+    bare.push(is_bare)
+  }
+
+  types
+}
+
 // Whether the node is one of the operators that C does in an int or something wider.
 fn promotes(form: Form) -> Bool {
   match form {
@@ -90,7 +117,7 @@ fn promotes(form: Form) -> Bool {
   }
 }
 
-// A node with no stated type takes that of the operation that uses it. A count and the operand of a
+// A node with no firm type takes that of the operation that uses it. A count and the operand of a
 // cast don't, since their types have nothing to do with the result's.
 pub fn infer_types(nodes: [Node], typing: Typing) -> List<WordType> {
   proved require nodes.size > 0 and syntax.is_tree(nodes)
@@ -98,6 +125,7 @@ pub fn infer_types(nodes: [Node], typing: Typing) -> List<WordType> {
   claim every index, node in nodes { meaning.is_wide_enough(node, result[index], typing) }
 
   stated = stated_types(nodes, typing)
+  firm = firm_types(nodes, stated)
   var types = stated.map(found => found else typing.default_type)
   for index, node in reverse nodes {
     invariant types[nodes.size - 1] == (stated[nodes.size - 1] else typing.default_type)
@@ -107,7 +135,7 @@ pub fn infer_types(nodes: [Node], typing: Typing) -> List<WordType> {
 
     // Only a bare number takes a type from its user that may be narrower than int.
     invariant every at, other in nodes {
-      if stated[at] is some(own) {
+      if firm[at] is some(own) {
         types[at] == own
       } else {
         not typing.promotes
@@ -120,14 +148,14 @@ pub fn infer_types(nodes: [Node], typing: Typing) -> List<WordType> {
     inherit = types[index]
     match node.form {
       :literal(_) | :name(_, _) => {}
-      :prefixed(_, operand) => types[operand] = stated[operand] else inherit
-      :cast(operand, _) =>
-        types[operand] = stated[operand] else own_type(nodes[operand], typing.default_type)
+      :prefixed(_, operand) => types[operand] = firm[operand] else inherit
+      :cast(operand, _) => types[operand] =
+        firm[operand] else own_type(nodes[operand], stated[operand] else typing.default_type)
       :binary(operator, left, right) => {
-        types[left] = stated[left] else inherit
-        types[right] = stated[right]
+        types[left] = firm[left] else inherit
+        types[right] = firm[right]
           else (if operator.takes_count {
-            own_type(nodes[right], typing.default_type)
+            own_type(nodes[right], stated[right] else typing.default_type)
           } else {
             inherit
           })
@@ -145,8 +173,8 @@ pub fn infer_types(nodes: [Node], typing: Typing) -> List<WordType> {
 }
 
 // A bare number is taken as it is, so `1u4 << 20` and `0x1_0000_0000 as u64` mean what they say.
-fn own_type(node: Node, default_type: WordType) -> WordType {
-  :literal(literal) = node.form else return default_type
+fn own_type(node: Node, type_alone: WordType) -> WordType {
+  :literal(literal) = node.form else return type_alone
   word.unsigned(1).widened_for(literal.number).word_type
 }
 

@@ -84,7 +84,7 @@ test "promoting covers the prefixes and the left side of a shift" {
 test "a type that's as wide as int isn't promoted, and is converted to directly" {
   expect promoted("~1u16") == "1u16 ^ 65535u16 in u16"
   expect promoted("b + 1u16") == "@1i12 to u16, #0 + 1u16 in u16"
-  expect promoted("(1 + 2) * 3i17") == "1i17 + 2i17 in i17, #0 * 3i17 in i17"
+  expect promoted("(1 + 2) * 3i17") == "1i16 + 2i16 in i16, #0 to i17, #1 * 3i17 in i17"
 }
 
 test "a rotation and a cast keep their types, and their results are promoted" {
@@ -99,4 +99,27 @@ test "a count, a cast's operand and the answer aren't promoted, but the operator
   expect promoted("a") == "@0u8 as u8"
   expect promoted("1 << a + 1") == "@0u8 to i16, #0 + 1i16 in i16, 1i16 << #1 in i16"
   expect promoted("(a + 1) as u8") == "@0u8 to i16, #0 + 1i16 in i16, #1 as u8"
+}
+
+test "with promotion, a bare number counts as the first of C's types that holds it" {
+  (number, type_name) = each(
+    ("32767", "i16"),
+    ("32768", "i32"),
+    ("0x8000", "u16"),
+    ("0o100000", "u16"),
+    ("-0x8000", "i16"),
+    ("-0x8001", "i32"),
+    ("2147483648", "i64"),
+    ("0x80000000", "u32"),
+    ("0x8000000000000000", "u64"),
+    ("9223372036854775808", "i16"),
+  )
+  expect promoted(number).ends_with(type_name)
+}
+
+test "a bare number and a signed ~ of bare numbers then take their operator's type" {
+  expect promoted("a + 40000") == "@0u8 to i32, #0 + 40000i32 in i32"
+  expect promoted("1u32 & ~~15")
+    == "15u32 ^ 4294967295u32 in u32, #0 ^ 4294967295u32 in u32, 1u32 & #1 in u32"
+  expect promoted("~40000 as u8") == "40000i32 ^ -1i32 in i32, #0 as u8"
 }

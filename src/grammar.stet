@@ -91,6 +91,7 @@ spec fn past_literal(text: Str, from: Int, literal: Literal) -> Int? {
   start = token_start(text, sign_end else from)
   digits = try word_at(text, start)
   is_right = literals.parse_number(digits) returns found
+    and literal.is_decimal == found.is_decimal
     and literal.suffix == found.suffix
     and literal.number.value() == (if sign_end is none { 1 } else { -1 }) * found.number.value()
   if is_right { start + digits.size } else { none }

@@ -3,7 +3,7 @@ import big { Integer, Nat }
 import system
 import ./word { Width, WordType }
 
-pub data Literal { number: Integer, suffix: WordType? }
+pub data Literal { number: Integer, is_decimal: Bool, suffix: WordType? }
 
 pub table Mistake | message: Str {
   not_a_type      | "expected a type such as u12 or i24"
@@ -40,19 +40,25 @@ const type_letters = ascii_set("ui")
 
 pub fn parse_number(text: Str) -> Literal {
   suffix_start = text.find_in(type_letters) else text.size
-  number = parse_digits(text[..suffix_start].lower_ascii()).to_integer()
-  if suffix_start == text.size { return Literal { number, suffix: none } }
-  Literal { number, suffix: parse_type(text[suffix_start..]) }
+  digits = text[..suffix_start].lower_ascii()
+  radix = radix_of(digits)
+  number = parse_digits(digits, radix).to_integer()
+  suffix: WordType? = if suffix_start < text.size { parse_type(text[suffix_start..]) } else { none }
+  Literal { number, is_decimal: radix == 10, suffix }
 }
 
-fn parse_digits(text: Str) -> Nat {
-  radix = match text.first_bytes(2) {
+type Radix = Int where 2 <= it <= 16
+
+fn radix_of(text: Str) -> Radix {
+  match text.first_bytes(2) {
     "0x" => 16
     "0o" => 8
     "0b" => 2
     else => 10
   }
+}
 
+fn parse_digits(text: Str, radix: Radix) -> Nat {
   digits = (if radix == 10 { text } else { text[2..] }).replace("_", "")
   number = Nat.parse_radix(digits, radix, system.no_limit) else fail Mistake.not_a_number
   if radix == 10 and digits.size > 1 and digits.starts_with("0") { fail Mistake.leading_zero }

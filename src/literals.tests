@@ -3,9 +3,10 @@ import ./word { signed, unsigned }
 test "a number may be in any of four radixes, with underscores and a type" {
   number = Integer.from_int(171)
   digits = each("171", "0xab", "0XAB", "0o253", "0b1010_1011", "0x_00ab")
-  expect parse_number(digits) == Literal { number, suffix: none }
-  expect parse_number("{digits}u12") == Literal { number, suffix: unsigned(12) }
-  expect parse_number("{digits}_i200") == Literal { number, suffix: signed(200) }
+  is_decimal = digits == "171"
+  expect parse_number(digits) == Literal { number, is_decimal, suffix: none }
+  expect parse_number("{digits}u12") == Literal { number, is_decimal, suffix: unsigned(12) }
+  expect parse_number("{digits}_i200") == Literal { number, is_decimal, suffix: signed(200) }
 }
 
 test "a number may have any length" {

@@ -1,6 +1,7 @@
 // What a parsed expression means, stated on its tree as README.md has it. None of this is run.
 import big
 import ./bitwise { Gate, bit }
+import ./literals { Literal }
 import ./operators { Operator }
 import ./program { Instruction, Operand }
 import ./syntax { Node }
@@ -261,12 +262,14 @@ pub proof fn steps_follow_instructions(
     == of_instruction(instruction, instructions[..index], evaluation)
 }
 
-// The type that a node gets from the suffixes and casts inside it, if any.
+// The type that a node counts as, from what's inside it. Bare numbers give none without promotion.
 pub spec fn stated_type(nodes: [Node], index: Int, typing: Typing) -> WordType? {
   decreases index
 
   if not (0 <= index < nodes.size and nodes[index].form.uses_only_before(index)) { return none }
   match nodes[index].form {
+    :literal(literal) if typing.promotes =>
+      literal.suffix else bare_type(literal, typing.default_type)
     :literal(literal) => literal.suffix
     :name(_, lowest) => lowest.word_type
     :prefixed(_, operand) => at_least_int(try stated_type(nodes, operand, typing), typing)
@@ -277,6 +280,49 @@ pub spec fn stated_type(nodes: [Node], index: Int, typing: Typing) -> WordType? 
       second = if operator.takes_count { none } else { stated_type(nodes, right, typing) }
       at_least_int(try meeting(first, second), typing)
     }
+  }
+}
+
+// The first type that holds the number, of int and then whichever of i32 and i64 are wider.
+spec fn bare_type(literal: Literal, int: WordType) -> WordType {
+  if holder(literal, int) is some(found) { return found }
+  if int.width < 32 and holder(literal, word.signed(32)) is some(found) { return found }
+  if int.width < 64 and holder(literal, word.signed(64)) is some(found) { return found }
+  int
+}
+
+// Unless the number is decimal, a type is followed by the unsigned one of its width.
+spec fn holder(literal: Literal, listed: WordType) -> WordType? {
+  (number, unsigned) = (literal.number.value(), word.unsigned(listed.width))
+  if listed.holds(number) { return listed }
+  if not literal.is_decimal and unsigned.holds(number) { unsigned } else { none }
+}
+
+// Whether the node's type comes only from bare numbers.
+pub spec fn is_bare(nodes: [Node], index: Int) -> Bool {
+  decreases index
+
+  if not (0 <= index < nodes.size and nodes[index].form.uses_only_before(index)) { return false }
+  match nodes[index].form {
+    :literal(literal) => literal.suffix is none
+    :name(_, _) | :cast(_, _) => false
+    :prefixed(_, operand) => is_bare(nodes, operand)
+    :binary(operator, left, _) if operator.takes_count => is_bare(nodes, left)
+    :binary(_, left, right) => is_bare(nodes, left) and is_bare(nodes, right)
+  }
+}
+
+// The type that a node keeps whatever uses it, or none if it takes its operator's.
+pub spec fn firm_type(nodes: [Node], index: Int, typing: Typing) -> WordType? {
+  if_firm(stated_type(nodes, index, typing), nodes, index)
+}
+
+pub spec fn if_firm(stated: WordType?, nodes: [Node], index: Int) -> WordType? {
+  own = try stated
+  match (try nodes.get(index)).form {
+    :literal(literal) if literal.suffix is none => none
+    :prefixed(:invert, _) if own.is_signed and is_bare(nodes, index) => none
+    else => own
   }
 }
 
@@ -324,12 +370,12 @@ pub spec fn is_wide_enough(node: Node, word_type: WordType, typing: Typing) -> B
       | :binary(:rotate_left | :rotate_right, _, _)
 }
 
-// Whether each node has the type that it states, or else the one that its user gives it.
+// Whether each node has its firm type, or else the one that its user gives it.
 pub spec fn are_types(types: [WordType], nodes: [Node], typing: Typing) -> Bool {
   last = nodes.size - 1
   types.size == nodes.size
     and every index in 0..nodes.size {
-      types[index] == (stated_type(nodes, index, typing) else types[index])
+      types[index] == (firm_type(nodes, index, typing) else types[index])
     }
     and last >= 0
     and types[last] == (stated_type(nodes, last, typing) else typing.default_type)
@@ -344,24 +390,24 @@ pub spec fn gives_types(index: Int, types: [WordType], nodes: [Node], typing: Ty
 
   match nodes[index].form {
     :literal(_) | :name(_, _) => true
-    :prefixed(_, operand) =>
-      types[operand] == (stated_type(nodes, operand, typing) else types[index])
+    :prefixed(_, operand) => types[operand] == (firm_type(nodes, operand, typing) else types[index])
     :cast(operand, _) => is_type_apart(types[operand], nodes, operand, typing)
     :binary(operator, left, right) => types[left]
-        == (stated_type(nodes, left, typing) else types[index])
+        == (firm_type(nodes, left, typing) else types[index])
       and if operator.takes_count {
         is_type_apart(types[right], nodes, right, typing)
       } else {
-        types[right] == (stated_type(nodes, right, typing) else types[index])
+        types[right] == (firm_type(nodes, right, typing) else types[index])
       }
   }
 }
 
 // A count and the operand of a cast take no type from their user. A bare number there keeps its
-// value, and anything longer has the default type.
+// value, and anything else has the type that it would have alone.
 spec fn is_type_apart(word_type: WordType, nodes: [Node], index: Int, typing: Typing) -> Bool {
-  if stated_type(nodes, index, typing) is some(stated) { return word_type == stated }
-  some(Node { form: :literal(literal), .. }) =
-    nodes.get(index) else return word_type == typing.default_type
-  word_type.holds(literal.number.value())
+  if nodes.get(index) is some(Node { form: :literal(literal), .. }) and literal.suffix is none {
+    return word_type.holds(literal.number.value())
+  }
+
+  word_type == (stated_type(nodes, index, typing) else typing.default_type)
 }

@@ -1,4 +1,6 @@
 // The options that decide which types the parts of an expression get.
+import ./exact { Exact }
+import ./literals { Literal }
 import ./word { WordType }
 
 // A number that gets no type from the expression has the default one. With `promotes`, that type
@@ -12,4 +14,17 @@ pub fn Typing.is_below_int(self, word_type: WordType) -> Bool {
 // What an operator's type becomes.
 pub fn Typing.promoted(self, word_type: WordType) -> WordType {
   if @is_below_int(word_type) { @default_type } else { word_type }
+}
+
+// The type that C gives a number with no suffix, or int if it has none that's wide enough.
+pub fn Typing.bare_type(self, literal: Literal) -> WordType {
+  (int, number) = (@default_type, Exact { factor: literal.number })
+  for listed in [int, word.signed(32), word.signed(64)] {
+    if listed != int and listed.width <= int.width { continue }
+    if number.shortfall(listed) is none { return listed }
+    unsigned = word.unsigned(listed.width)
+    if not literal.is_decimal and number.shortfall(unsigned) is none { return unsigned }
+  }
+
+  int
 }
