@@ -20,6 +20,10 @@ def constant_type(node, int_type):
     return node.type or next(t for t in listed if fits(node.number, t))
 
 
+def quotient(a, b):
+    return abs(a) // abs(b) * (-1 if (a < 0) != (b < 0) else 1)
+
+
 def evaluate(node, int_type):
     """Returns the type and the value, which is None if C leaves it undefined."""
     if node.op == "number":
@@ -33,17 +37,16 @@ def evaluate(node, int_type):
     if is_undefined(node.op, a, b, t):
         return t, None
     if node.op in ("/", "%"):
-        quotient = abs(a) // abs(b) * (-1 if (a < 0) != (b < 0) else 1)
-        return t, wrap(quotient if node.op == "/" else a - quotient * b, t)
+        return t, wrap(quotient(a, b) if node.op == "/" else a - quotient(a, b) * b, t)
     formula = {"as": "a", "neg": "-a", "~": "~a", "<<": "a << min(b, t.width)"}.get(node.op, f"a {node.op} b")
     return t, wrap(eval(formula), t)
 
 
 def is_undefined(op, a, b, t):
-    """C11 6.5.5 and 6.5.7."""
+    """C11 6.5.5 and 6.5.7, less the overflows that wrap here, among them any of a <<."""
     if op in ("/", "%"):
-        return b == 0
-    return op in ("<<", ">>") and b < 0
+        return b == 0 or (op == "%" and not fits(quotient(a, b), t))
+    return (op in ("<<", ">>") and b < 0) or (op == ">>" and b >= t.width)
 
 
 TYPES = [Type(signed, width) for signed in (True, False) for width in (8, 16, 32, 64)]

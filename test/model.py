@@ -82,6 +82,16 @@ def exact(op, a, b, t, step, max_shift):
     return eval(f"a {op} b")
 
 
+def fault(op, a, b, t, step):
+    """Why a step has no wrapped value with --promote, though it has one without."""
+    if is_gap(a) or is_gap(b):
+        return None
+    if op == ">>" and b >= t.width:
+        return f"no value, as step {step} shifts by its width or more"
+    if op == "%" and t.signed and (a, b) == (bounds(t)[0], -1):
+        return f"no value, as step {step} divides its lowest number by -1"
+
+
 def masked(x, y):
     """The true value of an & that has a mask on one side."""
     sides = [side.true if side.inverted is None else side.inverted for side in (x, y)]
@@ -227,6 +237,8 @@ class Model:
     def binary(self, op, x, y, text):
         t, step = x.type, len(self.steps) + 1
         own = exact(op, x.wrapped, y.wrapped, t, step, self.options.max_shift)
+        if self.options.promote:
+            own = fault(op, x.wrapped, y.wrapped, t, step) or own
         true = exact(op, x.true, y.true, t, step, self.options.max_shift)
         if op == "&" and (x.inverted is None) != (y.inverted is None):
             true = masked(x, y)

@@ -195,6 +195,17 @@ def run_batch(rng, size, widths, operators, repeats, is_wide=False, ints=None):
     print(seen)
 
 
+def run_faults(rng, size):
+    """Counts that pass either end of a 5-bit int's width, and dividends that reach its lowest number."""
+    texts = ["a >> b", "a >> 2 - b", "a >> b + c", "a >> c - b", "a >> b * c", "a >> (b ^ c)", "c >> 5"]
+    texts += ["a % b", "a % -b", "(a + c) % b", "a % -1", "-16 % -1 + c"]
+    for _ in range(size):
+        lows = {"a": rng.choice([-16, -15]), "b": rng.randint(-5, 3), "c": rng.randint(0, 3)}
+        declared = [Input(x, Type(True, 5), lows[x], lows[x] + rng.randrange(7)) for x in rng.sample("abc", 3)]
+        options = Options(grammar.read_type(rng.choice(["i5", "i5", "i6"])), promote=rng.random() < 0.9)
+        compare(rng.choice(texts), declared, options, rng)
+
+
 rng = random.Random(1)
 run_batch(rng, 1500, [1, 3, 4, 5, 8], STEADY, 0)
 run_batch(rng, 1200, [1, 3, 4, 5, 8, 65], STEADY + grammar.OPERATORS, 2)
@@ -203,3 +214,4 @@ run_batch(rng, 40, [200], STEADY, 0, is_wide=True)
 run_batch(rng, 500, [1, 3, 4, 5, 8], STEADY, 0, ints=["i5", "u5", "i8", "u8"])
 run_batch(rng, 500, [1, 3, 4, 5, 8], STEADY + grammar.OPERATORS, 2, ints=["i5", "u5", "i8", "u8"])
 run_batch(rng, 150, [8, 16, 33, 64], STEADY, 0, is_wide=True, ints=["i32", "u32", "i65"])
+run_faults(rng, 500)
