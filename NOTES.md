@@ -7,7 +7,7 @@ None.
 1. Each wrapped sum, difference or product equals the true one reduced to the stated width. "The true one" is the exact result of the step's wrapped operands. It's also the value without limits while both are true in the step's width.
 2. A step is blamed only if its own result didn't fit.
 3. The suggested width is the smallest that holds that result. It keeps the step's sign, unless the result is negative, so `100i8 + 100` needs i9 and `3u8 - 5` needs i2.
-4. No loss goes unreported: every step before the blamed one has its true value, and if none is blamed, so has the answer.
+4. No loss goes unreported: every step before the blamed one has its true value, and if none is blamed, so has the answer. Such a step may have a true value but no wrapped one only because of C's two faults under `--promote`: a `>>` by the width or more, and the lowest number `% -1`.
 5. The carries and flags are those that a processor of that width would give.
 6. The binary, the hexadecimal and the decimal on a row all show the same value.
 7. A mask clears only the bits that it names from the true value.
@@ -16,6 +16,8 @@ None.
 10. Declaring inputs changes nothing for an expression that has no names.
 11. With `--promote`, only casts, conversions, rotations and a lone value can have a type narrower than `int`.
 12. Without `--promote`, nothing is promoted, and every report is as it was before there was such a flag.
+13. With `--promote`, a binary operator on bare numbers alone has the same type and value, whatever it's combined with.
+14. With `--promote`, no expression exits with 0 if any combination meets one of the two faults.
 
 ## Other rules
 - Bits that `>>`, `/` or `&` drop aren't a loss, since the true value drops them too.
@@ -31,7 +33,7 @@ None.
 - With `--promote`, a signed `~` of bare numbers that stands alone, or is a count or a cast's operand, has the type that it counts as.
 - With `--promote`, a minus sign is still part of the number after it, so `-1u8` doesn't fit its type, while `-(1u8)` is the `int` -1.
 - A rotation of a true value that doesn't fit its word has no true value, as in `(0x9e37u16 * 3) rotl 5`.
-- No shift is refused for its length. `--max-shift` only limits which true values are worked out.
+- No shift is refused for its length, though a long `>>` has no wrapped value with `--promote`. `--max-shift` only limits which true values are worked out.
 - A division by zero or a shift by a negative count has no value, and nor have the steps that use it. The other steps, and the other evaluation, go on.
 - If both operands have no value, the step gives the left one's cause. For a true value, a mask's cause is that of its `~`'s operand.
 - After `-`, the carry flag means a borrow. After a shift or a rotation, it's the last bit that left. `<<` overflows if its signed reading doesn't fit, and `/` only for the lowest signed number over -1. Casts, `%` and the bitwise operators clear both flags.
@@ -44,7 +46,7 @@ None.
 - A divisor is still a lone name in parentheses, or after a conversion or a promotion that nobody wrote. So `a / (b)` is answered at any size, even if `b` is narrower than `a`, and `a / (b as u64)` and `a / -b` aren't.
 - If two very long shifts give the same end of a range, as `2 * 2^70000` and `1 * 2^70001` do, it's written as the first combination gives it.
 - A range with one value is still written with both ends, as in `5 to 5`.
-- If a step loses information for some combinations and has no value for others, `First at` gives the first that has no value.
+- If a step loses information for some combinations and has no value for others, `First at` gives the first that has no value. If it lacks a value for two causes, `First at` is the first combination with either, and the report gives the cause there.
 - Whether an expression is refused for `--max-cases` goes by how it's written, and not by its values. So `a ^ -1` is refused where `~a` isn't, and so is `(a + b) ^ 1`, though its report would stop at the sum.
 - On standard input, blank lines are skipped, a mistake doesn't stop the later lines, and the exit code is the highest of them all. Running out of memory does stop them, and so does a failed read or write.
 - A closed pipe, as after `| head`, ends it quietly with code 141.

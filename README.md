@@ -80,6 +80,7 @@ It needs:   17 bits (i17)
 - **A rotation** keeps the type of its left side, and **a cast** has the type that it names. Their results are promoted like any other operand.
 - **A count, a cast's operand and the final answer** aren't promoted, though the operators inside them follow these rules. So `200u8` alone stays u8.
 - **If `int` is unsigned,** promoting a negative operand changes its value. That's a loss, so it does get a step, such as `-3i8, converted to u16`. In a report for ranges, it gets one if the operand is ever negative.
+- **Two faults** that C leaves undefined have a true value but no wrapped one: a `>>` by its type's width or more, and a signed `%` of its type's lowest number by -1. The type is the promoted one, so `0x80u8 >> 31` and `-128i8 % -1i8` are 0. As after a division by zero, the steps that use it have no wrapped value, and the exit code is 2. A `<<` is judged only by whether its result fits.
 
 The flag holds for every line of standard input, for named inputs, and in the report for ranges.
 

@@ -29,7 +29,10 @@ pub spec fn own_result(instructions: [Instruction], index: Int, values: [Integer
     :apply(operator, left, right) => {
       a = try operand_value(left, instructions, index, values)
       b = try operand_value(right, instructions, index, values)
-      if operator.obstacle(instruction.word_type, a, b) is not none { return none }
+      if operator.obstacle(instruction.word_type, a, b, instruction.follows_c) is not none {
+        return none
+      }
+
       operator.plain_value(instruction.word_type, a, b)
     }
   }
@@ -100,7 +103,7 @@ pub spec fn obstacle(instructions: [Instruction], index: Int, values: [Integer])
   :apply(operator, left, right) = instruction.action else return none
   a = try operand_value(left, instructions, index, values)
   b = try operand_value(right, instructions, index, values)
-  operator.obstacle(instruction.word_type, a, b)
+  operator.obstacle(instruction.word_type, a, b, instruction.follows_c)
 }
 
 // Whether the step has a value, and loses nothing.

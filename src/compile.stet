@@ -22,8 +22,13 @@ pub fn instructions(nodes: [Node], typing: Typing) -> List<Instruction> {
   claim result[result.size - 1].word_type
     == (meaning.stated_type(nodes, nodes.size - 1, typing) else typing.default_type)
   claim every evaluation: Evaluation {
-    meaning.of_operand(:result_of(result.size - 1), result, evaluation)
-      == meaning.of_node(nodes.size - 1, nodes, infer_types(nodes, typing), evaluation)
+    meaning.of_operand(:result_of(result.size - 1), result, evaluation) == meaning.of_node(
+      nodes.size - 1,
+      nodes,
+      infer_types(nodes, typing),
+      evaluation,
+      typing.promotes,
+    )
   }
 
   types = infer_types(nodes, typing)
@@ -238,7 +243,8 @@ fn Builder.add(edit self, index: Size, nodes: [Node], types: [WordType]) {
 
   prove @extends(before) and @ends_with(operand) and operand.word_type(@instructions) == word_type
   prove every evaluation: Evaluation {
-    @value(operand, evaluation) == meaning.of_node(index, nodes, types, evaluation)
+    @value(operand, evaluation)
+      == meaning.of_node(index, nodes, types, evaluation, @typing.promotes)
   }
 
   prove @has_compiled(nodes, types)
@@ -273,7 +279,8 @@ fn Builder.emit_binary(
   claim every evaluation: Evaluation {
     a = (old self).side_value(operator, left, right, evaluation)
     b = (old self).side_value(operator, right, left, evaluation)
-    @value(result, evaluation) == meaning.applied(operator, a, b, word_type, evaluation)
+    @value(result, evaluation)
+      == meaning.applied(operator, a, b, word_type, evaluation, @typing.promotes)
   }
 
   role: Role = match (@as_mask(left), @as_mask(right)) {
@@ -340,6 +347,7 @@ fn Builder.emit(
     is_promotion,
     is_complement,
     role,
+    follows_c: (old @typing).promotes,
   }
 
   proved require program.is_well_typed(@instructions)
@@ -366,6 +374,7 @@ fn Builder.emit(
     is_promotion,
     is_complement,
     role,
+    follows_c: @typing.promotes,
   })
 
   :result_of(@instructions.size - 1)

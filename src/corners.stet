@@ -93,7 +93,8 @@ fn is_lone_name(operand: Operand, instructions: [Instruction]) -> Bool {
     is some(Instruction { is_implied: true, action: :convert(:input(_, _)), .. })
 }
 
-// The instructions have to pass `can_survey`, for these inputs or for wider ones.
+// The instructions have to pass `can_survey`, for these inputs or for wider ones. If a step lacks a
+// value for two causes, this may give either.
 pub fn survey(instructions: [Instruction], inputs: [Range]) -> Survey {
   claim result.is_complete(instructions) and are_bounds(result.extents, instructions, inputs)
   claim if range.are_in_order(inputs) and is_read_once(instructions, inputs) {
@@ -139,25 +140,33 @@ fn next_extent(instructions: [Instruction], earlier: [Extent], inputs: [Range]) 
     }
     :apply(operator, left, right) => {
       (first, second) = (range_of(left, earlier, inputs), range_of(right, earlier, inputs))
-      own = at_corners(operator, instruction.word_type, first, second)
+      own = at_corners(operator, instruction.word_type, first, second, instruction.follows_c)
       proof operation_is_exact(operator, own, first, second, instructions, earlier.size, inputs)
       own
     }
   }
 }
 
-fn at_corners(operator: Operator, word_type: WordType, left: Range, right: Range) -> Extent {
-  claim if succeeds { spans_corners(result, operator, word_type, left, right) }
+fn at_corners(
+  operator: Operator,
+  word_type: WordType,
+  left: Range,
+  right: Range,
+  follows_c: Bool,
+) -> Extent {
+  claim if succeeds {
+    spans_corners(result, operator, word_type, left, right, follows_c)
+  }
 
   if not is_monotonic(operator, word_type, left, right) { panic("can_survey refuses this step") }
   if operator is :divide and right.has(Integer.from_int(0)) { fail Undefined.division_by_zero }
 
-  var extent = Extent(operator.apply(word_type, left.low, right.low))
-  extent.include(operator.apply(word_type, left.high, right.low))
+  var extent = Extent(operator.apply(word_type, left.low, right.low, follows_c))
+  extent.include(operator.apply(word_type, left.high, right.low, follows_c))
   if right.is_single() { return extent }
 
-  extent.include(operator.apply(word_type, left.low, right.high))
-  extent.include(operator.apply(word_type, left.high, right.high))
+  extent.include(operator.apply(word_type, left.low, right.high, follows_c))
+  extent.include(operator.apply(word_type, left.high, right.high, follows_c))
   extent
 }
 

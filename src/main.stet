@@ -23,7 +23,8 @@ import ./typing { Typing }
 // --promote computes as C does, with --type as int. An operator that would have fewer bits than int
 // has that type instead, so 200u8 + 100 is 300. Casts and rotations keep their types. Promoting an
 // operand gets no step, unless int is unsigned and the operand is negative. A bare number counts as
-// the type that C gives it, so 60 * 1000 is an int whatever it's added to.
+// the type that C gives it, so 60 * 1000 is an int whatever it's added to. A >> by the width or
+// more has no wrapped value, and nor has the lowest signed number % -1.
 //
 // An expression may name inputs. --input adc:u16=0..4095 declares a range, a:u8 all of a type's
 // values, and vref:u16=3300 just one. If it names an input with several values, the report has each

@@ -10,7 +10,13 @@ import ./typing { Typing }
 import ./word { WordType }
 
 // The value of a node in one of the two evaluations, or none if it has no value there.
-pub spec fn of_node(index: Int, nodes: [Node], types: [WordType], evaluation: Evaluation) -> Int? {
+pub spec fn of_node(
+  index: Int,
+  nodes: [Node],
+  types: [WordType],
+  evaluation: Evaluation,
+  follows_c: Bool,
+) -> Int? {
   decreases index
 
   if not (0 <= index < nodes.size == types.size and nodes[index].form.uses_only_before(index)) {
@@ -21,9 +27,11 @@ pub spec fn of_node(index: Int, nodes: [Node], types: [WordType], evaluation: Ev
   match nodes[index].form {
     :literal(literal) => kept(literal.number.value(), word_type, evaluation)
     :name(_, lowest) => lowest.number.value()
-    :cast(operand, target) => kept(of_node(operand, nodes, types, evaluation), target, evaluation)
+    :cast(operand, target) =>
+      kept(of_node(operand, nodes, types, evaluation, follows_c), target, evaluation)
     :prefixed(prefix, operand) => {
-      number = try kept(of_node(operand, nodes, types, evaluation), word_type, evaluation)
+      number =
+        try kept(of_node(operand, nodes, types, evaluation, follows_c), word_type, evaluation)
       is_too_wide = not word_type.is_signed and not word_type.holds(number)
       if prefix is :invert and evaluation is :unlimited(_) and is_too_wide { return none }
       exact = match prefix {
@@ -36,15 +44,15 @@ pub spec fn of_node(index: Int, nodes: [Node], types: [WordType], evaluation: Ev
     :binary(operator, left, right) => {
       is_true_and = operator is :bit_and and evaluation is :unlimited(_)
       a = if is_true_and and mask_operand(left, right, word_type, nodes, types) is some(inner) {
-        complement(of_node(inner, nodes, types, evaluation))
+        complement(of_node(inner, nodes, types, evaluation, follows_c))
       } else {
-        of_node(left, nodes, types, evaluation)
+        of_node(left, nodes, types, evaluation, follows_c)
       }
 
       b = if is_true_and and mask_operand(right, left, word_type, nodes, types) is some(inner) {
-        complement(of_node(inner, nodes, types, evaluation))
+        complement(of_node(inner, nodes, types, evaluation, follows_c))
       } else {
-        of_node(right, nodes, types, evaluation)
+        of_node(right, nodes, types, evaluation, follows_c)
       }
 
       applied(
@@ -53,6 +61,7 @@ pub spec fn of_node(index: Int, nodes: [Node], types: [WordType], evaluation: Ev
         if operator.takes_count { b } else { kept(b, word_type, evaluation) },
         word_type,
         evaluation,
+        follows_c,
       )
     }
   }
@@ -96,6 +105,7 @@ pub proof fn mask_clears_only_its_bits(
   nodes: [Node],
   types: [WordType],
   max_shift: Size,
+  follows_c: Bool,
   place: Int,
 ) {
   require 0 <= index < nodes.size == types.size, nodes[index].form.uses_only_before(index)
@@ -104,8 +114,11 @@ pub proof fn mask_clears_only_its_bits(
 
   spec truth = Evaluation.unlimited(max_shift)
   claim if mask_operand(mask, other, types[index], nodes, types) is some(inner) {
-    masked = of_node(index, nodes, types, truth)
-    match (of_node(other, nodes, types, truth), of_node(inner, nodes, types, truth)) {
+    masked = of_node(index, nodes, types, truth, follows_c)
+    match (
+      of_node(other, nodes, types, truth, follows_c),
+      of_node(inner, nodes, types, truth, follows_c),
+    ) {
       (some(number), some(named)) => masked is some(found)
         and bit(found, place) == (if bit(named, place) == 1 { 0 } else { bit(number, place) })
       else => masked is none
@@ -113,8 +126,8 @@ pub proof fn mask_clears_only_its_bits(
   }
 
   if mask_operand(mask, other, types[index], nodes, types) is some(inner)
-      and of_node(other, nodes, types, truth) is some(number)
-      and of_node(inner, nodes, types, truth) is some(named) {
+      and of_node(other, nodes, types, truth, follows_c) is some(number)
+      and of_node(inner, nodes, types, truth, follows_c) is some(named) {
     bitwise.complement_flips_each_bit(named, place)
     Gate.both.acts_on_each_bit(number, -1 - named, place)
     Gate.both.acts_on_each_bit(-1 - named, number, place)
@@ -128,21 +141,22 @@ pub proof fn inversion_stays_in_its_word(
   nodes: [Node],
   types: [WordType],
   max_shift: Size,
+  follows_c: Bool,
 ) {
   require 0 <= index < nodes.size == types.size
 
   spec truth = Evaluation.unlimited(max_shift)
   spec highest = big.power(2, types[index].width) - 1
   claim if inverted_operand(index, types[index], nodes, types) is some(inner) {
-    match of_node(inner, nodes, types, truth) {
+    match of_node(inner, nodes, types, truth, follows_c) {
       some(number) if 0 <= number <= highest =>
-        of_node(index, nodes, types, truth) == highest - number
-      else => of_node(index, nodes, types, truth) is none
+        of_node(index, nodes, types, truth, follows_c) == highest - number
+      else => of_node(index, nodes, types, truth, follows_c) is none
     }
   }
 
   if inverted_operand(index, types[index], nodes, types) is some(inner)
-      and of_node(inner, nodes, types, truth) is some(number)
+      and of_node(inner, nodes, types, truth, follows_c) is some(number)
       and 0 <= number <= highest {
     bitwise.xor_with_ones_subtracts(number, types[index].width)
   }
@@ -177,7 +191,7 @@ pub spec fn of_instruction(
     :apply(operator, left, right) => {
       a = of_input(left, instruction, earlier, evaluation)
       b = of_input(right, instruction, earlier, evaluation)
-      applied(operator, a, b, word_type, evaluation)
+      applied(operator, a, b, word_type, evaluation, instruction.follows_c)
     }
   }
 }
@@ -210,9 +224,10 @@ pub spec fn applied(
   right: Int?,
   word_type: WordType,
   evaluation: Evaluation,
+  follows_c: Bool,
 ) -> Int? {
   (a, b) = (try left, try right)
-  if evaluation.obstacle(operator, word_type, a, b) is not none { return none }
+  if evaluation.obstacle(operator, word_type, a, b, follows_c) is not none { return none }
   kept(operator.plain_value(word_type, a, b), word_type, evaluation)
 }
 
@@ -341,13 +356,15 @@ spec fn meeting(left: WordType?, right: WordType?) -> WordType? {
 spec fn rank(word_type: WordType) -> Int { 2 * word_type.width + Int(not word_type.is_signed) }
 
 // Whether the instruction is a promotion just if it's an implied conversion of something narrower
-// to int, and is itself narrower than int only if it's a cast, a conversion or a rotation.
+// to int, and is itself narrower than int only if it's a cast, a conversion or a rotation. It has
+// to follow C just if there's promotion.
 pub spec fn follows_promotion(
   instruction: Instruction,
   earlier: [Instruction],
   typing: Typing,
 ) -> Bool {
   int = typing.default_type
+  if instruction.follows_c != typing.promotes { return false }
   if not typing.promotes { return not instruction.is_promotion }
   match instruction.action {
     :convert(operand) => instruction.is_promotion

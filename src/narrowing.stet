@@ -19,7 +19,7 @@ pub fn first_at(instructions: [Instruction], inputs: [Range], whole: Survey) -> 
     if input.is_single() { continue }
     narrowed[position] = range.single(input.low)
     at_lowest = corners.survey(steps, narrowed)
-    if at_lowest.ending == whole.ending { continue }
+    if at_lowest.ending.is_like(whole.ending) { continue }
 
     // The input's safe values begin at its lowest, so the trouble begins just past them.
     safe = safe_values(
@@ -47,14 +47,9 @@ fn safe_values(position: Size, steps: [Instruction], whole: Scene, narrowed: Sce
   require steps.size > 0
 
   var path = path_from(position, steps)
-  var safe = if whole.survey.ending is :no_value(cause) {
-    // The input leads to a divisor, which is safe until it rises to zero, or else to a count.
-    culprit = whole.range_of((path.pop() else panic("the input matters")).operand)
-    if cause is :division_by_zero {
-      Range { low: culprit.low, high: Integer.from_int(-1) }
-    } else {
-      Range { low: Integer.from_int(0), high: culprit.high }
-    }
+  var safe = if whole.survey.ending is :no_value(_) {
+    last = path.pop() else panic("the input matters")
+    with_a_value(last.reader, whole.range_of(last.operand))
   } else {
     range.of_type(steps[steps.size - 1].word_type)
   }
@@ -79,6 +74,19 @@ fn safe_values(position: Size, steps: [Instruction], whole: Scene, narrowed: Sce
   }
 
   safe
+}
+
+// The counts that give a shift a value, or else the divisors that have yet to rise to zero.
+fn with_a_value(step: Instruction, within: Range) -> Range {
+  zero = Integer.from_int(0)
+  match step.action {
+    :apply(:shift_right, _, _) if step.follows_c => Range {
+      low: zero,
+      high: Integer.from_int(step.word_type.width - 1),
+    }
+    :apply(:shift_left | :shift_right, _, _) => Range { low: zero, high: within.high }
+    else => Range { low: within.low, high: Integer.from_int(-1) }
+  }
 }
 
 // A step that depends on an input, and the operand that it does so through.

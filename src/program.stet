@@ -20,7 +20,8 @@ pub type Role = plain | inversion | masked(Mask)
 
 // An implied instruction is a conversion that the expression needs but doesn't spell out, and a
 // promotion is one of those that takes a narrower operand to int. A complement is a `~` of either
-// sign, and not a `^` that happens to do the same.
+// sign, and not a `^` that happens to do the same. One that follows C has no wrapped value at C's
+// faults.
 pub data Instruction {
   action: Action,
   word_type: WordType,
@@ -29,6 +30,7 @@ pub data Instruction {
   is_promotion: Bool = false,
   is_complement: Bool = false,
   role: Role = :plain,
+  follows_c: Bool = false,
 }
 
 pub fn Instruction.operands(self) -> List<Operand> {

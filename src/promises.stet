@@ -14,18 +14,27 @@ pub spec fn Step.agrees(self) -> Bool {
   }
 }
 
-// Whether the evaluations agree as long as nothing is lost, and differ at the first loss.
+// Whether the step has no wrapped value because of one of C's faults, here or in an operand.
+pub spec fn Step.is_faulty(self) -> Bool {
+  @wrapped is :missing(gap) and gap.cause is :long_right_shift | :lowest_remainder
+}
+
+// Whether nothing but a fault sets the two evaluations apart here.
+pub spec fn Step.is_faithful(self) -> Bool { @agrees() or @is_faulty() }
+
+// Whether the evaluations agree as long as nothing is lost, faults aside, and differ at the first
+// loss.
 pub spec fn departs_at_first_loss(steps: [Step]) -> Bool {
   every i in 0..steps.size {
-    if every j in 0..i { not steps[j].is_loss() } { steps[i].agrees() != steps[i].is_loss() }
+    if every j in 0..i { not steps[j].is_loss() } { steps[i].is_faithful() != steps[i].is_loss() }
   }
 }
 
 // Whether the step has true low bits, as far up its word as its operands do. Nothing else in the
-// expression matters, and the operands may have any types.
+// expression matters, and the operands may have any types. A fault leaves no bits at all.
 pub spec fn Step.keeps_low_bits(self, instruction: Instruction, earlier: [Step]) -> Bool {
   every width in 1..=instruction.word_type.width {
-    if reads_true_bits(instruction, earlier, width) { @has_true_bits(width) }
+    if reads_true_bits(instruction, earlier, width) { @has_true_bits(width) or @is_faulty() }
   }
 }
 
@@ -177,7 +186,7 @@ pub spec fn plain_result(
       second = input_value(right, instruction, earlier, evaluation)
       :number(a) = first else return first
       :number(b) = second else return second
-      match evaluation.obstacle(operator, instruction.word_type, a, b) {
+      match evaluation.obstacle(operator, instruction.word_type, a, b, instruction.follows_c) {
         some(cause) => :missing(earlier.size, cause)
         none => :number(operator.plain_value(instruction.word_type, a, b))
       }
@@ -185,18 +194,23 @@ pub spec fn plain_result(
   }
 }
 
-// Only a true value is ever left out for being too far away.
+// Only a true value is ever left out for being too far away, and only a wrapped one for a fault.
 pub spec fn Evaluation.obstacle(
   self,
   operator: Operator,
   word_type: WordType,
   a: Int,
   b: Int,
+  follows_c: Bool,
 ) -> Undefined? {
   is_too_far = self is :unlimited(max_shift)
     and operator is :shift_left
     and a != 0
     and b > max_shift
     and b > word_type.width
-  if is_too_far { :too_far } else { operator.obstacle(word_type, a, b) }
+  if is_too_far {
+    :too_far
+  } else {
+    operator.obstacle(word_type, a, b, follows_c and self is :wrapped)
+  }
 }

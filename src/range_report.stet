@@ -9,7 +9,7 @@ import ./numbering { Numbering }
 import ./program { Instruction }
 import ./range { Range }
 import ./report { Verdict }
-import ./survey { Finding, Survey }
+import ./survey { Ending, Finding, Survey }
 import ./sweep
 import ./syntax
 import ./trace { Gap }
@@ -87,30 +87,34 @@ fn find(instructions: [Instruction], inputs: [Range], max_cases: Nat) -> Finding
 
   whole = corners.survey(instructions, inputs)
   first_at = narrowing.first_at(instructions, inputs, whole)
-  if not bears_out(first_at, whole, instructions, inputs) { panic("narrowing finds the trouble") }
-  Finding { survey: whole, first_at }
+  ending =
+    ending_at(first_at, whole, instructions, inputs) else panic("narrowing finds the trouble")
+  Finding { survey: Survey { extents: take whole.extents, ending }, first_at }
 }
 
-// Narrowing isn't proved, so its answer is tried before it's shown.
-fn bears_out(
+// Narrowing isn't proved, so its answer is tried before it's shown. That also gives the cause of a
+// missing value there. Returns none unless the combination has the survey's kind of trouble.
+fn ending_at(
   values: [Integer],
   whole: Survey,
   instructions: [Instruction],
   inputs: [Range],
-) -> Bool {
+) -> Ending? {
   proved require program.is_well_typed(instructions)
-  claim if result {
+  claim if result is some(ending) {
     survey.is_combination(values, inputs)
-      and (whole.ending is :intact or whole.has_trouble(instructions, values))
+      and ending.is_like(whole.ending)
+      and (ending is :intact or ending.happens(whole.extents.size, instructions, values))
   }
 
-  if values.size != inputs.size { return false }
+  if values.size != inputs.size { return none }
   for position, input in inputs {
-    if not input.has(values[position]) { return false }
+    if not input.has(values[position]) { return none }
   }
 
   tried = sweep.trial(instructions, instructions.size, values)
-  tried.ending == whole.ending and tried.results.size == whole.extents.size
+  is_same = tried.ending.is_like(whole.ending) and tried.results.size == whole.extents.size
+  if is_same { tried.ending } else { none }
 }
 
 pub fn RangeReport.verdict(self) -> Verdict {

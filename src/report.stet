@@ -41,7 +41,7 @@ pub fn Report.new(source: Str, typing: Typing, max_shift: Size, inputs: [Input] 
     types = compile.infer_types(nodes, typing)
     every evaluation in [Evaluation.wrapped, :unlimited(max_shift)] {
       result.answer().value(evaluation).known()
-        == meaning.of_node(nodes.size - 1, nodes, types, evaluation)
+        == meaning.of_node(nodes.size - 1, nodes, types, evaluation, typing.promotes)
     }
   }
 

@@ -11,6 +11,11 @@ import ./trace { Step }
 // last, and one that has no value comes just after the last.
 pub type Ending = intact | loss | no_value(Undefined)
 
+// Having no value is one kind of trouble, whatever its cause.
+pub fn Ending.is_like(self, other: Ending) -> Bool {
+  self == other or (self is :no_value(_) and other is :no_value(_))
+}
+
 // An extent for each step, as far as the earliest that any combination has trouble at.
 pub data Survey { extents: List<Extent>, ending: Ending }
 

@@ -108,6 +108,7 @@ pub fn trial(instructions: [Instruction], count: Size, values: [Integer]) -> Tri
         instruction.word_type,
         value_of(left, results, values),
         value_of(right, results, values),
+        instruction.follows_c,
       ) catch cause {
         return Trial { results, ending: :no_value(cause) }
       }

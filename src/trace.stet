@@ -68,7 +68,7 @@ fn perform(instruction: Instruction, earlier: [Step], max_shift: Size) -> Step {
   proved require has_operands_for_role(instruction, earlier)
   claim result.carries_out(instruction, earlier, max_shift)
   claim result.keeps_low_bits(instruction, earlier)
-  claim if every step in earlier { step.agrees() } { result.agrees() != result.is_loss() }
+  claim if every step in earlier { step.is_faithful() } { result.is_faithful() != result.is_loss() }
   claim if is_ring_operation(instruction, instruction.word_type.width)
       and every step in earlier { step.is_reduced_to(instruction.word_type.width) } {
     result.is_reduced_to(instruction.word_type.width)
@@ -86,12 +86,14 @@ fn perform(instruction: Instruction, earlier: [Step], max_shift: Size) -> Step {
 
   step = Step { wrapped, unlimited }
   prove step.carries_out(instruction, earlier, max_shift)
-  proof if every step_before in earlier { step_before.agrees() } {
+  proof if every step_before in earlier { step_before.is_faithful() } {
     role_changes_nothing_before_a_loss(instruction, earlier, max_shift)
   }
 
   prove every width in 1..=instruction.word_type.width {
-    if reads_true_bits(instruction, earlier, width) { step.has_true_bits(width) }
+    if reads_true_bits(instruction, earlier, width) {
+      step.has_true_bits(width) or step.is_faulty()
+    }
   } by {
     low_bits_stay_true(step, instruction, earlier, max_shift, width)
   }
@@ -100,12 +102,22 @@ fn perform(instruction: Instruction, earlier: [Step], max_shift: Size) -> Step {
 }
 
 fn in_stated_width(instruction: Instruction, earlier: [Step]) -> Outcome {
-  exact = calculate(instruction, earlier.size, operand => word_of(operand, earlier).number)
+  exact = calculate(
+    instruction,
+    earlier.size,
+    instruction.follows_c,
+    operand => word_of(operand, earlier).number,
+  )
   Outcome(exact, instruction.word_type)
 }
 
 fn without_limits(instruction: Instruction, earlier: [Step], max_shift: Size) -> Integer {
-  exact = calculate(instruction, earlier.size, operand => true_input(operand, instruction, earlier))
+  exact = calculate(
+    instruction,
+    earlier.size,
+    follows_c: false,
+    operand => true_input(operand, instruction, earlier),
+  )
   exact.written_out(max(max_shift, instruction.word_type.width))
     else fail Gap { step: earlier.size, cause: :too_far }
 }
@@ -129,13 +141,16 @@ fn true_input(operand: Operand, instruction: Instruction, earlier: [Step]) -> In
 fn calculate(
   instruction: Instruction,
   step: Size,
+  follows_c: Bool,
   value_of: fn(Operand) -> Integer fails Gap,
 ) -> Exact {
   match instruction.action {
     :convert(operand) => Exact { factor: value_of(operand) }
     :apply(operator, left, right) => {
       (first, second) = (value_of(left), value_of(right))
-      operator.apply(instruction.word_type, first, second) catch cause { fail Gap { step, cause } }
+      operator.apply(instruction.word_type, first, second, follows_c) catch cause {
+        fail Gap { step, cause }
+      }
     }
   }
 }

@@ -46,7 +46,8 @@ spec fn Builder.has_compiled(self, nodes: [Node], types: [WordType]) -> Bool {
       part.word_type == types[index]
         and part.operand.word_type(@instructions) == part.word_type
         and every evaluation: Evaluation {
-          @value(part.operand, evaluation) == meaning.of_node(index, nodes, types, evaluation)
+          @value(part.operand, evaluation)
+            == meaning.of_node(index, nodes, types, evaluation, @typing.promotes)
         }
         and @inverts_as_node(part.operand, index, part.word_type, nodes, types)
     }
@@ -68,7 +69,8 @@ spec fn Builder.inverts_as_node(
     and inverted.word_type(@instructions) is not none
     and every evaluation: Evaluation {
       if evaluation is :unlimited(_) {
-        @value(inverted, evaluation) == meaning.of_node(inner, nodes, types, evaluation)
+        @value(inverted, evaluation)
+          == meaning.of_node(inner, nodes, types, evaluation, @typing.promotes)
       }
     }
 }

@@ -11,7 +11,7 @@ proof fn low_bits_stay_true(
   require step.carries_out(instruction, earlier, max_shift)
   require has_operands_for_role(instruction, earlier)
   require 1 <= width <= instruction.word_type.width, reads_true_bits(instruction, earlier, width)
-  claim step.has_true_bits(width)
+  claim step.has_true_bits(width) or step.is_faulty()
 
   if instruction.role is :masked(mask)
       and operand_value(mask.inverted, earlier, :wrapped) is :number(x)
@@ -116,8 +116,10 @@ proof fn role_changes_nothing_before_a_loss(
   earlier: [Step],
   max_shift: Size,
 ) {
-  require has_operands_for_role(instruction, earlier), every step in earlier { step.agrees() }
-  claim if instruction.role is not :plain {
+  require has_operands_for_role(instruction, earlier), every step in earlier { step.is_faithful() }
+  claim if instruction.role is not :plain
+      and plain_result(instruction, earlier, :wrapped)
+        is not :missing(_, :long_right_shift | :lowest_remainder) {
     plain_result(instruction, earlier, :unlimited(max_shift)).known()
       == plain_result(instruction, earlier, :wrapped).known()
   }
