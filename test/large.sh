@@ -38,3 +38,10 @@ echo 'a ^ 1' | "$PROGRAM" --input a:u21=0..1048576 2>&1 | grep -qF -- '--max-cas
 echo '~0u1 * ~0u1' | expect 'It needs:   2000000 bits (u2000000)' --promote -t u1000000
 echo 'a * b' | expect 'It needs:   1999999 bits (i1999999)' --promote -t i1000000 --input a:u999999 --input b:u999999
 echo '(a ^ b) + a' | expect 'Answer:     0 to 2046 (i32)' --promote --input a:u10 --input b:u10
+
+# A page's sum doesn't fit its checksum. The limit is in seconds of processor time.
+(
+  ulimit -t 15
+  echo "($(seq -f x%g -s + 16384)) as u16" |
+    expect 'It needs:   22 bits (u22)' --promote $(seq -f --input=x%g:u8 16384)
+)
