@@ -104,6 +104,7 @@ First at:   adc = 20
 - **The report** is the ordinary one if no ranged input is named. Otherwise each step has its lowest and highest own result over all combinations of the inputs, and the smallest type that holds both. It stops after the earliest step that, for any combination, has no value or doesn't fit. It exits with 2 if that step ever has no value, or else with 1, or with 0 if there's no such step.
 - **`First at`** is the first combination with that trouble at that step. The lowest value of the input that was declared first wins, then that of the second, and so on. Fix the inputs at those values to see the bits.
 - **Ranges of any size** are answered promptly if each ranged input is named only once, and whatever depends on one goes only through `+ - * << >>`, `-x`, `~x`, casts and conversions, or through a `/` whose divisor is a lone name or depends on no ranged input.
+- **Thousands of inputs** are answered promptly within two limits. A loss in a sum of 16,384 takes about a second, if they're declared in the order that the expression names them, or in reverse. In another order, finding `First at` can take the number of inputs times the expression's depth, which is about 20 seconds for that sum with its declarations shuffled. And looking up the names takes time that grows with the square of their number, so 65,536 take about 15 seconds, with or without a loss.
 - **Any other expression** has each combination tried. If there are more than `--max-cases`, which is 1,048,576 by default, it's refused with exit code 2 and no report. That many take a second or two for ten steps.
 
 NOTES.md has the finer points.

@@ -93,8 +93,8 @@ fn is_lone_name(operand: Operand, instructions: [Instruction]) -> Bool {
     is some(Instruction { is_implied: true, action: :convert(:input(_, _)), .. })
 }
 
-// The instructions have to pass `can_survey`, for these inputs or for wider ones. If a step lacks a
-// value for two causes, this may give either.
+// The instructions have to pass `can_survey`. If a step lacks a value for two causes, this may give
+// either.
 pub fn survey(instructions: [Instruction], inputs: [Range]) -> Survey {
   claim result.is_complete(instructions) and are_bounds(result.extents, instructions, inputs)
   claim if range.are_in_order(inputs) and is_read_once(instructions, inputs) {
@@ -147,7 +147,7 @@ fn next_extent(instructions: [Instruction], earlier: [Extent], inputs: [Range]) 
   }
 }
 
-fn at_corners(
+pub fn at_corners(
   operator: Operator,
   word_type: WordType,
   left: Range,

@@ -29,6 +29,10 @@ test "trouble that no input causes is first at the lowest of them all" {
   expect narrowed(helpers.problem("a:u8=5..9", "a + 300")) == "300..300 loss at [5]"
 }
 
+test "trouble at the lowest combination is found in a word too wide for any memory" {
+  expect narrowed(helpers.problem("a:u200000000000000=0..9", "a - 5")) == "-5..4 loss at [0]"
+}
+
 test "it finds the combination that trying them all in order does" (sample: Sample) {
   problem = sample.problem()
   expect narrowed(problem) == helpers.outline(sweep.find(problem.instructions, problem.inputs))

@@ -1,7 +1,7 @@
 // Runs an operator backward: from a range of results to the values of one operand that give them.
 // Those make a range too, since the operators here only rise or only fall with each operand.
 //
-// Each function is limited to the values `within` a range, at least one of which has to give an
+// Each function is limited to the values `within` a range, and is empty if none of them gives an
 // allowed result. A count there can't be negative, and a divisor can't be zero. A xor has to be
 // with all ones.
 import big { Integer }
@@ -14,7 +14,7 @@ pub fn of_left(operator: Operator, right: Integer, allowed: Range, within: Range
     :add => allowed.plus(right.neg())
     :subtract => allowed.plus(right)
     :bit_xor => allowed.negated().plus(right)
-    :multiply => if right.is_zero() { within } else { factors(right, allowed) }
+    :multiply => if right.is_zero() { times_zero(allowed, within) } else { factors(right, allowed) }
     :divide => dividends(right, allowed)
     :shift_left => Range {
       low: operators.shift_right(allowed.low.neg(), right.magnitude).neg(),
@@ -36,12 +36,20 @@ pub fn of_right(operator: Operator, left: Integer, allowed: Range, within: Range
   within.overlap(match operator {
     :subtract => allowed.negated().plus(left)
     :divide => divisors(left, allowed, within)
-    :shift_left => if left.is_zero() { within } else { exponents(factors(left, allowed)) }
+    :shift_left => if left.is_zero() {
+      times_zero(allowed, within)
+    } else {
+      exponents(factors(left, allowed))
+    }
     :shift_right => right_counts(left, allowed, within)
     :add | :multiply | :bit_xor => of_left(operator, left, allowed, within)
     :remainder | :rotate_left | :rotate_right | :bit_and | :bit_or =>
       panic("this operator both rises and falls")
   })
+}
+
+fn times_zero(products: Range, within: Range) -> Range {
+  if products.has(Integer.from_int(0)) { within } else { range.empty() }
 }
 
 fn factors(other: Integer, products: Range) -> Range {
@@ -72,6 +80,7 @@ fn divisors(dividend: Integer, quotients: Range, within: Range) -> Range {
   }
 
   if dividend.negative { return divisors(dividend.neg(), quotients.negated(), within) }
+  if quotients.high.negative { return range.empty() }
   Range {
     low: floor_div(dividend, quotients.high.add_int(1)).add_int(1),
     high: if quotients.low.sign() > 0 {
@@ -89,6 +98,7 @@ fn right_counts(number: Integer, results: Range, within: Range) -> Range {
     return right_counts(minus_one.sub(number), results.negated().plus(minus_one), within)
   }
 
+  if results.high.negative { return range.empty() }
   Range {
     low: bit_length(floor_div(number, results.high.add_int(1))),
     high: if results.low.sign() > 0 {
@@ -101,6 +111,7 @@ fn right_counts(number: Integer, results: Range, within: Range) -> Range {
 
 // The numbers n for which 2^n is in the range.
 fn exponents(powers: Range) -> Range {
+  if powers.high.negative { return range.empty() }
   low = if powers.low.sign() > 0 { bit_length(powers.low.sub_int(1)) } else { Integer.from_int(0) }
   Range { low, high: bit_length(powers.high).sub_int(1) }
 }
@@ -108,5 +119,5 @@ fn exponents(powers: Range) -> Range {
 fn bit_length(number: Integer) -> Integer { Integer.from_int(number.magnitude.bit_length()) }
 
 fn floor_div(dividend: Integer, divisor: Integer) -> Integer {
-  dividend.div_rem_floor(divisor)?.quotient else panic("some value gives an allowed result")
+  dividend.div_rem_floor(divisor)?.quotient else panic("the callers rule out zero")
 }

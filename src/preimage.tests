@@ -23,15 +23,19 @@ fn check_against_trying(operator: Operator, is_left: Bool, other: Int, low: Int,
   (fixed, within) = (Integer.from_int(other), between(low, high))
   for least in ends {
     for most in ends {
-      first = results.find_where(found => least <= found <= most) else continue
-      last = results.find_last_where(found => least <= found <= most) else continue
+      first = results.find_where(found => least <= found <= most)
+      last = results.find_last_where(found => least <= found <= most)
       found = if is_left {
         of_left(operator, fixed, between(least, most), within)
       } else {
         of_right(operator, fixed, between(least, most), within)
       }
 
-      expect found == between(low + first, low + last)
+      if (first, last) is (some(start), some(end)) {
+        expect found == between(low + start, low + end)
+      } else {
+        expect found.is_empty()
+      }
     }
   }
 }

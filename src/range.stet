@@ -19,6 +19,12 @@ pub fn of_type(word_type: WordType) -> Range {
 
 pub fn single(number: Integer) -> Range { Range { low: number, high: number } }
 
+pub fn empty() -> Range {
+  Range { low: Integer.from_int(1), high: Integer.from_int(0) }
+}
+
+pub fn Range.is_empty(self) -> Bool { @low.compare(@high) > 0 }
+
 pub fn Range.has(self, number: Integer) -> Bool {
   @low.compare(number) <= 0 and number.compare(@high) <= 0
 }

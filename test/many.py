@@ -31,7 +31,7 @@ def timed(text, names, exit_code):
     """Returns the report, and the processor time that it took."""
     start = os.times().children_user
     ended = model.run(model.Options(promote=True), [f"--input={x}:u8" for x in names], text)
-    assert (ended.returncode, ended.stderr) == (exit_code, ""), ended.stderr
+    assert ended.returncode == exit_code and ("First at:" in ended.stdout) == (exit_code != 0), ended.stderr
     return ended.stdout, os.times().children_user - start
 
 

@@ -195,6 +195,17 @@ def run_batch(rng, size, widths, operators, repeats, is_wide=False, ints=None):
     print(seen)
 
 
+def run_deep(rng, size):
+    """Trees of six inputs, declared in any order, whose trouble tends to be at the top."""
+    t = Type(True, 12)
+    for _ in range(size):
+        lows = {x: rng.choice([-2, 0, 1, 1, 2, 3]) for x in rng.sample("abcdef", 6)}
+        declared = [Input(x, t, low, low + rng.choice([1, 1, 2])) for x, low in lows.items()]
+        text = random_text(rng, rng.sample("abcdef", 6), [t], STEADY + ["+", "-", "*"] * 2)
+        top = rng.choice(["{} as i3", "{} as i5", "({} + 9) as u4", "1 >> {} + 5"])
+        compare(top.format(text), declared, Options(t, promote=True), rng)
+
+
 def run_faults(rng, size):
     """Counts that pass either end of a 5-bit int's width, and dividends that reach its lowest number."""
     texts = ["a >> b", "a >> 2 - b", "a >> b + c", "a >> c - b", "a >> b * c", "a >> (b ^ c)", "c >> 5"]
@@ -215,3 +226,4 @@ run_batch(rng, 500, [1, 3, 4, 5, 8], STEADY, 0, ints=["i5", "u5", "i8", "u8"])
 run_batch(rng, 500, [1, 3, 4, 5, 8], STEADY + grammar.OPERATORS, 2, ints=["i5", "u5", "i8", "u8"])
 run_batch(rng, 150, [8, 16, 33, 64], STEADY, 0, is_wide=True, ints=["i32", "u32", "i65"])
 run_faults(rng, 500)
+run_deep(rng, 100)
