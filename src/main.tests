@@ -1165,3 +1165,11 @@ test "the lowest promoted number % -1 has no wrapped value" with scenarios {
       == CommandResult { exit_code: 2, stdout }
   })
 }
+
+test "-h is refused if h is an input" with scenarios {
+  with_tool(() => {
+    ended = run_command("--input h:i8 -h")
+    expect ended.exit_code == 2 and ended.stdout == ""
+    expect ended.stderr.contains(" -- ") and ended.stderr.contains("--help")
+  })
+}
