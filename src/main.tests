@@ -1173,3 +1173,15 @@ test "-h is refused if h is an input" with scenarios {
     expect ended.stderr.contains(" -- ") and ended.stderr.contains("--help")
   })
 }
+
+test "negating a one-letter input never passes, wherever it's declared" with scenarios {
+  with_tool(() => {
+    for name in "abcdefghijklmnopqrstuvwxyzABCDEFGHIJKLMNOPQRSTUVWXYZ_".chars {
+      for declared in ["--input {name}:i8", "--input={name}:i8"] {
+        expect run_command("{declared} -{name}").exit_code is 1 | 2
+        expect run_command("1 + -{name} {declared}").exit_code is 1 | 2
+        expect run_command("{declared} -- -{name}").exit_code == 1
+      }
+    }
+  })
+}
