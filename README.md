@@ -100,7 +100,7 @@ First at:   adc = 20
 ```
 
 - **A declaration** gives a range with both ends included, as above, or all of a type's values, as in `a:u8`, or one value, as in `vref:u16=3300`. An input with one value is *fixed*, and any other is *ranged*. An end is a number in any radix, perhaps negative, without a type. Declarations hold for every line of standard input, and those that an expression doesn't name are ignored.
-- **A name** is ASCII letters, digits and `_`, and case matters. It can't start with a digit, be `as`, `rotl` or `rotr`, or look like a type. It acts as a number of its type, except that `-x` is always `0 - x`. Put `--` before an argument such as `-temp`, which would look like the option `-t`.
+- **A name** is ASCII letters, digits and `_`, and case matters. It can't start with a digit, be `as`, `rotl` or `rotr`, or look like a type. It acts as a number of its type, except that `-x` is always `0 - x`. Put `--` before an argument such as `-temp`, which would look like the option `-t`. If an input `h` is declared, an argument `-h` is refused unless it's after `--`, and `--help` gives the help.
 - **The report** is the ordinary one if no ranged input is named. Otherwise each step has its lowest and highest own result over all combinations of the inputs, and the smallest type that holds both. It stops after the earliest step that, for any combination, has no value or doesn't fit. It exits with 2 if that step ever has no value, or else with 1, or with 0 if there's no such step.
 - **`First at`** is the first combination with that trouble at that step. The lowest value of the input that was declared first wins, then that of the second, and so on. Fix the inputs at those values to see the bits.
 - **Ranges of any size** are answered promptly if each ranged input is named only once, and whatever depends on one goes only through `+ - * << >>`, `-x`, `~x`, casts and conversions, or through a `/` whose divisor is a lone name or depends on no ranged input.

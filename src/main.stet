@@ -133,6 +133,20 @@ fn run_each_line(settings: Settings) -> u8 {
   worst
 }
 
+// Whether an argument could be either a request for help or the negation of an input. This has to
+// look at the arguments itself, since `cli.read` prints the help as soon as it meets -h.
+fn has_ambiguous_help() -> Bool {
+  var has_short_help = false, declares_h = false, is_declaration = false
+  for argument in Env.args() {
+    if argument == "--" { break }
+    if argument == "-h" { has_short_help = true }
+    if argument.starts_with(if is_declaration { "h:" } else { "--input=h:" }) { declares_h = true }
+    is_declaration = argument == "--input"
+  }
+
+  has_short_help and declares_h
+}
+
 const out_of_memory_code = 102
 
 fn main() -> u8 {
@@ -144,6 +158,10 @@ fn main() -> u8 {
 
   // Input that couldn't be read, or a report that wasn't finished, never passes for an answer.
   claim if io.each_stdin_line failed _ or explain failed _ or run failed _ { result >= 2 }
+
+  if has_ambiguous_help() {
+    return complain("h is an input, so put -- before -h to negate it, or use --help for the help")
+  }
 
   options = cli.read<Options>("anywidth") catch e { return cli.report(e) }
   default_type = literals.parse_type(options.default_type) catch mistake {

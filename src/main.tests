@@ -1185,3 +1185,12 @@ test "negating a one-letter input never passes, wherever it's declared" with sce
     }
   })
 }
+
+test "the help is still there when it can't be an expression" with scenarios {
+  arguments =
+    each("-h", "--input hh:i8 --input H:i8 -h", "--input h:i8 --help", "-h -- --input h:i8")
+  with_tool(() => {
+    ended = run_command(arguments)
+    expect ended.exit_code == 0 and ended.stdout.starts_with("usage:")
+  })
+}
