@@ -182,11 +182,16 @@ pub spec fn Survey.has_trouble(self, instructions: [Instruction], values: [Integ
   @ending.happens(@extents.size, instructions, values)
 }
 
-// Whether no combination before `first_at` has the trouble.
+// Whether no combination before `first_at` has the trouble, or lacks that value for another cause.
 pub spec fn Finding.is_first(self, instructions: [Instruction], inputs: [Range]) -> Bool {
   every values: List<Integer> {
     if is_combination(values, inputs) and is_before(values, @first_at) {
-      not @survey.has_trouble(instructions, values)
+      @survey.spares(instructions, values)
     }
   }
+}
+
+pub spec fn Survey.spares(self, instructions: [Instruction], values: [Integer]) -> Bool {
+  not @has_trouble(instructions, values)
+    and (@ending is not :no_value(_) or own_result(instructions, @extents.size, values) is not none)
 }

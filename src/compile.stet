@@ -65,6 +65,9 @@ fn stated_types(nodes: [Node], typing: Typing) -> List<WordType?> {
   proved require syntax.is_tree(nodes)
   claim result.size == nodes.size
   claim every index, found in result { found == meaning.stated_type(nodes, index, typing) }
+  claim if typing.promotes {
+    every found in result { found is not none }
+  }
 
   var types = List<WordType?>()
   for node in nodes {
@@ -98,6 +101,8 @@ fn firm_types(nodes: [Node], stated: [WordType?]) -> List<WordType?> {
 
   var types = List<WordType?>(), bare = List<Bool>()
   for index, node in nodes {
+    invariant bare.size == index and every at, found in bare { found == meaning.is_bare(nodes, at) }
+
     is_bare = match node.form {
       :literal(literal) => literal.suffix is none
       :name(_, _) | :cast(_, _) => false
@@ -128,6 +133,13 @@ pub fn infer_types(nodes: [Node], typing: Typing) -> List<WordType> {
   proved require nodes.size > 0 and syntax.is_tree(nodes)
   claim meaning.are_types(result, nodes, typing)
   claim every index, node in nodes { meaning.is_wide_enough(node, result[index], typing) }
+
+  // With promotion, only what's inside a binary operator decides its type.
+  claim every index, node in nodes {
+    if typing.promotes and node.form is :binary(_, _, _) {
+      meaning.stated_type(nodes, index, typing) == result[index]
+    }
+  }
 
   stated = stated_types(nodes, typing)
   firm = firm_types(nodes, stated)

@@ -40,27 +40,21 @@ const type_letters = ascii_set("ui")
 
 pub fn parse_number(text: Str) -> Literal {
   suffix_start = text.find_in(type_letters) else text.size
-  digits = text[..suffix_start].lower_ascii()
-  radix = radix_of(digits)
-  number = parse_digits(digits, radix).to_integer()
-  suffix: WordType? = if suffix_start < text.size { parse_type(text[suffix_start..]) } else { none }
-  Literal { number, is_decimal: radix == 10, suffix }
+  bare = parse_digits(text[..suffix_start].lower_ascii())
+  if suffix_start == text.size { return bare }
+  Literal { ..bare, suffix: parse_type(text[suffix_start..]) }
 }
 
-type Radix = Int where 2 <= it <= 16
-
-fn radix_of(text: Str) -> Radix {
-  match text.first_bytes(2) {
+fn parse_digits(text: Str) -> Literal {
+  radix = match text.first_bytes(2) {
     "0x" => 16
     "0o" => 8
     "0b" => 2
     else => 10
   }
-}
 
-fn parse_digits(text: Str, radix: Radix) -> Nat {
   digits = (if radix == 10 { text } else { text[2..] }).replace("_", "")
   number = Nat.parse_radix(digits, radix, system.no_limit) else fail Mistake.not_a_number
   if radix == 10 and digits.size > 1 and digits.starts_with("0") { fail Mistake.leading_zero }
-  number
+  Literal { number: number.to_integer(), is_decimal: radix == 10, suffix: none }
 }

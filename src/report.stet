@@ -59,6 +59,11 @@ pub fn Report.new(source: Str, typing: Typing, max_shift: Size, inputs: [Input] 
     }
   }
 
+  // C's faults count just if there's promotion.
+  claim if succeeds {
+    every instruction in result.instructions { instruction.follows_c == typing.promotes }
+  }
+
   // Only the parser refuses an expression.
   claim if syntax.parse(source, inputs) returns _ { succeeds }
 
@@ -98,16 +103,17 @@ pub table Verdict | exit_code: u8 {
 }
 
 pub fn Report.verdict(self) -> Verdict {
-  claim (result.exit_code == 2) == (@answer().wrapped is :missing(_))
-  claim (result.exit_code == 1)
-    == (@answer().wrapped is :known(_) and any step in @steps { step.is_loss() })
+  spec has_fault = any step in @steps { step.is_faulty() }
+  claim (result.exit_code == 2) == (@answer().wrapped is :missing(_) or has_fault)
+  claim (result.exit_code == 1) == (result.exit_code != 2 and any step in @steps { step.is_loss() })
 
   // A script that sees 0 can trust the answer, and every value on the way to it.
   claim if result.exit_code == 0 {
     every step in @steps { step.agrees() }
   }
 
-  if @answer().wrapped is :missing(_) { return :no_answer }
+  // A fault leaves the answer without a value too, but the exit code doesn't rely on that.
+  if @answer().wrapped is :missing(_) or @steps.any(step => step.has_fault()) { return :no_answer }
   if trace.first_loss(@steps) is none { :intact } else { :lossy }
 }
 

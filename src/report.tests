@@ -1,3 +1,5 @@
+import ./operators { Operator }
+
 // The text of the last step, and the summary.
 fn ending(source: Str) -> (Text, Text) {
   report = Report(source, Typing { default_type: word.signed(32) }, 100)
@@ -110,4 +112,24 @@ test "sums, products and masks truly give what a wide enough type does" (changes
   expect wide.verdict() is :intact
   expect wide.answer().wrapped is :known(outcome)
     and narrow.answer().unlimited == :known(outcome.word.number)
+}
+
+test "with promotion, an operator on bare numbers gives the same wherever it stands" (
+  left: u32,
+  inner: Operator,
+  right: i8,
+  outer: Operator,
+  is_on_left: Bool,
+) {
+  typing = Typing { default_type: word.signed(16), promotes: true }
+  (part, other) =
+    ("({left} {inner.symbol} {right})", each("3", "3u8", "3u16", "3u32", "3i70", "0xffffffff"))
+  whole = if is_on_left {
+    "{part} {outer.symbol} {other}"
+  } else {
+    "{other} {outer.symbol} ~{part}"
+  }
+
+  alone = Report(part, typing, 0).steps
+  expect Report(whole, typing, 0).steps[..alone.size] == alone
 }

@@ -193,3 +193,9 @@ pub fn Step.loses(self) -> Bool {
 
   @wrapped is :known(outcome) and outcome.needed is not none
 }
+
+pub fn Step.has_fault(self) -> Bool {
+  claim result == @is_faulty()
+
+  @wrapped is :missing(gap) and gap.cause is :long_right_shift | :lowest_remainder
+}

@@ -148,7 +148,7 @@ proof fn next_is_taken_in(
 
   prove every other: List<Integer> {
     if is_combination(other, inputs) and is_before(other, after.first_at) {
-      not after.survey.has_trouble(instructions, other)
+      after.survey.spares(instructions, other)
     }
   } by {
     if is_before(other, next) { prove covers(before.survey.extents, instructions, other) }
