@@ -125,6 +125,8 @@ The rules about losses share one gap: it's only tested that every operator and c
 
 **Promotion** (src/compile.stet, src/report.stet, src/range_report.stet, src/numbering.stet)
 - With `--promote`, only casts, conversions, rotations and a lone value have a type narrower than `int`.
+- With `--promote`, only what's inside a binary operator decides its type. That one on bare numbers alone has the same values wherever it stands is tested.
+- With `--promote`, an ordinary report exits with 2 if any step meets one of the two faults, and a report for ranges doesn't exit with 0 if any combination does. Without it, neither is a fault.
 - An ordinary report hides just the promotions that lose nothing. Each goes to a wider type, and keeps its operand's wrapped and true values.
 - A report for ranges never hides a step at which some combination loses anything.
 - Without `--promote`, no step is hidden.
@@ -134,12 +136,13 @@ The rules about losses share one gap: it's only tested that every operator and c
 **Each step** (src/operators.stet, src/promises.stet)
 - Its wrapped value is the exact result of its wrapped operands, reduced to its width, and its true value is the exact result of their true values. That goes for every operator and for casts. `& ^ |` and the rotations are proved bit by bit. A mask counts as the true value of the `~`'s operand, with every bit flipped.
 - It has no value just when it divides by zero, shifts by a negative count, rotates a number that doesn't fit, or uses a step that has none. The step and the cause that it names are the right ones.
+- A wrapped value is missing in just two more cases, which are the faults under `--promote`.
 - A true value is missing in just two more cases: a very long left shift of anything but zero, and an unsigned `~` of a number that doesn't fit. An `&` with that `~` as its mask can still have one.
-- Wrapping keeps the low bits true. Say that a step has a true value, and its operands' wrapped and true values agree in their lowest N bits. Then so do the step's, up to its width. That goes for `+ - * & ^ |`, casts and the left side of `<<`, and a mask's operand stands in for the mask. A count, and the operands of any other operator, have to agree in full.
+- Wrapping keeps the low bits true. Say that a step has a true value, and its operands' wrapped and true values agree in their lowest N bits. Then so do the step's, up to its width, unless a fault leaves it no wrapped value. That goes for `+ - * & ^ |`, casts and the left side of `<<`, and a mask's operand stands in for the mask. A count, and the operands of any other operator, have to agree in full.
 
 **The blame** (src/trace.stet, src/exact.stet)
 - The blamed step is the first whose own result didn't fit its type.
-- Every step before it has the same value wrapped as without limits, or has no value either way, and the blamed step differs. If no step is blamed, that goes for all of them.
+- Every step before it has the same value wrapped as without limits, or has no value either way, or has no wrapped value because of one of the two faults. The blamed step differs. If no step is blamed, that goes for all of them.
 - The suggested width holds that result, and no smaller one of the same signedness does.
 
 **Carries and flags** (src/flags.stet)
@@ -154,7 +157,7 @@ These are proved of the steps and the inputs that a report for ranges is given. 
 - The type that a range needs is the smallest that holds it, and keeps the step's sign unless an end is negative.
 - The exit code is 0 only if, for every combination, every step has a value and loses nothing.
 - Otherwise that's still true of every step before the last that's reported. The code is 2 if that last step ever has no value, and 1 if it always has one.
-- Where the combinations are tried, `First at` is the first with the reported trouble at that step. Taking the inputs in the order that you declared them is only tested.
+- Where the combinations are tried, `First at` is the first with the reported trouble at that step, and a missing value counts whatever its cause. Taking the inputs in the order that you declared them is only tested.
 - Where they aren't tried, it's checked on every call that `First at` has that trouble. That it's the first is only tested.
 - An expression is refused for `--max-cases` only if it has more combinations than that.
 
@@ -162,21 +165,23 @@ These are proved of the steps and the inputs that a report for ranges is given. 
 - In an ordinary report, a step's rows hold its operands, its carries and the values that their labels name, and its line of flags has its flags.
 - A word's binary and hexadecimal digits spell its bit pattern, and its decimal spells its value.
 - An expression's output ends with its summary. In an ordinary report, that has exactly the two answers, the blamed step's number, its result and the width that it needs.
-- A refused expression's exit code is 2. An ordinary report's is 2 if it has no wrapped value, or else 1 if a step is blamed, or else 0.
+- A refused expression's exit code is 2. An ordinary report's is 2 if it has no wrapped value or meets a fault, or else 1 if a step is blamed, or else 0.
 - The program's exit code is at least that of each expression that it ran, and is 1 only if one of those is. It's never 0 or 1 after standard input couldn't be read or a report couldn't be finished.
 
 ## What's only tested
 
-- What a number's digits and a type's name are worth, and the table of the operators' symbols and of which ones take a count. The claims take these as they find them.
+- What a number's digits and a type's name are worth, whether a number is decimal, and the table of the operators' symbols and of which ones take a count. The claims take these as they find them.
 - That every valid text is accepted, and what's said about a mistake.
 - That there are no extra steps, and the steps' order and headings.
 - Putting a step's rows and digits on the page, in columns and bands, when an `own` row appears, the operator that labels a row, the type that a result's row is shown in, and the words of a step's `lost` line and of each cause of `no value`.
 - Which inputs an expression names, which expressions are answered at any size, that an expression has the same steps when its inputs are fixed, and putting a report for ranges into words.
-- Reading the options, the declarations, the arguments and the lines of standard input.
+- Reading the options, refusing `-h`, and reading the declarations, the arguments and the lines of standard input.
 
-test/model.py, which needs python3, compares the built program with a plain model that has its own parser. For some 88,000 texts it checks which are refused, and every heading, row, column, flag and summary of the rest. It runs one in 40 by itself, to check the exit code. The texts include each binary operator on all operands of 1 to 4 bits, every three operators in a row, all short strings of a few tokens, masks and their lookalikes on each side of `&` and `|`, shifts on each side of `--max-shift`, and 10,000 random expressions of up to 200 bits, in every radix and with several `--type`s. With `--promote`, they include each operator on types on both sides of a signed and an unsigned `int`, and 4,800 more random expressions. A generated test checks that sums, products and masks in u8 truly give what they do in i64.
+test/model.py, which needs python3, compares the built program with a plain model that has its own parser. For some 99,000 texts it checks which are refused, and every heading, row, column, flag and summary of the rest. It runs one in 40 by itself, to check the exit code. The texts include each binary operator on all operands of 1 to 4 bits, every three operators in a row, all short strings of a few tokens, masks and their lookalikes on each side of `&` and `|`, shifts on each side of `--max-shift`, and 10,000 random expressions of up to 200 bits, in every radix and with several `--type`s. With `--promote`, they include each operator on types on both sides of a signed and an unsigned `int`, bare numbers on each side of each type that they may count as, and 4,800 more random expressions. A generated test checks that sums, products and masks in u8 truly give what they do in i64.
 
-test/ranges.py checks the whole report, or the refusal, for 4,000 random expressions with inputs, over a quarter of them with `--promote`. It runs that model on every combination of small ranges, and on the ends of ranges of up to 200 bits. Then it fixes the inputs at `First at`, and looks for the same trouble in the ordinary report. test/large.sh runs million-bit words and inputs, 100,000 steps or promotions, 1,000 inputs and 1,048,576 combinations, and test/memory.sh runs out of memory in several ways.
+test/c_rules.py compares the wrapped answer and its type under `--promote` with the C standard's rules, for 20,000 random expressions and a 16-bit or a 32-bit `int`.
+
+test/ranges.py checks the whole report, or the refusal, for some 4,800 random expressions with inputs, over a third of them with `--promote`. It runs that model on every combination of small ranges, and on the ends of ranges of up to 200 bits. Then it fixes the inputs at `First at`, and looks for the same trouble in the ordinary report. test/large.sh runs million-bit words and inputs, 100,000 steps or promotions, 16,384 inputs and 1,048,576 combinations. test/many.py times `First at` in six shapes of 4,096 inputs, and test/memory.sh runs out of memory in several ways.
 
 ## What's checked at run time
 
