@@ -3,11 +3,34 @@ import server/scenarios { CommandResult, run_command }
 
 fn with_tool(scene: fn()) { scenarios.run(main, autostart: false, scene) }
 
+// Runs the tool once. Standard error has to have the complaint in it, or be empty if there's none.
+fn expect_report(
+  arguments: Str,
+  stdout: Str,
+  exit_code: Int,
+  input: Str = "",
+  complaint: Str? = none,
+) {
+  with_tool(() => {
+    ended = run_command(arguments, input: input)
+    expect ended == CommandResult { exit_code, stdout, stderr: ended.stderr }
+    expect if complaint is some(words) { ended.stderr.contains(words) } else { ended.stderr == "" }
+  })
+}
+
 // The exit code, and the lines of the summary with single spaces.
 fn answer(arguments: Str) -> (Int, Text) {
   run = run_command(arguments)
   summary = run.stdout.split_text("\n\n").list().last() else panic("a split has a part")
   (run.exit_code, summary.words().list().join(" "))
+}
+
+// The headings of the steps that are shown.
+fn headings(arguments: Str) -> List<Text> {
+  run_command(arguments).stdout
+    .lines()
+    .filter(line => line.starts_with("Step "))
+    .map(line => "{line}")
 }
 
 test "an average that overflows on its way" with scenarios {
@@ -36,9 +59,7 @@ test "an average that overflows on its way" with scenarios {
 
     """
 
-  with_tool(() => {
-    expect run_command("'(3000u12 + 2000) >> 1'") == CommandResult { exit_code: 1, stdout }
-  })
+  expect_report("'(3000u12 + 2000) >> 1'", stdout, exit_code: 1)
 }
 
 test "the arguments are joined, and may begin with a minus sign" with scenarios {
@@ -100,10 +121,6 @@ test "a damaged line is answered or refused" (position: u8, new_byte: u8) with s
   })
 }
 
-fn expect_loss(arguments: Str, stdout: Str) {
-  with_tool(() => expect run_command(arguments) == CommandResult { exit_code: 1, stdout })
-}
-
 test "rounding up to a boundary keeps the bit that overflowed" with scenarios {
   stdout = """
     Step 1: 250u8 + 15
@@ -136,7 +153,7 @@ test "rounding up to a boundary keeps the bit that overflowed" with scenarios {
 
     """
 
-  expect_loss("'(250u8 + 15) & ~15'", stdout)
+  expect_report("'(250u8 + 15) & ~15'", stdout, exit_code: 1)
 }
 
 test "a mask may be on the left, and have an expression in it" with scenarios {
@@ -178,7 +195,7 @@ test "a mask may be on the left, and have an expression in it" with scenarios {
 
     """
 
-  expect_loss("--type u32 '~(4096 - 1) & (0xfffff800 + 4095)'", stdout)
+  expect_report("--type u32 '~(4096 - 1) & (0xfffff800 + 4095)'", stdout, exit_code: 1)
 }
 
 test "a masked number stays negative" with scenarios {
@@ -213,7 +230,7 @@ test "a masked number stays negative" with scenarios {
 
     """
 
-  expect_loss("'(3u8 - 5) & ~3'", stdout)
+  expect_report("'(3u8 - 5) & ~3'", stdout, exit_code: 1)
 }
 
 test "a narrower ~ is no mask" with scenarios {
@@ -252,7 +269,7 @@ test "a narrower ~ is no mask" with scenarios {
 
     """
 
-  expect_loss("'(0xff00u16 + 0x1234) & ~15u8'", stdout)
+  expect_report("'(0xff00u16 + 0x1234) & ~15u8'", stdout, exit_code: 1)
 }
 
 test "an unsigned ~ of a number that doesn't fit has no true value" with scenarios {
@@ -281,7 +298,7 @@ test "an unsigned ~ of a number that doesn't fit has no true value" with scenari
 
     """
 
-  expect_loss("'~(200u8 + 100)'", stdout)
+  expect_report("'~(200u8 + 100)'", stdout, exit_code: 1)
 }
 
 test "an & goes by its mask's operand, even if the ~ has no true value" with scenarios {
@@ -315,7 +332,7 @@ test "an & goes by its mask's operand, even if the ~ has no true value" with sce
 
     """
 
-  expect_loss("'0xffu8 & ~(1 << 9)'", stdout)
+  expect_report("'0xffu8 & ~(1 << 9)'", stdout, exit_code: 1)
 }
 
 test "neither side is a mask if both are a ~" with scenarios {
@@ -357,7 +374,7 @@ test "neither side is a mask if both are a ~" with scenarios {
 
     """
 
-  expect_loss("'~1u8 & ~(200u8 + 100)'", stdout)
+  expect_report("'~1u8 & ~(200u8 + 100)'", stdout, exit_code: 1)
 }
 
 test "a signed ~ keeps its true value after a loss" with scenarios {
@@ -386,7 +403,7 @@ test "a signed ~ keeps its true value after a loss" with scenarios {
 
     """
 
-  expect_loss("'~(100i8 + 100)'", stdout)
+  expect_report("'~(100i8 + 100)'", stdout, exit_code: 1)
 }
 
 test "a bad declaration is quoted, and nothing is evaluated" with scenarios {
@@ -425,11 +442,11 @@ test "an expression of fixed inputs gets the ordinary report" with scenarios {
 
     """
 
-  expect_loss("--input adc:u16=20 {each("", "--input spare:u8")} 'adc * 3300'", stdout)
-}
-
-fn expect_intact(arguments: Str, stdout: Str) {
-  with_tool(() => expect run_command(arguments) == CommandResult { stdout })
+  expect_report(
+    "--input adc:u16=20 {each("", "--input spare:u8")} 'adc * 3300'",
+    stdout,
+    exit_code: 1,
+  )
 }
 
 test "a product that's too wide for some readings" with scenarios {
@@ -444,7 +461,7 @@ test "a product that's too wide for some readings" with scenarios {
 
     """
 
-  expect_loss("--input adc:u16=0..4095 'adc * 3300 / 4095'", stdout)
+  expect_report("--input adc:u16=0..4095 'adc * 3300 / 4095'", stdout, exit_code: 1)
 }
 
 test "a product that's safe for every reading" with scenarios {
@@ -463,9 +480,10 @@ test "a product that's safe for every reading" with scenarios {
 
     """
 
-  expect_intact(
+  expect_report(
     "--input adc:u16=0..0xfff --input vref:u32=3300 --input spare:u64 'adc as u32 * vref / 4095'",
     stdout,
+    exit_code: 0,
   )
 }
 
@@ -485,7 +503,7 @@ test "an input that's named twice" with scenarios {
 
     """
 
-  expect_intact("--input avg:u8 --input x:u8=0..31 'avg - (avg >> 3) + x'", stdout)
+  expect_report("--input avg:u8 --input x:u8=0..31 'avg - (avg >> 3) + x'", stdout, exit_code: 0)
 }
 
 test "the inputs hold for every line" with scenarios {
@@ -520,14 +538,13 @@ test "the inputs hold for every line" with scenarios {
 
     """
 
-  with_tool(() => {
-    ended = run_command(
-      "--input temp:i16=-40..125 --input gain:u16=1..8",
-      input: "temp * gain\ntemp / (gain as i16 - 3)\ntemp * gian\n-temp\n",
-    )
-    expect ended.exit_code == 2 and ended.stdout == stdout
-    expect ended.stderr.contains("gian")
-  })
+  expect_report(
+    "--input temp:i16=-40..125 --input gain:u16=1..8",
+    stdout,
+    exit_code: 2,
+    input: "temp * gain\ntemp / (gain as i16 - 3)\ntemp * gian\n-temp\n",
+    complaint: "gian",
+  )
 }
 
 test "--max-cases counts the combinations of the inputs that are named" with scenarios {
@@ -564,7 +581,7 @@ test "two whole u64 inputs" with scenarios {
 
     """
 
-  expect_loss("--input a:u64 --input b:u64 '(b + a) / 2'", stdout)
+  expect_report("--input a:u64 --input b:u64 '(b + a) / 2'", stdout, exit_code: 1)
 }
 
 test "only an expression that has to be tried is held to --max-cases" with scenarios {
@@ -581,11 +598,13 @@ test "only an expression that has to be tried is held to --max-cases" with scena
 
     """
 
-  with_tool(() => {
-    ended = run_command("--max-cases 65535 --input a:u8 --input b:u8", input: "a ^ b\na - b\n")
-    expect ended.exit_code == 2 and ended.stdout == stdout
-    expect ended.stderr.contains("--max-cases")
-  })
+  expect_report(
+    "--max-cases 65535 --input a:u8 --input b:u8",
+    stdout,
+    exit_code: 2,
+    input: "a ^ b\na - b\n",
+    complaint: "--max-cases",
+  )
 }
 
 test "--promote does narrow arithmetic in the type that --type names" with scenarios {
@@ -595,14 +614,6 @@ test "--promote does narrow arithmetic in the type that --type names" with scena
     expect answer("--promote -t i8 200u8 + 100") == answer("200u8 + 100")
     expect answer("--promote --input a:u8 a + a") == (0, "Answer: 0 to 510 (i32) First loss: none")
   })
-}
-
-// The headings of the steps that are shown.
-fn headings(arguments: Str) -> List<Text> {
-  run_command(arguments).stdout
-    .lines()
-    .filter(line => line.starts_with("Step "))
-    .map(line => "{line}")
 }
 
 test "a promotion takes no number from the steps after it" with scenarios {
@@ -676,7 +687,7 @@ test "a promoted sum of bytes doesn't wrap" with scenarios {
 
     """
 
-  expect_intact("--promote '(200u8 + 100) / 2'", stdout)
+  expect_report("--promote '(200u8 + 100) / 2'", stdout, exit_code: 0)
 }
 
 test "a promoted byte can be shifted into the sign" with scenarios {
@@ -697,7 +708,7 @@ test "a promoted byte can be shifted into the sign" with scenarios {
 
     """
 
-  expect_loss("--promote '0x80u8 << 24'", stdout)
+  expect_report("--promote '0x80u8 << 24'", stdout, exit_code: 1)
 }
 
 test "a promoted ~ is signed" with scenarios {
@@ -720,7 +731,7 @@ test "a promoted ~ is signed" with scenarios {
 
     """
 
-  expect_intact("--promote '~0x0fu8 >> 4'", stdout)
+  expect_report("--promote '~0x0fu8 >> 4'", stdout, exit_code: 0)
 }
 
 test "a rotation and a cast stay narrow until they're used" with scenarios {
@@ -754,7 +765,7 @@ test "a rotation and a cast stay narrow until they're used" with scenarios {
 
     """
 
-  expect_loss("--promote '(0x81u8 rotl 1) - (0x134 as u8)'", stdout)
+  expect_report("--promote '(0x81u8 rotl 1) - (0x134 as u8)'", stdout, exit_code: 1)
 }
 
 test "an int is converted to an unsigned type that's as wide" with scenarios {
@@ -787,7 +798,7 @@ test "an int is converted to an unsigned type that's as wide" with scenarios {
 
     """
 
-  expect_loss("--promote --type i16 '60000u16 + 100u8 * 100'", stdout)
+  expect_report("--promote --type i16 '60000u16 + 100u8 * 100'", stdout, exit_code: 1)
 }
 
 test "a promoted reading has room for its product" with scenarios {
@@ -806,7 +817,11 @@ test "a promoted reading has room for its product" with scenarios {
 
     """
 
-  expect_intact("--promote --input adc:u16=0..4095 '(adc * 3300 / 4095) as u16'", stdout)
+  expect_report(
+    "--promote --input adc:u16=0..4095 '(adc * 3300 / 4095) as u16'",
+    stdout,
+    exit_code: 0,
+  )
 }
 
 test "a product of two promoted u16s overflows an int" with scenarios {
@@ -821,7 +836,7 @@ test "a product of two promoted u16s overflows an int" with scenarios {
 
     """
 
-  expect_loss("--promote --input a:u16 --input b:u16 'a * b'", stdout)
+  expect_report("--promote --input a:u16 --input b:u16 'a * b'", stdout, exit_code: 1)
 }
 
 test "--promote holds for every line" with scenarios {
@@ -885,12 +900,12 @@ test "--promote holds for every line" with scenarios {
 
     """
 
-  with_tool(() => {
-    expect run_command(
-      "--promote --type i16",
-      input: "200u8\n-3i8 * 100u8\n5u8 + 1u16\n300u8 + 1\n",
-    ) == CommandResult { exit_code: 1, stdout }
-  })
+  expect_report(
+    "--promote --type i16",
+    stdout,
+    exit_code: 1,
+    input: "200u8\n-3i8 * 100u8\n5u8 + 1u16\n300u8 + 1\n",
+  )
 }
 
 test "a product of bare numbers overflows an int, whatever it's added to" with scenarios {
@@ -924,12 +939,12 @@ test "a product of bare numbers overflows an int, whatever it's added to" with s
 
     """
 
-  with_tool(() => {
-    expect run_command(
-      "--promote --type i16 --input t:u32=0..1000",
-      input: "t + 60 * 1000\nt + 16000000 / (64 * 250)\n",
-    ) == CommandResult { exit_code: 1, stdout }
-  })
+  expect_report(
+    "--promote --type i16 --input t:u32=0..1000",
+    stdout,
+    exit_code: 1,
+    input: "t + 60 * 1000\nt + 16000000 / (64 * 250)\n",
+  )
 }
 
 test "a bare 1 that's shifted into the sign is extended" with scenarios {
@@ -987,7 +1002,7 @@ test "a bare 1 that's shifted into the sign is extended" with scenarios {
 
     """
 
-  expect_loss("--promote '1u64 | (1 << 31)'", stdout)
+  expect_report("--promote '1u64 | (1 << 31)'", stdout, exit_code: 1)
 }
 
 test "a ~ of a bare number takes its operator's type only if it's signed" with scenarios {
@@ -1048,12 +1063,12 @@ test "a ~ of a bare number takes its operator's type only if it's signed" with s
 
     """
 
-  with_tool(() => {
-    expect run_command(
-      "--promote --type i16",
-      input: "0x12345678u32 & ~0xff00\n0x12345678u32 & ~0xff0000\n0x12345678u32 & ~65280\n",
-    ) == CommandResult { exit_code: 0, stdout }
-  })
+  expect_report(
+    "--promote --type i16",
+    stdout,
+    exit_code: 0,
+    input: "0x12345678u32 & ~0xff00\n0x12345678u32 & ~0xff0000\n0x12345678u32 & ~65280\n",
+  )
 }
 
 test "a mask may clear a bit that a bare number is shifted to" with scenarios {
@@ -1075,7 +1090,7 @@ test "a mask may clear a bit that a bare number is shifted to" with scenarios {
 
     """
 
-  expect_intact("--promote --input n:u8=0..30 '0xffffffffu32 & ~(1 << n)'", stdout)
+  expect_report("--promote --input n:u8=0..30 '0xffffffffu32 & ~(1 << n)'", stdout, exit_code: 0)
 }
 
 test "a ~ of a bare unsigned int clears the upper half of a wider word" with scenarios {
@@ -1110,10 +1125,7 @@ test "a promoted >> by the width has no wrapped value" with scenarios {
 
     """
 
-  with_tool(() => {
-    expect run_command("--promote", input: "0x80000000u32 >> 32\n0x80u8 >> 31\n")
-      == CommandResult { exit_code: 2, stdout }
-  })
+  expect_report("--promote", stdout, exit_code: 2, input: "0x80000000u32 >> 32\n0x80u8 >> 31\n")
 }
 
 test "a count that may be too long or negative has the cause at its first trouble" with scenarios {
@@ -1129,10 +1141,7 @@ test "a count that may be too long or negative has the cause at its first troubl
 
     """
 
-  with_tool(() => {
-    expect run_command("--promote --input x:u32 --input n:u8=0..40 'x >> (32 - n)'")
-      == CommandResult { exit_code: 2, stdout }
-  })
+  expect_report("--promote --input x:u32 --input n:u8=0..40 'x >> (32 - n)'", stdout, exit_code: 2)
 }
 
 test "the lowest promoted number % -1 has no wrapped value" with scenarios {
@@ -1160,10 +1169,7 @@ test "the lowest promoted number % -1 has no wrapped value" with scenarios {
 
     """
 
-  with_tool(() => {
-    expect run_command("--promote", input: "-2147483648i32 % -1i32\n-128i8 % -1i8\n")
-      == CommandResult { exit_code: 2, stdout }
-  })
+  expect_report("--promote", stdout, exit_code: 2, input: "-2147483648i32 % -1i32\n-128i8 % -1i8\n")
 }
 
 test "-h is refused if h is an input" with scenarios {
