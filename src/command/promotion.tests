@@ -302,3 +302,41 @@ test "such a promotion has the same number for ranges as at their first trouble"
     expect headings("{arguments} --input a:i8=0 --input b:i8=-128")[..2] == steps
   })
 }
+
+test "an unsigned int's promotion has rows only for a negative operand" with scenarios {
+  stdout = """
+    Step 1: 3i8 / 2
+             0000 0000 0000 0011  0x0003  3  u16
+      /      0000 0000 0000 0010  0x0002  2  u16
+      =      0000 0000 0000 0001  0x0001  1  u16
+      flags  carry 0, overflow 0
+
+    Wrapped:    1 (u16)
+    True:       1
+    First loss: none
+
+    Step 1: -3i8, converted to u16
+                       1111 1101    0xfd     -3  i8
+      =      1111 1111 1111 1101  0xfffd  65533  u16
+      true   1111 1111 1111 1101  0xfffd     -3  i16
+      flags  carry 0, overflow 0
+      lost   doesn't fit in u16, needs i3
+
+    Step 2: -3i8 / 2
+             1111 1111 1111 1101  0xfffd  65533  u16
+      /      0000 0000 0000 0010  0x0002      2  u16
+      =      0111 1111 1111 1110  0x7ffe  32766  u16
+      true   1111 1111 1111 1111  0xffff     -1  i16
+      flags  carry 0, overflow 0
+
+    Wrapped:    32766 (u16)
+    True:       -1
+    First loss: step 1: -3i8, converted to u16
+    Its result: -3, which doesn't fit in u16
+    It needs:   3 bits, signed (i3)
+
+
+    """
+
+  expect_report("--promote --type u16", stdout, exit_code: 1, input: "3i8 / 2\n-3i8 / 2\n")
+}

@@ -118,3 +118,34 @@ test "only an expression that has to be tried is held to --max-cases" with scena
     complaint: "--max-cases",
   )
 }
+
+test "how an expression is written decides whether it's answered at any size" with scenarios {
+  stdout = """
+    Step 1: ~a
+      range  -9223372036854775808 to 9223372036854775807, needs i64, has i64
+
+    Answer:     -9223372036854775808 to 9223372036854775807 (i64)
+    First loss: none
+
+
+    Step 1: b, converted to i64
+      range  1 to 255, needs i9, has i64
+
+    Step 2: a / b
+      range  -9223372036854775808 to 9223372036854775807, needs i64, has i64
+
+    Answer:     -9223372036854775808 to 9223372036854775807 (i64)
+    First loss: none
+
+
+
+    """
+
+  expect_report(
+    "--input a:i64 --input b:u8=1..255",
+    stdout,
+    exit_code: 2,
+    input: "~a\na ^ -1\na / b\na / (b as i64)\n",
+    complaint: "--max-cases",
+  )
+}
