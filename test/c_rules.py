@@ -11,6 +11,7 @@ import grammar
 import model
 from grammar import Type, name
 from model import fits, wrap
+from runner import run
 
 
 def constant_type(node, int_type):
@@ -53,7 +54,7 @@ TYPES = [Type(signed, width) for signed in (True, False) for width in (8, 16, 32
 EDGES = [2**power - less for power in (7, 8, 15, 16, 31, 32) for less in (0, 1)] + [2**63 - 1]
 
 
-def random_text(rng, depth):
+def random_c_expression(rng, depth):
     """A minus sign is kept apart from a bare number, since C has no negative constants."""
     t = rng.choice(TYPES)
     if depth == 0:
@@ -61,15 +62,15 @@ def random_text(rng, depth):
         bare = rng.choice([rng.choice(EDGES), rng.choice([0, 1, 1, 2, 15, 16, 31, 32, 60, 63, 64, 1000])])
         typed = f"{rng.choice([low, low, end - 1, wrap(-1, t), rng.randrange(low, end)])}{name(t)}"
         return rng.choice([f"{bare}", f"{bare}", f"{bare:#x}", f"{bare * 2:#x}", typed, typed, "-(1)"])
-    x, y = random_text(rng, depth - 1), random_text(rng, rng.randrange(depth))
+    x, y = random_c_expression(rng, depth - 1), random_c_expression(rng, rng.randrange(depth))
     binary = [f"({x} {op} {y})" for op in model.PLAIN + ["<<", ">>"]] + [f"({y} & ~{x})"]
     return rng.choice(binary + [f"~{x}", f"~{x}", f"-({x})", f"({x} as {name(t)})"])
 
 
 rng, count = random.Random(1), 0
 for int_type in [Type(True, 16), Type(True, 32)]:
-    texts = [random_text(rng, rng.randint(0, 3)) for _ in range(10000)]
-    ended = model.run(model.Options(int_type, 0, promote=True), lines="\n".join(texts))
+    texts = [random_c_expression(rng, rng.randint(0, 3)) for _ in range(10000)]
+    ended = run(model.Options(int_type, 0, promote=True), lines="\n".join(texts))
     answers = re.findall(r"(?m)^Wrapped: +(no value|.*)", ended.stdout)
     assert len(answers) == len(texts), ended.stderr
     for text, answer in zip(texts, answers):

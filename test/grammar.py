@@ -1,4 +1,4 @@
-"""The grammar in README.md, for model.py: a plain recursive parser, and a writer of random text."""
+"""A plain recursive parser for the grammar in README.md."""
 import re
 from collections import namedtuple
 
@@ -88,33 +88,3 @@ def parse(text, names={}):
     if at != len(tokens):
         raise Mistake
     return whole
-
-
-def random_number(rng, types):
-    t = rng.choice(types)
-    number = rng.choice([0, 1, 2, 3, rng.randrange(20), 2**t.width - 1, rng.getrandbits(t.width)])
-    forms = ["{:d}", "{:d}", "{:_d}", "{:#x}", "{:#_X}", "{:#o}", "{:#_b}", "0x_00{:x}"]
-    return rng.choice(forms).format(number) + rng.choice(["", "", "", name(t), "_" + name(t)])
-
-
-def random_tokens(rng, types, depth):
-    """Strings operands together with no thought of how they group."""
-    tokens = []
-    for _ in range(rng.randint(1, 4)):
-        tokens += rng.choice([[]] * 8 + [["-"], ["~"], ["-", "-"], ["-", "~"], ["~", "-"]])
-        if depth > 0 and rng.random() < 0.3:
-            tokens += ["(", *random_tokens(rng, types, depth - 1), ")"]
-        else:
-            tokens.append(random_number(rng, types))
-        while rng.random() < 0.15:
-            tokens += ["as", name(rng.choice(types))]
-        tokens.append(rng.choice(OPERATORS))
-    return tokens[:-1]
-
-
-def random_text(rng, types):
-    text = ""
-    for token in random_tokens(rng, types, 2):
-        needs_space = re.fullmatch(r"\w\w", text[-1:] + token[0])
-        text += rng.choice([" ", " ", "  ", "\t"] + ([] if needs_space else ["", ""])) + token
-    return text

@@ -7,7 +7,8 @@ import itertools
 import os
 import re
 
-import model
+from model import Options
+from runner import run
 
 NAMES = [f"x{at}" for at in range(4096)]
 
@@ -30,7 +31,7 @@ SHAPES = {
 def timed(text, names, exit_code):
     """Returns the report, and the processor time that it took."""
     start = os.times().children_user
-    ended = model.run(model.Options(promote=True), [f"--input={x}:u8" for x in names], text)
+    ended = run(Options(promote=True), [f"--input={x}:u8" for x in names], text)
     assert ended.returncode == exit_code and ("First at:" in ended.stdout) == (exit_code != 0), ended.stderr
     return ended.stdout, os.times().children_user - start
 

@@ -1,15 +1,10 @@
-#!/usr/bin/env python3
-"""Compares the built program, $PROGRAM, with a plain model that uses Python's own integers.
+"""A plain model of the ordinary report, which uses Python's own integers.
 
-The model starts from the text that's typed. Every heading, row, carry and flag of every step is
-compared, and so are the summary and the exit code. The model works a bit at a time where it can,
-and finds a width by trying each in turn.
+It starts from the text that's typed, works a bit at a time where it can, and finds a width by trying
+each in turn.
 """
 import itertools
-import os
-import random
 import re
-import subprocess
 import sys
 from collections import namedtuple
 
@@ -283,188 +278,3 @@ class Model:
             )
         self.steps.append((f"Step {step}: {text}", rows, notes))
         return Value(text, t, wrapped, true)
-
-
-def check_columns(lines, widths):
-    """Each row's bits have to end in the same column, under a heading that says which they are."""
-    expected = widths
-    if max(widths) > 36:
-        expected = []
-        for low in reversed(range(0, max(widths), 64)):
-            high = min(low + 64, max(widths)) - 1
-            expected.append(f"  bit {low}" if high == low else f"  bits {high} to {low}")
-            expected += [min(width - low, 64) for width in widths if width > low]
-    ends, group = set(), 8 if max(widths) > 36 else 4
-    for line, item in zip(lines, expected):
-        if isinstance(item, str):
-            assert line == item, lines
-            continue
-        found = re.match(rf".{{9}} *([01]{{1,{group}}}( [01]{{{group}}})*)(  0x|   |$)", line)
-        assert found and len(found[1].replace(" ", "")) == item, lines
-        ends.add(found.end(1))
-    assert len(ends) == 1, lines
-
-
-def read_step(text):
-    """Reads a printed step, and checks that each row's three forms have the same value."""
-    heading, *lines = text.split("\n")
-    cells, rows, notes = {}, [], []
-    for line in lines:
-        label, rest = line[2:8].strip(), line[9:]
-        if label in ("flags", "lost") or "no value" in rest or "* 2^" in rest:
-            notes.append((label, rest))
-        elif re.match(r"  (bits? \d|hexadecimal|decimal)", line):
-            continue
-        else:
-            # The decimals come last, and have a line for every number in its order.
-            cells[label] = cells.pop(label, []) + rest.split()
-    for label, words in cells.items():
-        if label in ("carry", "borrow"):
-            rows.append((label, int("".join(words), 2), len("".join(words))))
-            continue
-        *binary, hexadecimal, decimal, type_name = words
-        t, n = Type(type_name[0] == "i", int(type_name[1:])), int(decimal)
-        assert fits(n, t) and "".join(binary) == bits(n, t), text
-        assert hexadecimal == f"0x{n % 2**t.width:0{(t.width + 3) // 4}x}", text
-        rows.append((label, n, t))
-    if rows:
-        check_columns(lines, [size.width if isinstance(size, Type) else size for _, _, size in rows])
-    return heading, rows, notes
-
-
-def check(text, model, printed):
-    *steps, summary = printed.split("\n\n")
-    assert [read_step(step) for step in steps] == model.steps, (text, model.steps, printed)
-    assert summary == model.summary, (text, model.summary, summary)
-
-
-def run(options, arguments=(), lines=""):
-    """Leaves out an option that has its default, so that the defaults are tested too."""
-    command = [os.environ["PROGRAM"]]
-    command += ["--type", name(options.type)] if options.type != Options().type else []
-    command += ["--max-shift", str(options.max_shift)] if options.max_shift != Options().max_shift else []
-    command += ["--promote"] if options.promote else []
-    return subprocess.run([*command, *arguments], input=lines, capture_output=True, text=True)
-
-
-def compare(texts, options=Options()):
-    """Runs the program on a line for each text. It has to refuse just those that the model does."""
-    ended = run(options, lines="".join(text + "\n" for text in texts))
-    reports = iter(re.findall(r"(?s)(Step 1: .*?\nFirst loss: .*?)\n\n", ended.stdout))
-    refused = {int(re.match(r"anywidth: line (\d+), ", line)[1]) for line in ended.stderr.splitlines()}
-    worst = 0
-    for line_number, text in enumerate(texts, 1):
-        try:
-            model = Model(text, options)
-        except grammar.Mistake:
-            assert line_number in refused, text
-            worst = 2
-            continue
-        assert line_number not in refused, text
-        check(text, model, next(reports))
-        worst = max(worst, model.exit_code)
-
-        # Only a run of its own shows an expression's exit code.
-        if line_number % 40 == 0:
-            alone = run(options, [text])
-            assert (alone.returncode, alone.stderr) == (model.exit_code, ""), (text, alone)
-            check(text, model, alone.stdout.removesuffix("\n"))
-    assert next(reports, None) is None and ended.returncode == worst
-    return len(texts)
-
-
-def small_words():
-    for t in itertools.starmap(Type, itertools.product((False, True), range(1, 5))):
-        for op, a, b in itertools.product(PLAIN + COUNTED, range(*bounds(t)), range(*bounds(t))):
-            yield f"({a}{name(t)} {op} {b}{name(t)})"
-
-
-def random_types(rng):
-    widths = [1, 2, 7, 8, 12, 24, 32, 36, 37, 63, 64, 65, 127, 128, 129, 200]
-    return [Type(rng.random() < 0.5, rng.choice(widths)) for _ in range(rng.randint(1, 3))]
-
-
-def random_tree(rng, types, depth):
-    """Has numbers at the ends of their types, and counts that are near the width."""
-    t = rng.choice(types)
-    if depth == 0:
-        low, high = bounds(t)
-        return f"{rng.choice([low, high - 1, high, 0, 1, 3, rng.randrange(low, high)])}{name(t)}"
-    x, op = random_tree(rng, types, depth - 1), rng.choice(PLAIN + COUNTED + ["as", "~", "neg"])
-    if op == "as":
-        return f"({x} as {name(t)})"
-    if op == "~":
-        return f"~{x}"
-    if op == "neg":
-        return f"-({x})"
-    if op in COUNTED:
-        return f"({x} {op} {rng.randint(-1, stated(grammar.parse(x)).width + 2)}i10)"
-    return f"({x} {op} {random_tree(rng, types, rng.randrange(depth))})"
-
-
-def short_texts(parts, longest, separator):
-    """Most of these are mistakes."""
-    for size in range(1, longest + 1):
-        yield from map(separator.join, itertools.product(parts, repeat=size))
-
-
-def shifts_around(limit):
-    """Shifts to each side of --max-shift and of the width, and a later step that uses them."""
-    for number, count in itertools.product(["0u8", "3u8", "-1i8"], {7, 8, 9, limit, limit + 1, 2**64}):
-        yield f"({number} << {count}) + 1"
-
-
-def masks_and_lookalikes():
-    """Pairs of sides that fit, overflow or have no value, each with and without a ~ in some form."""
-    values = ["6", "(13 + 14)", "(3 - 9)", "(1 / 0)", "(9 * 9 / 5)", "22"]
-    forms = ["{}", "~{}", "((~{}))", "~~{}", "(~{} as u4)", "({} ^ 15)", "~({} + 0u3)", "~({} + 0i4)"]
-    sides = [form.format(value) for form in forms for value in values]
-    for left, op, right in itertools.product(sides, "&|", sides):
-        yield f"{left} {op} {right}"
-
-
-def types_around_int():
-    """Each operator on types that are narrower than a 4-bit int, as wide and wider, and on none."""
-    sides = ["1", "9", "1u1", "-1i1", "7u3", "9u3", "3i3", "-4i3", "15u4", "-8i4", "17u5", "-3i5"]
-    sides += ["(5 rotl 1)", "(2i3 rotl 1)", "(1i3 rotr 2)", "(21 as i3)", "(1 / 0 as i3)", "~1u3", "-(1i3)"]
-    yield from sides
-    yield from (f"{prefix}({x})" for prefix, x in itertools.product("-~", sides))
-    for left, op, right in itertools.product(sides, PLAIN + COUNTED, sides):
-        yield f"{left} {op} {right}"
-
-
-def bare_numbers():
-    """Numbers on each side of each type that they may count as, in each place that they may stand."""
-    numbers = [sign * 2**power - less for sign in (1, -1) for power in (15, 16, 31, 32, 40, 63, 64) for less in (0, 1)]
-    forms = ["{}", "~{}", "~~{}", "-~{}", "~({} + 0)", "~({} + 0u8)", "~({} >> 1u8)", "({} rotl 1)"]
-    places = ["{}", "{} as u8", "1u8 rotl {}", "1u8 + {}", "{} & 7u32", "7i64 | {}", "7u70 & {}", "0xffffffff & {}"]
-    for number, radix, form, place in itertools.product([1] + numbers, ["{:d}", "{:#x}"], forms, places):
-        yield place.format(form.format(radix.format(number)))
-
-
-if __name__ == "__main__":
-    rng = random.Random(1)
-    count = compare(list(small_words()))
-    count += compare([random_tree(rng, random_types(rng), rng.randint(1, 4)) for _ in range(6000)])
-    triples = itertools.product(PLAIN + COUNTED, repeat=3)
-    count += compare([f"7 {a} 5 {b} 3 {c} 2" for a, b, c in triples])
-    count += compare(list(short_texts(["3", "-", "~", "(", ")", "*", "as u2"], 5, " ")))
-    count += compare(list(short_texts("019abox_ui", 4, "")))
-    count += compare(["1" + "".join(end) for end in itertools.product(["as", "rotl", " ", "u8", "2"], repeat=4)])
-    for t in ["u4", "i4", "u70"]:
-        count += compare(list(masks_and_lookalikes()), Options(grammar.read_type(t)))
-    for limit in [0, 8, 20, 65536]:
-        count += compare(list(shifts_around(limit)), Options(max_shift=limit))
-    for t, limit in [("i32", 300), ("u1", 0), ("i4", 5), ("u12", 16), ("i65", 100)]:
-        texts = [grammar.random_text(rng, random_types(rng)) for _ in range(800)]
-        count += compare(texts, Options(grammar.read_type(t), limit))
-    for t in ["i4", "u4"]:
-        options = Options(grammar.read_type(t), promote=True)
-        count += compare(list(types_around_int()), options) + compare(list(masks_and_lookalikes()), options)
-    for t, limit in [("i32", 300), ("i16", 0), ("u1", 0), ("u12", 16), ("u64", 100), ("i129", 100)]:
-        texts = [grammar.random_text(rng, random_types(rng)) for _ in range(400)]
-        texts += [random_tree(rng, random_types(rng), rng.randint(1, 4)) for _ in range(400)]
-        count += compare(texts, Options(grammar.read_type(t), limit, promote=True))
-    for t in ["i16", "u16", "i40"]:
-        count += compare(list(bare_numbers()), Options(grammar.read_type(t), promote=True))
-    print(count, "expressions agree with the model")

@@ -13,8 +13,10 @@ from fractions import Fraction
 
 import grammar
 import model
+import reports
 from grammar import Type, name
 from model import Far, Model, Options, bounds, is_gap
+from runner import run
 
 Input = namedtuple("Input", "name type low high")
 STEADY = ["+", "-", "*", "<<", ">>", "/"]
@@ -25,7 +27,7 @@ def names_in(node):
 
 
 def is_prompt(node, ranged):
-    """The ticket's rule for what's answered however wide the ranges are."""
+    """Whether the expression has to be answered however wide its ranges are."""
     used = [n for n in names_in(node) if n in ranged]
     if not used or node.op == "name":
         return True
@@ -125,9 +127,9 @@ def declare(inputs):
 def check_fixed(text, inputs, values, options):
     """Runs the program with each input at one value, which gives the ordinary report."""
     settings = [x._replace(low=value, high=value) for x, value in zip(inputs, values)]
-    ended, ordinary = model.run(options, [*declare(settings), "--", text]), Model(text, fixed(inputs, values, options))
+    ended, ordinary = run(options, [*declare(settings), "--", text]), Model(text, fixed(inputs, values, options))
     assert ended.returncode == ordinary.exit_code, (text, ended)
-    model.check(text, ordinary, ended.stdout.removesuffix("\n"))
+    reports.check(text, ordinary, ended.stdout.removesuffix("\n"))
     return ended.stdout
 
 
@@ -140,7 +142,7 @@ def compare(text, declared, options, rng, is_wide=False):
 
     count = math.prod(x.high - x.low + 1 for x in inputs)
     limit = 0 if is_wide else rng.choice([count, count, count, count - 1])
-    ended = model.run(options, [*declare(declared), "--max-cases", str(limit), "--", text])
+    ended = run(options, [*declare(declared), "--max-cases", str(limit), "--", text])
     if limit < count and not is_prompt(tree, ranged):
         assert (ended.returncode, ended.stdout) == (2, "") and "--max-cases" in ended.stderr, ended
         return "refused"
@@ -166,12 +168,12 @@ def random_input(rng, label, types, is_wide):
     return Input(label, t, low, min(low + (spread() if is_wide else rng.randrange(5)), end - 1))
 
 
-def random_text(rng, leaves, types, operators):
+def random_tree_over(rng, leaves, types, operators):
     if len(leaves) == 1:
         text = leaves[0]
     else:
         cut = rng.randrange(1, len(leaves))
-        left, right = (random_text(rng, part, types, operators) for part in (leaves[:cut], leaves[cut:]))
+        left, right = (random_tree_over(rng, part, types, operators) for part in (leaves[:cut], leaves[cut:]))
         text = f"({left} {rng.choice(operators)} {right})"
     return rng.choice([text] * 12 + [f"-{text}", f"~{text}", f"({text} as {name(rng.choice(types))})"])
 
@@ -188,7 +190,7 @@ def run_batch(rng, size, widths, operators, repeats, is_wide=False, ints=None):
         options = Options(types[0], rng.choice([0, 20, 300]))
         if ints:
             options = options._replace(type=grammar.read_type(rng.choice(ints)), promote=True)
-        seen[compare(random_text(rng, leaves, types, operators), declared, options, rng, is_wide)] += 1
+        seen[compare(random_tree_over(rng, leaves, types, operators), declared, options, rng, is_wide)] += 1
 
     # A batch that never met some outcome would have checked less than it seems to.
     assert seen["intact"] and seen["lossy"] and seen["no value"], seen
@@ -201,7 +203,7 @@ def run_deep(rng, size):
     for _ in range(size):
         lows = {x: rng.choice([-2, 0, 1, 1, 2, 3]) for x in rng.sample("abcdef", 6)}
         declared = [Input(x, t, low, low + rng.choice([1, 1, 2])) for x, low in lows.items()]
-        text = random_text(rng, rng.sample("abcdef", 6), [t], STEADY + ["+", "-", "*"] * 2)
+        text = random_tree_over(rng, rng.sample("abcdef", 6), [t], STEADY + ["+", "-", "*"] * 2)
         top = rng.choice(["{} as i3", "{} as i5", "({} + 9) as u4", "1 >> {} + 5"])
         compare(top.format(text), declared, Options(t, promote=True), rng)
 
