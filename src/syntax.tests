@@ -71,7 +71,7 @@ test "a name has to be declared" {
   expect grouped("a + {name}") == "4: expected a number or an input, but no --input declares {name}"
 }
 
-test "a word that can't be a name is the mistake that it always was" {
+test "a word that can't be a name isn't taken for an undeclared input" {
   expect grouped("1 + {each("u8", "i0", "as", "rotl", "rotr")}") == "4: expected a number"
 }
 

@@ -1,6 +1,7 @@
 #!/bin/sh
 # Runs $PROGRAM on very wide words, very long expressions, very deep nesting and very many inputs.
 set -eu
+. "$(dirname "$0")/helpers.sh"
 
 # Takes a line that the summary has to have and any options, and reads the expression from standard
 # input.
@@ -10,8 +11,6 @@ expect() {
   "$PROGRAM" "$@" | tail -n 6 > summary
   grep -qxF -- "$line" summary || { echo "expected '$line', but got:"; cut -c 1-200 summary; exit 1; }
 }
-
-repeat() { yes "$1" | head -n "$2" | tr -d '\n'; }
 
 echo '~0u1000000 * ~0' | expect 'It needs:   2000000 bits (u2000000)'
 { repeat '1u16+' 100000; echo 1; } | expect 'Its result: 65536, which doesn'"'"'t fit in u16'

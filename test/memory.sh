@@ -1,6 +1,7 @@
 #!/bin/sh
 # Gives $PROGRAM more than memory can hold. It has to stop by itself, with code 102.
 set -eu
+. "$(dirname "$0")/helpers.sh"
 
 # Takes the program's arguments.
 expect_out_of_memory() {
@@ -12,8 +13,6 @@ expect_out_of_memory() {
     exit 1
   fi
 }
-
-repeat() { yes "$1" | head -n "$2" | tr -d '\n'; }
 
 # STET_MEMORY stands in for a small machine. Each of these grows in a different way.
 export STET_MEMORY=64M
