@@ -3,9 +3,10 @@
 import big { Nat }
 import ./inputs { Input }
 import ./range_report { RangeReport }
-import ./report { Report, Verdict }
+import ./report { Report }
 import ./syntax
 import ./typing { Typing }
+import ./verdict { Verdict }
 
 // The options, once they've been checked.
 pub data Settings { typing: Typing, max_shift: Size, inputs: List<Input>, max_cases: Nat }

@@ -11,8 +11,8 @@ import ./explanation { Explanation, Settings }
 import ./inputs
 import ./literals
 import ./range_report { TooManyCases }
-import ./report { Verdict }
 import ./typing { Typing }
+import ./verdict { Verdict }
 
 // Evaluates an expression such as '(200u8 + 100) / 2' in its stated widths and without limits, and
 // finds the first step that lost information. With no expression, it reads one from each line of

@@ -6,14 +6,15 @@ import ./grid
 import ./inputs { Input }
 import ./narrowing
 import ./numbering { Numbering }
+import ./phrases
 import ./program { Instruction }
 import ./range { Range }
-import ./report { Verdict }
 import ./survey { Ending, Finding, Survey }
 import ./sweep
 import ./syntax
 import ./trace { Gap }
 import ./typing { Typing }
+import ./verdict { Verdict }
 
 pub type RangeReport {
   source: Str,
@@ -156,7 +157,7 @@ pub fn RangeReport.step_text(self, index: Size) -> Text {
     @gap_text()
   }
 
-  var out = "Step {@numbering.number(index)}: {report.title(@source, @instructions[index])}\n"
+  var out = "Step {@numbering.number(index)}: {phrases.title(@source, @instructions[index])}\n"
   grid.add_line(edit out, "range", line)
   out
 }
@@ -168,9 +169,9 @@ pub fn RangeReport.summary(self) -> Text {
     :intact => "Answer:     {@range_text(last)} ({stated})\nFirst loss: none\n"
     :no_value(_) => "Answer:     {@gap_text()}\nFirst at:   {@first_at_text()}\n"
     :loss => """
-      First loss: step {@numbering.number(last)}: {report.title(@source, @instructions[last])}
+      First loss: step {@numbering.number(last)}: {phrases.title(@source, @instructions[last])}
       Its range:  {@range_text(last)}, which doesn't fit in {stated}
-      It needs:   {report.needed_text(@finding.survey.extents[last].smallest_type(stated), stated)}
+      It needs:   {phrases.needed_text(@finding.survey.extents[last].smallest_type(stated), stated)}
       First at:   {@first_at_text()}
 
       """
@@ -181,13 +182,13 @@ fn RangeReport.range_text(self, index: Size) -> Text {
   require index < @finding.survey.extents.size
 
   (extent, word_type) = (@finding.survey.extents[index], @instructions[index].word_type)
-  low = report.exact_text(extent.low, word_type, @max_shift)
-  "{low} to {report.exact_text(extent.high, word_type, @max_shift)}"
+  low = phrases.exact_text(extent.low, word_type, @max_shift)
+  "{low} to {phrases.exact_text(extent.high, word_type, @max_shift)}"
 }
 
 fn RangeReport.gap_text(self) -> Text {
   :no_value(cause) = @finding.survey.ending else panic("only a step with no value has no range")
-  report.gap_text(Gap { step: @finding.survey.extents.size, cause }, @numbering)
+  phrases.gap_text(Gap { step: @finding.survey.extents.size, cause }, @numbering)
 }
 
 fn RangeReport.first_at_text(self) -> Text {

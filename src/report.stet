@@ -3,16 +3,17 @@ part wording
 
 import big { Integer }
 import ./compile
-import ./exact { Exact, NeededType }
 import ./flags { Flags }
 import ./grid { Row }
 import ./inputs { Input }
 import ./meaning
 import ./numbering { Numbering }
+import ./phrases
 import ./program { Instruction, Operand }
 import ./syntax
 import ./trace { Evaluation, Gap, Outcome, Step }
 import ./typing { Typing }
+import ./verdict { Verdict }
 import ./word { Word, WordType }
 
 pub type Report {
@@ -95,13 +96,6 @@ pub fn Report.new(source: Str, typing: Typing, max_shift: Size, inputs: [Input] 
 // The step that gives the value of the whole expression.
 pub fn Report.answer(self) -> read Step { @steps[@steps.size - 1] }
 
-// How an expression turned out. A worse verdict has a higher code.
-pub table Verdict | exit_code: u8 {
-  intact          | 0
-  lossy           | 1
-  no_answer       | 2
-}
-
 pub fn Report.verdict(self) -> Verdict {
   spec has_fault = any step in @steps { step.is_faulty() }
   claim (result.exit_code == 2) == (@answer().wrapped is :missing(_) or has_fault)
@@ -116,9 +110,6 @@ pub fn Report.verdict(self) -> Verdict {
   if @answer().wrapped is :missing(_) or @steps.any(step => step.has_fault()) { return :no_answer }
   if trace.first_loss(@steps) is none { :intact } else { :lossy }
 }
-
-// A long expression would otherwise be repeated in the heading of each of its steps.
-const max_excerpt_size = 64
 
 pub fn Report.step_text(self, index: Size) -> Text {
   require index < @steps.size
@@ -202,10 +193,10 @@ fn Report.notes(self, index: Size) -> List<(Str, Text)> {
     :known(outcome) => if @own_result(outcome) is none {
       notes.push(("own", @own_result_text(outcome)))
     }
-    :missing(gap) => notes.push(("=", gap_text(gap, @numbering)))
+    :missing(gap) => notes.push(("=", phrases.gap_text(gap, @numbering)))
   }
 
-  if step.unlimited is :missing(gap) { notes.push(("true", gap_text(gap, @numbering))) }
+  if step.unlimited is :missing(gap) { notes.push(("true", phrases.gap_text(gap, @numbering))) }
   :known(outcome) = step.wrapped else return notes
   notes.push(("flags", @flags_text(index, outcome)))
   if outcome.needed is some(needed) {
@@ -246,12 +237,12 @@ pub fn Report.summary(self) -> Text {
   last = @answer()
   wrapped = match last.wrapped {
     :known(outcome) => "{outcome.word.number} ({outcome.word.word_type})"
-    :missing(gap) => gap_text(gap, @numbering)
+    :missing(gap) => phrases.gap_text(gap, @numbering)
   }
 
   truth = match last.unlimited {
     :known(number) => "{number}"
-    :missing(gap) => gap_text(gap, @numbering)
+    :missing(gap) => phrases.gap_text(gap, @numbering)
   }
 
   "Wrapped:    {wrapped}\nTrue:       {truth}\nFirst loss: {@blame()}\n"
@@ -278,14 +269,8 @@ fn Report.blame(self) -> Text {
   """
     step {@numbering.number(index)}: {@title(index)}
     Its result: {@own_result_text(outcome)}, which doesn't fit in {stated}
-    It needs:   {needed_text(needed, stated)}
+    It needs:   {phrases.needed_text(needed, stated)}
     """
-}
-
-pub fn needed_text(needed: NeededType, stated: WordType) -> Text {
-  bits = if needed.width.to_u64() == 1 { "1 bit" } else { "{needed.width} bits" }
-  sign = if needed.is_signed != stated.is_signed { ", signed" } else { "" }
-  "{bits}{sign} ({needed})"
 }
 
 fn Report.word_of(self, operand: Operand) -> Word? {
@@ -301,38 +286,11 @@ fn Report.own_result(self, outcome: Outcome) -> Integer? {
 fn Report.own_result_text(self, outcome: Outcome) -> Text {
   claim result == own_wording(outcome, @max_shift)
 
-  exact_text(outcome.exact, outcome.word.word_type, @max_shift)
-}
-
-pub fn exact_text(exact: Exact, word_type: WordType, max_shift: Size) -> Text {
-  if exact.written_out(max(max_shift, word_type.width)) is some(number) { return "{number}" }
-  "{exact.factor} * 2^{exact.exponent}"
+  phrases.exact_text(outcome.exact, outcome.word.word_type, @max_shift)
 }
 
 fn Report.title(self, index: Size) -> Text {
   require index < @steps.size
 
-  title(@source, @instructions[index])
-}
-
-pub fn title(source: Str, instruction: Instruction) -> Text {
-  span = instruction.span
-  text = excerpt(source.slice(span.start, span.end) else panic("a span is in the source"))
-  if instruction.is_implied { "{text}, converted to {instruction.word_type}" } else { text }
-}
-
-// One line, without its middle if it's long.
-fn excerpt(text: Str) -> Text {
-  half = max_excerpt_size / 2
-  ends = if text.size > max_excerpt_size {
-    "{text.first_bytes(half)} ... {text.last_bytes(half)}"
-  } else {
-    "{text}"
-  }
-
-  ends.words().list().join(" ")
-}
-
-pub fn gap_text(gap: Gap, numbering: Numbering) -> Text {
-  "no value, as step {numbering.number(gap.step)} {gap.cause.reason}"
+  phrases.title(@source, @instructions[index])
 }

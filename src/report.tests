@@ -89,9 +89,6 @@ test "a conversion that nobody wrote is named" {
   ]
 }
 
-expect excerpt("1 +\n\t2") == "1 + 2"
-expect excerpt("{"1".repeat(50)} + {"2".repeat(50)}") == "{"1".repeat(32)} ... {"2".repeat(32)}"
-
 // Something to do to a running value. A mask names the bits of a difference, which may be negative.
 type Change = add(u8) | subtract(u8) | multiply(u8) | mask_after(u8, u8) | mask_before(u8, u8)
 
