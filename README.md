@@ -149,7 +149,7 @@ The rules about losses share one gap: it's only tested that every operator and c
 - Every carry or borrow is the one that a ripple adder gives, and both flags of every operator follow the rules here and in NOTES.md.
 - After `+ - *`, the flag for the step's type (overflow if it's signed, and otherwise carry) is set just when the step lost something.
 
-**Ranges** (src/combinations.stet, src/range_report.stet, src/range.stet)
+**Ranges** (src/combinations.stet, src/surveyor.stet, src/range_report.stet, src/range.stet)
 
 These are proved of the steps and the inputs that a report for ranges is given. It's only tested that an expression with a ranged input gets such a report, that your options reach it, and that each name in it stands for the right input.
 

@@ -10,7 +10,7 @@ import tasks
 import ./explanation { Explanation, Settings }
 import ./inputs
 import ./literals
-import ./range_report { TooManyCases }
+import ./surveyor { TooManyCases }
 import ./typing { Typing }
 import ./verdict { Verdict }
 

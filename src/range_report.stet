@@ -1,16 +1,14 @@
 // Puts a survey into words: each step's range, and then the answer or the first trouble.
 import big { Integer, Nat }
 import ./compile
-import ./corners
 import ./grid
 import ./inputs { Input }
-import ./narrowing
 import ./numbering { Numbering }
 import ./phrases
 import ./program { Instruction }
 import ./range { Range }
-import ./survey { Ending, Finding, Survey }
-import ./sweep
+import ./survey { Finding }
+import ./surveyor
 import ./syntax
 import ./trace { Gap }
 import ./typing { Typing }
@@ -32,8 +30,6 @@ pub type RangeReport {
   claim every i, is_shown in @numbering.shown {
     is_shown == (i == @numbering.shown.size - 1 or not @instructions[i].is_promotion)
   }
-
-pub type TooManyCases {}
 
 // `inputs` are just those that the expression names, in the order that they were declared.
 pub fn RangeReport.new(
@@ -61,61 +57,13 @@ pub fn RangeReport.new(
 
   instructions = compile.instructions(syntax.parse(source, inputs), typing)
   ranges = inputs.map(input => input.range())
-  finding = find(instructions, ranges, max_cases)
+  finding = surveyor.find(instructions, ranges, max_cases)
 
   // A promotion gets no step, unless the survey stops there because it changes some value.
   count = finding.survey.step_count()
   numbering =
     Numbering(List.filled_by(count, i => not instructions[i].is_promotion or i == count - 1))
   RangeReport { source, inputs, ranges, instructions, finding, numbering, max_shift }
-}
-
-fn find(instructions: [Instruction], inputs: [Range], max_cases: Nat) -> Finding {
-  proved require program.is_well_typed(instructions) and range.are_in_order(inputs)
-  claim if succeeds { result.is_true_of(instructions, inputs) }
-  claim if succeeds and not corners.can_survey(instructions, inputs) {
-    result.is_first(instructions, inputs)
-  }
-
-  claim fails
-    == (range.combination_count(inputs) > max_cases.value()
-      and not corners.can_survey(instructions, inputs))
-
-  if not corners.can_survey(instructions, inputs) {
-    if range.has_more_combinations(inputs, max_cases) { fail TooManyCases {} }
-    return sweep.find(instructions, inputs)
-  }
-
-  whole = corners.survey(instructions, inputs)
-  first_at = narrowing.first_at(instructions, inputs, whole)
-  ending =
-    ending_at(first_at, whole, instructions, inputs) else panic("narrowing finds the trouble")
-  Finding { survey: Survey { extents: take whole.extents, ending }, first_at }
-}
-
-// Narrowing isn't proved, so its answer is tried before it's shown. That also gives the cause of a
-// missing value there. Returns none unless the combination has the survey's kind of trouble.
-fn ending_at(
-  values: [Integer],
-  whole: Survey,
-  instructions: [Instruction],
-  inputs: [Range],
-) -> Ending? {
-  proved require program.is_well_typed(instructions)
-  claim if result is some(ending) {
-    survey.is_combination(values, inputs)
-      and ending.is_like(whole.ending)
-      and (ending is :intact or ending.happens(whole.extents.size, instructions, values))
-  }
-
-  if values.size != inputs.size { return none }
-  for position, input in inputs {
-    if not input.has(values[position]) { return none }
-  }
-
-  tried = sweep.trial(instructions, instructions.size, values)
-  is_same = tried.ending.is_like(whole.ending) and tried.results.size == whole.extents.size
-  if is_same { tried.ending } else { none }
 }
 
 pub fn RangeReport.verdict(self) -> Verdict {
