@@ -187,17 +187,17 @@ pub spec fn of_instruction(
   word_type = instruction.word_type
   match instruction.action {
     :convert(operand) =>
-      kept(of_input(operand, instruction, earlier, evaluation), word_type, evaluation)
+      kept(of_operand_as_read(operand, instruction, earlier, evaluation), word_type, evaluation)
     :apply(operator, left, right) => {
-      a = of_input(left, instruction, earlier, evaluation)
-      b = of_input(right, instruction, earlier, evaluation)
+      a = of_operand_as_read(left, instruction, earlier, evaluation)
+      b = of_operand_as_read(right, instruction, earlier, evaluation)
       applied(operator, a, b, word_type, evaluation, instruction.follows_c)
     }
   }
 }
 
 // An operand as the instruction reads it.
-spec fn of_input(
+spec fn of_operand_as_read(
   operand: Operand,
   instruction: Instruction,
   earlier: [Instruction],
@@ -266,12 +266,12 @@ pub proof fn steps_follow_instructions(
   }
 
   // The left operand is a constant or an earlier step, so it has its meaning.
-  prove trace.input_value(left, instruction, steps[..index], evaluation).known()
-    == of_input(left, instruction, instructions[..index], evaluation)
+  prove trace.operand_as_read(left, instruction, steps[..index], evaluation).known()
+    == of_operand_as_read(left, instruction, instructions[..index], evaluation)
 
   // The right operand has its meaning too, so the operation is given the same numbers.
-  prove trace.input_value(right, instruction, steps[..index], evaluation).known()
-    == of_input(right, instruction, instructions[..index], evaluation)
+  prove trace.operand_as_read(right, instruction, steps[..index], evaluation).known()
+    == of_operand_as_read(right, instruction, instructions[..index], evaluation)
   exact = trace.plain_result(instruction, steps[..index], evaluation).known()
   prove kept(exact, instruction.word_type, evaluation)
     == of_instruction(instruction, instructions[..index], evaluation)

@@ -26,7 +26,7 @@ pub table Operator | symbol: Str | precedence: Int | takes_count: Bool {
 pub table Undefined  | reason: Str {
   division_by_zero   | "divides by zero"
   negative_shift     | "shifts by a negative count"
-  too_wide           | "rotates a number that doesn't fit its word"
+  too_wide_to_rotate | "rotates a number that doesn't fit its word"
   too_wide_to_invert | "inverts a number that doesn't fit its word"
   too_far            | "shifts further than --max-shift"
   long_right_shift   | "shifts by its width or more"
@@ -44,7 +44,7 @@ pub spec fn Operator.obstacle(
   match self {
     :divide | :remainder if b == 0 => :division_by_zero
     :shift_left | :shift_right if b < 0 => :negative_shift
-    :rotate_left | :rotate_right if not word_type.holds(a) => :too_wide
+    :rotate_left | :rotate_right if not word_type.holds(a) => :too_wide_to_rotate
     :shift_right if follows_c and b >= word_type.width => :long_right_shift
     :remainder
       if follows_c and word_type.is_signed and a == -power(2, word_type.width - 1) and b == -1 =>
@@ -182,7 +182,7 @@ fn rotate_left(word_type: WordType, number: Integer, count: Integer) -> Integer 
 
   before = word_type.wrap(number)
   proof number.equals_by_value(before.number)
-  if before.number != number { fail Undefined.too_wide }
+  if before.number != number { fail Undefined.too_wide_to_rotate }
 
   bits = before.bits().to_integer()
   places = places_around(word_type.width, count)

@@ -39,5 +39,5 @@ test "a long shift right leaves only the sign" {
 test "some operations have no result" {
   expect applied(each(Operator.divide, :remainder), 1, 0) fails :division_by_zero
   expect applied(each(Operator.shift_left, :shift_right), 1, -1) fails :negative_shift
-  expect applied(:rotate_left, 256, 1, unsigned(8)) fails :too_wide
+  expect applied(:rotate_left, 256, 1, unsigned(8)) fails :too_wide_to_rotate
 }

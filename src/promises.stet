@@ -148,7 +148,7 @@ pub spec fn operand_value(operand: Operand, earlier: [Step], evaluation: Evaluat
 
 // An operand as the instruction reads it. Without limits, a mask flips every bit of what it
 // inverts, however high, and an inversion takes only a number that fits its word.
-pub spec fn input_value(
+pub spec fn operand_as_read(
   operand: Operand,
   instruction: Instruction,
   earlier: [Step],
@@ -180,10 +180,10 @@ pub spec fn plain_result(
   evaluation: Evaluation,
 ) -> Plain {
   match instruction.action {
-    :convert(operand) => input_value(operand, instruction, earlier, evaluation)
+    :convert(operand) => operand_as_read(operand, instruction, earlier, evaluation)
     :apply(operator, left, right) => {
-      first = input_value(left, instruction, earlier, evaluation)
-      second = input_value(right, instruction, earlier, evaluation)
+      first = operand_as_read(left, instruction, earlier, evaluation)
+      second = operand_as_read(right, instruction, earlier, evaluation)
       :number(a) = first else return first
       :number(b) = second else return second
       match evaluation.obstacle(operator, instruction.word_type, a, b, instruction.follows_c) {

@@ -116,7 +116,7 @@ fn without_limits(instruction: Instruction, earlier: [Step], max_shift: Size) ->
     instruction,
     earlier.size,
     follows_c: false,
-    operand => true_input(operand, instruction, earlier),
+    operand => true_operand(operand, instruction, earlier),
   )
   exact.written_out(max(max_shift, instruction.word_type.width))
     else fail Gap { step: earlier.size, cause: :too_far }
@@ -125,7 +125,7 @@ fn without_limits(instruction: Instruction, earlier: [Step], max_shift: Size) ->
 // An operand's true value, as the instruction reads it. A mask has ones without end above its word,
 // so that it clears only the bits that it names. An inversion needs an operand that fits, since its
 // result would otherwise depend on how much wider the word was made.
-fn true_input(operand: Operand, instruction: Instruction, earlier: [Step]) -> Integer {
+fn true_operand(operand: Operand, instruction: Instruction, earlier: [Step]) -> Integer {
   if instruction.mask_at(operand) is some(mask) {
     return Integer.from_int(-1).sub(true_value_of(mask.inverted, earlier))
   }

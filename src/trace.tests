@@ -48,7 +48,8 @@ test "either evaluation goes on when the other has no value" {
     :apply(:rotate_left, :result_of(0), byte(1)),
   ])
 
-  expect values(steps) == ["0 256", "division_by_zero@1 0", "division_by_zero@1 0", "0 too_wide@3"]
+  expect values(steps)
+    == ["0 256", "division_by_zero@1 0", "division_by_zero@1 0", "0 too_wide_to_rotate@3"]
 }
 
 test "a far shift loses only its true value" {

@@ -21,9 +21,9 @@ proof fn low_bits_stay_true(
 
   if instruction.action is :apply(operator, left, right)
       and operand_value(left, earlier, :wrapped) is :number(a)
-      and input_value(left, instruction, earlier, :unlimited(max_shift)) is :number(true_a)
+      and operand_as_read(left, instruction, earlier, :unlimited(max_shift)) is :number(true_a)
       and operand_value(right, earlier, :wrapped) is :number(b)
-      and input_value(right, instruction, earlier, :unlimited(max_shift)) is :number(true_b) {
+      and operand_as_read(right, instruction, earlier, :unlimited(max_shift)) is :number(true_b) {
     reduction_is_kept(a, true_a, b, true_b, width)
   }
 
