@@ -43,11 +43,7 @@ pub fn Exact.fitted(self, word_type: WordType) -> Integer? {
 
   proof @is_near_if_held(word_type)
   number = try @written_out(word_type.width)
-  if number.negative and not word_type.is_signed { return none }
-  needed = word.smallest_width(number, word_type.is_signed)
-  proof word.fits_wider(number.value(), word_type.is_signed, needed, word_type.width)
-  proof word.fits_wider(number.value(), word_type.is_signed, word_type.width, needed - 1)
-  if needed <= word_type.width { number } else { none }
+  if word_type.can_hold(number) { number } else { none }
 }
 
 // Returns -1, 0 or 1, as `Integer.compare` does. No shift is longer than the other factor.

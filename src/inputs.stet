@@ -1,6 +1,5 @@
 // The variables that --input declares, such as adc:u16=0..4095.
 import big { Integer }
-import ./exact { Exact }
 import ./literals
 import ./range { Range }
 import ./word { Word, WordType }
@@ -102,6 +101,6 @@ fn parse_end(text: Str, word_type: WordType) -> Integer {
 
   if literal.suffix is not none { fail Mistake.not_an_end }
   end = if text.starts_with("-") { literal.number.neg() } else { literal.number }
-  if (Exact { factor: end }).shortfall(word_type) is not none { fail Mistake.outside_type }
+  if not word_type.can_hold(end) { fail Mistake.outside_type }
   end
 }

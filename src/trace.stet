@@ -130,12 +130,12 @@ fn true_operand(operand: Operand, instruction: Instruction, earlier: [Step]) -> 
     return Integer.from_int(-1).sub(true_value_of(mask.inverted, earlier))
   }
 
-  exact = Exact { factor: true_value_of(operand, earlier) }
-  if instruction.role is :inversion and exact.shortfall(instruction.word_type) is not none {
+  number = true_value_of(operand, earlier)
+  if instruction.role is :inversion and not instruction.word_type.can_hold(number) {
     fail Gap { step: earlier.size, cause: :too_wide_to_invert }
   }
 
-  take exact.factor
+  number
 }
 
 fn calculate(

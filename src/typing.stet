@@ -1,5 +1,4 @@
 // The options that decide which types the parts of an expression get.
-import ./exact { Exact }
 import ./literals { Literal }
 import ./word { WordType }
 
@@ -18,12 +17,12 @@ pub fn Typing.promoted(self, word_type: WordType) -> WordType {
 
 // The type that C gives a number with no suffix, or int if it has none that's wide enough.
 pub fn Typing.bare_type(self, literal: Literal) -> WordType {
-  (int, number) = (@default_type, Exact { factor: literal.number })
+  (int, number) = (@default_type, literal.number)
   for listed in [int, word.signed(32), word.signed(64)] {
     if listed != int and listed.width <= int.width { continue }
-    if number.shortfall(listed) is none { return listed }
+    if listed.can_hold(number) { return listed }
     unsigned = word.unsigned(listed.width)
-    if not literal.is_decimal and number.shortfall(unsigned) is none { return unsigned }
+    if not literal.is_decimal and unsigned.can_hold(number) { return unsigned }
   }
 
   int

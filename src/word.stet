@@ -120,6 +120,16 @@ pub fn smallest_width(number: Integer, is_signed: Bool) -> Int {
   distance.magnitude.bit_length() + 1
 }
 
+pub fn WordType.can_hold(self, number: Integer) -> Bool {
+  claim result == @holds(number.value())
+
+  if number.negative and not @is_signed { return false }
+  needed = smallest_width(number, @is_signed)
+  proof fits_wider(number.value(), @is_signed, needed, @width)
+  proof fits_wider(number.value(), @is_signed, @width, needed - 1)
+  needed <= @width
+}
+
 // Puts a number in a word of this type, made just wide enough for it. The word is signed if the
 // type is, or if the number is negative.
 pub fn WordType.widened_for(self, number: Integer) -> Word {

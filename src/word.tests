@@ -28,6 +28,12 @@ test "the smallest width changes at each power of two" {
   expect [0, 1, 2, 255, 256].map(n => smallest_width(Integer.from_int(n), false)) == [1, 1, 2, 8, 9]
 }
 
+test "a type holds the numbers from its lowest to its highest" {
+  numbers = [-129, -128, -1, 0, 127, 128, 255, 256]
+  expect numbers.filter(n => signed(8).can_hold(Integer.from_int(n))) == [-128, -1, 0, 127]
+  expect numbers.filter(n => unsigned(8).can_hold(Integer.from_int(n))) == [0, 127, 128, 255]
+}
+
 test "a type is widened only as far as the number needs" {
   types = [5, 300, -2, -300].map(n => unsigned(8).widened_for(Integer.from_int(n)).word_type)
   expect types == [unsigned(8), unsigned(9), signed(8), signed(10)]
