@@ -25,15 +25,16 @@ pub spec fn own_result(instructions: [Instruction], index: Int, values: [Integer
 
   instruction = try instructions.get(index)
   match instruction.action {
-    :convert(operand) => operand_value(operand, instructions, index, values)
-    :apply(operator, left, right) => {
+    :convert(_, operand) => operand_value(operand, instructions, index, values)
+    :apply(operation, left, right) => {
       a = try operand_value(left, instructions, index, values)
       b = try operand_value(right, instructions, index, values)
-      if operator.obstacle(instruction.word_type, a, b, instruction.follows_c) is not none {
+      if operation.operator().obstacle(instruction.word_type, a, b, instruction.follows_c)
+          is not none {
         return none
       }
 
-      operator.plain_value(instruction.word_type, a, b)
+      operation.operator().plain_value(instruction.word_type, a, b)
     }
   }
 }
@@ -100,10 +101,10 @@ spec fn is_fixed_at(operand: Operand, values: [Integer]) -> Bool {
 // Why a step has no value, if its operands have theirs.
 pub spec fn obstacle(instructions: [Instruction], index: Int, values: [Integer]) -> Undefined? {
   instruction = try instructions.get(index)
-  :apply(operator, left, right) = instruction.action else return none
+  :apply(operation, left, right) = instruction.action else return none
   a = try operand_value(left, instructions, index, values)
   b = try operand_value(right, instructions, index, values)
-  operator.obstacle(instruction.word_type, a, b, instruction.follows_c)
+  operation.operator().obstacle(instruction.word_type, a, b, instruction.follows_c)
 }
 
 // Whether the step has a value, and loses nothing.

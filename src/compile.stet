@@ -4,7 +4,7 @@ part proofs/compile
 import big { Integer }
 import ./meaning
 import ./operators { Operator }
-import ./program { Action, Instruction, Mask, Operand, Role, Span }
+import ./program { Action, Instruction, Mask, Operand, Operation, Span }
 import ./syntax { Form, Node }
 import ./trace { Evaluation }
 import ./typing { Typing }
@@ -41,10 +41,9 @@ pub fn instructions(nodes: [Node], typing: Typing) -> List<Instruction> {
     builder.add(index, nodes, types)
   }
 
-  // A number or a name by itself still gets a step to show it.
   whole = builder.parts[nodes.size - 1]
   if whole.operand is not :result_of(_) {
-    _ = builder.emit(:convert(whole.operand), whole.word_type, whole.span)
+    _ = builder.emit(:convert(:lone_value, whole.operand), whole.word_type, whole.span)
   }
 
   take builder.instructions
@@ -225,19 +224,13 @@ fn Builder.add(edit self, index: Size, nodes: [Node], types: [WordType]) {
     :name(position, lowest) => Operand.input(position, lowest)
     :prefixed(:negate, inner) => {
       negated = @converted(@parts[inner], word_type)
-      @emit(:apply(:subtract, constant(word_type, 0), negated), word_type, node.span)
+      @emit(:apply(:binary(:subtract), constant(word_type, 0), negated), word_type, node.span)
     }
     :prefixed(:invert, inner) => {
       inverted = @converted(@parts[inner], word_type)
-      @emit(
-        :apply(:bit_xor, inverted, constant(word_type, -1)),
-        word_type,
-        node.span,
-        is_complement: true,
-        role: if word_type.is_signed { :plain } else { :inversion },
-      )
+      @emit(:apply(:complement, inverted, constant(word_type, -1)), word_type, node.span)
     }
-    :cast(inner, _) => @emit(:convert(@parts[inner].operand), word_type, node.span)
+    :cast(inner, _) => @emit(:convert(:cast, @parts[inner].operand), word_type, node.span)
     :binary(operator, left, right) => {
       first = @converted(@parts[left], word_type)
       second = if operator.takes_count {
@@ -246,7 +239,7 @@ fn Builder.add(edit self, index: Size, nodes: [Node], types: [WordType]) {
         @converted(@parts[right], word_type)
       }
 
-      // A side is an inversion just if its node is an unsigned `~` that needed no conversion.
+      // A side inverts something just if its node is an unsigned `~` that needed no conversion.
       prove @inverts_as_node(first, left, word_type, nodes, types)
       prove operator.takes_count or @inverts_as_node(second, right, word_type, nodes, types)
       @emit_binary(operator, first, second, word_type, node.span)
@@ -295,21 +288,21 @@ fn Builder.emit_binary(
       == meaning.applied(operator, a, b, word_type, evaluation, @typing.promotes)
   }
 
-  role: Role = match (@as_mask(left), @as_mask(right)) {
-    (some(mask), none) | (none, some(mask)) if operator is :bit_and => :masked(mask)
-    else => :plain
+  operation: Operation = match (@as_mask(left), @as_mask(right)) {
+    (some(mask), none) | (none, some(mask)) if operator is :bit_and => :masked_and(mask)
+    else => :binary(operator)
   }
 
-  @emit(:apply(operator, left, right), word_type, span, role: role)
+  @emit(:apply(operation, left, right), word_type, span)
 }
 
 fn Builder.as_mask(self, operand: Operand) -> Mask? {
   proved require operand.word_type(@instructions) is not none
 
   :result_of(index) = operand else return none
-  Instruction { role: :inversion, action: :apply(_, inverted, _), .. } =
+  Instruction { action: :apply(:complement, inverted, _), word_type, .. } =
     @instructions[index] else return none
-  Mask { index, inverted }
+  if word_type.is_signed { none } else { Mask { index, inverted } }
 }
 
 // A conversion is a step of its own, so that it takes the blame if it changes the value.
@@ -333,32 +326,17 @@ fn Builder.converted(edit self, source: Part, word_type: WordType) -> Operand {
   if source.word_type == word_type { return source.operand }
   is_promotion = word_type == @typing.default_type and @typing.is_below_int(source.word_type)
   @emit(
-    :convert(source.operand),
+    :convert(if is_promotion { :promotion } else { :implied }, source.operand),
     word_type,
     source.span,
-    is_implied: true,
-    is_promotion: is_promotion,
   )
 }
 
-fn Builder.emit(
-  edit self,
-  take action: Action,
-  word_type: WordType,
-  span: Span,
-  is_implied: Bool = false,
-  is_promotion: Bool = false,
-  is_complement: Bool = false,
-  role: Role = :plain,
-) -> Operand {
+fn Builder.emit(edit self, take action: Action, word_type: WordType, span: Span) -> Operand {
   spec instruction = Instruction {
     action: old action,
     word_type,
     span,
-    is_implied,
-    is_promotion,
-    is_complement,
-    role,
     follows_c: (old @typing).promotes,
   }
 
@@ -378,16 +356,6 @@ fn Builder.emit(
     @follows_promotion()
   }
 
-  @instructions.push(Instruction {
-    action,
-    word_type,
-    span,
-    is_implied,
-    is_promotion,
-    is_complement,
-    role,
-    follows_c: @typing.promotes,
-  })
-
+  @instructions.push(Instruction { action, word_type, span, follows_c: @typing.promotes })
   :result_of(@instructions.size - 1)
 }

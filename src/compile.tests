@@ -12,10 +12,10 @@ fn listing(text: Str, typing: Typing = Typing { default_type: word.signed(32) })
   declared = inputs.parse_all(["a:u8", "b:i12=-5"])
   lines = instructions(syntax.parse(text, declared), typing).map(instruction => {
     action = match instruction.action {
-      :convert(operand) =>
-        "{operand_text(operand)} {if instruction.is_implied { "to" } else { "as" }}"
-      :apply(operator, left, right) =>
-        "{operand_text(left)} {operator.symbol} {operand_text(right)} in"
+      :convert(conversion, operand) =>
+        "{operand_text(operand)} {if conversion.is_implied() { "to" } else { "as" }}"
+      :apply(operation, left, right) =>
+        "{operand_text(left)} {operation.operator().symbol} {operand_text(right)} in"
     }
 
     "{action} {instruction.word_type}"
@@ -62,6 +62,23 @@ test "a name acts as a number of its type" {
   expect listing("a * 3 + b") == "@0u8 * 3u8 in u8, #0 to i12, #1 + @1i12 in i12"
   expect listing("1 << a") == "1i32 << @0u8 in i32"
   expect listing("-a") == "0u8 - @0u8 in u8"
+}
+
+fn kinds(text: Str, typing: Typing) -> List<Text> {
+  instructions(syntax.parse(text, []), typing).map(instruction => match instruction.action {
+    :convert(conversion, _) => "{conversion.name}"
+    :apply(:binary(operator), _, _) => "{operator.symbol}"
+    :apply(:complement, _, _) => "complement"
+    :apply(:masked_and(mask), _, _) => "masked by #{mask.index}"
+  })
+}
+
+test "each instruction says what kind it is" {
+  typing = Typing { default_type: word.signed(16), promotes: true }
+  expect kinds("7", typing) == ["lone_value"]
+  expect kinds("-(1 as u8) + 1i32", typing) == ["cast", "promotion", "-", "implied", "+"]
+  expect kinds("1u16 & ~2", typing) == ["complement", "masked by #0"]
+  expect kinds("1i16 & ~2 ^ -1", typing) == ["complement", "&", "^"]
 }
 
 fn promoted(text: Str) -> Text {

@@ -7,7 +7,7 @@ import big { Integer, power }
 import ./bitwise { Gate }
 import ./exact { Exact }
 import ./operators { Operator, Undefined }
-import ./program { Instruction, Operand }
+import ./program { Instruction, Operand, Operation }
 import ./range { Extent, Range }
 import ./survey {
   Survey, are_bounds, are_reached, covers, is_combination, occurs, operand_value, own_result,
@@ -33,7 +33,7 @@ fn reads_each_once(instructions: [Instruction], inputs: [Range]) -> Bool {
     }
 
     is_new = match instruction.action {
-      :convert(operand) => mark(edit seen, operand, inputs)
+      :convert(_, operand) => mark(edit seen, operand, inputs)
       :apply(_, left, right) => mark(edit seen, left, inputs) and mark(edit seen, right, inputs)
     }
 
@@ -60,13 +60,13 @@ fn varies_steadily(instructions: [Instruction], inputs: [Range]) -> Bool {
   var varying = List<Bool>()
   for instruction in instructions {
     is_varying = instruction.operands().any(operand => varies(operand, varying, inputs))
-    if is_varying and instruction.action is :apply(operator, _, right) {
-      is_steady = match operator {
+    if is_varying and instruction.action is :apply(operation, _, right) {
+      is_steady = match operation.operator() {
         :add | :subtract | :multiply | :shift_left | :shift_right => true
 
         // Any other divisor might skip over zero, which its ends wouldn't show.
         :divide => not varies(right, varying, inputs) or is_lone_name(right, instructions)
-        :bit_xor => instruction.is_complement
+        :bit_xor => operation is :complement
         :remainder | :rotate_left | :rotate_right | :bit_and | :bit_or => false
       }
 
@@ -89,8 +89,8 @@ fn varies(operand: Operand, varying: [Bool], inputs: [Range]) -> Bool {
 
 fn is_lone_name(operand: Operand, instructions: [Instruction]) -> Bool {
   :result_of(index) = operand else return operand is :input(_, _)
-  instructions.get(index)
-    is some(Instruction { is_implied: true, action: :convert(:input(_, _)), .. })
+  instructions.get(index) is some(Instruction { action: :convert(conversion, :input(_, _)), .. })
+    and conversion.is_implied()
 }
 
 // The instructions have to pass `can_survey`. If a step lacks a value for two causes, this may give
@@ -133,15 +133,21 @@ fn next_extent(instructions: [Instruction], earlier: [Extent], inputs: [Range]) 
 
   instruction = instructions[earlier.size]
   match instruction.action {
-    :convert(operand) => {
+    :convert(_, operand) => {
       ends = range_of(operand, earlier, inputs)
       proof operand_is_exact(operand, ends, earlier, instructions, inputs)
       ends.extent()
     }
-    :apply(operator, left, right) => {
+    :apply(operation, left, right) => {
       (first, second) = (range_of(left, earlier, inputs), range_of(right, earlier, inputs))
-      own = at_corners(operator, instruction.word_type, first, second, instruction.follows_c)
-      proof operation_is_exact(operator, own, first, second, instructions, earlier.size, inputs)
+      own = at_corners(
+        operation.operator(),
+        instruction.word_type,
+        first,
+        second,
+        instruction.follows_c,
+      )
+      proof operation_is_exact(operation, own, first, second, instructions, earlier.size, inputs)
       own
     }
   }

@@ -186,12 +186,12 @@ pub spec fn of_instruction(
 
   word_type = instruction.word_type
   match instruction.action {
-    :convert(operand) =>
+    :convert(_, operand) =>
       kept(of_operand_as_read(operand, instruction, earlier, evaluation), word_type, evaluation)
-    :apply(operator, left, right) => {
+    :apply(operation, left, right) => {
       a = of_operand_as_read(left, instruction, earlier, evaluation)
       b = of_operand_as_read(right, instruction, earlier, evaluation)
-      applied(operator, a, b, word_type, evaluation, instruction.follows_c)
+      applied(operation.operator(), a, b, word_type, evaluation, instruction.follows_c)
     }
   }
 }
@@ -248,7 +248,7 @@ pub proof fn steps_follow_instructions(
 
   instruction = instructions[index]
   (left, right) = match instruction.action {
-    :convert(operand) => (operand, operand)
+    :convert(_, operand) => (operand, operand)
     :apply(_, first, second) => (first, second)
   }
 
@@ -260,7 +260,7 @@ pub proof fn steps_follow_instructions(
     steps_follow_instructions(steps, instructions, max_shift, i, evaluation)
   }
 
-  if instruction.role is :masked(mask) and mask.inverted is :result_of(i) {
+  if instruction.action is :apply(:masked_and(mask), _, _) and mask.inverted is :result_of(i) {
     prove instructions[mask.index].can_follow(instructions[..mask.index])
     steps_follow_instructions(steps, instructions, max_shift, i, evaluation)
   }
@@ -365,15 +365,15 @@ pub spec fn follows_promotion(
 ) -> Bool {
   int = typing.default_type
   if instruction.follows_c != typing.promotes { return false }
-  if not typing.promotes { return not instruction.is_promotion }
+  if not typing.promotes { return not instruction.is_promotion() }
   match instruction.action {
-    :convert(operand) => instruction.is_promotion
-      == (instruction.is_implied
+    :convert(conversion, operand) => (conversion is :promotion)
+      == (conversion is :implied | :promotion
         and instruction.word_type == int
         and operand.word_type(earlier) is some(own)
         and own.width < int.width)
-    :apply(operator, _, _) => not instruction.is_promotion
-      and (operator is :rotate_left | :rotate_right or instruction.word_type.width >= int.width)
+    :apply(operation, _, _) =>
+      operation is :binary(:rotate_left | :rotate_right) or instruction.word_type.width >= int.width
   }
 }
 

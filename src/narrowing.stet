@@ -112,10 +112,10 @@ fn Walk.go_to(edit self, target: Size) {
 fn Walk.leave(edit self) {
   (index, step) = (@here().step, @instruction())
   narrowed = match step.action {
-    :convert(operand) => @range_of(operand)
-    :apply(operator, left, right) => {
+    :convert(_, operand) => @range_of(operand)
+    :apply(operation, left, right) => {
       own = corners.at_corners(
-        operator,
+        operation.operator(),
         step.word_type,
         @range_of(left),
         @range_of(right),
@@ -136,7 +136,7 @@ fn Walk.leave(edit self) {
 // The values of one of this step's operands that keep the last step out of trouble.
 fn Walk.safe_values(self, source: Source) -> Range {
   (step, safe) = (@instruction(), @here().safe)
-  :apply(operator, left, right) =
+  :apply(operation, left, right) =
     step.action else return safe else panic("a conversion has a value")
   is_left = source_of(left) == source
   (within, other) =
@@ -147,6 +147,7 @@ fn Walk.safe_values(self, source: Source) -> Range {
   if allowed.is_empty() { return allowed }
 
   // What's safe at both ends of the other operand is safe between them.
+  operator = operation.operator()
   if is_left {
     preimage.of_left(operator, other.low, allowed, within)
       .overlap(preimage.of_left(operator, other.high, allowed, within))
@@ -160,11 +161,11 @@ fn Walk.safe_values(self, source: Source) -> Range {
 fn with_a_value(step: Instruction, within: Range) -> Range {
   zero = Integer.from_int(0)
   match step.action {
-    :apply(:shift_right, _, _) if step.follows_c => Range {
+    :apply(:binary(:shift_right), _, _) if step.follows_c => Range {
       low: zero,
       high: Integer.from_int(step.word_type.width - 1),
     }
-    :apply(:shift_left | :shift_right, _, _) => Range { low: zero, high: within.high }
+    :apply(:binary(:shift_left | :shift_right), _, _) => Range { low: zero, high: within.high }
     else => Range { low: within.low, high: Integer.from_int(-1) }
   }
 }

@@ -9,7 +9,8 @@ import ./word { WordType }
 pub fn title(source: Str, instruction: Instruction) -> Text {
   span = instruction.span
   text = excerpt(source.slice(span.start, span.end) else panic("a span is in the source"))
-  if instruction.is_implied { "{text}, converted to {instruction.word_type}" } else { text }
+  is_implied = instruction.action is :convert(conversion, _) and conversion.is_implied()
+  if is_implied { "{text}, converted to {instruction.word_type}" } else { text }
 }
 
 // A long expression would otherwise be repeated in the heading of each of its steps.

@@ -42,8 +42,8 @@ pub spec fn Step.keeps_low_bits(self, instruction: Instruction, earlier: [Step])
 // those of what it inverts.
 pub spec fn reads_true_bits(instruction: Instruction, earlier: [Step], width: Int) -> Bool {
   match instruction.action {
-    :convert(operand) => has_true_bits(operand, earlier, width)
-    :apply(operator, left, right) => match operator {
+    :convert(_, operand) => has_true_bits(operand, earlier, width)
+    :apply(operation, left, right) => match operation.operator() {
       :add | :subtract | :multiply | :bit_and | :bit_xor | :bit_or => has_true_bits(
         instruction.mask_at(left)?.inverted else left,
         earlier,
@@ -88,7 +88,7 @@ pub spec fn is_ring(instructions: [Instruction], width: Int) -> Bool {
 // Whether the instruction is a sum, a difference, a product or a cast, and has this width.
 pub spec fn is_ring_operation(instruction: Instruction, width: Int) -> Bool {
   instruction.word_type.width == width
-    and instruction.action is :convert(_) | :apply(:add | :subtract | :multiply, _, _)
+    and instruction.action is :convert(_, _) | :apply(:binary(:add | :subtract | :multiply), _, _)
 }
 
 // Whether the step has the instruction's type, and both of its results are plain arithmetic's. If
@@ -147,7 +147,7 @@ pub spec fn operand_value(operand: Operand, earlier: [Step], evaluation: Evaluat
 }
 
 // An operand as the instruction reads it. Without limits, a mask flips every bit of what it
-// inverts, however high, and an inversion takes only a number that fits its word.
+// inverts, however high, and an unsigned `~` takes only a number that fits its word.
 pub spec fn operand_as_read(
   operand: Operand,
   instruction: Instruction,
@@ -169,7 +169,7 @@ pub spec fn operand_as_read(
 
 pub spec fn Evaluation.is_too_wide_for(self, instruction: Instruction, number: Int) -> Bool {
   self is :unlimited(_)
-    and instruction.role is :inversion
+    and instruction.is_unsigned_complement()
     and not instruction.word_type.holds(number)
 }
 
@@ -180,8 +180,9 @@ pub spec fn plain_result(
   evaluation: Evaluation,
 ) -> Plain {
   match instruction.action {
-    :convert(operand) => operand_as_read(operand, instruction, earlier, evaluation)
-    :apply(operator, left, right) => {
+    :convert(_, operand) => operand_as_read(operand, instruction, earlier, evaluation)
+    :apply(operation, left, right) => {
+      operator = operation.operator()
       first = operand_as_read(left, instruction, earlier, evaluation)
       second = operand_as_read(right, instruction, earlier, evaluation)
       :number(a) = first else return first

@@ -28,7 +28,7 @@ pub type RangeReport {
   claim @finding.is_true_of(@instructions, @ranges)
   claim @numbering.shown.size == @finding.survey.step_count()
   claim every i, is_shown in @numbering.shown {
-    is_shown == (i == @numbering.shown.size - 1 or not @instructions[i].is_promotion)
+    is_shown == (i == @numbering.shown.size - 1 or not @instructions[i].is_promotion())
   }
 
 // `inputs` are just those that the expression names, in the order that they were declared.
@@ -62,7 +62,7 @@ pub fn RangeReport.new(
   // A promotion gets no step, unless the survey stops there because it changes some value.
   count = finding.survey.step_count()
   numbering =
-    Numbering(List.filled_by(count, i => not instructions[i].is_promotion or i == count - 1))
+    Numbering(List.filled_by(count, i => not instructions[i].is_promotion() or i == count - 1))
   RangeReport { source, inputs, ranges, instructions, finding, numbering, max_shift }
 }
 

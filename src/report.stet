@@ -30,7 +30,7 @@ pub type Report {
   claim trace.departs_at_first_loss(@steps)
   claim @numbering.shown.size == @steps.size
   claim every i, step in @steps {
-    @numbering.shown[i] == (step.is_loss() or not @instructions[i].is_promotion)
+    @numbering.shown[i] == (step.is_loss() or not @instructions[i].is_promotion())
   }
 
 // An input counts as its lowest value.
@@ -80,8 +80,9 @@ pub fn Report.new(source: Str, typing: Typing, max_shift: Size, inputs: [Input] 
   )
 
   // A promotion gets no step, unless an unsigned int makes it change a negative number.
-  numbering =
-    Numbering(List.filled_by(steps.size, i => not instructions[i].is_promotion or steps[i].loses()))
+  numbering = Numbering(
+    List.filled_by(steps.size, i => not instructions[i].is_promotion() or steps[i].loses())
+  )
 
   report = Report { source, instructions, steps, numbering, max_shift }
   prove every i, is_shown in report.numbering.shown {
@@ -127,8 +128,11 @@ fn Report.operand_rows(self, index: Size) -> List<Row> {
 
   var rows = List<Row>()
   match @instructions[index].action {
-    :convert(operand) => if @word_of(operand) is some(word) { rows.push(Row { label: "", word }) }
-    :apply(operator, left, right) => {
+    :convert(_, operand) => if @word_of(operand) is some(word) {
+      rows.push(Row { label: "", word })
+    }
+    :apply(operation, left, right) => {
+      operator = operation.operator()
       (first, second) = (@word_of(left), @word_of(right))
       proof @operands_are_typed(index)
       if (first, second) is (some(a), some(b)) and flags.carries(operator, a, b) is some(word) {
@@ -211,8 +215,9 @@ fn Report.flags_text(self, index: Size, outcome: Outcome) -> Text {
   claim @shows_flags(result, index)
 
   set = match @instructions[index].action {
-    :convert(_) => Flags {}
-    :apply(operator, left, right) => {
+    :convert(_, _) => Flags {}
+    :apply(operation, left, right) => {
+      operator = operation.operator()
       (some(first), some(second)) =
         (@word_of(left), @word_of(right)) else panic("a step that has a value has operands")
       proof @operands_are_typed(index)

@@ -103,8 +103,8 @@ pub fn trial(instructions: [Instruction], count: Size, values: [Integer]) -> Tri
     proof operand_is_written_out(instruction.left(), results, instructions, values)
     proof operand_is_written_out(instruction.right(), results, instructions, values)
     own = match instruction.action {
-      :convert(operand) => Exact { factor: value_of(operand, results, values) }
-      :apply(operator, left, right) => operator.apply(
+      :convert(_, operand) => Exact { factor: value_of(operand, results, values) }
+      :apply(operation, left, right) => operation.operator().apply(
         instruction.word_type,
         value_of(left, results, values),
         value_of(right, results, values),

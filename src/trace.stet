@@ -57,7 +57,7 @@ pub fn evaluate(instructions: [Instruction], max_shift: Size) -> List<Step> {
     // Until something is lost, both evaluations have the same operands, and so the same results.
     invariant departs_at_first_loss(steps)
 
-    proof role_suits_steps(instructions, steps, max_shift)
+    proof operation_suits_steps(instructions, steps, max_shift)
     steps.push(perform(instruction, steps, max_shift))
   }
 
@@ -65,7 +65,7 @@ pub fn evaluate(instructions: [Instruction], max_shift: Size) -> List<Step> {
 }
 
 fn perform(instruction: Instruction, earlier: [Step], max_shift: Size) -> Step {
-  proved require has_operands_for_role(instruction, earlier)
+  proved require has_suitable_operands(instruction, earlier)
   claim result.carries_out(instruction, earlier, max_shift)
   claim result.keeps_low_bits(instruction, earlier)
   claim if every step in earlier { step.is_faithful() } { result.is_faithful() != result.is_loss() }
@@ -87,7 +87,7 @@ fn perform(instruction: Instruction, earlier: [Step], max_shift: Size) -> Step {
   step = Step { wrapped, unlimited }
   prove step.carries_out(instruction, earlier, max_shift)
   proof if every step_before in earlier { step_before.is_faithful() } {
-    role_changes_nothing_before_a_loss(instruction, earlier, max_shift)
+    reading_changes_nothing_before_a_loss(instruction, earlier, max_shift)
   }
 
   prove every width in 1..=instruction.word_type.width {
@@ -123,15 +123,15 @@ fn without_limits(instruction: Instruction, earlier: [Step], max_shift: Size) ->
 }
 
 // An operand's true value, as the instruction reads it. A mask has ones without end above its word,
-// so that it clears only the bits that it names. An inversion needs an operand that fits, since its
-// result would otherwise depend on how much wider the word was made.
+// so that it clears only the bits that it names. An unsigned `~` needs an operand that fits, since
+// its result would otherwise depend on how much wider the word was made.
 fn true_operand(operand: Operand, instruction: Instruction, earlier: [Step]) -> Integer {
   if instruction.mask_at(operand) is some(mask) {
     return Integer.from_int(-1).sub(true_value_of(mask.inverted, earlier))
   }
 
   number = true_value_of(operand, earlier)
-  if instruction.role is :inversion and not instruction.word_type.can_hold(number) {
+  if instruction.is_unsigned_complement() and not instruction.word_type.can_hold(number) {
     fail Gap { step: earlier.size, cause: :too_wide_to_invert }
   }
 
@@ -145,10 +145,10 @@ fn calculate(
   value_of: fn(Operand) -> Integer fails Gap,
 ) -> Exact {
   match instruction.action {
-    :convert(operand) => Exact { factor: value_of(operand) }
-    :apply(operator, left, right) => {
+    :convert(_, operand) => Exact { factor: value_of(operand) }
+    :apply(operation, left, right) => {
       (first, second) = (value_of(left), value_of(right))
-      operator.apply(instruction.word_type, first, second, follows_c) catch cause {
+      operation.operator().apply(instruction.word_type, first, second, follows_c) catch cause {
         fail Gap { step, cause }
       }
     }

@@ -3,6 +3,10 @@ import ./word { unsigned }
 
 fn byte(number: Int) -> Operand { :constant(unsigned(8).wrap(Integer.from_int(number))) }
 
+fn binary(operator: Operator, take left: Operand, take right: Operand) -> Action {
+  :apply(:binary(operator), left, right)
+}
+
 fn run(actions: [Action], max_shift: Size = 100) -> List<Step> {
   span = Span { start: 0, end: 0 }
   evaluate(actions.map(action => Instruction { action, word_type: unsigned(8), span }), max_shift)
@@ -25,9 +29,9 @@ fn values(steps: [Step]) -> List<Text> {
 
 test "the step that lost information is blamed, and not the one that shows it" {
   steps = run([
-    :apply(:add, byte(100), byte(100)),
-    :apply(:add, :result_of(0), byte(100)),
-    :apply(:divide, :result_of(1), byte(2)),
+    binary(:add, byte(100), byte(100)),
+    binary(:add, :result_of(0), byte(100)),
+    binary(:divide, :result_of(1), byte(2)),
   ])
 
   expect values(steps) == ["200 200", "44 300", "22 150"]
@@ -35,17 +39,17 @@ test "the step that lost information is blamed, and not the one that shows it" {
 }
 
 test "a loss is found even if a later step undoes it" {
-  steps = run([:apply(:subtract, byte(3), byte(5)), :apply(:add, :result_of(0), byte(10))])
+  steps = run([binary(:subtract, byte(3), byte(5)), binary(:add, :result_of(0), byte(10))])
   expect values(steps) == ["254 -2", "8 8"]
   expect first_loss(steps) == 0
 }
 
 test "either evaluation goes on when the other has no value" {
   steps = run([
-    :apply(:multiply, byte(16), byte(16)),
-    :apply(:divide, byte(100), :result_of(0)),
-    :convert(:result_of(1)),
-    :apply(:rotate_left, :result_of(0), byte(1)),
+    binary(:multiply, byte(16), byte(16)),
+    binary(:divide, byte(100), :result_of(0)),
+    :convert(:cast, :result_of(1)),
+    binary(:rotate_left, :result_of(0), byte(1)),
   ])
 
   expect values(steps)
@@ -53,21 +57,21 @@ test "either evaluation goes on when the other has no value" {
 }
 
 test "a far shift loses only its true value" {
-  expect values(run([:apply(:shift_left, byte(1), byte(10))], max_shift: 10)) == ["0 1024"]
-  expect values(run([:apply(:shift_left, byte(1), byte(7))], max_shift: 0)) == ["128 128"]
+  expect values(run([binary(:shift_left, byte(1), byte(10))], max_shift: 10)) == ["0 1024"]
+  expect values(run([binary(:shift_left, byte(1), byte(7))], max_shift: 0)) == ["128 128"]
 
-  steps = run([:apply(:shift_left, byte(1), byte(11))], max_shift: 10)
+  steps = run([binary(:shift_left, byte(1), byte(11))], max_shift: 10)
   expect values(steps) == ["0 too_far@0"]
   expect first_loss(steps) == 0
 }
 
 test "low bits stay true after a loss, until a step looks above them" {
   steps = run([
-    :apply(:add, byte(200), byte(100)),
-    :apply(:shift_left, :result_of(0), byte(1)),
-    :apply(:add, :result_of(1), byte(1)),
-    :apply(:shift_right, :result_of(0), byte(1)),
-    :apply(:add, :result_of(3), byte(1)),
+    binary(:add, byte(200), byte(100)),
+    binary(:shift_left, :result_of(0), byte(1)),
+    binary(:add, :result_of(1), byte(1)),
+    binary(:shift_right, :result_of(0), byte(1)),
+    binary(:add, :result_of(3), byte(1)),
   ])
 
   // 601 reduces to 89, but 151 doesn't reduce to 23.

@@ -6,8 +6,9 @@ spec fn Report.shows_operands(self, rows: [Row], index: Size) -> Bool {
   instruction = @instructions.get(index) else return false
   numbers = rows.filter(row => row.is_number).map(row => row.word)
   match instruction.action {
-    :convert(operand) => rows.size == numbers.size and numbers == @known_words(operand)
-    :apply(operator, left, right) => {
+    :convert(_, operand) => rows.size == numbers.size and numbers == @known_words(operand)
+    :apply(operation, left, right) => {
+      operator = operation.operator()
       if numbers != @known_words(left) + @known_words(right) { return false }
       if numbers.size < 2 or operator is not :add | :subtract { return rows.size == numbers.size }
       rows.size == 3
@@ -43,14 +44,14 @@ spec fn labeled_value(label: Str, step: Step) -> Int? {
 
 spec fn Report.shows_flags(self, text: [u8], index: Size) -> Bool {
   instruction = @instructions.get(index) else return false
-  :apply(operator, left, right) = instruction.action else return text == "carry 0, overflow 0"
+  :apply(operation, left, right) = instruction.action else return text == "carry 0, overflow 0"
   (some(first), some(second)) = (@wrapped_word(left), @wrapped_word(right)) else return false
   (word_type, a, b) = (instruction.word_type, first.number.value(), second.number.value())
   text
     == "carry ".bytes
-      + signed_decimal(Int(flags.sets_carry(operator, word_type, a, b)))
+      + signed_decimal(Int(flags.sets_carry(operation.operator(), word_type, a, b)))
       + ", overflow "
-      + signed_decimal(Int(flags.sets_overflow(operator, word_type, a, b)))
+      + signed_decimal(Int(flags.sets_overflow(operation.operator(), word_type, a, b)))
 }
 
 spec fn Report.wrapped_word(self, operand: Operand) -> Word? {
@@ -71,7 +72,7 @@ spec fn Report.known_words(self, operand: Operand) -> [Word] {
 // Whether the step takes its operand to a wider type, and both of its values stay as they were.
 spec fn Report.only_widens(self, index: Size) -> Bool {
   (some(instruction), some(step)) = (@instructions.get(index), @steps.get(index)) else return false
-  instruction.action is :convert(operand)
+  instruction.action is :convert(_, operand)
     and operand.word_type(@instructions[..index]) is some(own)
     and own.width < instruction.word_type.width
     and every evaluation in [Evaluation.wrapped, :unlimited(@max_shift)] {
@@ -90,11 +91,11 @@ proof fn Report.operands_are_typed(self, index: Size) {
   require index < @steps.size
 
   spec instruction = @instructions[index]
-  claim if instruction.action is :apply(operator, left, right)
+  claim if instruction.action is :apply(operation, left, right)
       and @wrapped_word(left) is some(a)
       and @wrapped_word(right) is some(b) {
     a.word_type == instruction.word_type
-      and (operator.takes_count or b.word_type == instruction.word_type)
+      and (operation.operator().takes_count or b.word_type == instruction.word_type)
       and trace.operand_value(left, @steps[..index], :wrapped) == :number(a.number.value())
       and trace.operand_value(right, @steps[..index], :wrapped) == :number(b.number.value())
   }

@@ -53,7 +53,7 @@ spec fn Builder.has_compiled(self, nodes: [Node], types: [WordType]) -> Bool {
     }
 }
 
-// Whether the operand is an inversion just if the node is an unsigned `~` of this type, and they
+// Whether the operand comes from an unsigned `~` just if the node is one of this type, and they
 // invert the same true value. There may be a promotion between them.
 spec fn Builder.inverts_as_node(
   self,

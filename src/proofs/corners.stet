@@ -32,7 +32,7 @@ spec fn reads_anew(instructions: [Instruction], index: Int, inputs: [Range]) -> 
   instruction = instructions.get(index) else return false
   is_unread(instruction.left(), instructions, index, inputs)
     and is_unread(instruction.right(), instructions, index, inputs)
-    and (instruction.action is :convert(_)
+    and (instruction.action is :convert(_, _)
       or are_apart(instruction.left(), instruction.right(), inputs))
 }
 
@@ -128,7 +128,7 @@ spec fn reaches(
 
 // Two operands that share no input can have any of their values at the same time.
 proof fn corner_occurs(
-  operator: Operator,
+  operation: Operation,
   x: Int,
   y: Int,
   instructions: [Instruction],
@@ -139,12 +139,12 @@ proof fn corner_occurs(
 
   spec step = instructions[index]
 
-  require step.action == :apply(operator, step.left(), step.right()),
-    operator.obstacle(step.word_type, x, y, step.follows_c) is none
+  require step.action == :apply(operation, step.left(), step.right()),
+    operation.operator().obstacle(step.word_type, x, y, step.follows_c) is none
   require reaches(x, step.left(), instructions, index, inputs),
     reaches(y, step.right(), instructions, index, inputs)
 
-  claim occurs(operator.plain_value(step.word_type, x, y), instructions, index, inputs)
+  claim occurs(operation.operator().plain_value(step.word_type, x, y), instructions, index, inputs)
 
   (left, right) = (step.left(), step.right())
   prove every position in 0..inputs.size {
@@ -160,7 +160,7 @@ proof fn corner_occurs(
           and operand_value(left, instructions, index, u) == x
           and is_combination(v, inputs)
           and operand_value(right, instructions, index, v) == y {
-        occurs(operator.plain_value(step.word_type, x, y), instructions, index, inputs)
+        occurs(operation.operator().plain_value(step.word_type, x, y), instructions, index, inputs)
       }
     }
   } by {
@@ -303,7 +303,7 @@ proof fn operand_is_exact(
 }
 
 proof fn operation_is_exact(
-  operator: Operator,
+  operation: Operation,
   own: Extent,
   left: Range,
   right: Range,
@@ -315,10 +315,10 @@ proof fn operation_is_exact(
 
   spec step = instructions[index]
 
-  require step.action == :apply(operator, step.left(), step.right())
+  require step.action == :apply(operation, step.left(), step.right())
   require is_exact_operand(left, step.left(), instructions, index, inputs)
   require is_exact_operand(right, step.right(), instructions, index, inputs)
-  require spans_corners(own, operator, step.word_type, left, right, step.follows_c)
+  require spans_corners(own, operation.operator(), step.word_type, left, right, step.follows_c)
 
   claim is_exact(own, instructions, index, inputs)
 
@@ -329,14 +329,23 @@ proof fn operation_is_exact(
   } by {
     if operand_value(step.left(), instructions, index, values) is some(x)
         and operand_value(step.right(), instructions, index, values) is some(y) {
-      corners_are_extreme(own, operator, step.word_type, left, right, step.follows_c, x, y)
+      corners_are_extreme(
+        own,
+        operation.operator(),
+        step.word_type,
+        left,
+        right,
+        step.follows_c,
+        x,
+        y,
+      )
     }
   }
 
   if is_tree(instructions, inputs) {
-    corner_occurs(operator, left.low.value(), right.low.value(), instructions, index, inputs)
-    corner_occurs(operator, left.low.value(), right.high.value(), instructions, index, inputs)
-    corner_occurs(operator, left.high.value(), right.low.value(), instructions, index, inputs)
-    corner_occurs(operator, left.high.value(), right.high.value(), instructions, index, inputs)
+    corner_occurs(operation, left.low.value(), right.low.value(), instructions, index, inputs)
+    corner_occurs(operation, left.low.value(), right.high.value(), instructions, index, inputs)
+    corner_occurs(operation, left.high.value(), right.low.value(), instructions, index, inputs)
+    corner_occurs(operation, left.high.value(), right.high.value(), instructions, index, inputs)
   }
 }

@@ -1,4 +1,4 @@
-// Why wrapping leaves the low bits true, and why a role only matters after a loss.
+// Why wrapping leaves the low bits true, and why masks and complements only matter after a loss.
 part of trace
 
 proof fn low_bits_stay_true(
@@ -9,17 +9,17 @@ proof fn low_bits_stay_true(
   width: Int,
 ) {
   require step.carries_out(instruction, earlier, max_shift)
-  require has_operands_for_role(instruction, earlier)
+  require has_suitable_operands(instruction, earlier)
   require 1 <= width <= instruction.word_type.width, reads_true_bits(instruction, earlier, width)
   claim step.has_true_bits(width) or step.is_faulty()
 
-  if instruction.role is :masked(mask)
+  if instruction.action is :apply(:masked_and(mask), _, _)
       and operand_value(mask.inverted, earlier, :wrapped) is :number(x)
       and operand_value(mask.inverted, earlier, :unlimited(max_shift)) is :number(true_x) {
     flipping_keeps_low_bits(x, true_x, instruction.word_type.width, width)
   }
 
-  if instruction.action is :apply(operator, left, right)
+  if instruction.action is :apply(_, left, right)
       and operand_value(left, earlier, :wrapped) is :number(a)
       and operand_as_read(left, instruction, earlier, :unlimited(max_shift)) is :number(true_a)
       and operand_value(right, earlier, :wrapped) is :number(b)
@@ -65,16 +65,20 @@ proof fn flipping_keeps_low_bits(x: Int, true_x: Int, width: Int, fewer: Int) {
   claim big.is_congruent(big.power(2, width) - 1 - x, -1 - true_x, big.power(2, fewer))
 }
 
-// Whether the wrapped operands are what the instruction's role takes them for.
-spec fn has_operands_for_role(instruction: Instruction, earlier: [Step]) -> Bool {
-  if instruction.role is :plain { return true }
-  :apply(operator, left, right) = instruction.action else return false
+// Whether the instruction reads its true operands in a way of its own.
+spec fn reads_specially(instruction: Instruction) -> Bool {
+  instruction.is_unsigned_complement() or instruction.action is :apply(:masked_and(_), _, _)
+}
+
+// Whether the wrapped operands are what a mask or an unsigned `~` takes them for.
+spec fn has_suitable_operands(instruction: Instruction, earlier: [Step]) -> Bool {
+  if not reads_specially(instruction) { return true }
+  :apply(operation, left, right) = instruction.action else return false
   word_type = instruction.word_type
   not word_type.is_signed
-    and operator == (if instruction.role is :inversion { Operator.bit_xor } else { :bit_and })
     and is_word_of(word_type, left, earlier)
     and is_word_of(word_type, right, earlier)
-    and if instruction.role is :masked(mask) {
+    and if operation is :masked_and(mask) {
       (left == :result_of(mask.index)) != (right == :result_of(mask.index))
         and is_word_of(word_type, mask.inverted, earlier)
         and operand_value(:result_of(mask.index), earlier, :wrapped)
@@ -91,15 +95,15 @@ spec fn flipped(value: Plain, width: Int) -> Plain {
   if value is :number(number) { :number(big.power(2, width) - 1 - number) } else { value }
 }
 
-proof fn role_suits_steps(instructions: [Instruction], steps: [Step], max_shift: Size) {
+proof fn operation_suits_steps(instructions: [Instruction], steps: [Step], max_shift: Size) {
   require program.is_well_typed(instructions), steps.size < instructions.size
   require every i in 0..steps.size { steps[i].carries_out(instructions[i], steps[..i], max_shift) }
-  claim has_operands_for_role(instructions[steps.size], steps)
+  claim has_suitable_operands(instructions[steps.size], steps)
 
   instruction = instructions[steps.size]
   width = instruction.word_type.width
   prove instruction.can_follow(instructions[..steps.size])
-  if instruction.role is :masked(mask) {
+  if instruction.action is :apply(:masked_and(mask), _, _) {
     prove instructions[mask.index].can_follow(instructions[..mask.index])
     prove instruction.word_type.reduced(-1) == big.power(2, width) - 1
     prove is_word_of(instruction.word_type, mask.inverted, steps)
@@ -111,21 +115,20 @@ proof fn role_suits_steps(instructions: [Instruction], steps: [Step], max_shift:
   }
 }
 
-proof fn role_changes_nothing_before_a_loss(
+proof fn reading_changes_nothing_before_a_loss(
   instruction: Instruction,
   earlier: [Step],
   max_shift: Size,
 ) {
-  require has_operands_for_role(instruction, earlier), every step in earlier { step.is_faithful() }
-  claim if instruction.role is not :plain
+  require has_suitable_operands(instruction, earlier), every step in earlier { step.is_faithful() }
+  claim if reads_specially(instruction)
       and plain_result(instruction, earlier, :wrapped)
         is not :missing(_, :long_right_shift | :lowest_remainder) {
     plain_result(instruction, earlier, :unlimited(max_shift)).known()
       == plain_result(instruction, earlier, :wrapped).known()
   }
 
-  if instruction.role is :masked(mask)
-      and instruction.action is :apply(_, left, right)
+  if instruction.action is :apply(:masked_and(mask), left, right)
       and operand_value(mask.inverted, earlier, :wrapped) is :number(x)
       and operand_value(
         if left == :result_of(mask.index) { right } else { left },
