@@ -29,10 +29,7 @@ pub spec fn own_result(instructions: [Instruction], index: Int, values: [Integer
     :apply(operation, left, right) => {
       a = try operand_value(left, instructions, index, values)
       b = try operand_value(right, instructions, index, values)
-      if operation.operator().obstacle(instruction.word_type, a, b, instruction.follows_c)
-          is not none {
-        return none
-      }
+      if operation.obstacle(instruction.word_type, a, b) is not none { return none }
 
       operation.operator().plain_value(instruction.word_type, a, b)
     }
@@ -104,7 +101,7 @@ pub spec fn obstacle(instructions: [Instruction], index: Int, values: [Integer])
   :apply(operation, left, right) = instruction.action else return none
   a = try operand_value(left, instructions, index, values)
   b = try operand_value(right, instructions, index, values)
-  operation.operator().obstacle(instruction.word_type, a, b, instruction.follows_c)
+  operation.obstacle(instruction.word_type, a, b)
 }
 
 // Whether the step has a value, and loses nothing.

@@ -27,7 +27,7 @@ pub fn instructions(nodes: [Node], typing: Typing) -> List<Instruction> {
       nodes,
       infer_types(nodes, typing),
       evaluation,
-      typing.promotes,
+      typing.dialect,
     )
   }
 
@@ -64,14 +64,14 @@ fn stated_types(nodes: [Node], typing: Typing) -> List<WordType?> {
   proved require syntax.is_tree(nodes)
   claim result.size == nodes.size
   claim every index, found in result { found == meaning.stated_type(nodes, index, typing) }
-  claim if typing.promotes {
+  claim if typing.dialect is :c {
     every found in result { found is not none }
   }
 
   var types = List<WordType?>()
   for node in nodes {
     found: WordType? = match node.form {
-      :literal(literal) if typing.promotes => literal.suffix else typing.bare_type(literal)
+      :literal(literal) if typing.dialect is :c => literal.suffix else typing.bare_type(literal)
       :literal(literal) => literal.suffix
       :name(_, lowest) => lowest.word_type
       :prefixed(_, operand) => types[operand]
@@ -135,7 +135,7 @@ pub fn infer_types(nodes: [Node], typing: Typing) -> List<WordType> {
 
   // With promotion, only what's inside a binary operator decides its type.
   claim every index, node in nodes {
-    if typing.promotes and node.form is :binary(_, _, _) {
+    if typing.dialect is :c and node.form is :binary(_, _, _) {
       meaning.stated_type(nodes, index, typing) == result[index]
     }
   }
@@ -154,7 +154,7 @@ pub fn infer_types(nodes: [Node], typing: Typing) -> List<WordType> {
       if firm[at] is some(own) {
         types[at] == own
       } else {
-        not typing.promotes
+        typing.dialect is :plain
           or other.form is :literal(_)
           or types[at].width >= typing.default_type.width
       }
@@ -224,7 +224,11 @@ fn Builder.add(edit self, index: Size, nodes: [Node], types: [WordType]) {
     :name(position, lowest) => Operand.input(position, lowest)
     :prefixed(:negate, inner) => {
       negated = @converted(@parts[inner], word_type)
-      @emit(:apply(:binary(:subtract), constant(word_type, 0), negated), word_type, node.span)
+      @emit(
+        :apply(:binary(:subtract, @typing.dialect), constant(word_type, 0), negated),
+        word_type,
+        node.span,
+      )
     }
     :prefixed(:invert, inner) => {
       inverted = @converted(@parts[inner], word_type)
@@ -248,8 +252,7 @@ fn Builder.add(edit self, index: Size, nodes: [Node], types: [WordType]) {
 
   prove @extends(before) and @ends_with(operand) and operand.word_type(@instructions) == word_type
   prove every evaluation: Evaluation {
-    @value(operand, evaluation)
-      == meaning.of_node(index, nodes, types, evaluation, @typing.promotes)
+    @value(operand, evaluation) == meaning.of_node(index, nodes, types, evaluation, @typing.dialect)
   }
 
   prove @has_compiled(nodes, types)
@@ -275,7 +278,7 @@ fn Builder.emit_binary(
   claim @extends(old self) and @ends_with(result) and result.word_type(@instructions) == word_type
   claim result.inverted(@instructions) is none
   claim if (old self).follows_promotion()
-      and (not @typing.promotes
+      and (@typing.dialect is :plain
         or operator is :rotate_left | :rotate_right
         or word_type.width >= @typing.default_type.width) {
     @follows_promotion()
@@ -285,12 +288,12 @@ fn Builder.emit_binary(
     a = (old self).side_value(operator, left, right, evaluation)
     b = (old self).side_value(operator, right, left, evaluation)
     @value(result, evaluation)
-      == meaning.applied(operator, a, b, word_type, evaluation, @typing.promotes)
+      == meaning.applied(:binary(operator, @typing.dialect), a, b, word_type, evaluation)
   }
 
   operation: Operation = match (@as_mask(left), @as_mask(right)) {
     (some(mask), none) | (none, some(mask)) if operator is :bit_and => :masked_and(mask)
-    else => :binary(operator)
+    else => :binary(operator, @typing.dialect)
   }
 
   @emit(:apply(operation, left, right), word_type, span)
@@ -333,12 +336,7 @@ fn Builder.converted(edit self, source: Part, word_type: WordType) -> Operand {
 }
 
 fn Builder.emit(edit self, take action: Action, word_type: WordType, span: Span) -> Operand {
-  spec instruction = Instruction {
-    action: old action,
-    word_type,
-    span,
-    follows_c: (old @typing).promotes,
-  }
+  spec instruction = Instruction { action: old action, word_type, span }
 
   proved require program.is_well_typed(@instructions)
   proved require instruction.can_follow(@instructions)
@@ -356,6 +354,6 @@ fn Builder.emit(edit self, take action: Action, word_type: WordType, span: Span)
     @follows_promotion()
   }
 
-  @instructions.push(Instruction { action, word_type, span, follows_c: @typing.promotes })
+  @instructions.push(Instruction { action, word_type, span })
   :result_of(@instructions.size - 1)
 }

@@ -8,7 +8,10 @@ fn operand_text(operand: Operand) -> Text {
   }
 }
 
-fn listing(text: Str, typing: Typing = Typing { default_type: word.signed(32) }) -> Text {
+fn listing(
+  text: Str,
+  typing: Typing = Typing { default_type: word.signed(32), dialect: :plain },
+) -> Text {
   declared = inputs.parse_all(["a:u8", "b:i12=-5"])
   lines = instructions(syntax.parse(text, declared), typing).map(instruction => {
     action = match instruction.action {
@@ -67,14 +70,14 @@ test "a name acts as a number of its type" {
 fn kinds(text: Str, typing: Typing) -> List<Text> {
   instructions(syntax.parse(text, []), typing).map(instruction => match instruction.action {
     :convert(conversion, _) => "{conversion.name}"
-    :apply(:binary(operator), _, _) => "{operator.symbol}"
+    :apply(:binary(operator, _), _, _) => "{operator.symbol}"
     :apply(:complement, _, _) => "complement"
     :apply(:masked_and(mask), _, _) => "masked by #{mask.index}"
   })
 }
 
 test "each instruction says what kind it is" {
-  typing = Typing { default_type: word.signed(16), promotes: true }
+  typing = Typing { default_type: word.signed(16), dialect: :c }
   expect kinds("7", typing) == ["lone_value"]
   expect kinds("-(1 as u8) + 1i32", typing) == ["cast", "promotion", "-", "implied", "+"]
   expect kinds("1u16 & ~2", typing) == ["complement", "masked by #0"]
@@ -82,7 +85,7 @@ test "each instruction says what kind it is" {
 }
 
 fn promoted(text: Str) -> Text {
-  listing(text, Typing { default_type: word.signed(16), promotes: true })
+  listing(text, Typing { default_type: word.signed(16), dialect: :c })
 }
 
 test "promoting does a narrow operator in int, and a bare number follows it" {

@@ -140,39 +140,26 @@ fn next_extent(instructions: [Instruction], earlier: [Extent], inputs: [Range]) 
     }
     :apply(operation, left, right) => {
       (first, second) = (range_of(left, earlier, inputs), range_of(right, earlier, inputs))
-      own = at_corners(
-        operation.operator(),
-        instruction.word_type,
-        first,
-        second,
-        instruction.follows_c,
-      )
+      own = at_corners(operation, instruction.word_type, first, second)
       proof operation_is_exact(operation, own, first, second, instructions, earlier.size, inputs)
       own
     }
   }
 }
 
-pub fn at_corners(
-  operator: Operator,
-  word_type: WordType,
-  left: Range,
-  right: Range,
-  follows_c: Bool,
-) -> Extent {
-  claim if succeeds {
-    spans_corners(result, operator, word_type, left, right, follows_c)
-  }
+pub fn at_corners(operation: Operation, word_type: WordType, left: Range, right: Range) -> Extent {
+  claim if succeeds { spans_corners(result, operation, word_type, left, right) }
 
+  operator = operation.operator()
   if not is_monotonic(operator, word_type, left, right) { panic("can_survey refuses this step") }
   if operator is :divide and right.has(Integer.from_int(0)) { fail Undefined.division_by_zero }
 
-  var extent = Extent(operator.apply(word_type, left.low, right.low, follows_c))
-  extent.include(operator.apply(word_type, left.high, right.low, follows_c))
+  var extent = Extent(operation.apply(word_type, left.low, right.low))
+  extent.include(operation.apply(word_type, left.high, right.low))
   if right.is_single() { return extent }
 
-  extent.include(operator.apply(word_type, left.low, right.high, follows_c))
-  extent.include(operator.apply(word_type, left.high, right.high, follows_c))
+  extent.include(operation.apply(word_type, left.low, right.high))
+  extent.include(operation.apply(word_type, left.high, right.high))
   extent
 }
 

@@ -57,7 +57,7 @@ pub spec fn is_operation(operator: Operator, left: Word, right: Word, answer: Wo
   (word_type, a, b) = (answer.word_type, left.number.value(), right.number.value())
   left.word_type == word_type
     and (operator.takes_count or right.word_type == word_type)
-    and operator.obstacle(word_type, a, b, follows_c: false) is none
+    and operator.obstacle(word_type, a, b) is none
     and answer.is_reduction_of(operator.plain_value(word_type, a, b))
 }
 

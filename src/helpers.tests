@@ -17,6 +17,7 @@ pub fn problem(declarations: Str, source: Str) -> Problem {
   Problem {
     instructions: compile.instructions(syntax.parse(source, declared), Typing {
       default_type: word.signed(32),
+      dialect: :plain,
     }),
     inputs: declared.map(input => input.range()),
   }

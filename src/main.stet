@@ -173,7 +173,7 @@ fn main() -> u8 {
   }
 
   settings = Settings {
-    typing: Typing { default_type, promotes: options.promote },
+    typing: Typing { default_type, dialect: if options.promote { :c } else { :plain } },
     max_shift: options.max_shift,
     inputs: declared,
     max_cases: options.max_cases,

@@ -1,9 +1,9 @@
 // What a parsed expression means, stated on its tree as README.md has it. None of this is run.
 import big
 import ./bitwise { Gate, bit }
+import ./dialect { Dialect }
 import ./literals { Literal }
-import ./operators { Operator }
-import ./program { Instruction, Operand }
+import ./program { Instruction, Operand, Operation }
 import ./syntax { Node }
 import ./trace { Evaluation, Step }
 import ./typing { Typing }
@@ -15,7 +15,7 @@ pub spec fn of_node(
   nodes: [Node],
   types: [WordType],
   evaluation: Evaluation,
-  follows_c: Bool,
+  dialect: Dialect,
 ) -> Int? {
   decreases index
 
@@ -28,10 +28,9 @@ pub spec fn of_node(
     :literal(literal) => kept(literal.number.value(), word_type, evaluation)
     :name(_, lowest) => lowest.number.value()
     :cast(operand, target) =>
-      kept(of_node(operand, nodes, types, evaluation, follows_c), target, evaluation)
+      kept(of_node(operand, nodes, types, evaluation, dialect), target, evaluation)
     :prefixed(prefix, operand) => {
-      number =
-        try kept(of_node(operand, nodes, types, evaluation, follows_c), word_type, evaluation)
+      number = try kept(of_node(operand, nodes, types, evaluation, dialect), word_type, evaluation)
       is_too_wide = not word_type.is_signed and not word_type.holds(number)
       if prefix is :invert and evaluation is :unlimited(_) and is_too_wide { return none }
       exact = match prefix {
@@ -44,24 +43,23 @@ pub spec fn of_node(
     :binary(operator, left, right) => {
       is_true_and = operator is :bit_and and evaluation is :unlimited(_)
       a = if is_true_and and mask_operand(left, right, word_type, nodes, types) is some(inner) {
-        complement(of_node(inner, nodes, types, evaluation, follows_c))
+        complement(of_node(inner, nodes, types, evaluation, dialect))
       } else {
-        of_node(left, nodes, types, evaluation, follows_c)
+        of_node(left, nodes, types, evaluation, dialect)
       }
 
       b = if is_true_and and mask_operand(right, left, word_type, nodes, types) is some(inner) {
-        complement(of_node(inner, nodes, types, evaluation, follows_c))
+        complement(of_node(inner, nodes, types, evaluation, dialect))
       } else {
-        of_node(right, nodes, types, evaluation, follows_c)
+        of_node(right, nodes, types, evaluation, dialect)
       }
 
       applied(
-        operator,
+        :binary(operator, dialect),
         kept(a, word_type, evaluation),
         if operator.takes_count { b } else { kept(b, word_type, evaluation) },
         word_type,
         evaluation,
-        follows_c,
       )
     }
   }
@@ -105,7 +103,7 @@ pub proof fn mask_clears_only_its_bits(
   nodes: [Node],
   types: [WordType],
   max_shift: Size,
-  follows_c: Bool,
+  dialect: Dialect,
   place: Int,
 ) {
   require 0 <= index < nodes.size == types.size, nodes[index].form.uses_only_before(index)
@@ -114,10 +112,10 @@ pub proof fn mask_clears_only_its_bits(
 
   spec truth = Evaluation.unlimited(max_shift)
   claim if mask_operand(mask, other, types[index], nodes, types) is some(inner) {
-    masked = of_node(index, nodes, types, truth, follows_c)
+    masked = of_node(index, nodes, types, truth, dialect)
     match (
-      of_node(other, nodes, types, truth, follows_c),
-      of_node(inner, nodes, types, truth, follows_c),
+      of_node(other, nodes, types, truth, dialect),
+      of_node(inner, nodes, types, truth, dialect),
     ) {
       (some(number), some(named)) => masked is some(found)
         and bit(found, place) == (if bit(named, place) == 1 { 0 } else { bit(number, place) })
@@ -126,8 +124,8 @@ pub proof fn mask_clears_only_its_bits(
   }
 
   if mask_operand(mask, other, types[index], nodes, types) is some(inner)
-      and of_node(other, nodes, types, truth, follows_c) is some(number)
-      and of_node(inner, nodes, types, truth, follows_c) is some(named) {
+      and of_node(other, nodes, types, truth, dialect) is some(number)
+      and of_node(inner, nodes, types, truth, dialect) is some(named) {
     bitwise.complement_flips_each_bit(named, place)
     Gate.both.acts_on_each_bit(number, -1 - named, place)
     Gate.both.acts_on_each_bit(-1 - named, number, place)
@@ -141,22 +139,22 @@ pub proof fn inversion_stays_in_its_word(
   nodes: [Node],
   types: [WordType],
   max_shift: Size,
-  follows_c: Bool,
+  dialect: Dialect,
 ) {
   require 0 <= index < nodes.size == types.size
 
   spec truth = Evaluation.unlimited(max_shift)
   spec highest = big.power(2, types[index].width) - 1
   claim if inverted_operand(index, types[index], nodes, types) is some(inner) {
-    match of_node(inner, nodes, types, truth, follows_c) {
+    match of_node(inner, nodes, types, truth, dialect) {
       some(number) if 0 <= number <= highest =>
-        of_node(index, nodes, types, truth, follows_c) == highest - number
-      else => of_node(index, nodes, types, truth, follows_c) is none
+        of_node(index, nodes, types, truth, dialect) == highest - number
+      else => of_node(index, nodes, types, truth, dialect) is none
     }
   }
 
   if inverted_operand(index, types[index], nodes, types) is some(inner)
-      and of_node(inner, nodes, types, truth, follows_c) is some(number)
+      and of_node(inner, nodes, types, truth, dialect) is some(number)
       and 0 <= number <= highest {
     bitwise.xor_with_ones_subtracts(number, types[index].width)
   }
@@ -191,7 +189,7 @@ pub spec fn of_instruction(
     :apply(operation, left, right) => {
       a = of_operand_as_read(left, instruction, earlier, evaluation)
       b = of_operand_as_read(right, instruction, earlier, evaluation)
-      applied(operation.operator(), a, b, word_type, evaluation, instruction.follows_c)
+      applied(operation, a, b, word_type, evaluation)
     }
   }
 }
@@ -219,16 +217,15 @@ pub spec fn kept(number: Int?, word_type: WordType, evaluation: Evaluation) -> I
 }
 
 pub spec fn applied(
-  operator: Operator,
+  operation: Operation,
   left: Int?,
   right: Int?,
   word_type: WordType,
   evaluation: Evaluation,
-  follows_c: Bool,
 ) -> Int? {
   (a, b) = (try left, try right)
-  if evaluation.obstacle(operator, word_type, a, b, follows_c) is not none { return none }
-  kept(operator.plain_value(word_type, a, b), word_type, evaluation)
+  if evaluation.obstacle(operation, word_type, a, b) is not none { return none }
+  kept(operation.operator().plain_value(word_type, a, b), word_type, evaluation)
 }
 
 // The evaluator's steps have the values that their instructions mean.
@@ -283,7 +280,7 @@ pub spec fn stated_type(nodes: [Node], index: Int, typing: Typing) -> WordType? 
 
   if not (0 <= index < nodes.size and nodes[index].form.uses_only_before(index)) { return none }
   match nodes[index].form {
-    :literal(literal) if typing.promotes =>
+    :literal(literal) if typing.dialect is :c =>
       literal.suffix else bare_type(literal, typing.default_type)
     :literal(literal) => literal.suffix
     :name(_, lowest) => lowest.word_type
@@ -344,7 +341,7 @@ pub spec fn if_firm(stated: WordType?, nodes: [Node], index: Int) -> WordType? {
 // With --promote, an operator whose type would have fewer bits than int has the type int instead.
 spec fn at_least_int(word_type: WordType, typing: Typing) -> WordType {
   int = typing.default_type
-  if not typing.promotes or word_type.width >= int.width { word_type } else { int }
+  if typing.dialect is :plain or word_type.width >= int.width { word_type } else { int }
 }
 
 // Mixed types meet in the wider one, or in the unsigned one if they're as wide.
@@ -357,29 +354,29 @@ spec fn rank(word_type: WordType) -> Int { 2 * word_type.width + Int(not word_ty
 
 // Whether the instruction is a promotion just if it's an implied conversion of something narrower
 // to int, and is itself narrower than int only if it's a cast, a conversion or a rotation. It has
-// to follow C just if there's promotion.
+// to be in the expression's dialect.
 pub spec fn follows_promotion(
   instruction: Instruction,
   earlier: [Instruction],
   typing: Typing,
 ) -> Bool {
   int = typing.default_type
-  if instruction.follows_c != typing.promotes { return false }
-  if not typing.promotes { return not instruction.is_promotion() }
+  if not instruction.is_in(typing.dialect) { return false }
+  if typing.dialect is :plain { return not instruction.is_promotion() }
   match instruction.action {
     :convert(conversion, operand) => (conversion is :promotion)
       == (conversion is :implied | :promotion
         and instruction.word_type == int
         and operand.word_type(earlier) is some(own)
         and own.width < int.width)
-    :apply(operation, _, _) =>
-      operation is :binary(:rotate_left | :rotate_right) or instruction.word_type.width >= int.width
+    :apply(operation, _, _) => operation is :binary(:rotate_left | :rotate_right, _)
+      or instruction.word_type.width >= int.width
   }
 }
 
 // Whether the node is narrower than int only if it's a value, a cast or a rotation.
 pub spec fn is_wide_enough(node: Node, word_type: WordType, typing: Typing) -> Bool {
-  not typing.promotes
+  typing.dialect is :plain
     or word_type.width >= typing.default_type.width
     or node.form is :literal(_)
       | :name(_, _)

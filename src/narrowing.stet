@@ -7,9 +7,10 @@
 import big { Integer }
 import ./corners { Source }
 import ./preimage
-import ./program { Instruction, Operand }
+import ./program { Instruction, Operand, Operation }
 import ./range { Extent, Range }
 import ./survey { Ending, Survey }
+import ./word { WordType }
 
 // `whole` comes from `corners.survey`, for the same instructions and inputs.
 pub fn first_at(instructions: [Instruction], inputs: [Range], whole: Survey) -> List<Integer> {
@@ -115,11 +116,10 @@ fn Walk.leave(edit self) {
     :convert(_, operand) => @range_of(operand)
     :apply(operation, left, right) => {
       own = corners.at_corners(
-        operation.operator(),
+        operation,
         step.word_type,
         @range_of(left),
         @range_of(right),
-        step.follows_c,
       ) catch _ {
         panic("only the last step has no value")
       }
@@ -143,7 +143,13 @@ fn Walk.safe_values(self, source: Source) -> Range {
     (@range_of(if is_left { left } else { right }), @range_of(if is_left { right } else { left }))
 
   // It's a divisor or a count that leaves a step with no value, whatever is on its left.
-  allowed = safe else return if is_left { range.empty() } else { with_a_value(step, within) }
+  allowed = safe
+    else return if is_left {
+      range.empty()
+    } else {
+      with_a_value(operation, step.word_type, within)
+    }
+
   if allowed.is_empty() { return allowed }
 
   // What's safe at both ends of the other operand is safe between them.
@@ -158,15 +164,14 @@ fn Walk.safe_values(self, source: Source) -> Range {
 }
 
 // The counts that give a shift a value, or else the divisors that have yet to rise to zero.
-fn with_a_value(step: Instruction, within: Range) -> Range {
-  zero = Integer.from_int(0)
-  match step.action {
-    :apply(:binary(:shift_right), _, _) if step.follows_c => Range {
-      low: zero,
-      high: Integer.from_int(step.word_type.width - 1),
+fn with_a_value(operation: Operation, word_type: WordType, within: Range) -> Range {
+  match operation {
+    :binary(operator, dialect) if operator is :shift_left | :shift_right => Range {
+      low: Integer.from_int(0),
+      high: dialect.longest_count(operator, word_type) else within.high,
     }
-    :apply(:binary(:shift_left | :shift_right), _, _) => Range { low: zero, high: within.high }
-    else => Range { low: within.low, high: Integer.from_int(-1) }
+    :binary(:divide, _) => Range { low: within.low, high: Integer.from_int(-1) }
+    else => panic("can_survey lets an input through no other step that may lack a value")
   }
 }
 

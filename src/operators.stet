@@ -21,8 +21,7 @@ pub table Operator | symbol: Str | precedence: Int | takes_count: Bool {
   bit_or           | "|"         | 1               | false
 }
 
-// Why an operation has no result. The last two are C's faults: plain arithmetic has a result for
-// them, but C doesn't.
+// Why an operation has no result. The last two are C's faults, which only dialect.stet gives.
 pub table Undefined  | reason: Str {
   division_by_zero   | "divides by zero"
   negative_shift     | "shifts by a negative count"
@@ -34,21 +33,11 @@ pub table Undefined  | reason: Str {
 }
 
 // Why the operator has no result for these operands, if it has none.
-pub spec fn Operator.obstacle(
-  self,
-  word_type: WordType,
-  a: Int,
-  b: Int,
-  follows_c: Bool,
-) -> Undefined? {
+pub spec fn Operator.obstacle(self, word_type: WordType, a: Int, b: Int) -> Undefined? {
   match self {
     :divide | :remainder if b == 0 => :division_by_zero
     :shift_left | :shift_right if b < 0 => :negative_shift
     :rotate_left | :rotate_right if not word_type.holds(a) => :too_wide_to_rotate
-    :shift_right if follows_c and b >= word_type.width => :long_right_shift
-    :remainder
-      if follows_c and word_type.is_signed and a == -power(2, word_type.width - 1) and b == -1 =>
-        :lowest_remainder
     else => none
   }
 }
@@ -110,21 +99,15 @@ pub proof fn rotation_moves_each_bit(word_type: WordType, number: Int, count: In
   )
 }
 
-// `word_type` only matters to a rotation, which needs a word to go around, and to C's faults.
-pub fn Operator.apply(
-  self,
-  word_type: WordType,
-  left: Integer,
-  right: Integer,
-  follows_c: Bool = false,
-) -> Exact {
-  spec obstacle = @obstacle(word_type, left.value(), right.value(), follows_c)
+// This is plain arithmetic, which has no faults. A step's wrapped value comes from
+// `Operation.apply`. `word_type` only matters to a rotation, which needs a word to go around.
+pub fn Operator.apply(self, word_type: WordType, left: Integer, right: Integer) -> Exact {
+  spec obstacle = @obstacle(word_type, left.value(), right.value())
   claim if obstacle is some(cause) { fails found and found == cause } else { succeeds }
   claim if succeeds {
     result.value() == @plain_value(word_type, left.value(), right.value())
   }
 
-  if follows_c and @fault(word_type, left, right) is some(cause) { fail cause }
   match self {
     :add => Exact { factor: left.add(right) }
     :subtract => Exact { factor: left.sub(right) }
@@ -138,17 +121,6 @@ pub fn Operator.apply(
     :bit_and => Exact { factor: Gate.both.apply(left, right) }
     :bit_xor => Exact { factor: Gate.just_one.apply(left, right) }
     :bit_or => Exact { factor: Gate.either.apply(left, right) }
-  }
-}
-
-fn Operator.fault(self, word_type: WordType, left: Integer, right: Integer) -> Undefined? {
-  match self {
-    :shift_right if right.compare(Integer.from_int(word_type.width)) >= 0 => :long_right_shift
-    :remainder
-      if word_type.is_signed
-        and right.compare(Integer.from_int(-1)) == 0
-        and left.compare(word_type.lowest()) == 0 => :lowest_remainder
-    else => none
   }
 }
 

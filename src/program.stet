@@ -1,5 +1,8 @@
 // An expression as a list of instructions, in the order that they're carried out.
-import ./operators { Operator }
+import big { Integer }
+import ./dialect { Dialect }
+import ./exact { Exact }
+import ./operators { Operator, Undefined }
 import ./word { Word, WordType }
 
 // A range of bytes in the expression's text.
@@ -9,8 +12,7 @@ pub data Span { start: Size, end: Size }
 // all that an ordinary report needs, since there it has no other.
 pub type Operand = constant(Word) | input(position: Size, lowest: Word) | result_of(Size)
 
-// One that follows C has no wrapped value at C's faults.
-pub data Instruction { action: Action, word_type: WordType, span: Span, follows_c: Bool = false }
+pub data Instruction { action: Action, word_type: WordType, span: Span }
 
 pub type Action = convert(Conversion, Operand) | apply(Operation, Operand, Operand)
 
@@ -21,9 +23,9 @@ pub type Conversion =
   | promotion   // an implied one that takes a narrower operand to int
 
 pub type Operation =
-  | binary(Operator)  // x + y and the like, including -x as 0 - x
-  | complement        // ~x of either sign, whose right operand is all ones
-  | masked_and(Mask)  // an & that has a mask on one side
+  | binary(Operator, Dialect)  // x + y and the like, including -x as 0 - x
+  | complement                 // ~x of either sign, whose right operand is all ones
+  | masked_and(Mask)           // an & that has a mask on one side
 
 // An unsigned `~` on one side of an `&`: the index of its instruction, and what it inverts.
 pub data Mask { index: Size, inverted: Operand }
@@ -31,10 +33,32 @@ pub data Mask { index: Size, inverted: Operand }
 // A complement and a masked `&` differ from these only in how their true operands are read.
 pub fn Operation.operator(self) -> Operator {
   match self {
-    :binary(operator) => operator
+    :binary(operator, _) => operator
     :complement => :bit_xor
     :masked_and(_) => :bit_and
   }
+}
+
+// Why the operation has no result for these wrapped operands, if it has none.
+pub spec fn Operation.obstacle(self, word_type: WordType, a: Int, b: Int) -> Undefined? {
+  :binary(operator, dialect) = self else return none
+  operator.obstacle(word_type, a, b) else dialect.fault(operator, word_type, a, b)
+}
+
+// A step's own result, from its wrapped operands.
+pub fn Operation.apply(self, word_type: WordType, left: Integer, right: Integer) -> Exact {
+  spec obstacle = @obstacle(word_type, left.value(), right.value())
+  claim if obstacle is some(cause) { fails found and found == cause } else { succeeds }
+  claim if succeeds {
+    result.value() == @operator().plain_value(word_type, left.value(), right.value())
+  }
+
+  if self is :binary(operator, dialect)
+      and dialect.find_fault(operator, word_type, left, right) is some(cause) {
+    fail cause
+  }
+
+  @operator().apply(word_type, left, right)
 }
 
 pub fn Conversion.is_implied(self) -> Bool { self is :implied | :promotion }
@@ -63,6 +87,11 @@ pub spec fn Instruction.right(self) -> Operand {
   match @action {
     :convert(_, operand) | :apply(_, _, operand) => operand
   }
+}
+
+// Only a binary operation can meet a fault, so the other kinds are the same in either dialect.
+pub spec fn Instruction.is_in(self, dialect: Dialect) -> Bool {
+  if @action is :apply(:binary(_, own), _, _) { own == dialect } else { true }
 }
 
 // The instruction's mask, if that's what this operand is.
@@ -109,7 +138,7 @@ spec fn Operation.suits(
   earlier: [Instruction],
 ) -> Bool {
   match self {
-    :binary(_) => true
+    :binary(_, _) => true
     :complement => right is :constant(ones) and ones.number.value() == word_type.reduced(-1)
     :masked_and(mask) => (left == :result_of(mask.index)) != (right == :result_of(mask.index))
       and Operand.result_of(mask.index).inverted(earlier) == mask.inverted

@@ -88,7 +88,8 @@ pub spec fn is_ring(instructions: [Instruction], width: Int) -> Bool {
 // Whether the instruction is a sum, a difference, a product or a cast, and has this width.
 pub spec fn is_ring_operation(instruction: Instruction, width: Int) -> Bool {
   instruction.word_type.width == width
-    and instruction.action is :convert(_, _) | :apply(:binary(:add | :subtract | :multiply), _, _)
+    and instruction.action is :convert(_, _)
+      | :apply(:binary(:add | :subtract | :multiply, _), _, _)
 }
 
 // Whether the step has the instruction's type, and both of its results are plain arithmetic's. If
@@ -182,14 +183,13 @@ pub spec fn plain_result(
   match instruction.action {
     :convert(_, operand) => operand_as_read(operand, instruction, earlier, evaluation)
     :apply(operation, left, right) => {
-      operator = operation.operator()
       first = operand_as_read(left, instruction, earlier, evaluation)
       second = operand_as_read(right, instruction, earlier, evaluation)
       :number(a) = first else return first
       :number(b) = second else return second
-      match evaluation.obstacle(operator, instruction.word_type, a, b, instruction.follows_c) {
+      match evaluation.obstacle(operation, instruction.word_type, a, b) {
         some(cause) => :missing(earlier.size, cause)
-        none => :number(operator.plain_value(instruction.word_type, a, b))
+        none => :number(operation.operator().plain_value(instruction.word_type, a, b))
       }
     }
   }
@@ -198,20 +198,13 @@ pub spec fn plain_result(
 // Only a true value is ever left out for being too far away, and only a wrapped one for a fault.
 pub spec fn Evaluation.obstacle(
   self,
-  operator: Operator,
+  operation: Operation,
   word_type: WordType,
   a: Int,
   b: Int,
-  follows_c: Bool,
 ) -> Undefined? {
-  is_too_far = self is :unlimited(max_shift)
-    and operator is :shift_left
-    and a != 0
-    and b > max_shift
-    and b > word_type.width
-  if is_too_far {
-    :too_far
-  } else {
-    operator.obstacle(word_type, a, b, follows_c and self is :wrapped)
-  }
+  :unlimited(max_shift) = self else return operation.obstacle(word_type, a, b)
+  operator = operation.operator()
+  is_too_far = operator is :shift_left and a != 0 and b > max_shift and b > word_type.width
+  if is_too_far { :too_far } else { operator.obstacle(word_type, a, b) }
 }

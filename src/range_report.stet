@@ -47,7 +47,7 @@ pub fn RangeReport.new(
   claim if succeeds {
     every i, is_shown in result.numbering.shown {
       is_shown
-        or (typing.promotes and every values: List<Integer> {
+        or (typing.dialect is :c and every values: List<Integer> {
           if survey.is_combination(values, result.ranges) {
             survey.is_intact(result.instructions, i, values)
           }

@@ -42,7 +42,7 @@ pub fn Report.new(source: Str, typing: Typing, max_shift: Size, inputs: [Input] 
     types = compile.infer_types(nodes, typing)
     every evaluation in [Evaluation.wrapped, :unlimited(max_shift)] {
       result.answer().value(evaluation).known()
-        == meaning.of_node(nodes.size - 1, nodes, types, evaluation, typing.promotes)
+        == meaning.of_node(nodes.size - 1, nodes, types, evaluation, typing.dialect)
     }
   }
 
@@ -56,13 +56,13 @@ pub fn Report.new(source: Str, typing: Typing, max_shift: Size, inputs: [Input] 
   // What's left out only widens: it has the values of its operand.
   claim if succeeds {
     every i, is_shown in result.numbering.shown {
-      is_shown or (typing.promotes and result.only_widens(i))
+      is_shown or (typing.dialect is :c and result.only_widens(i))
     }
   }
 
   // C's faults count just if there's promotion.
   claim if succeeds {
-    every instruction in result.instructions { instruction.follows_c == typing.promotes }
+    every instruction in result.instructions { instruction.is_in(typing.dialect) }
   }
 
   // Only the parser refuses an expression.
@@ -86,7 +86,7 @@ pub fn Report.new(source: Str, typing: Typing, max_shift: Size, inputs: [Input] 
 
   report = Report { source, instructions, steps, numbering, max_shift }
   prove every i, is_shown in report.numbering.shown {
-    is_shown or (typing.promotes and report.only_widens(i))
+    is_shown or (typing.dialect is :c and report.only_widens(i))
   } by {
     report.promotion_only_widens(i, typing)
   }

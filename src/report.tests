@@ -2,7 +2,7 @@ import ./operators { Operator }
 
 // The text of the last step, and the summary.
 fn ending(source: Str) -> (Text, Text) {
-  report = Report(source, Typing { default_type: word.signed(32) }, 100)
+  report = Report(source, Typing { default_type: word.signed(32), dialect: :plain }, 100)
   (report.step_text(report.steps.size - 1), report.summary())
 }
 
@@ -104,8 +104,8 @@ test "sums, products and masks truly give what a wide enough type does" (changes
     }
   }
 
-  narrow = Report(source, Typing { default_type: word.unsigned(8) }, 0)
-  wide = Report(source, Typing { default_type: word.signed(64) }, 0)
+  narrow = Report(source, Typing { default_type: word.unsigned(8), dialect: :plain }, 0)
+  wide = Report(source, Typing { default_type: word.signed(64), dialect: :plain }, 0)
   expect wide.verdict() is :intact
   expect wide.answer().wrapped is :known(outcome)
     and narrow.answer().unlimited == :known(outcome.word.number)
@@ -118,7 +118,7 @@ test "with promotion, an operator on bare numbers gives the same wherever it sta
   outer: Operator,
   is_on_left: Bool,
 ) {
-  typing = Typing { default_type: word.signed(16), promotes: true }
+  typing = Typing { default_type: word.signed(16), dialect: :c }
   (part, other) =
     ("({left} {inner.symbol} {right})", each("3", "3u8", "3u16", "3u32", "3i70", "0xffffffff"))
   whole = if is_on_left {

@@ -104,11 +104,10 @@ pub fn trial(instructions: [Instruction], count: Size, values: [Integer]) -> Tri
     proof operand_is_written_out(instruction.right(), results, instructions, values)
     own = match instruction.action {
       :convert(_, operand) => Exact { factor: value_of(operand, results, values) }
-      :apply(operation, left, right) => operation.operator().apply(
+      :apply(operation, left, right) => operation.apply(
         instruction.word_type,
         value_of(left, results, values),
         value_of(right, results, values),
-        instruction.follows_c,
       ) catch cause {
         return Trial { results, ending: :no_value(cause) }
       }

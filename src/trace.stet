@@ -4,8 +4,8 @@ part promises, proofs/trace
 import big { Integer }
 import ./bitwise { Gate }
 import ./exact { Exact, NeededType }
-import ./operators { Operator, Undefined }
-import ./program { Action, Instruction, Operand }
+import ./operators { Undefined }
+import ./program { Action, Instruction, Operand, Operation }
 import ./word { Word, WordType }
 
 // Why a step has no value. `step` is where the trouble began, which may be an earlier one.
@@ -102,22 +102,32 @@ fn perform(instruction: Instruction, earlier: [Step], max_shift: Size) -> Step {
 }
 
 fn in_stated_width(instruction: Instruction, earlier: [Step]) -> Outcome {
-  exact = calculate(
-    instruction,
-    earlier.size,
-    instruction.follows_c,
-    operand => word_of(operand, earlier).number,
-  )
+  exact = match instruction.action {
+    :convert(_, operand) => Exact { factor: word_of(operand, earlier).number }
+    :apply(operation, left, right) => {
+      (first, second) = (word_of(left, earlier), word_of(right, earlier))
+      operation.apply(instruction.word_type, first.number, second.number) catch cause {
+        fail Gap { step: earlier.size, cause }
+      }
+    }
+  }
+
   Outcome(exact, instruction.word_type)
 }
 
+// A true value is plain arithmetic's in either dialect, so this applies the bare operator.
 fn without_limits(instruction: Instruction, earlier: [Step], max_shift: Size) -> Integer {
-  exact = calculate(
-    instruction,
-    earlier.size,
-    follows_c: false,
-    operand => true_operand(operand, instruction, earlier),
-  )
+  exact = match instruction.action {
+    :convert(_, operand) => Exact { factor: true_operand(operand, instruction, earlier) }
+    :apply(operation, left, right) => {
+      first = true_operand(left, instruction, earlier)
+      second = true_operand(right, instruction, earlier)
+      operation.operator().apply(instruction.word_type, first, second) catch cause {
+        fail Gap { step: earlier.size, cause }
+      }
+    }
+  }
+
   exact.written_out(max(max_shift, instruction.word_type.width))
     else fail Gap { step: earlier.size, cause: :too_far }
 }
@@ -136,23 +146,6 @@ fn true_operand(operand: Operand, instruction: Instruction, earlier: [Step]) -> 
   }
 
   number
-}
-
-fn calculate(
-  instruction: Instruction,
-  step: Size,
-  follows_c: Bool,
-  value_of: fn(Operand) -> Integer fails Gap,
-) -> Exact {
-  match instruction.action {
-    :convert(_, operand) => Exact { factor: value_of(operand) }
-    :apply(operation, left, right) => {
-      (first, second) = (value_of(left), value_of(right))
-      operation.operator().apply(instruction.word_type, first, second, follows_c) catch cause {
-        fail Gap { step, cause }
-      }
-    }
-  }
 }
 
 // An operand's value in its stated width.

@@ -1,10 +1,11 @@
+import ./operators { Operator }
 import ./program { Action, Span }
 import ./word { unsigned }
 
 fn byte(number: Int) -> Operand { :constant(unsigned(8).wrap(Integer.from_int(number))) }
 
 fn binary(operator: Operator, take left: Operand, take right: Operand) -> Action {
-  :apply(:binary(operator), left, right)
+  :apply(:binary(operator, :plain), left, right)
 }
 
 fn run(actions: [Action], max_shift: Size = 100) -> List<Step> {

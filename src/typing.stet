@@ -1,13 +1,14 @@
 // The options that decide which types the parts of an expression get.
+import ./dialect { Dialect }
 import ./literals { Literal }
 import ./word { WordType }
 
-// A number that gets no type from the expression has the default one. With `promotes`, that type
-// also plays the part of C's int.
-pub data Typing { default_type: WordType, promotes: Bool = false }
+// A number that gets no type from the expression has the default one. In C's dialect, that
+// type also plays the part of C's int.
+pub data Typing { default_type: WordType, dialect: Dialect }
 
 pub fn Typing.is_below_int(self, word_type: WordType) -> Bool {
-  @promotes and word_type.width < @default_type.width
+  @dialect is :c and word_type.width < @default_type.width
 }
 
 // What an operator's type becomes.

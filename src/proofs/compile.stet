@@ -47,7 +47,7 @@ spec fn Builder.has_compiled(self, nodes: [Node], types: [WordType]) -> Bool {
         and part.operand.word_type(@instructions) == part.word_type
         and every evaluation: Evaluation {
           @value(part.operand, evaluation)
-            == meaning.of_node(index, nodes, types, evaluation, @typing.promotes)
+            == meaning.of_node(index, nodes, types, evaluation, @typing.dialect)
         }
         and @inverts_as_node(part.operand, index, part.word_type, nodes, types)
     }
@@ -70,7 +70,7 @@ spec fn Builder.inverts_as_node(
     and every evaluation: Evaluation {
       if evaluation is :unlimited(_) {
         @value(inverted, evaluation)
-          == meaning.of_node(inner, nodes, types, evaluation, @typing.promotes)
+          == meaning.of_node(inner, nodes, types, evaluation, @typing.dialect)
       }
     }
 }

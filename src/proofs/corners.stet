@@ -140,7 +140,7 @@ proof fn corner_occurs(
   spec step = instructions[index]
 
   require step.action == :apply(operation, step.left(), step.right()),
-    operation.operator().obstacle(step.word_type, x, y, step.follows_c) is none
+    operation.obstacle(step.word_type, x, y) is none
   require reaches(x, step.left(), instructions, index, inputs),
     reaches(y, step.right(), instructions, index, inputs)
 
@@ -318,7 +318,7 @@ proof fn operation_is_exact(
   require step.action == :apply(operation, step.left(), step.right())
   require is_exact_operand(left, step.left(), instructions, index, inputs)
   require is_exact_operand(right, step.right(), instructions, index, inputs)
-  require spans_corners(own, operation.operator(), step.word_type, left, right, step.follows_c)
+  require spans_corners(own, operation, step.word_type, left, right)
 
   claim is_exact(own, instructions, index, inputs)
 
@@ -329,16 +329,7 @@ proof fn operation_is_exact(
   } by {
     if operand_value(step.left(), instructions, index, values) is some(x)
         and operand_value(step.right(), instructions, index, values) is some(y) {
-      corners_are_extreme(
-        own,
-        operation.operator(),
-        step.word_type,
-        left,
-        right,
-        step.follows_c,
-        x,
-        y,
-      )
+      corners_are_extreme(own, operation, step.word_type, left, right, x, y)
     }
   }
 

@@ -19,41 +19,39 @@ spec fn is_monotonic_on(
 // Whether every corner has a result, and the extent runs from the lowest of them to the highest.
 spec fn spans_corners(
   extent: Extent,
-  operator: Operator,
+  operation: Operation,
   word_type: WordType,
   left: Range,
   right: Range,
-  follows_c: Bool,
 ) -> Bool {
+  operator = operation.operator()
   (a, b, c, d) = (left.low.value(), left.high.value(), right.low.value(), right.high.value())
   (ac, ad) = (operator.plain_value(word_type, a, c), operator.plain_value(word_type, a, d))
   (bc, bd) = (operator.plain_value(word_type, b, c), operator.plain_value(word_type, b, d))
   is_monotonic_on(operator, word_type, left, right)
     and not (operator is :divide and right.holds(0))
-    and operator.obstacle(word_type, a, c, follows_c) is none
-    and operator.obstacle(word_type, a, d, follows_c) is none
-    and operator.obstacle(word_type, b, c, follows_c) is none
-    and operator.obstacle(word_type, b, d, follows_c) is none
+    and operation.obstacle(word_type, a, c) is none
+    and operation.obstacle(word_type, a, d) is none
+    and operation.obstacle(word_type, b, c) is none
+    and operation.obstacle(word_type, b, d) is none
     and extent.low.value() == min(min(ac, ad), min(bc, bd))
     and extent.high.value() == max(max(ac, ad), max(bc, bd))
 }
 
 proof fn corners_are_extreme(
   extent: Extent,
-  operator: Operator,
+  operation: Operation,
   word_type: WordType,
   left: Range,
   right: Range,
-  follows_c: Bool,
   x: Int,
   y: Int,
 ) {
-  require spans_corners(extent, operator, word_type, left, right, follows_c),
-    left.holds(x),
-    right.holds(y)
-  claim operator.obstacle(word_type, x, y, follows_c) is none
-  claim extent.holds(operator.plain_value(word_type, x, y))
+  require spans_corners(extent, operation, word_type, left, right), left.holds(x), right.holds(y)
+  claim operation.obstacle(word_type, x, y) is none
+  claim extent.holds(operation.operator().plain_value(word_type, x, y))
 
+  operator = operation.operator()
   (a, b, c, d) = (left.low.value(), left.high.value(), right.low.value(), right.high.value())
   is_monotonic_in_left(operator, word_type, left, right, x, y)
   is_monotonic_in_right(operator, word_type, a, c, y, d)
@@ -101,7 +99,7 @@ proof fn is_monotonic_in_right(
   y: Int,
   d: Int,
 ) {
-  require c <= y <= d, operator.obstacle(word_type, x, c, follows_c: false) is none
+  require c <= y <= d, operator.obstacle(word_type, x, c) is none
   require c == d or operator is :add | :subtract | :multiply | :divide | :shift_left | :shift_right
   require not (operator is :divide and c <= 0 <= d)
   claim is_between(
