@@ -115,7 +115,7 @@ These hold at every width, for every run that finishes. They rely on the claims 
 
 The rules about losses share one gap: it's only tested that every operator and conversion gets a step. If one didn't, a loss there that's later undone could go unreported.
 
-**The expression** (src/grammar.stet, src/meaning.stet)
+**The expression** (src/grammar.stet, src/type_spec.stet, src/meaning.stet)
 - An expression that's accepted is read in full, with the operators, parentheses and precedence above. In an ordinary report, a name has its input's type and value.
 - An expression that names no ranged input is refused only if it can't be parsed.
 - Each part gets its type by the rules above, including bare numbers, the default type and promotion.

@@ -1,13 +1,15 @@
-// Gives each part of a parsed expression a type, and turns the parts into instructions.
+// Turns the parts of a parsed expression into instructions, in the types that typing.stet gives
+// them.
 part proofs/compile
 
 import big { Integer }
 import ./meaning
 import ./operators { Operator }
 import ./program { Action, Instruction, Mask, Operand, Operation, Span }
-import ./syntax { Form, Node }
+import ./syntax { Node }
 import ./trace { Evaluation }
-import ./typing { Typing }
+import ./type_spec
+import ./typing { Typing, stated_types }
 import ./word { WordType }
 
 // `nodes` comes from `syntax.parse`. The result has at least one instruction, and the last gives
@@ -16,22 +18,22 @@ pub fn instructions(nodes: [Node], typing: Typing) -> List<Instruction> {
   proved require nodes.size > 0 and syntax.is_tree(nodes)
   claim result.size > 0 and program.is_well_typed(result)
   claim every index, instruction in result {
-    meaning.follows_promotion(instruction, result[..index], typing)
+    type_spec.follows_promotion(instruction, result[..index], typing)
   }
 
   claim result[result.size - 1].word_type
-    == (meaning.stated_type(nodes, nodes.size - 1, typing) else typing.default_type)
+    == (type_spec.natural_type(nodes, nodes.size - 1, typing) else typing.default_type)
   claim every evaluation: Evaluation {
     meaning.of_operand(:result_of(result.size - 1), result, evaluation) == meaning.of_node(
       nodes.size - 1,
       nodes,
-      infer_types(nodes, typing),
+      stated_types(nodes, typing),
       evaluation,
       typing.dialect,
     )
   }
 
-  types = infer_types(nodes, typing)
+  types = stated_types(nodes, typing)
   var builder = Builder { typing }
   for index in 0..nodes.size {
     invariant builder.parts.size == index and builder.has_compiled(nodes, types)
@@ -49,151 +51,6 @@ pub fn instructions(nodes: [Node], typing: Typing) -> List<Instruction> {
   take builder.instructions
 }
 
-// As in C, the wider type wins, and unsigned wins a tie.
-fn common_type(left: WordType, right: WordType) -> WordType {
-  if left.width > right.width or (left.width == right.width and right.is_signed) {
-    left
-  } else {
-    right
-  }
-}
-
-// The type that each node counts as, from what's inside it. Bare numbers give none without
-// promotion.
-fn stated_types(nodes: [Node], typing: Typing) -> List<WordType?> {
-  proved require syntax.is_tree(nodes)
-  claim result.size == nodes.size
-  claim every index, found in result { found == meaning.stated_type(nodes, index, typing) }
-  claim if typing.dialect is :c {
-    every found in result { found is not none }
-  }
-
-  var types = List<WordType?>()
-  for node in nodes {
-    found: WordType? = match node.form {
-      :literal(literal) if typing.dialect is :c => literal.suffix else typing.bare_type(literal)
-      :literal(literal) => literal.suffix
-      :name(_, lowest) => lowest.word_type
-      :prefixed(_, operand) => types[operand]
-      :cast(_, target) => target
-      :binary(operator, left, _) if operator.takes_count => types[left]
-      :binary(_, left, right) => match (types[left], types[right]) {
-        (some(first), some(second)) => common_type(first, second)
-        (first, second) => first else second
-      }
-    }
-
-    types.push(
-      if promotes(node.form) and found is some(own) { typing.promoted(own) } else { found }
-    )
-  }
-
-  types
-}
-
-// The stated types, less those that give way to an operator's: a bare number's, and that of a
-// signed `~` whose type comes only from bare numbers.
-fn firm_types(nodes: [Node], stated: [WordType?]) -> List<WordType?> {
-  proved require syntax.is_tree(nodes) and stated.size == nodes.size
-  claim result.size == nodes.size
-  claim every index, found in result { found == meaning.if_firm(stated[index], nodes, index) }
-
-  var types = List<WordType?>(), bare = List<Bool>()
-  for index, node in nodes {
-    invariant bare.size == index and every at, found in bare { found == meaning.is_bare(nodes, at) }
-
-    is_bare = match node.form {
-      :literal(literal) => literal.suffix is none
-      :name(_, _) | :cast(_, _) => false
-      :prefixed(_, operand) => bare[operand]
-      :binary(operator, left, right) => bare[left] and (operator.takes_count or bare[right])
-    }
-
-    is_signed_complement = node.form is :prefixed(:invert, _) and stated[index]?.is_signed == true
-    gives_way = is_bare and (node.form is :literal(_) or is_signed_complement)
-    types.push(if gives_way { none } else { stated[index] })
-    bare.push(is_bare)
-  }
-
-  types
-}
-
-// Whether the node is one of the operators that C does in an int or something wider.
-fn promotes(form: Form) -> Bool {
-  match form {
-    :literal(_) | :name(_, _) | :cast(_, _) | :binary(:rotate_left | :rotate_right, _, _) => false
-    :prefixed(_, _) | :binary(_, _, _) => true
-  }
-}
-
-// A node with no firm type takes that of the operation that uses it. A count and the operand of a
-// cast don't, since their types have nothing to do with the result's.
-pub fn infer_types(nodes: [Node], typing: Typing) -> List<WordType> {
-  proved require nodes.size > 0 and syntax.is_tree(nodes)
-  claim meaning.are_types(result, nodes, typing)
-  claim every index, node in nodes { meaning.is_wide_enough(node, result[index], typing) }
-
-  // With promotion, only what's inside a binary operator decides its type.
-  claim every index, node in nodes {
-    if typing.dialect is :c and node.form is :binary(_, _, _) {
-      meaning.stated_type(nodes, index, typing) == result[index]
-    }
-  }
-
-  stated = stated_types(nodes, typing)
-  firm = firm_types(nodes, stated)
-  var types = stated.map(found => found else typing.default_type)
-  for index, node in reverse nodes {
-    invariant types[nodes.size - 1] == (stated[nodes.size - 1] else typing.default_type)
-
-    // The nodes that have been visited have given their operands the right types.
-    invariant every done in index..nodes.size { meaning.gives_types(done, types, nodes, typing) }
-
-    // Only a bare number takes a type from its user that may be narrower than int.
-    invariant every at, other in nodes {
-      if firm[at] is some(own) {
-        types[at] == own
-      } else {
-        typing.dialect is :plain
-          or other.form is :literal(_)
-          or types[at].width >= typing.default_type.width
-      }
-    }
-
-    spec before = types
-    inherit = types[index]
-    match node.form {
-      :literal(_) | :name(_, _) => {}
-      :prefixed(_, operand) => types[operand] = firm[operand] else inherit
-      :cast(operand, _) => types[operand] =
-        firm[operand] else own_type(nodes[operand], stated[operand] else typing.default_type)
-      :binary(operator, left, right) => {
-        types[left] = firm[left] else inherit
-        types[right] = firm[right]
-          else (if operator.takes_count {
-            own_type(nodes[right], stated[right] else typing.default_type)
-          } else {
-            inherit
-          })
-      }
-    }
-
-    prove every done in index + 1..nodes.size {
-      meaning.gives_types(done, types, nodes, typing)
-    } by {
-      given_types_are_kept(done, index, before, types, nodes, typing)
-    }
-  }
-
-  types
-}
-
-// A bare number is taken as it is, so `1u4 << 20` and `0x1_0000_0000 as u64` mean what they say.
-fn own_type(node: Node, type_alone: WordType) -> WordType {
-  :literal(literal) = node.form else return type_alone
-  word.unsigned(1).widened_for(literal.number).word_type
-}
-
 // A node that has been compiled.
 data Part { operand: Operand, word_type: WordType, span: Span }
 
@@ -204,7 +61,7 @@ fn Builder.add(edit self, index: Size, nodes: [Node], types: [WordType]) {
   proved require nodes[index].form.uses_only_before(index)
   proved require if nodes[index].form is :cast(_, target) { target == types[index] }
   proved require if nodes[index].form is :name(_, lowest) { lowest.word_type == types[index] }
-  proved require meaning.is_wide_enough(nodes[index], types[index], @typing)
+  proved require type_spec.is_wide_enough(nodes[index], types[index], @typing)
     and @follows_promotion()
   claim @typing == old @typing and @follows_promotion()
   claim @parts.size == index + 1
@@ -327,7 +184,7 @@ fn Builder.converted(edit self, source: Part, word_type: WordType) -> Operand {
   }
 
   if source.word_type == word_type { return source.operand }
-  is_promotion = word_type == @typing.default_type and @typing.is_below_int(source.word_type)
+  is_promotion = @typing.is_promotion(source.word_type, word_type)
   @emit(
     :convert(if is_promotion { :promotion } else { :implied }, source.operand),
     word_type,
@@ -350,7 +207,7 @@ fn Builder.emit(edit self, take action: Action, word_type: WordType, span: Span)
 
   claim @instructions[@instructions.size - 1] == instruction
   claim if (old self).follows_promotion()
-      and meaning.follows_promotion(instruction, old @instructions, @typing) {
+      and type_spec.follows_promotion(instruction, old @instructions, @typing) {
     @follows_promotion()
   }
 

@@ -12,7 +12,8 @@ import ./phrases
 import ./program { Instruction, Operand }
 import ./syntax
 import ./trace { Evaluation, Gap, Outcome, Step }
-import ./typing { Typing }
+import ./type_spec
+import ./typing { Typing, stated_types }
 import ./verdict { Verdict }
 import ./word { Word, WordType }
 
@@ -39,7 +40,7 @@ pub fn Report.new(source: Str, typing: Typing, max_shift: Size, inputs: [Input] 
 
   // The two answers are those of the parsed expression.
   claim if succeeds and syntax.parse(source, inputs) returns nodes {
-    types = compile.infer_types(nodes, typing)
+    types = stated_types(nodes, typing)
     every evaluation in [Evaluation.wrapped, :unlimited(max_shift)] {
       result.answer().value(evaluation).known()
         == meaning.of_node(nodes.size - 1, nodes, types, evaluation, typing.dialect)
@@ -50,7 +51,7 @@ pub fn Report.new(source: Str, typing: Typing, max_shift: Size, inputs: [Input] 
       and syntax.parse(source, inputs) returns nodes
       and result.answer().wrapped is :known(outcome) {
     outcome.word.word_type
-      == (meaning.stated_type(nodes, nodes.size - 1, typing) else typing.default_type)
+      == (type_spec.natural_type(nodes, nodes.size - 1, typing) else typing.default_type)
   }
 
   // What's left out only widens: it has the values of its operand.

@@ -82,7 +82,7 @@ spec fn Report.only_widens(self, index: Size) -> Bool {
 
 proof fn Report.promotion_only_widens(self, index: Size, typing: Typing) {
   require index < @steps.size
-  require meaning.follows_promotion(@instructions[index], @instructions[..index], typing)
+  require type_spec.follows_promotion(@instructions[index], @instructions[..index], typing)
   claim @numbering.shown[index] or (typing.dialect is :c and @only_widens(index))
 }
 

@@ -1,21 +1,6 @@
 // Why the instructions mean what the tree does.
 part of compile
 
-// No two nodes share an operand, so giving one node's operands their types disturbs no later node.
-proof fn given_types_are_kept(
-  done: Int,
-  index: Int,
-  before: [WordType],
-  after: [WordType],
-  nodes: [Node],
-  typing: Typing,
-) {
-  require syntax.is_tree(nodes), 0 <= index < done < nodes.size, after.size == nodes.size
-  require meaning.gives_types(done, before, nodes, typing)
-  require every at in 0..nodes.size { nodes[index].form.has_operand(at) or after[at] == before[at] }
-  claim meaning.gives_types(done, after, nodes, typing)
-}
-
 spec fn Builder.value(self, operand: Operand, evaluation: Evaluation) -> Int? {
   meaning.of_operand(operand, @instructions, evaluation)
 }
@@ -77,7 +62,7 @@ spec fn Builder.inverts_as_node(
 
 spec fn Builder.follows_promotion(self) -> Bool {
   every index, instruction in @instructions {
-    meaning.follows_promotion(instruction, @instructions[..index], @typing)
+    type_spec.follows_promotion(instruction, @instructions[..index], @typing)
   }
 }
 
