@@ -123,7 +123,7 @@ pub fn smallest_width(number: Integer, is_signed: Bool) -> Int {
 pub fn WordType.can_hold(self, number: Integer) -> Bool {
   claim result == @holds(number.value())
 
-  if number.negative and not @is_signed { return false }
+  if number.sign() < 0 and not @is_signed { return false }
   needed = smallest_width(number, @is_signed)
   proof fits_wider(number.value(), @is_signed, needed, @width)
   proof fits_wider(number.value(), @is_signed, @width, needed - 1)
