@@ -25,7 +25,8 @@ pub spec fn Dialect.fault(
   }
 }
 
-pub fn Dialect.find_fault(
+// This is inline for the same reason as `Operation.apply`, which calls it.
+pub inline fn Dialect.find_fault(
   self,
   operator: Operator,
   word_type: WordType,

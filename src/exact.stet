@@ -30,7 +30,7 @@ pub fn Exact.written_out(self, max_shift: Size) -> Integer? {
   claim if result is some(number) { number.value() == @value() }
   claim (result is not none) == (@factor.value() == 0 or @exponent.value() <= max_shift)
 
-  if @factor.is_zero() { return @factor }
+  if @factor.is_zero() or @exponent.is_zero() { return @factor }
   shift = try @exponent.to_u64()
   if shift > u64(max_shift) { return none }
   @factor.shl(Int(shift))

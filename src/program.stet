@@ -45,8 +45,9 @@ pub spec fn Operation.obstacle(self, word_type: WordType, a: Int, b: Int) -> Und
   operator.obstacle(word_type, a, b) else dialect.fault(operator, word_type, a, b)
 }
 
-// A step's own result, from its wrapped operands.
-pub fn Operation.apply(self, word_type: WordType, left: Integer, right: Integer) -> Exact {
+// A step's own result, from its wrapped operands. It's inline because a sweep calls it for every
+// step of every combination.
+pub inline fn Operation.apply(self, word_type: WordType, left: Integer, right: Integer) -> Exact {
   spec obstacle = @obstacle(word_type, left.value(), right.value())
   claim if obstacle is some(cause) { fails found and found == cause } else { succeeds }
   claim if succeeds {
