@@ -52,6 +52,8 @@ pub fn evaluate(instructions: [Instruction], max_shift: Size) -> List<Step> {
   var steps = List<Step>()
   for done, instruction in instructions {
     invariant steps.size == done
+
+    // Each step so far has plain arithmetic's values, which the next one reads as its operands.
     invariant every i in 0..done { steps[i].carries_out(instructions[i], steps[..i], max_shift) }
 
     // Until something is lost, both evaluations have the same operands, and so the same results.

@@ -126,7 +126,6 @@ pub fn WordType.can_hold(self, number: Integer) -> Bool {
   if number.sign() < 0 and not @is_signed { return false }
   needed = smallest_width(number, @is_signed)
   proof fits_wider(number.value(), @is_signed, needed, @width)
-  proof fits_wider(number.value(), @is_signed, @width, needed - 1)
   needed <= @width
 }
 
