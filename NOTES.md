@@ -39,13 +39,20 @@ None.
 - The first loss is blamed even if a later step undoes it, as in `3u8 - 5 + 10`.
 - Binary and hexadecimal show the bit pattern in the type at the end of the row, and only the decimal has a sign.
 
+### Masks
+- A mask may be on either side of its `&`, and parentheses make no difference. Negative numbers are two's complement without end, so `(3u8 - 5) & ~3` is truly -4. If the other side or the `~`'s operand has no true value, nor has the `&`.
+- Any other `&` uses the true values of its two sides. So a mask that's reached any other way, such as through a conversion, a cast or another operator, has only the bits of its stated width, and `0x1234u16 & ~15u8` is 48 both ways.
+
 ### Missing values
 - A division by zero or a shift by a negative count has no value, and nor have the steps that use it. The other steps, and the other evaluation, go on.
 - A rotation of a true value that doesn't fit its word has no true value, as in `(0x9e37u16 * 3) rotl 5`.
 - If both operands have no value, the step gives the left one's cause. For a true value, a mask's cause is that of its `~`'s operand.
 
 ### With `--promote`
+- A narrower operand is promoted when its operator's type is `int`. That gets no step, and its row just shows it as an `int`. A conversion to any other type is still a step, straight from the operand's own type, and so is a number that doesn't fit its type, such as `300u8`.
+- If `int` is unsigned, promoting a negative operand changes its value. That's a loss, so it does get a step, such as `-3i8, converted to u16`. In a report for ranges, it gets one if the operand is ever negative.
 - A rotation of a bare number goes around the type that the number counts as, so `(1 rotl 9) + 1u64` goes around an `int`.
+- A `~` whose type is signed, and comes only from bare numbers, counts as that type and then takes its operator's, as a bare number does. So `reg & ~15` and `reg & ~(1 << n)` are masks for a u32 `reg`. But `~0x80000000` is a u32, and clears the upper half of a u64.
 - A type comes only from bare numbers if the part has no suffix, name or cast outside its counts. So `~(1 << n)` takes its operator's type, and `~(1 + n)` doesn't. A signed `~` of bare numbers that stands alone, or is a count or a cast's operand, has the type that it counts as.
 
 ### Inputs and ranges
@@ -53,6 +60,7 @@ None.
 - Any `u` or `i` with only digits after it looks like a type, so `u0` can't be a name. `u`, `U8` and `u8x` can.
 - A divisor is still a lone name in parentheses, or after a conversion or a promotion that nobody wrote. So `a / (b)` is answered at any size, even if `b` is narrower than `a`, and `a / (b as u64)` and `a / -b` aren't.
 - Whether an expression is refused for `--max-cases` goes by how it's written, and not by its values. So `a ^ -1` is refused where `~a` isn't, and so is `(a + b) ^ 1`, though its report would stop at the sum.
+- Thousands of inputs are answered promptly within two limits. A loss in a sum of 16,384 takes about a second, if they're declared in the order that the expression names them, or in reverse. In another order, finding `First at` can take the number of inputs times the expression's depth, which is about 20 seconds for that sum with its declarations shuffled. And looking up the names takes time that grows with the square of their number, so 65,536 take about 15 seconds, with or without a loss.
 - A range with one value is written with both ends, as in `5 to 5`.
 - If two very long shifts give the same end of a range, as `2 * 2^70000` and `1 * 2^70001` do, it's written as the first combination gives it.
 - If a step loses information for some combinations and has no value for others, `First at` gives the first that has no value. If it lacks a value for two causes, `First at` is the first combination with either, and the report gives the cause there.

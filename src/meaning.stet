@@ -1,5 +1,5 @@
-// The values of a parsed expression, stated on its tree as README.md has them. type_spec.stet does
-// the same for its types. None of this is run.
+// The values of a parsed expression, stated on its tree as README.md and NOTES.md have them.
+// type_spec.stet does the same for its types. None of this is run.
 import big
 import ./bitwise { Gate, bit }
 import ./dialect { Dialect }

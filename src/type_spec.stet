@@ -1,5 +1,5 @@
-// The rules for types, stated on the tree as README.md has them. typing.stet has to meet these, and
-// explains the terms. None of this is run.
+// The rules for types, stated on the tree as README.md and NOTES.md have them. typing.stet has to
+// meet these, and explains the terms. None of this is run.
 import ./literals { Literal }
 import ./program { Instruction }
 import ./syntax { Node }
