@@ -32,6 +32,8 @@ pub data Mask { index: Size, inverted: Operand }
 
 // A complement and a masked `&` differ from these only in how their true operands are read.
 pub fn Operation.operator(self) -> Operator {
+  claim if self is :binary(written, _) { result == written }
+
   match self {
     :binary(operator, _) => operator
     :complement => :bit_xor

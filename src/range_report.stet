@@ -28,7 +28,8 @@ pub type RangeReport {
   claim @finding.is_true_of(@instructions, @ranges)
   claim @numbering.shown.size == @finding.survey.step_count()
   claim every i, is_shown in @numbering.shown {
-    is_shown == (i == @numbering.shown.size - 1 or not @instructions[i].is_promotion())
+    is_shown
+      == (i == @numbering.shown.size - 1 or @instructions[i].action is not :convert(:promotion, _))
   }
 
 // `inputs` are just those that the expression names, in the order that they were declared.

@@ -31,7 +31,8 @@ pub type Report {
   claim trace.departs_at_first_loss(@steps)
   claim @numbering.shown.size == @steps.size
   claim every i, step in @steps {
-    @numbering.shown[i] == (step.is_loss() or not @instructions[i].is_promotion())
+    @numbering.shown[i]
+      == (step.is_loss() or @instructions[i].action is not :convert(:promotion, _))
   }
 
 // An input counts as its lowest value.
