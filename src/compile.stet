@@ -89,7 +89,15 @@ fn Builder.add(edit self, index: Size, nodes: [Node], types: [WordType]) {
     }
     :prefixed(:invert, inner) => {
       inverted = @converted(@parts[inner], word_type)
-      @emit(:apply(:complement, inverted, constant(word_type, -1)), word_type, node.span)
+      flipped = @emit(:apply(:complement, inverted, constant(word_type, -1)), word_type, node.span)
+
+      // Proving this form by itself saves a long search below.
+      prove every evaluation: Evaluation {
+        @value(flipped, evaluation)
+          == meaning.of_node(index, nodes, types, evaluation, @typing.dialect)
+      }
+
+      flipped
     }
     :cast(inner, _) => @emit(:convert(:cast, @parts[inner].operand), word_type, node.span)
     :binary(operator, left, right) => {
